@@ -1,0 +1,171 @@
+// Solves the equations of a weighted least-squares fit on a network, which are also those of an
+// electrical circuit: each node's surplus drains to node 0, the ground, through weighted links.
+//
+// Nodes are eliminated one at a time, and then restored in reverse. Only differences between linked
+// nodes are ever worked out, and never a node's own potential, since subtracting two potentials
+// would lose every digit when one instrument is a million times as accurate as another.
+
+import ./libm { Libm }
+
+// A link of weight 0 carries nothing, and only asks for the gap between its ends.
+pub data Link { from: Size, to: Size, weight: F64 }
+
+pub data Gap {
+  difference: F64,  // The potential at `from` less that at `to`. The flow is the weight times this.
+  resistance: F64,  // The difference that one unit, sent from end to end, would make.
+}
+
+// Returns the gap across each link. Links of positive weight have to join every node to the ground.
+pub fn solve(surpluses: [F64], links: [Link]) -> List<Gap> {
+  require surpluses.size > 0
+
+  plan = Plan.new(surpluses.size, links)
+  var weights = List.filled(plan.later.size, 0.0), pending = List.filled(surpluses.size, 0.0)
+  for node, surplus in surpluses { pending[plan.turns[node]] = surplus }
+  for link in links {
+    if link.from != link.to { weights[plan.slot(link)] += link.weight }
+  }
+
+  ground_turn = surpluses.size - 1
+  for turn in 0..ground_turn { eliminate(plan, turn, edit weights, edit pending) }
+
+  var gaps = List.filled(weights.size, Gap { difference: 0.0, resistance: 0.0 })
+  for turn in reverse 0..ground_turn { restore(plan, turn, weights, pending[turn], edit gaps) }
+
+  links.map(link => {
+    if link.from == link.to { return Gap { difference: 0.0, resistance: 0.0 } }
+    gap = gaps[plan.slot(link)]
+    is_forward = plan.turns[link.from] < plan.turns[link.to]
+    if is_forward { gap } else { Gap { ..gap, difference: -gap.difference } }
+  })
+}
+
+// Replaces a node with direct links between its neighbors, and shares its surplus among them.
+fn eliminate(plan: Plan, turn: Size, edit weights: [F64], edit pending: [F64]) {
+  neighbors = plan.neighbors(turn)
+  own = copy weights[plan.starts[turn]..plan.starts[turn + 1]]
+  total = own.sum()
+
+  // The matrix has a row for each neighbor, and a last one for their surpluses.
+  var matrix = List.filled(own.size * own.size, 0.0)
+  plan.each_pair(turn, (i, j, slot) => matrix[i * own.size + j] = weights[slot])
+  for neighbor in neighbors { matrix.push(pending[neighbor]) }
+  Libm.add_products(edit matrix, own + [pending[turn]], own.map(weight => weight / total))
+
+  plan.each_pair(turn, (i, j, slot) => weights[slot] = matrix[i * own.size + j])
+  for i, neighbor in neighbors { pending[neighbor] = matrix[own.size * own.size + i] }
+}
+
+// Works out the gaps from an eliminated node to its neighbors, from the gaps among those.
+fn restore(plan: Plan, turn: Size, weights: [F64], surplus: F64, edit gaps: [Gap]) {
+  own = weights[plan.starts[turn]..plan.starts[turn + 1]]
+  count = own.size
+  total = own.sum()
+  shares = own.map(weight => weight / total)
+
+  // The first `count` rows hold the differences to each neighbor, and the rest the resistances.
+  var matrix = List.filled(2 * count * count, 0.0)
+  plan.each_pair(turn, (i, j, slot) => {
+    gap = gaps[slot]
+    matrix[j * count + i] = gap.difference
+    matrix[i * count + j] = -gap.difference
+    matrix[(count + i) * count + j] = gap.resistance
+    matrix[(count + j) * count + i] = gap.resistance
+  })
+
+  means = Libm.multiply(matrix, shares)
+  spread = Libm.multiply(means[count..], shares)[0] / 2.0
+  for i in 0..count {
+    gaps[plan.starts[turn] + i] = Gap {
+      difference: surplus / total + means[i],
+      resistance: 1.0 / total + (means[count + i] - spread),
+    }
+  }
+}
+
+// The order of elimination, and a slot for each link that exists at any point in it.
+type Plan {
+  turns: List<Size>,   // When each node is eliminated. The ground's turn is the last.
+  starts: List<Size>,  // Where each turn's slots begin.
+  later: List<Size>,   // For each slot, the later end's turn. These rise within a turn.
+}
+
+// Takes the node with the fewest neighbors each time, which keeps the added links few.
+fn Plan.new(node_count: Size, links: [Link]) -> Plan {
+  var neighbors = sorted_neighbors(node_count, links), order = List<Size>()
+  var is_done = List.filled(node_count, false), queue = Heap<(Int, Size)>()
+  for node in 1..node_count { queue.push((neighbors[node].size, node), (a, b) => a < b) }
+  while queue.pop((a, b) => a < b) is some((count, node)) {
+    if is_done[node] or count != neighbors[node].size { continue }
+    is_done[node] = true
+    order.push(node)
+    around = copy neighbors[node]
+    for other in around {
+      if other == 0 { continue }
+      neighbors[other] = union_without(neighbors[other], around, node, other)
+      queue.push((neighbors[other].size, other), (a, b) => a < b)
+    }
+  }
+
+  var turns: List<Size> = List.filled(node_count, Size(order.size))
+  for turn, node in order { turns[node] = turn }
+
+  var starts: List<Size> = [0], later = List<Size>()
+  for node in order {
+    later.append(neighbors[node].map(other => turns[other]).sorted())
+    starts.push(later.size)
+  }
+
+  Plan { turns, starts, later }
+}
+
+fn sorted_neighbors(node_count: Size, links: [Link]) -> List<List<Size>> {
+  var neighbors = List.filled(node_count, List<Size>())
+  for link in links {
+    if link.from == link.to { continue }
+    neighbors[link.from].push(link.to)
+    neighbors[link.to].push(link.from)
+  }
+
+  for edit list in neighbors {
+    list.sort()
+    list.dedup()
+  }
+
+  neighbors
+}
+
+// Merges two sorted lists of nodes, and leaves two nodes out.
+fn union_without(left: [Size], right: [Size], first: Size, second: Size) -> List<Size> {
+  var merged = List<Size>(), i = 0, j = 0
+  merged.reserve(left.size + right.size)
+  while i < left.size or j < right.size {
+    is_left = j == right.size or (i < left.size and left[i] <= right[j])
+    node = if is_left { left[i] } else { right[j] }
+    if j < right.size and right[j] == node { j += 1 }
+    if is_left { i += 1 }
+    if node != first and node != second { merged.push(node) }
+  }
+
+  merged
+}
+
+fn Plan.neighbors(self, turn: Size) -> [Size] { @later[@starts[turn]..@starts[turn + 1]] }
+
+fn Plan.slot(self, link: Link) -> Int {
+  first = min(@turns[link.from], @turns[link.to])
+  second = max(@turns[link.from], @turns[link.to])
+  @starts[first] + @neighbors(first).partition_point(turn => turn < second)
+}
+
+// Visits each pair i < j of a turn's neighbors, with the slot of the link between them.
+fn Plan.each_pair(self, turn: Size, visit: fn(Int, Int, Int)) {
+  neighbors = @neighbors(turn)
+  for i in 0..neighbors.size - 1 {
+    var slot: Int = @starts[neighbors[i]]
+    for j in i + 1..neighbors.size {
+      while @later[slot] != neighbors[j] { slot += 1 }
+      visit(i, j, slot)
+    }
+  }
+}
