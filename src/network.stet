@@ -1,0 +1,43 @@
+// The cellar as the arithmetic sees it. Each node is a balance, where what comes in has to equal
+// what goes out, and each quantity is some wine that passes from one node to another.
+
+pub type Liters = Decimal(3)
+
+// Where wine comes from and goes to. It's the one node that needn't balance.
+pub const outside: Size = 0
+
+pub data Measurement {
+  liters: Liters,
+  uncertainty: Liters,  // One standard deviation.
+  source: Text = "",    // Where the cellar manager can find it.
+} where uncertainty > 0
+
+// A level in a vat, one end of a transfer, or a loss. Two gauges may measure the same level.
+pub data Quantity {
+  from: Size,
+  to: Size,
+  measurements: List<Measurement> = [],
+  is_loss: Bool = false,
+  name: Text = "",
+}
+
+// Every node but the outside has one loss, with one measurement, which leads to the outside. So any
+// levels and transfers can be balanced, if at a price.
+pub data Network { node_count: Size, quantities: List<Quantity> }
+
+pub data MeasurementId { quantity: Size, index: Size }
+
+pub fn to_float(liters: Liters) -> F64 { F64(liters.units) / 1000.0 }
+
+pub fn Measurement.variance(self) -> F64 { to_float(@uncertainty).powi(2) }
+
+// What each node takes in, less what it gives out.
+pub fn Network.surpluses(self, volumes: [F64]) -> List<F64> {
+  var surpluses = List.filled(@node_count, 0.0)
+  for index, quantity in @quantities {
+    surpluses[quantity.from] -= volumes[index]
+    surpluses[quantity.to] += volumes[index]
+  }
+
+  surpluses
+}
