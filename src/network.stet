@@ -29,8 +29,6 @@ pub data MeasurementId { quantity: Size, index: Size }
 
 pub fn to_float(liters: Liters) -> F64 { F64(liters.units) / 1000.0 }
 
-pub fn Measurement.variance(self) -> F64 { to_float(@uncertainty).powi(2) }
-
 // What each node takes in, less what it gives out.
 pub fn Network.surpluses(self, volumes: [F64]) -> List<F64> {
   var surpluses = List.filled(@node_count, 0.0)
