@@ -9,6 +9,8 @@ pub data Fit {
   is_determined: List<Bool>,
   // For each measurement that other records say something about.
   checks: Map<MeasurementId, Check>,
+  // Each quantity that's held at zero, with the volume that it would have if it alone were freed.
+  held: Map<Size, F64>,
 }
 
 // How a measurement compares with all the other records.
@@ -23,10 +25,56 @@ data Trusted { id: MeasurementId, liters: F64, variance: F64 }
 // What a quantity's trusted measurements say together.
 data Mean { liters: F64, variance: F64 }
 
-// The measurements that are set aside have no say.
-pub fn fit(network: Network, set_aside: Set<MeasurementId>) -> Fit {
-  trusted = List.filled_by(network.quantities.size, index => trusted_of(network, index, set_aside))
-  means = trusted.map(measurements => weighted_mean(measurements))
+// In liters. This is far above the arithmetic's errors, and far below what rounding can hide.
+const tolerance = 1e-5
+
+// Like `fit`, but no determined level or transfer is negative, as an empty vat's easily could be.
+//
+// This is Júdice and Pires's block pivoting. It holds or frees every misplaced quantity at once for
+// as long as that makes progress, and otherwise only the last, which can't go round in circles.
+pub fn fit_nonnegative(network: Network, set_aside: Set<MeasurementId>) -> Fit {
+  var held = Set<Size>(), fewest = Int.max_value(), rounds_without_progress = 0
+  loop {
+    fitted = fit(network, set_aside, held)
+    misplaced = find_misplaced(network, fitted)
+    if misplaced.is_empty() { return fitted }
+
+    rounds_without_progress = if misplaced.size < fewest { 0 } else { rounds_without_progress + 1 }
+    fewest = min(fewest, misplaced.size)
+    for quantity in if rounds_without_progress <= 3 {
+      misplaced[..]
+    } else {
+      misplaced.last_items(1)
+    } {
+      if held.has(quantity) { held.swap_remove(quantity) } else { held.add(quantity) }
+    }
+  }
+}
+
+// The quantities that are negative, and those that are held at zero for no reason.
+fn find_misplaced(network: Network, fitted: Fit) -> List<Size> {
+  var misplaced = List<Size>()
+  for index, quantity in network.quantities {
+    if quantity.is_loss or not fitted.is_determined[index] { continue }
+    wants_to_rise = fitted.held.get(index) is some(if_freed) and if_freed > tolerance
+    if wants_to_rise or fitted.volumes[index] < -tolerance { misplaced.push(index) }
+  }
+
+  misplaced
+}
+
+// The measurements that are set aside have no say, and the quantities that are held are zero.
+pub fn fit(network: Network, set_aside: Set<MeasurementId>, held: Set<Size> = Set()) -> Fit {
+  count = network.quantities.size
+  trusted = List.filled_by(count, index => trusted_of(network, index, set_aside))
+  means = List.filled_by(count, index => {
+    if held.has(index) {
+      Mean { liters: 0.0, variance: 0.0 }
+    } else {
+      weighted_mean(trusted[index])
+    }
+  })
+
   forest = Forest.new(network, means.map(mean => mean is none))
 
   var volumes = means.map(mean => mean?.liters else 0.0)
@@ -37,8 +85,13 @@ pub fn fit(network: Network, set_aside: Set<MeasurementId>) -> Fit {
     links.push(Link { from: forest.groups[quantity.from], to: forest.groups[quantity.to], weight })
   }
 
-  var checks = Map<MeasurementId, Check>()
+  var checks = Map<MeasurementId, Check>(), if_freed = Map<Size, F64>()
   for quantity, gap in laplacian.solve(surpluses, links) {
+    if held.has(quantity) {
+      if_freed[quantity] = volume_if_freed(weighted_mean(trusted[quantity]), gap)
+      continue
+    }
+
     mean = means[quantity] else continue
     volumes[quantity] += mean.variance * gap.difference
     for own in trusted[quantity] {
@@ -49,7 +102,16 @@ pub fn fit(network: Network, set_aside: Set<MeasurementId>) -> Fit {
   }
 
   forest.fill(network, edit volumes)
-  Fit { volumes, is_determined: forest.is_determined, checks }
+  Fit { volumes, is_determined: forest.is_determined, checks, held: if_freed }
+}
+
+fn volume_if_freed(measured: Mean?, gap: Gap) -> F64 {
+  if measured is some(mean) {
+    return (mean.liters + mean.variance * gap.difference) / (1.0 + mean.variance * gap.resistance)
+  }
+
+  // With no resistance, its ends are in one group, and any volume fits as well as any other.
+  if gap.resistance == 0.0 { 0.0 } else { gap.difference / gap.resistance }
 }
 
 fn trusted_of(network: Network, quantity: Size, set_aside: Set<MeasurementId>) -> List<Trusted> {

@@ -100,3 +100,24 @@ test "a check says what would happen if its measurement were set aside" (seed: u
     }
   }
 }
+
+test "a vat that reads empty isn't corrected to less than nothing" {
+  var cellar = one_vat(1000, 0)
+  cellar.quantities.push(measured(1, 0, 1020, 10))
+  expect fit(cellar, Set()).volumes[1] < -10.0
+  expect are_near(fit_nonnegative(cellar, Set()).volumes, [1020.0, 0.0, 5.0, 1015.0])
+}
+
+test "no balanced volumes without a negative one are closer" (seed: u64, aside: u8) {
+  cellar = random_network(seed)
+  set_aside = Set.of([id(Size(aside) % 16)])
+  fitted = fit_nonnegative(cellar, set_aside)
+  expect is_balanced(cellar, fitted.volumes)
+  expect fitted.is_determined == fit(cellar, set_aside).is_determined
+  for index, volume in fitted.volumes {
+    rise = slope(cellar, set_aside, fitted.volumes, index)
+    is_bounded = fitted.is_determined[index] and not cellar.quantities[index].is_loss
+    expect volume > -1e-4 or not is_bounded
+    expect rise.abs() < 1e-6 or (is_bounded and volume == 0.0 and rise > -1e-4)
+  }
+}
