@@ -1,0 +1,81 @@
+import ./network { Liters, Measurement, Quantity }
+import ./samples { id, loss, measured, one_vat, random_network }
+
+fn named(cellar: Network) -> List<List<MeasurementId>> {
+  investigate(cellar).groups.map(group => group.map(suspect => suspect.id))
+}
+
+// A vat that's read once a day, and shouldn't lose anything. The readings are the first quantities.
+fn daily(readings: [Liters], uncertainty: Liters = 5) -> Network {
+  count = readings.size
+  levels =
+    List.filled_by(count, day => measured(day, Size((day + 1) % count), readings[day], uncertainty))
+  losses = List.filled_by(Size(count - 1), day => loss(Size(day + 1), 0, 1))
+  Network { node_count: count, quantities: levels + losses }
+}
+
+// Three checks share the 1%, which takes a score of 2.935. The gap's deviation is 30 liters.
+test "a disagreement is a suspect only when chance doesn't explain it" {
+  expect named(one_vat(1000, 902)).is_empty()
+  expect named(one_vat(1000, 901.9)).size == 1
+}
+
+test "a vat with two readings can't tell them from its loss, and keeps its readings" {
+  findings = investigate(one_vat(1000, 870))
+  expect named(one_vat(1000, 870)) == [[id(2), id(0), id(1)]]
+  expect findings.fitted.volumes == [1000.0, 870.0, 130.0]
+  expect findings.groups[0].all(suspect => suspect.chance.is_near(6.334248e-5, 1e-11))
+}
+
+test "a tie is seen however large the scores are" {
+  expect named(daily([99_999_999.9, 0.7], 0.003)) == [[id(2), id(0), id(1)]]
+}
+
+test "a misread gauge is named alone, and doesn't move its neighbors" {
+  cellar = daily([1000, 1000, 1300, 1000, 1000])
+  expect named(cellar) == [[id(2)]]
+  expect investigate(cellar).fitted.volumes[..5].all(volume => volume.is_near(1000.0, 1e-9))
+}
+
+test "a leak is told from a misread gauge" {
+  expect named(daily([1000, 1000, 1000, 700, 700, 700])) == [[id(8)]]
+}
+
+test "a suspect that fits nearly as well is named too" {
+  var cellar = daily([1000, 1000, 700, 700])
+  cellar.quantities[3].measurements[0].uncertainty = 200
+  expect named(cellar) == [[id(5), id(2)]]
+}
+
+test "two faults are two groups, the worse one first" {
+  expect named(daily([1000, 1000, 1100, 1000, 1000, 500, 1000, 1000])) == [[id(5)], [id(2)]]
+}
+
+test "of two gauges that nothing else checks, the less accurate is set aside" {
+  var cellar = one_vat(1000, 0)
+  cellar.quantities[0].measurements.push(Measurement { liters: 1500, uncertainty: 30 })
+  cellar.quantities[1].measurements.clear()
+  expect named(cellar) == [[id(0, 1), id(0, 0)]]
+}
+
+test "a vat that gave more than it held has suspects, though it wasn't read afterward" {
+  quantities: List<Quantity> = [
+    measured(0, 1, 1000, 5),
+    measured(1, 0, 1500, 5),
+    loss(1, 0, 1),
+    Quantity { from: 1, to: 0 },
+  ]
+  expect named(Network { node_count: 2, quantities }) == [[id(2), id(0), id(1)]]
+}
+
+test "a group has just those that would clear its first, by a fit without each" (seed: u64) {
+  cellar = random_network(seed)
+  plain = fit(cellar, Set())
+  if not has_suspect(plain) { return }
+  group = named(cellar)[0]
+  for other, each in plain.checks {
+    expect each.score <= (plain.checks.get(group[0])?.score else 0.0) + 1e-6
+    left = fit(cellar, Set.of([other])).checks.get(group[0])?.score else 0.0
+    expect group.has(other) == (left <= 2.576)
+  }
+}
