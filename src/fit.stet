@@ -26,7 +26,7 @@ data Trusted { id: MeasurementId, liters: F64, variance: F64 }
 data Mean { liters: F64, variance: F64 }
 
 // In liters. This is far above the arithmetic's errors, and far below what rounding can hide.
-const tolerance = 1e-5
+pub const tolerance = 1e-5
 
 // Like `fit`, but no determined level or transfer is negative, as an empty vat's easily could be.
 //
