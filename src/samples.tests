@@ -1,7 +1,8 @@
-// Networks for the other tests.
+// Networks and files for the other tests.
 
 import random
 import ./network { Liters, Measurement, MeasurementId, Network, Quantity }
+import ./records { Files }
 
 pub fn measured(from: Size, to: Size, liters: Liters, uncertainty: Liters) -> Quantity {
   Quantity { from, to, measurements: [Measurement { liters, uncertainty }] }
@@ -44,3 +45,28 @@ pub fn random_network(seed: u64) -> Network {
 }
 
 fn random_uncertainty(edit rng: random.Rng) -> Liters { Liters.units(rng.between(500, 50_000)) }
+
+// Adds the headers to some rows. In them, "@3" is short for 3 October, at midnight.
+pub fn files(
+  readings: Str,
+  transfers: Str = "",
+  losses: Str = "",
+  instruments: Str = "G,10,\nH,10,\nM,5,",
+) -> Files {
+  transfer_columns = "transfer,time,from,to,sent,sent_by,received,received_by,loss,loss_uncertainty"
+  Files {
+    instruments: "instrument,liters,percent\n{instruments}",
+    readings: "vat,time,liters,instrument\n{with_dates(readings)}",
+    transfers: "{transfer_columns}\n{with_dates(transfers)}",
+    losses: "vat,from,to,liters,uncertainty\n{with_dates(losses)}",
+  }
+}
+
+pub fn with_dates(text: Str) -> Text {
+  var expanded = copy text
+  for day in 1..=9 {
+    expanded = expanded.replace("@{day}", "2026-10-0{day} 00:00")
+  }
+
+  expanded
+}
