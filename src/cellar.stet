@@ -1,0 +1,200 @@
+// Turns the records into a network. There's a balance for each vat from one reading to the next,
+// and one for each transfer, whose line may lose some wine too.
+
+import ./network { Liters, Measurement, Network, Quantity, outside, to_float }
+import ./records { Loss, Records, Transfer, least_uncertainty }
+import ./sheet { time_text }
+
+pub type Kind = vat | transfer
+
+// What a balance is of. A vat's `from` is none before its first reading, and `to` after its last.
+pub data Scope { kind: Kind, name: Text, from: Moment?, to: Moment? }
+
+// The quantities in one balance. A transfer's line holds nothing, so it has no levels.
+pub data Account {
+  scope: Scope,
+  opening: Size? = none,
+  inflows: List<Size> = [],
+  outflows: List<Size> = [],
+  loss: Size,
+  closing: Size? = none,
+}
+
+// Account n is node n + 1 of the network.
+pub type Cellar {
+  pub readonly quantities: List<Quantity> = [],
+  pub readonly accounts: List<Account> = [],
+  timelines: Map<Text, Timeline> = Map(),
+}
+
+// A vat's accounts are in a row. These are the times at which they end, where there is one.
+data Timeline { first_account: Size, ends: List<Moment> }
+
+// When anything happens to a vat, apart from its readings.
+data Activity { times: List<Moment> = [], losses: List<Loss> = [] }
+
+pub fn Cellar.new(records: Records) -> Cellar {
+  var activities = Map<Text, Activity>(), cellar = Cellar {}
+  for transfer in records.transfers {
+    for end in [transfer.sent, transfer.received] {
+      activities.get_or_insert(end.vat else continue, Activity {}).times.push(transfer.time)
+    }
+  }
+
+  for loss in records.losses {
+    edit activity = activities.get_or_insert(loss.vat, Activity {})
+    activity.times.extend([loss.from, loss.to])
+    activity.losses.push(loss)
+  }
+
+  for vat, levels in records.readings {
+    cellar.add_vat(vat, levels, activities.get_or_insert(vat, Activity {}))
+  }
+
+  for transfer in records.transfers { cellar.add_transfer(transfer) }
+  cellar
+}
+
+pub fn Cellar.network(self) -> Network {
+  Network { node_count: @accounts.size + 1, quantities: @quantities }
+}
+
+pub fn Scope.start_text(self) -> Text {
+  if @from is some(from) { time_text(from) } else { "the start" }
+}
+
+pub fn Scope.end_text(self) -> Text {
+  if @to is some(to) { time_text(to) } else { "the end" }
+}
+
+pub fn Scope.title(self) -> Text {
+  match @kind {
+    :vat => "{@name} from {@start_text()} to {@end_text()}"
+    :transfer => "transfer {@name}"
+  }
+}
+
+fn Cellar.add(edit self, take quantity: Quantity) -> Size {
+  @quantities.push(quantity)
+  @quantities.size - 1
+}
+
+fn Cellar.add_vat(edit self, vat: Str, levels: Map<Moment, List<Measurement>>, activity: Activity) {
+  // What happens before the first reading or after the last gets a balance with an unread level.
+  times = levels.keys().sorted()
+  var bounds: List<Moment?> = times.map(time => some(time))
+  if activity.times.any(time => time < times[0]) { bounds.insert(0, none) }
+  if activity.times.any(time => time > times[times.size - 1]) { bounds.push(none) }
+
+  first_account = @accounts.size
+  var opening: Size = 0
+  for index, bound in bounds {
+    is_last = index == bounds.size - 1
+    when = if bound is some(time) {
+      time_text(time)
+    } else if is_last {
+      "the end"
+    } else {
+      "the start"
+    }
+
+    level = @add(Quantity {
+      from: if index == 0 { outside } else { first_account + index },
+      to: if is_last { outside } else { first_account + index + 1 },
+      measurements: if bound is some(time) {
+        levels.get(time) else panic("it's a key")
+      } else {
+        []
+      },
+      name: "{vat} at {when}",
+    })
+
+    if index > 0 {
+      scope = Scope { kind: :vat, name: vat, from: bounds[index - 1], to: bound }
+      loss = @add_loss(scope, expected_loss(activity.losses, scope))
+      @accounts.push(Account { scope, opening, loss, closing: level })
+    }
+
+    opening = level
+  }
+
+  ends = @accounts[first_account..].filter_map(account => account.scope.to)
+  @timelines[vat] = Timeline { first_account, ends }
+}
+
+fn Cellar.add_transfer(edit self, transfer: Transfer) {
+  line: Size = @accounts.size + 1
+  from = @node_at(transfer.sent.vat, transfer.time)
+  to = @node_at(transfer.received.vat, transfer.time)
+  sent = @add(Quantity {
+    from,
+    to: line,
+    measurements: if transfer.sent.measurement is some(metered) { [metered] } else { [] },
+    name: "{transfer.name} leaving {transfer.sent.vat else "outside"}",
+  })
+
+  received = @add(Quantity {
+    from: line,
+    to,
+    measurements: if transfer.received.measurement is some(metered) { [metered] } else { [] },
+    name: "{transfer.name} reaching {transfer.received.vat else "outside"}",
+  })
+
+  if from != outside { @accounts[from - 1].outflows.push(sent) }
+  if to != outside { @accounts[to - 1].inflows.push(received) }
+
+  scope = Scope { kind: :transfer, name: transfer.name, from: transfer.time, to: transfer.time }
+  loss = @add_loss(scope, transfer.loss)
+  @accounts.push(Account { scope, inflows: [sent], outflows: [received], loss })
+}
+
+fn Cellar.node_at(self, vat: Text?, time: Moment) -> Size {
+  timeline = @timelines.get(vat else return outside) else panic("the vat has readings")
+  timeline.first_account + timeline.ends.partition_point(end => end < time) + 1
+}
+
+// Adds the loss of the next account. Where none is expected there's still a figure of 0, so that a
+// leak can be a suspect, and isn't blamed on the gauges.
+fn Cellar.add_loss(edit self, scope: Scope, expected: Measurement?) -> Size {
+  nothing = Measurement { liters: 0, uncertainty: least_uncertainty, source: "none expected" }
+  @add(Quantity {
+    from: @accounts.size + 1,
+    to: outside,
+    measurements: [expected else nothing],
+    is_loss: true,
+    name: "loss in {scope.title()}",
+  })
+}
+
+// Adds up the parts of a vat's losses that fall in one balance. A loss's variance is shared out as
+// its liters are, so that its parts together have the stated uncertainty.
+fn expected_loss(losses: [Loss], scope: Scope) -> Measurement? {
+  var liters: Liters = 0, variance = 0.0, sources = List<Text>()
+  for loss in losses {
+    whole = seconds_done(loss, loss.to)
+    before = if scope.from is some(from) { seconds_done(loss, from) } else { 0 }
+    after = seconds_done(loss, scope.to else loss.to)
+    if after == before { continue }
+    liters += share(loss.expected.liters, after, whole) - share(loss.expected.liters, before, whole)
+    variance += to_float(loss.expected.uncertainty).powi(2) * F64(after - before) / F64(whole)
+    sources.push(loss.expected.source)
+  }
+
+  if sources.is_empty() { return none }
+  uncertainty = Liters.from_float(variance.sqrt(), :half_up) else panic("it's in range")
+  Measurement {
+    liters,
+    uncertainty: max(uncertainty, least_uncertainty),
+    source: sources.join(" + "),
+  }
+}
+
+// How long a loss has gone on by some time. One that happens at once counts as taking a second.
+fn seconds_done(loss: Loss, time: Moment) -> Int {
+  if time >= loss.to { return max((loss.to - loss.from).seconds(), 1) }
+  if time <= loss.from { 0 } else { (time - loss.from).seconds() }
+}
+
+fn share(liters: Liters, part: Int, whole: Int) -> Liters {
+  liters.mul_div(part, whole, :half_up) else panic("a share is no more than the whole")
+}
