@@ -1,0 +1,111 @@
+// Takes a cellar through the fit, the search for suspects and the rounding, to what's published.
+
+import ./cellar { Account, Cellar, Scope }
+import ./ledger { Balance, Entry, Figure, Permit, balance_of, figure_of }
+import ./network { MeasurementId }
+import ./rounding { round_balanced }
+import ./suspects { Findings, Suspect, investigate }
+
+pub data Reconciliation {
+  figures: List<Figure>,  // One for each of the cellar's quantities.
+  balances: List<Published>,
+  withheld: List<Scope>,  // The balances that have an undetermined quantity.
+  groups: List<List<Suspect>>,
+  standings: Map<MeasurementId, Standing>,
+}
+
+// A balance is in doubt if it has a suspect measurement or a flagged correction.
+pub data Published { balance: Balance, is_in_doubt: Bool }
+
+pub table Standing | note: Str {
+  checked          | ""
+  unchecked        | "unchecked"  // Nothing else bears on it, so an error in it wouldn't show.
+  held_at_zero     | "held at zero"
+  suspect          | "suspect"
+  set_aside        | "suspect, set aside"
+}
+
+pub fn reconcile(cellar: Cellar, permit: Permit) -> Reconciliation {
+  // Every measurement is published, as it was read.
+  claim result.figures.size == cellar.quantities.size
+  claim every at, figure in result.figures {
+    measurements = cellar.quantities[at].measurements
+    figure.entries.size == measurements.size
+      and every index, entry in figure.entries { entry.original == measurements[index] }
+  }
+
+  network = cellar.network()
+  findings = investigate(network)
+  whole = round_balanced(network, findings.fitted.volumes)
+  volumes: List<Int?> = List.filled_by(whole.size, at => {
+    if findings.fitted.is_determined[at] { whole[at] } else { none }
+  })
+
+  figures = List.filled_by(
+    cellar.quantities.size,
+    at => figure_of(cellar.quantities[at], volumes[at], permit),
+  )
+
+  var is_in_doubt = figures.map(figure => figure.entries.any(entry => entry.is_flagged))
+  for group in findings.groups {
+    for suspect in group { is_in_doubt[suspect.id.quantity] = true }
+  }
+
+  var balances = List<Published>(), withheld = List<Scope>()
+  for account in cellar.accounts {
+    expected_loss = cellar.quantities[account.loss].measurements[0]
+    if balance_of(account, volumes, expected_loss, permit) is some(balance) {
+      balances.push(Published { balance, is_in_doubt: terms(account).any(at => is_in_doubt[at]) })
+    } else {
+      withheld.push(account.scope)
+    }
+  }
+
+  standings = find_standings(cellar, findings)
+  Reconciliation { figures, balances, withheld, groups: findings.groups, standings }
+}
+
+fn terms(account: Account) -> List<Size> {
+  levels = [account.opening, account.closing].filter_map(level => level)
+  levels + account.inflows + account.outflows + [account.loss]
+}
+
+fn find_standings(cellar: Cellar, findings: Findings) -> Map<MeasurementId, Standing> {
+  var standings = Map<MeasurementId, Standing>()
+  for quantity in 0..cellar.quantities.size {
+    for index in 0..cellar.quantities[quantity].measurements.size {
+      id = MeasurementId { quantity, index }
+      standings[id] = if findings.fitted.held.has(quantity) {
+        :held_at_zero
+      } else if findings.fitted.checks.has(id) {
+        :checked
+      } else {
+        :unchecked
+      }
+    }
+  }
+
+  // One group's rival may be set aside in a later group, but never the other way round.
+  for group in findings.groups {
+    for suspect in group[1..] { standings[suspect.id] = :suspect }
+    standings[group[0].id] = :set_aside
+  }
+
+  standings
+}
+
+pub fn Reconciliation.entry(self, id: MeasurementId) -> read Entry {
+  @figures[id.quantity].entries[id.index]
+}
+
+pub fn Reconciliation.standing(self, id: MeasurementId) -> Standing {
+  @standings.get(id) else panic("every measurement has a standing")
+}
+
+pub fn Reconciliation.flagged_count(self) -> Int {
+  @figures.sum(figure => figure.entries.count(entry => entry.is_flagged))
+}
+
+pub fn Reconciliation.needs_attention(self) -> Bool {
+  not @groups.is_empty() or @flagged_count() > 0
+}
