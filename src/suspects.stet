@@ -13,6 +13,10 @@ pub data Suspect {
   chance: F64,   // How often a sound measurement would be that far off.
 }
 
+pub fn Suspect.implied_liters(self) -> Int {
+  @implied.round().to_int() else panic("a volume is a finite number")
+}
+
 pub data Findings {
   // Each group is one disagreement, and any one of its suspects would explain it. The first of them
   // was set aside.

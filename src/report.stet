@@ -1,0 +1,182 @@
+// The report for the cellar manager. What needs attention comes first.
+
+import unicode { Align }
+import ./ledger { Entry, Figure }
+import ./network { Liters, MeasurementId }
+import ./reconcile { Published, Reconciliation }
+import ./suspects { Suspect }
+
+pub fn text_report(outcome: Reconciliation) -> Text {
+  sections: List<Text> = [
+    summary(outcome),
+    suspect_groups(outcome),
+    flagged_corrections(outcome),
+    section("Quantities that the records can't determine", undetermined(outcome)
+      .map(name => [name])),
+    section("Balances that are withheld for that reason", outcome.withheld.map(scope => [
+      scope.title(),
+    ])),
+    vat_balances(outcome),
+    transfer_balances(outcome),
+    all_volumes(outcome),
+  ]
+  sections.filter(text => not text.is_empty()).join("\n")
+}
+
+fn undetermined(outcome: Reconciliation) -> List<Text> {
+  outcome.figures.filter(figure => figure.volume is none).map(figure => figure.name)
+}
+
+fn summary(outcome: Reconciliation) -> Text {
+  counts: List<Text> = [
+    outcome.balances.size.with_noun("closed balance", "closed balances"),
+    outcome.groups.size.with_noun("disagreement", "disagreements"),
+    outcome.flagged_count().with_noun("flagged correction", "flagged corrections"),
+    undetermined(outcome).size.with_noun("undetermined quantity", "undetermined quantities"),
+  ]
+  "{counts.join(", ")}.\nAll volumes are in liters.\n"
+}
+
+fn suspect_groups(outcome: Reconciliation) -> Text {
+  var sections = List<Text>()
+  for index, group in outcome.groups {
+    verdict = if group.size == 1 {
+      "this is most likely wrong"
+    } else {
+      "the records can't tell which of these is wrong"
+    }
+
+    rows = group.map(suspect => suspect_row(outcome, suspect))
+    sections.push(
+      section(
+        "Disagreement {index + 1}: {verdict}",
+        rows,
+        "quantity|>recorded|>the rest imply|by chance|source",
+      )
+    )
+  }
+
+  sections.join("\n")
+}
+
+fn suspect_row(outcome: Reconciliation, suspect: Suspect) -> List<Text> {
+  original = outcome.entry(suspect.id).original
+  [
+    outcome.figures[suspect.id.quantity].name,
+    exact(original.liters),
+    "{suspect.implied_liters()}",
+    odds(suspect.chance),
+    original.source,
+  ]
+}
+
+fn odds(chance: F64) -> Text {
+  if chance < 1e-6 { "under 1 in a million" } else { "1 in {(1.0 / chance).to_fixed(0)}" }
+}
+
+fn flagged_corrections(outcome: Reconciliation) -> Text {
+  rows = outcome.figures.flat_map(figure => {
+    figure.entries.filter(entry => entry.is_flagged).map(entry => flagged_row(figure, entry))
+  })
+
+  section(
+    "Corrections beyond the permitted uncertainty",
+    rows,
+    "quantity|>recorded|>correction|>permitted|source",
+  )
+}
+
+fn flagged_row(figure: Figure, entry: Entry) -> List<Text> {
+  [
+    figure.name,
+    exact(entry.original.liters),
+    correction(entry),
+    exact(entry.permitted),
+    entry.original.source,
+  ]
+}
+
+fn vat_balances(outcome: Reconciliation) -> Text {
+  rows = outcome.balances.filter(each => each.balance.scope.kind == :vat).map(each => {
+    balance = each.balance
+    scope = balance.scope
+    liters = [
+      balance.opening,
+      balance.inflow,
+      balance.outflow,
+      balance.loss,
+      balance.unexplained,
+      balance.closing,
+    ]
+    balance_row([scope.name, scope.start_text(), scope.end_text()], liters, each)
+  })
+
+  section("Vat balances", rows, "vat|from|to|>opening|>in|>out|>loss|>unexplained|>closing")
+}
+
+fn transfer_balances(outcome: Reconciliation) -> Text {
+  rows = outcome.balances.filter(each => each.balance.scope.kind == :transfer).map(each => {
+    balance = each.balance
+    liters = [balance.inflow, balance.loss, balance.unexplained, balance.outflow]
+    balance_row([balance.scope.name, balance.scope.start_text()], liters, each)
+  })
+
+  section("Transfers", rows, "transfer|time|>sent|>loss|>unexplained|>received")
+}
+
+fn balance_row(take labels: List<Text>, liters: [Int], published: Published) -> List<Text> {
+  labels.append(liters.map(volume => "{volume}"))
+  if published.is_in_doubt { labels.push("in doubt") }
+  labels
+}
+
+fn all_volumes(outcome: Reconciliation) -> Text {
+  var rows = List<List<Text>>()
+  for quantity, figure in outcome.figures {
+    volume = if figure.volume is some(liters) { "{liters}" } else { "?" }
+    if figure.entries.is_empty() { rows.push([figure.name, "", "", volume, "", "not measured"]) }
+    for index, entry in figure.entries {
+      notes = [
+        if entry.is_flagged { "FLAGGED" } else { "" },
+        outcome.standing(MeasurementId { quantity, index }).note,
+      ]
+      rows.push([
+        figure.name,
+        exact(entry.original.liters),
+        exact(entry.original.uncertainty),
+        volume,
+        correction(entry),
+        entry.original.source,
+        notes.filter(note => not note.is_empty()).join(", "),
+      ])
+    }
+  }
+
+  section(
+    "Readings and reconciled volumes",
+    rows,
+    "quantity|>recorded|>±|>reconciled|>correction|source",
+  )
+}
+
+fn exact(liters: Liters) -> Text { liters.text().without_trailing_zeros() }
+
+fn correction(entry: Entry) -> Text {
+  liters = entry.correction else return "?"
+  if liters > 0 { "+{exact(liters)}" } else { exact(liters) }
+}
+
+// A titled table, or nothing if it has no rows. A heading that begins with > is aligned right.
+fn section(title: Str, rows: [List<Text>], headings: Str = "") -> Text {
+  if rows.is_empty() { return "" }
+  columns = headings.split('|').list()
+  alignments: List<Align> = columns.map(name => if name.starts_with(">") { :right } else { :left })
+  var lines = copy rows
+  if not headings.is_empty() {
+    lines.insert(0, columns.map(name => "{name.trim_prefix(">")}"))
+  }
+
+  var text = "{title}\n"
+  for line in unicode.format_table(lines, alignments).lines() { text.add("  {line.trim_end()}\n") }
+  text
+}
