@@ -4,6 +4,7 @@ import cli
 import io
 import system
 import ./cellar { Cellar }
+import ./export { json_report }
 import ./ledger { Permit }
 import ./reconcile { reconcile }
 import ./records { Files, read_records }
@@ -15,6 +16,7 @@ import ./report { text_report }
 data Options {
   folder: cli.File,
   permit: Permit = 3,  // flag a correction of more than N times its uncertainty
+  json: Bool,          // print JSON in place of the report
 }
 
 Options is cli.Cli { folder as "FOLDER", permit as "--permit N" }
@@ -37,7 +39,8 @@ fn main() -> u8 {
   files = read_files(options.folder.path()) catch e { return report_error(2, "{e}") }
   records = read_records(files) catch e { return report_error(2, "{e.place}: {e.problem}") }
   outcome = reconcile(Cellar.new(records), options.permit)
-  io.with_stdout(print => print(text_report(outcome))) catch e {
+  output = if options.json { json_report(outcome) } else { text_report(outcome) }
+  io.with_stdout(print => print(output)) catch e {
     return report_error(3, "the output is incomplete: {e}")
   }
 

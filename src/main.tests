@@ -1,4 +1,5 @@
 // These tests run the real main on a simulated machine.
+import json
 import server/scenarios { CommandResult, run_command, write_file }
 import ./samples { files }
 
@@ -22,6 +23,23 @@ fn write_records(input: Files) {
 test "the example has suspects, so it exits with 1" with scenarios {
   with_example(() => {
     expect run_command("in") == CommandResult { exit_code: 1, stdout: example_report }
+  })
+}
+
+test "the JSON has the example's findings" with scenarios {
+  with_example(() => {
+    run = run_command("in --json")
+    expect run.exit_code == 1
+    document = json.parse(run.stdout)
+    expect document.at("disagreements").item(0).item(0).at("implied").int() == 4000
+    expect document.at("disagreements").item(1).item(2).at("quantity").text()
+      == "V3 at 2026-10-08 08:00"
+    expect document.at("balances").item(2).at("unexplained").int() == 296
+    expect document.at("withheld").item(0).at("to").json() == "null"
+    expect document.at("quantities").item(10).at("reconciled").json() == "null"
+    meter = document.at("quantities").item(12).at("measurements").item(0)
+    expect meter.at("recorded").json() == "4400.000" and meter.at("correction").json() == "-400.000"
+    expect meter.at("flagged").bool() and meter.at("standing").text() == "set_aside"
   })
 }
 

@@ -1,0 +1,113 @@
+// The reconciliation as JSON, for other programs. It has all that the text report has.
+
+import json { Json }
+import ./cellar { Kind, Scope }
+import ./ledger { Entry }
+import ./network { Liters, MeasurementId }
+import ./reconcile { Published, Reconciliation, Standing }
+import ./sheet { time_text }
+import ./suspects { Suspect }
+
+data Document {
+  disagreements: List<List<SuspectJson>>,
+  balances: List<BalanceJson>,
+  withheld: List<ScopeJson>,
+  quantities: List<QuantityJson>,
+}
+
+data SuspectJson { quantity: Text, source: Text, recorded: Liters, implied: Int, chance: F64 }
+data ScopeJson { kind: Kind, name: Text, from: Text?, to: Text? }
+
+data BalanceJson {
+  of: ScopeJson,
+  opening: Int,
+  inflow: Int,
+  outflow: Int,
+  loss: Int,
+  unexplained: Int,
+  closing: Int,
+  in_doubt: Bool,
+}
+
+data QuantityJson { name: Text, reconciled: Int?, measurements: List<MeasurementJson> }
+
+data MeasurementJson {
+  source: Text,
+  recorded: Liters,
+  uncertainty: Liters,
+  correction: Liters?,
+  permitted: Liters,
+  flagged: Bool,
+  standing: Standing,
+}
+
+Document is Json
+ScopeJson is Json { writes_null = true }
+QuantityJson is Json { writes_null = true }
+MeasurementJson is Json { writes_null = true }
+
+pub fn json_report(outcome: Reconciliation) -> Text {
+  document = Document {
+    disagreements: outcome.groups.map(group => group.map(each => suspect_json(outcome, each))),
+    balances: outcome.balances.map(each => balance_json(each)),
+    withheld: outcome.withheld.map(scope => scope_json(scope)),
+    quantities: List.filled_by(outcome.figures.size, at => quantity_json(outcome, at)),
+  }
+
+  "{json.pretty(json.encode(document))}\n"
+}
+
+fn suspect_json(outcome: Reconciliation, suspect: Suspect) -> SuspectJson {
+  original = outcome.entry(suspect.id).original
+  SuspectJson {
+    quantity: outcome.figures[suspect.id.quantity].name,
+    source: original.source,
+    recorded: original.liters,
+    implied: suspect.implied_liters(),
+    chance: suspect.chance,
+  }
+}
+
+fn scope_json(scope: Scope) -> ScopeJson {
+  ScopeJson {
+    kind: scope.kind,
+    name: scope.name,
+    from: scope.from.map(time => time_text(time)),
+    to: scope.to.map(time => time_text(time)),
+  }
+}
+
+fn balance_json(published: Published) -> BalanceJson {
+  balance = published.balance
+  BalanceJson {
+    of: scope_json(balance.scope),
+    opening: balance.opening,
+    inflow: balance.inflow,
+    outflow: balance.outflow,
+    loss: balance.loss,
+    unexplained: balance.unexplained,
+    closing: balance.closing,
+    in_doubt: published.is_in_doubt,
+  }
+}
+
+fn quantity_json(outcome: Reconciliation, quantity: Size) -> QuantityJson {
+  figure = outcome.figures[quantity]
+  measurements = List.filled_by(figure.entries.size, index => {
+    measurement_json(figure.entries[index], outcome.standing(MeasurementId { quantity, index }))
+  })
+
+  QuantityJson { name: figure.name, reconciled: figure.volume, measurements }
+}
+
+fn measurement_json(entry: Entry, standing: Standing) -> MeasurementJson {
+  MeasurementJson {
+    source: entry.original.source,
+    recorded: entry.original.liters,
+    uncertainty: entry.original.uncertainty,
+    correction: entry.correction,
+    permitted: entry.permitted,
+    flagged: entry.is_flagged,
+    standing,
+  }
+}
