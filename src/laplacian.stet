@@ -42,43 +42,34 @@ pub fn solve(surpluses: [F64], links: [Link]) -> List<Gap> {
 
 // Replaces a node with direct links between its neighbors, and shares its surplus among them.
 fn eliminate(plan: Plan, turn: Size, edit weights: [F64], edit pending: [F64]) {
-  neighbors = plan.neighbors(turn)
   own = copy weights[plan.starts[turn]..plan.starts[turn + 1]]
   total = own.sum()
+  shares = own.map(weight => weight / total)
+  for i, neighbor in plan.neighbors(turn) { pending[neighbor] += shares[i] * pending[turn] }
 
-  // The matrix has a row for each neighbor, and a last one for their surpluses.
-  var matrix = List.filled(own.size * own.size, 0.0)
-  plan.each_pair(turn, (i, j, slot) => matrix[i * own.size + j] = weights[slot])
-  for neighbor in neighbors { matrix.push(pending[neighbor]) }
-  Libm.add_products(edit matrix, own + [pending[turn]], own.map(weight => weight / total))
-
-  plan.each_pair(turn, (i, j, slot) => weights[slot] = matrix[i * own.size + j])
-  for i, neighbor in neighbors { pending[neighbor] = matrix[own.size * own.size + i] }
+  slots = plan.slots_among_neighbors(turn)
+  var triangle = slots.map(slot => weights[slot])
+  Libm.add_products(edit triangle, own, shares)
+  for i, slot in slots { weights[slot] = triangle[i] }
 }
 
 // Works out the gaps from an eliminated node to its neighbors, from the gaps among those.
 fn restore(plan: Plan, turn: Size, weights: [F64], surplus: F64, edit gaps: [Gap]) {
   own = weights[plan.starts[turn]..plan.starts[turn + 1]]
-  count = own.size
   total = own.sum()
   shares = own.map(weight => weight / total)
 
-  // The first `count` rows hold the differences to each neighbor, and the rest the resistances.
-  var matrix = List.filled(2 * count * count, 0.0)
-  plan.each_pair(turn, (i, j, slot) => {
-    gap = gaps[slot]
-    matrix[j * count + i] = gap.difference
-    matrix[i * count + j] = -gap.difference
-    matrix[(count + i) * count + j] = gap.resistance
-    matrix[(count + j) * count + i] = gap.resistance
-  })
+  // These are the mean gaps from each neighbor to the others.
+  slots = plan.slots_among_neighbors(turn)
+  differences = Libm.multiply(slots.map(slot => gaps[slot].difference), -1.0, shares)
+  resistances = Libm.multiply(slots.map(slot => gaps[slot].resistance), 1.0, shares)
 
-  means = Libm.multiply(matrix, shares)
-  spread = Libm.multiply(means[count..], shares)[0] / 2.0
-  for i in 0..count {
+  var spread = 0.0
+  for i, share in shares { spread += share * resistances[i] / 2.0 }
+  for i in 0..own.size {
     gaps[plan.starts[turn] + i] = Gap {
-      difference: surplus / total + means[i],
-      resistance: 1.0 / total + (means[count + i] - spread),
+      difference: surplus / total - differences[i],
+      resistance: 1.0 / total + (resistances[i] - spread),
     }
   }
 }
@@ -158,14 +149,19 @@ fn Plan.slot(self, link: Link) -> Int {
   @starts[first] + @neighbors(first).partition_point(turn => turn < second)
 }
 
-// Visits each pair i < j of a turn's neighbors, with the slot of the link between them.
-fn Plan.each_pair(self, turn: Size, visit: fn(Int, Int, Int)) {
+// The slot of the link between each pair of a turn's neighbors, in the order of a triangle.
+fn Plan.slots_among_neighbors(self, turn: Size) -> List<Int> {
   neighbors = @neighbors(turn)
+  var slots = List<Int>()
+  slots.reserve(neighbors.size * (neighbors.size - 1) / 2)
   for i in 0..neighbors.size - 1 {
     var slot: Int = @starts[neighbors[i]]
-    for j in i + 1..neighbors.size {
-      while @later[slot] != neighbors[j] { slot += 1 }
-      visit(i, j, slot)
+    for other in neighbors[i + 1..] {
+      while @later[slot] != other { slot += 1 }
+      slots.push(slot)
+      slot += 1
     }
   }
+
+  slots
 }

@@ -8,19 +8,22 @@ static F64List zeros(size_t size) {
   return (F64List){.data = stet_allocate(size * sizeof(double)), .size = size};
 }
 
-static void libm_add_products(F64List matrix, F64Slice column, F64Slice row) {
-  for (size_t i = 0; i < column.size; i++) {
-    double *entries = matrix.data + i * row.size;
-    for (size_t j = 0; j < row.size; j++) entries[j] = fma(column.data[i], row.data[j], entries[j]);
+static void libm_add_products(F64List triangle, F64Slice column, F64Slice row) {
+  double *entry = triangle.data;
+  for (size_t i = 0; i < row.size; i++) {
+    for (size_t j = i + 1; j < row.size; j++, entry++) *entry = fma(column.data[i], row.data[j], *entry);
   }
 }
 
-static F64List libm_multiply(F64Slice matrix, F64Slice vector) {
-  F64List product = zeros(matrix.size / vector.size);
-  for (size_t i = 0; i < product.size; i++) {
-    const double *entries = matrix.data + i * vector.size;
-    double sum = 0;
-    for (size_t j = 0; j < vector.size; j++) sum = fma(entries[j], vector.data[j], sum);
+static F64List libm_multiply(F64Slice triangle, double mirror, F64Slice vector) {
+  F64List product = zeros(vector.size);
+  const double *entry = triangle.data;
+  for (size_t i = 0; i < vector.size; i++) {
+    double sum = product.data[i], mirrored = mirror * vector.data[i];
+    for (size_t j = i + 1; j < vector.size; j++, entry++) {
+      sum = fma(*entry, vector.data[j], sum);
+      product.data[j] = fma(*entry, mirrored, product.data[j]);
+    }
     product.data[i] = sum;
   }
   return product;

@@ -1,23 +1,24 @@
 // These tests call the real C library, in its sandbox.
 
 test "products are added by row and column" {
-  var matrix: List<F64> = [1.0, 2.0, 3.0, 4.0, 5.0, 6.0]
-  Libm.add_products(edit matrix, [10.0, 100.0], [1.0, 2.0, 3.0])
-  expect matrix == [11.0, 22.0, 33.0, 104.0, 205.0, 306.0]
+  var triangle: List<F64> = [1.0, 2.0, 3.0]
+  Libm.add_products(edit triangle, [10.0, 100.0, 1000.0], [1.0, 2.0, 3.0])
+  expect triangle == [21.0, 32.0, 303.0]
 }
 
-test "a matrix is multiplied by a vector" {
-  expect Libm.multiply([1.0, 2.0, 3.0, 4.0, 5.0, 6.0], [10.0, 1.0]) == [12.0, 34.0, 56.0]
-  expect Libm.multiply([], [1.0]).is_empty()
+test "a mirrored triangle is multiplied by a vector" {
+  expect Libm.multiply([1.0, 2.0, 3.0], 1.0, [100.0, 10.0, 1.0]) == [12.0, 103.0, 230.0]
+  expect Libm.multiply([1.0, 2.0, 3.0], -1.0, [100.0, 10.0, 1.0]) == [12.0, -97.0, -230.0]
+  expect Libm.multiply([], 1.0, [5.0]) == [0.0]
 }
 
 // (1 + e)(1 - e) - 1 is -e², which is lost if the product is rounded before the sum.
 test "a product isn't rounded before it's added" {
   e = F64.epsilon()
-  var matrix: List<F64> = [-1.0]
-  Libm.add_products(edit matrix, [1.0 + e], [1.0 - e])
-  expect matrix == [-e * e]
-  expect Libm.multiply([-1.0, 1.0 + e], [1.0, 1.0 - e]) == [-e * e]
+  var triangle: List<F64> = [-1.0]
+  Libm.add_products(edit triangle, [1.0 + e, 0.0], [0.0, 1.0 - e])
+  expect triangle == [-e * e]
+  expect Libm.multiply([-1.0, 1.0 + e, 0.0], 1.0, [0.0, 1.0, 1.0 - e])[0] == -e * e
 }
 
 test "erfc matches the tables, far into its tail" {
