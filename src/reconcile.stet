@@ -85,12 +85,11 @@ fn find_standings(cellar: Cellar, findings: Findings) -> Map<MeasurementId, Stan
     }
   }
 
-  // One group's rival may be set aside in a later group, but never the other way round.
   for group in findings.groups {
     for suspect in group[1..] { standings[suspect.id] = :suspect }
-    standings[group[0].id] = :set_aside
   }
 
+  for group in findings.groups { standings[group[0].id] = :set_aside }
   standings
 }
 

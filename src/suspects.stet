@@ -19,7 +19,7 @@ pub fn Suspect.implied_liters(self) -> Int {
 
 pub data Findings {
   // Each group is one disagreement, and any one of its suspects would explain it. The first of them
-  // was set aside.
+  // was set aside. The worst group comes first.
   groups: List<List<Suspect>>,
   fitted: Fit,  // The fit of what's left.
 }
@@ -31,20 +31,88 @@ const false_alarm_rate = 0.01
 const ordinary_score = 2.576
 
 pub fn investigate(network: Network) -> Findings {
-  var set_aside = Set<MeasurementId>(), groups = List<List<Suspect>>()
-  var before = fit(network, set_aside)
+  var search = Search {}
   loop {
-    // Holding at zero comes last, since a bad figure can drag sound ones below zero. It then finds
-    // what only shows as a negative volume, such as a vat that gave more than it held.
-    if not has_suspect(before) { before = fit_nonnegative(network, set_aside) }
-    if not has_suspect(before) { return Findings { groups, fitted: before } }
-
-    chosen = choose(network, before)
-    set_aside.add(chosen)
-    after = fit(network, set_aside, Set.of(before.held.keys()))
-    groups.push(describe([chosen] + find_rivals(chosen, before, after), before))
-    before = if after.held.is_empty() { after } else { fit(network, set_aside) }
+    fitted = search.add_groups(network)
+    if search.groups.size > 1 and search.review(network) { continue }
+    return Findings { groups: search.groups.sorted_by(group => -group[0].score), fitted }
   }
+}
+
+type Search {
+  groups: List<List<Suspect>> = [],
+  abandoned: List<Set<MeasurementId>> = [],  // A review never goes back to these, so reviews end.
+  recent: List<(Set<MeasurementId>, Fit)> = [],  // The last two fits, which are often needed again.
+}
+
+type Verdict = suspects(List<Suspect>) | sound(Fit)
+
+fn Search.set_aside(self) -> Set<MeasurementId> { Set.of(@groups.map(group => group[0].id)) }
+
+// Goes on until what's left is sound, and returns its fit.
+fn Search.add_groups(edit self, network: Network) -> Fit {
+  loop {
+    match take @examine(network) {
+      :suspects(group) => @groups.push(group)
+      :sound(fitted) => return fitted
+    }
+  }
+}
+
+// A group that was found early was judged while other faults were still in the fit. So this judges
+// each again, with only the others set aside, which may clear it, or show that it has more rivals.
+// Returns true if that changed what's set aside.
+fn Search.review(edit self, network: Network) -> Bool {
+  at_first = @set_aside()
+  for _ in 0..@groups.size {
+    current = @set_aside()
+    earlier = @groups.remove(0)
+    :suspects(group) = take @examine(network) else continue
+    @groups.push(group)
+    if @set_aside() == current { continue }
+
+    if @examine(network) is :suspects(_) {
+      // The new one scores higher but explains less, as when it needs a negative volume.
+      @groups[@groups.size - 1] = earlier
+    } else if @abandoned.has(@set_aside()) {
+      more = group.filter(suspect => not earlier.any(each => each.id == suspect.id))
+      @groups[@groups.size - 1] = earlier + more
+    } else {
+      @abandoned.push(current)
+    }
+  }
+
+  @set_aside() != at_first
+}
+
+// Finds the worst disagreement among the measurements that aren't set aside.
+fn Search.examine(edit self, network: Network) -> Verdict {
+  var set_aside = @set_aside()
+  var before = @plain_fit(network, set_aside)
+
+  // Holding at zero comes last, since a bad figure can drag sound ones below zero. It then finds
+  // what only shows as a negative volume, such as a vat that gave more than it held.
+  if not has_suspect(before) { before = fit_nonnegative(network, set_aside) }
+  if not has_suspect(before) { return :sound(before) }
+
+  chosen = choose(network, before)
+  set_aside.add(chosen)
+  held = Set.of(before.held.keys())
+  after = if held.is_empty() {
+    @plain_fit(network, set_aside)
+  } else {
+    fit(network, set_aside, held)
+  }
+
+  :suspects(describe([chosen] + find_rivals(chosen, before, after), before))
+}
+
+fn Search.plain_fit(edit self, network: Network, set_aside: Set<MeasurementId>) -> Fit {
+  found = @recent.find_where(((key, _)) => key == set_aside)
+  fitted = if found is some(at) { @recent.remove(at).1 } else { fit(network, set_aside) }
+  @recent.insert(0, (set_aside, fitted))
+  @recent.truncate(2)
+  fitted
 }
 
 // How often a normal error is at least so many standard deviations, in either direction.

@@ -68,14 +68,55 @@ test "a vat that gave more than it held has suspects, though it wasn't read afte
   expect named(Network { node_count: 2, quantities }) == [[id(2), id(0), id(1)]]
 }
 
-test "a group has just those that would clear its first, by a fit without each" (seed: u64) {
-  cellar = random_network(seed)
-  plain = fit(cellar, Set())
-  if not has_suspect(plain) { return }
-  group = named(cellar)[0]
-  for other, each in plain.checks {
-    expect each.score <= (plain.checks.get(group[0])?.score else 0.0) + 1e-6
-    left = fit(cellar, Set.of([other])).checks.get(group[0])?.score else 0.0
-    expect group.has(other) == (left <= 2.576)
+// The middle reading is the worst at first, but two losses would explain the readings as well.
+test "a suspect isn't blamed alone when a second fault leaves it with rivals" {
+  cellar = daily([1000, 1500, 1100])
+  expect named(cellar) == [[id(3), id(0), id(1)], [id(4), id(1), id(2)]]
+  expect investigate(cellar).fitted.volumes[..3] == [1000.0, 1500.0, 1100.0]
+}
+
+// At first, the sound reading between the two bad ones is the furthest from its neighbors.
+test "a suspect is cleared when later ones explain it" {
+  cellar = daily([1000, 1000, 1500, 1000, 1400, 1000, 1000])
+  expect named(cellar) == [[id(2)], [id(4)]]
+}
+
+fn examined(cellar: Network, set_aside: [MeasurementId]) -> Fit {
+  plain = fit(cellar, Set.of(set_aside))
+  if has_suspect(plain) { plain } else { fit_nonnegative(cellar, Set.of(set_aside)) }
+}
+
+// Judges each group by a fit without each measurement in turn.
+fn expect_sound_groups(cellar: Network) {
+  groups = named(cellar)
+  firsts = groups.map(group => group[0])
+  expect not has_suspect(examined(cellar, firsts))
+  for group in groups {
+    others = firsts.filter(first => first != group[0])
+    before = examined(cellar, others)
+    expect has_suspect(before)
+    worst = choose(cellar, before)
+    if worst != group[0] {
+      expect group.has(worst) or has_suspect(examined(cellar, others + [worst]))
+      continue
+    }
+
+    for other, each in before.checks {
+      expect each.score <= (before.checks.get(worst)?.score else 0.0) + 1e-6
+      without = fit(cellar, Set.of(others + [other]), Set.of(before.held.keys()))
+      expect group.has(other) == ((without.checks.get(worst)?.score else 0.0) <= 2.576)
+    }
   }
+}
+
+test "every group is needed, and has just those that would clear its first" (seed: u64) {
+  expect_sound_groups(random_network(seed))
+}
+
+test "a review doesn't trade a suspect for one that explains less" {
+  expect_sound_groups(random_network(50000))
+}
+
+test "reviews end when explanations take turns at scoring highest, and name them together" {
+  expect_sound_groups(random_network(784))
 }
