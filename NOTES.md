@@ -2,8 +2,9 @@
 
 ## Open questions about the spec
 - **What is an instrument's "uncertainty", and how much of it is "permitted"?** It's taken as one standard deviation, and a correction may be three times that. A liter is always permitted, since figures are published in whole liters.
-- **Who gets the correction when suspects can't be told apart?** If a loss is among them, the readings stand, and the liters are published as unexplained. Otherwise the least accurate one gets it.
+- **Who gets the correction when suspects can't be told apart?** If a loss is among them, the readings stand, and the liters are published as unexplained. Otherwise the least accurate one gets it. That's for an exact tie. Where one fits a little better, it gets the correction, and the others are still named.
 - **May a balance be published with a gap in it?** No. One that has a quantity which the records can't determine is withheld, and listed as such.
+- **How sure must a suspect be?** Sound records get one in about 1 run in 100, however large they are. A measurement is named with a suspect if setting it aside instead would bring that suspect within 2.576 standard deviations (99%). A flag needs no suspect, so large, sound records have a few flags by chance.
 
 ## Rules that must always hold
 1. Every published balance closes exactly, in whole liters.
@@ -13,3 +14,16 @@
 5. The corrections are the smallest that balance my records, weighted by each instrument's uncertainty, and no vat or transfer is given less than nothing.
 6. No measurement is blamed alone when another explains the records as well.
 7. A quantity that my records can't determine is reported, and never given a number.
+
+## Other rules
+- A published volume is the best fit, rounded down or up so that the balances close. It isn't always the nearest liter.
+- Where no loss is stated, none is expected, to within a milliliter. No uncertainty is less than that.
+- A reconciled loss may be negative, which is a gain.
+- A level or a transfer that would be negative is held at zero, and the rest is fitted around it. That isn't done for undetermined ones, so a contradiction among those alone isn't seen.
+- Losses in one balance are added up, and their uncertainties count as independent. So do two readings by one instrument.
+- What happens before a vat's first reading, or after its last, gets a balance from "the start" or to "the end".
+- A transfer, or a loss that happens at once, is refused if it has the same time as a reading of its vat.
+- Times have no zone, and clock changes are ignored.
+- Names have to match exactly, and a vat has to be in readings.csv. A repeated instrument, transfer, or reading of one vat by one gauge at one time is refused.
+- Other columns and empty rows are ignored. Only the first mistake in the files is reported.
+- Undetermined quantities don't change the exit code.
