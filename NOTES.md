@@ -1,7 +1,7 @@
 # Notes
 
 ## Open questions about the spec
-- **What is an instrument's "uncertainty", and how much of it is "permitted"?** It's taken as one standard deviation, and a correction may be three times that. A liter is always permitted, since figures are published in whole liters.
+- **What is an instrument's "uncertainty", and how much of it is "permitted"?** It's taken as one standard deviation, and a correction may be three times that, unless `--permit` says otherwise. A liter is always permitted, since figures are published in whole liters.
 - **Who gets the correction when suspects can't be told apart?** If a loss is among them, the readings stand, and the liters are published as unexplained. Otherwise the least accurate one gets it. That's for an exact tie. Where one fits a little better, it gets the correction, and the others are still named.
 - **May a balance be published with a gap in it?** No. One that has a quantity which the records can't determine is withheld, and listed as such.
 - **How sure must a suspect be?** Sound records get one in about 1 run in 100, however large they are. A measurement is named with a suspect if setting it aside instead would bring that suspect within 2.576 standard deviations (99%). A flag needs no suspect, so large, sound records have a few flags by chance.

@@ -35,7 +35,7 @@ With weekly readings, 200 vats, 100 transfers a week and 20 faults, a quarter ta
 **Proved,** of the figures that the reports print from (src/ledger.stet and src/reconcile.stet):
 - Every measurement that goes into the reconciliation is kept, unchanged, beside its volume.
 - A correction is flagged exactly when it's more than both the permitted uncertainty and a liter.
-- A balance's ordinary loss is always within that of what was expected, and liters are unexplained exactly when the whole loss isn't.
+- A balance's ordinary loss is never further than that from its expected loss, and liters are unexplained exactly when its whole loss is. Finding its expected loss is only tested.
 - A balance is withheld exactly when one of its quantities has no volume. Deciding which have none is only tested.
 
 **Checked on every run:** each balance closes exactly in whole liters. It's proved that no other kind can be made, since the program would stop instead. That the rounding always gets there is only tested.

@@ -8,7 +8,7 @@ import ./network { Liters, Measurement, Quantity }
 pub type Permit = Int where 1 <= it <= 100
 
 // The claims' own wording of the rule, in milliliters.
-spec fn is_permitted(volume: Int, measurement: Measurement, permit: Int) -> Bool {
+pub spec fn is_permitted(volume: Int, measurement: Measurement, permit: Int) -> Bool {
   correction = volume * 1000 - measurement.liters.units
   limit = permit * measurement.uncertainty.units
   -limit <= correction <= limit or -1000 <= correction <= 1000

@@ -1,7 +1,7 @@
 // Takes a cellar through the fit, the search for suspects and the rounding, to what's published.
 
 import ./cellar { Account, Cellar, Scope }
-import ./ledger { Balance, Entry, Figure, Permit, balance_of, figure_of }
+import ./ledger { Balance, Entry, Figure, Permit, balance_of, figure_of, is_permitted }
 import ./network { MeasurementId }
 import ./rounding { round_balanced }
 import ./suspects { Findings, Suspect, investigate }
@@ -32,6 +32,13 @@ pub fn reconcile(cellar: Cellar, permit: Permit) -> Reconciliation {
     measurements = cellar.quantities[at].measurements
     figure.entries.size == measurements.size
       and every index, entry in figure.entries { entry.original == measurements[index] }
+  }
+
+  // The flags follow from the published volumes, and from what the caller permits.
+  claim every figure in result.figures {
+    every entry in figure.entries {
+      entry.is_flagged == (figure.volume is some(v) and not is_permitted(v, entry.original, permit))
+    }
   }
 
   network = cellar.network()
