@@ -92,3 +92,75 @@ test "damaged records are refused or reconciled" (file: u8, position: u16, new_b
   records = read_records(Files { instruments, readings, transfers, losses }) catch _ { return }
   expect text_report(reconcile(Cellar.new(records), 3)).contains("Readings and reconciled volumes")
 }
+
+const reports = embed "reports/"
+
+// Expects the whole report that's in reports/NAME.txt, and returns the disagreements in the JSON.
+fn expect_report(name: Str, readings: Str, transfers: Str) -> List<List<(Text, Int)>> {
+  input = files(readings, transfers, "", "radar,10,\nmeter,1,0.2")
+  write_records(Files {
+    ..input,
+    readings: input.readings.replace("00:00", "08:00"),
+    transfers: input.transfers.replace("00:00", "08:00"),
+  })
+
+  (_, report) = reports.first_where(each => each.0 == "{name}.txt") else panic("it's there")
+  expect run_command("in") == CommandResult { exit_code: 1, stdout: report.utf8_lossy() }
+
+  document = json.decode<Disagreements>(run_command("in --json").stdout)
+  document.disagreements.map(group => group.map(each => (each.quantity, each.implied)))
+}
+
+data Disagreements { disagreements: List<List<Named>> }
+data Named { quantity: Text, implied: Int }
+
+Disagreements is json.Json
+
+test "a vat that held enough for either meter leaves both as suspects" with scenarios {
+  with_example(() => {
+    transfer = "T1,@2,A,outside,3900,meter,2995,meter,5,3"
+    expect expect_report("room_for_any_of_three", "A,@1,5000,radar", transfer)
+      == [[("loss in transfer T1", 905), ("T1 leaving A", 3000), ("T1 reaching outside", 3895)]]
+  })
+}
+
+test "a loss may be said to be negative" with scenarios {
+  with_example(() => {
+    transfer = "T1,@2,A,outside,3900,meter,,,,"
+    expect expect_report("gave_more_than_it_held", "A,@1,3000,radar", transfer) == [
+      [
+        ("loss in A from 2026-10-01 08:00 to the end", -900),
+        ("A at 2026-10-01 08:00", 3900),
+        ("T1 leaving A", 3000),
+      ],
+    ]
+  })
+}
+
+test "a reading that would have to be far below zero isn't a suspect" with scenarios {
+  with_example(() => {
+    readings = "B,@1,1000,radar\nB,@3,1500,radar"
+    transfer = "T1,@2,outside,B,,,4000,meter,,"
+    expect expect_report("first_reading_is_impossible", readings, transfer) == [
+      [
+        ("loss in B from 2026-10-01 08:00 to 2026-10-03 08:00", 3500),
+        ("B at 2026-10-03 08:00", 5000),
+        ("T1 reaching B", 500),
+      ],
+    ]
+  })
+}
+
+test "a transfer that would be just below zero is a suspect, with 0" with scenarios {
+  with_example(() => {
+    readings = "B,@1,1000,radar\nB,@3,995,radar"
+    transfer = "T1,@2,outside,B,,,4000,meter,,"
+    expect expect_report("transfer_never_made", readings, transfer) == [
+      [
+        ("loss in B from 2026-10-01 08:00 to 2026-10-03 08:00", 4005),
+        ("B at 2026-10-03 08:00", 5000),
+        ("T1 reaching B", 0),
+      ],
+    ]
+  })
+}
