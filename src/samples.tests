@@ -1,8 +1,9 @@
 // Networks and files for the other tests.
 
 import random
+import ./cellar { Cellar }
 import ./network { Liters, Measurement, MeasurementId, Network, Quantity }
-import ./records { Files }
+import ./records { Files, read_records }
 
 pub fn measured(from: Size, to: Size, liters: Liters, uncertainty: Liters) -> Quantity {
   Quantity { from, to, measurements: [Measurement { liters, uncertainty }] }
@@ -45,6 +46,69 @@ pub fn random_network(seed: u64) -> Network {
 }
 
 fn random_uncertainty(edit rng: random.Rng) -> Liters { Liters.units(rng.between(500, 50_000)) }
+
+pub fn all_ids(cellar: Network) -> List<MeasurementId> {
+  var ids = List<MeasurementId>()
+  for at, quantity in cellar.quantities {
+    for index in 0..quantity.measurements.size { ids.push(id(at, index)) }
+  }
+
+  ids
+}
+
+// Four vats are racked for a fortnight, and read weekly unless they're empty. Then some readings
+// and meters are written down wrong.
+pub fn racking(seed: u64, slip_count: Size) -> Network {
+  var rng = random.new(seed), readings = "", transfers = ""
+  var levels = List.filled_by(4, _ => if rng.chance(0.4) { 0.0 } else { racked_liters(edit rng) })
+  for day in 1..=15 {
+    time = "2026-10-{day.zero_pad(2)} 08:00"
+    if day % 7 == 1 {
+      for vat, level in levels {
+        is_read = level > 0.0 or rng.chance(0.2)
+        liters = if is_read { noisy(edit rng, level, 10.0) } else { "" }
+        if is_read or day == 1 or rng.chance(0.5) { readings.add("V{vat},{time},{liters},G\n") }
+      }
+    } else if rng.chance(0.5) {
+      transfers.add("T{day},{time},{rack(edit rng, edit levels)}\n")
+    }
+  }
+
+  records = read_records(files(readings, transfers, "", "G,10,\nM,1,0.2"))
+  var cellar = Cellar.new(records).network()
+  written = all_ids(cellar).filter(each => not cellar.quantities[each.quantity].is_loss)
+  for slip in rng.sample(written, min(slip_count, written.size)) {
+    edit liters = cellar.quantities[slip.quantity].measurements[slip.index].liters
+    size = if rng.chance(0.2) { rng.below(100_000) } else { rng.below(5_000_000) }
+    liters = Liters.units((liters.units + if rng.chance(0.5) { size } else { -size }).abs())
+  }
+
+  cellar
+}
+
+// Moves all or part of a vat, and returns the rest of the row. The place after the vats is outside.
+fn rack(edit rng: random.Rng, edit levels: [F64]) -> Text {
+  places = ["V0", "V1", "V2", "V3", "outside"]
+  sources = List.filled_by(5, at => at).filter(at => at == 4 or levels[at] > 100.0)
+  from = sources[rng.below(sources.size)]
+  to = (from + rng.between(1, 4)) % 5
+  share = if rng.chance(0.6) { 1.0 } else { 0.2 + 0.6 * rng.float() }
+  sent = if from == 4 { racked_liters(edit rng) } else { levels[from] * share }
+  received = sent - 5.0 - 3.0 * rng.normal()
+  if from < 4 { levels[from] -= sent }
+  if to < 4 { levels[to] += received }
+  meters = [sent, received].map(liters => {
+    if rng.chance(0.6) { "{noisy(edit rng, liters, 1.0 + liters / 500.0)},M" } else { "," }
+  })
+
+  "{places[from]},{places[to]},{meters.join(",")},5,3"
+}
+
+fn racked_liters(edit rng: random.Rng) -> F64 { 500.0 + 8000.0 * rng.float() }
+
+fn noisy(edit rng: random.Rng, liters: F64, uncertainty: F64) -> Text {
+  max(liters + uncertainty * rng.normal(), 0.0).to_fixed(1)
+}
 
 // Adds the headers to some rows. In them, "@3" is short for 3 October, at midnight.
 pub fn files(

@@ -1,5 +1,5 @@
 import ./network { Liters, Measurement, Quantity }
-import ./samples { id, loss, measured, one_vat, random_network }
+import ./samples { all_ids, id, loss, measured, one_vat, racking, random_network }
 
 fn named(cellar: Network) -> List<List<MeasurementId>> {
   investigate(cellar).groups.map(group => group.map(suspect => suspect.id))
@@ -119,4 +119,44 @@ test "a review doesn't trade a suspect for one that explains less" {
 
 test "reviews end when explanations take turns at scoring highest, and name them together" {
   expect_sound_groups(random_network(784))
+}
+
+// A model of setting measurements aside, which shares nothing with the search. They stay in the
+// records, but are all but worthless, so every level and transfer is still kept from below zero.
+fn doubting(take cellar: Network, ids: [MeasurementId]) -> Network {
+  for each in ids {
+    cellar.quantities[each.quantity].measurements[each.index].uncertainty = 10_000_000
+  }
+
+  cellar
+}
+
+// A measurement can't be the cause if a suspect is left without it, and has to be named if all
+// that's left is ordinary. Between the two, it depends on which suspect it's compared with.
+fn expect_possible_causes(cellar: Network) {
+  groups = investigate(cellar).groups
+  firsts = groups.map(group => group[0].id)
+  for group in groups {
+    others = firsts.filter(first => first != group[0].id)
+    for each in all_ids(cellar) {
+      rest = doubting(cellar, others + [each])
+      if group.first_where(suspect => suspect.id == each) is some(suspect) {
+        expect not has_suspect(fit_nonnegative(rest, Set()))
+        expect cellar.quantities[each.quantity].is_loss or suspect.implied_liters() >= 0
+      } else {
+        expect top_score(fit(rest, Set())) > 2.576
+          or top_score(fit_nonnegative(rest, Set())) > 2.576
+      }
+    }
+  }
+}
+
+type SlipCount = Size where 1 <= it <= 3
+
+test "in racking, the suspects are those that could be the cause" (seed: u64, slips: SlipCount) {
+  expect_possible_causes(racking(seed, slips))
+}
+
+test "in any network, the suspects are those that could be the cause" (seed: u64) {
+  expect_possible_causes(random_network(seed))
 }
