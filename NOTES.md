@@ -1,10 +1,7 @@
 # Notes
 
 ## Open questions about the spec
-- **What is an instrument's "uncertainty", and how much of it is "permitted"?** It's taken as one standard deviation, and a correction may be three times that, unless `--permit` says otherwise. A liter is always permitted, since figures are published in whole liters.
-- **Who gets the correction when suspects can't be told apart?** If a loss is among them, the readings stand, and the liters are published as unexplained. Otherwise the least accurate one gets it. That's for an exact tie. Where one fits a little better, it gets the correction, and the others are still named.
-- **May a balance be published with a gap in it?** No. One that has a quantity which the records can't determine is withheld, and listed as such.
-- **How sure must a suspect be?** Sound records get one in about 1 run in 100, however large they are. A measurement is named with a suspect if setting it aside instead would bring that suspect within 2.576 standard deviations (99%). A flag needs no suspect, so large, sound records have a few flags by chance.
+None.
 
 ## Rules that must always hold
 1. Every published balance closes exactly, in whole liters.
@@ -14,8 +11,15 @@
 5. The corrections are the smallest that balance my records, weighted by each instrument's uncertainty, and no vat or transfer is given less than nothing.
 6. No measurement is blamed alone when another explains the records as well.
 7. A quantity that my records can't determine is reported, and never given a number.
+8. The report never says that a level or a transfer should have been less than nothing.
 
 ## Other rules
+- An instrument's uncertainty is one standard deviation, and a correction may be three times that, unless `--permit` says otherwise. A liter is always permitted, since figures are published in whole liters.
+- When suspects tie and a loss is among them, the readings stand, and the liters are published as unexplained. Otherwise the least accurate one gets the correction. That's for an exact tie. Where one fits a little better, it gets the correction, and the others are still named.
+- A balance that has a quantity which the records can't determine is withheld, and listed as such.
+- Sound records get a suspect in about 1 run in 100, however large they are. A flag needs no suspect, so large, sound records have a few flags by chance.
+- A measurement is named only if setting it aside would leave no suspect, and bring the one that fits best within 2.576 standard deviations (99%), with no level or transfer below zero. That goes for each one that the whole records determine, even if it wouldn't be determined without that measurement.
+- A level or a transfer that the rest put just below zero, within those limits, is named with 0 implied. A loss may be implied to be negative.
 - A published volume is the best fit, rounded down or up so that the balances close. It isn't always the nearest liter.
 - Where no loss is stated, none is expected, to within a milliliter. No uncertainty is less than that.
 - A reconciled loss may be negative, which is a gain.

@@ -63,7 +63,7 @@ fn suspect_json(outcome: Reconciliation, suspect: Suspect) -> SuspectJson {
     quantity: outcome.figures[suspect.id.quantity].name,
     source: original.source,
     recorded: original.liters,
-    implied: suspect.implied_liters(),
+    implied: suspect.implied,
     chance: suspect.chance,
   }
 }

@@ -11,6 +11,7 @@ pub data Fit {
   checks: Map<MeasurementId, Check>,
   // Each quantity that's held at zero, with the volume that it would have if it alone were freed.
   held: Map<Size, F64>,
+  misfit: F64,  // The sum that was made as small as it could be.
 }
 
 // How a measurement compares with all the other records.
@@ -29,14 +30,32 @@ data Mean { liters: F64, variance: F64 }
 pub const tolerance = 1e-5
 
 // Like `fit`, but no determined level or transfer is negative, as an empty vat's easily could be.
+pub fn fit_nonnegative(network: Network, set_aside: Set<MeasurementId>) -> Fit {
+  fit_bounded(network, set_aside, find_bounded(network, set_aside))
+}
+
+// Whether each quantity is a level or a transfer that the records determine.
+pub fn find_bounded(network: Network, set_aside: Set<MeasurementId>) -> List<Bool> {
+  count = network.quantities.size
+  is_unmeasured = List.filled_by(count, index => trusted_of(network, index, set_aside).is_empty())
+  is_determined = Forest.new(network, is_unmeasured).is_determined
+  List.filled_by(count, index => is_determined[index] and not network.quantities[index].is_loss)
+}
+
+// Like `fit`, but no bounded quantity is negative. A good guess at which to hold saves rounds.
 //
 // This is Júdice and Pires's block pivoting. It holds or frees every misplaced quantity at once for
 // as long as that makes progress, and otherwise only the last, which can't go round in circles.
-pub fn fit_nonnegative(network: Network, set_aside: Set<MeasurementId>) -> Fit {
-  var held = Set<Size>(), fewest = Int.max_value(), rounds_without_progress = 0
+pub fn fit_bounded(
+  network: Network,
+  set_aside: Set<MeasurementId>,
+  is_bounded: [Bool],
+  guess: [Size] = [],
+) -> Fit {
+  var held = Set.of(guess), fewest = Int.max_value(), rounds_without_progress = 0
   loop {
     fitted = fit(network, set_aside, held)
-    misplaced = find_misplaced(network, fitted)
+    misplaced = find_misplaced(is_bounded, fitted)
     if misplaced.is_empty() { return fitted }
 
     rounds_without_progress = if misplaced.size < fewest { 0 } else { rounds_without_progress + 1 }
@@ -52,10 +71,10 @@ pub fn fit_nonnegative(network: Network, set_aside: Set<MeasurementId>) -> Fit {
 }
 
 // The quantities that are negative, and those that are held at zero for no reason.
-fn find_misplaced(network: Network, fitted: Fit) -> List<Size> {
+fn find_misplaced(is_bounded: [Bool], fitted: Fit) -> List<Size> {
   var misplaced = List<Size>()
-  for index, quantity in network.quantities {
-    if quantity.is_loss or not fitted.is_determined[index] { continue }
+  for index in 0..is_bounded.size {
+    if not is_bounded[index] { continue }
     wants_to_rise = fitted.held.get(index) is some(if_freed) and if_freed > tolerance
     if wants_to_rise or fitted.volumes[index] < -tolerance { misplaced.push(index) }
   }
@@ -102,7 +121,12 @@ pub fn fit(network: Network, set_aside: Set<MeasurementId>, held: Set<Size> = Se
   }
 
   forest.fill(network, edit volumes)
-  Fit { volumes, is_determined: forest.is_determined, checks, held: if_freed }
+  var misfit = 0.0
+  for quantity, volume in volumes {
+    misfit += trusted[quantity].sum(own => (volume - own.liters).powi(2) / own.variance)
+  }
+
+  Fit { volumes, is_determined: forest.is_determined, checks, held: if_freed, misfit }
 }
 
 fn volume_if_freed(measured: Mean?, gap: Gap) -> F64 {

@@ -44,7 +44,7 @@ pub fn reconcile(cellar: Cellar, permit: Permit) -> Reconciliation {
   // No level or transfer is said to have been less than nothing.
   claim every group in result.groups {
     every suspect in group {
-      cellar.quantities[suspect.id.quantity].is_loss or suspect.implied_liters() >= 0
+      cellar.quantities[suspect.id.quantity].is_loss or suspect.implied >= 0
     }
   }
 

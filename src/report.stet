@@ -64,7 +64,7 @@ fn suspect_row(outcome: Reconciliation, suspect: Suspect) -> List<Text> {
   [
     outcome.figures[suspect.id.quantity].name,
     exact(original.liters),
-    "{suspect.implied_liters()}",
+    "{suspect.implied}",
     odds(suspect.chance),
     original.source,
   ]

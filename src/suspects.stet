@@ -1,20 +1,16 @@
 // Finds the measurements that disagree with the rest by more than chance explains. The worst is set
 // aside and the fit is made again, until none is left, so that one bad figure doesn't spread into
-// the good ones around it.
+// the good ones around it. Each is then reviewed, to name all that could be the cause in its place.
 
-import ./fit { Fit, fit, fit_nonnegative }
+import ./fit { Fit, find_bounded, fit, fit_bounded, fit_nonnegative, tolerance }
 import ./libm { Libm }
-import ./network { MeasurementId, Network }
+import ./network { MeasurementId, Network, to_float }
 
 pub data Suspect {
   id: MeasurementId,
-  implied: F64,  // What the other records say, if this is the one that's wrong.
+  implied: Int,  // The liters that the other records say, if this is the one that's wrong.
   score: F64,    // How many standard deviations it is from that.
   chance: F64,   // How often a sound measurement would be that far off.
-}
-
-pub fn Suspect.implied_liters(self) -> Int {
-  @implied.round().to_int() else panic("a volume is a finite number")
 }
 
 pub data Findings {
@@ -30,84 +26,121 @@ const false_alarm_rate = 0.01
 // A sound measurement scores less than this 99 times in 100.
 const ordinary_score = 2.576
 
+// Misfits that are this close differ only by rounding errors.
+const misfit_tolerance = 1e-3
+
+pub spec fn is_possible(network: Network, suspect: Suspect) -> Bool {
+  at = suspect.id.quantity
+  at < network.quantities.size and (network.quantities[at].is_loss or suspect.implied >= 0)
+}
+
 pub fn investigate(network: Network) -> Findings {
-  var search = Search {}
-  loop {
-    fitted = search.add_groups(network)
-    if search.groups.size > 1 and search.review(network) { continue }
-    return Findings { groups: search.groups.sorted_by(group => -group[0].score), fitted }
+  claim every group in result.groups {
+    every suspect in group { is_possible(network, suspect) }
   }
+
+  var search = Search { is_bounded: find_bounded(network, Set()) }
+  var fitted = search.add_groups(network)
+  while search.review(network, edit fitted) {}
+
+  // What's published leaves alone any quantity that's no longer determined.
+  set_aside = search.set_aside()
+  if find_bounded(network, set_aside) != search.is_bounded {
+    fitted = fit_nonnegative(network, set_aside)
+  }
+
+  groups = search.groups.sorted_by(group => -group[0].score)
+  Findings { groups: groups.map(group => describe(network, group)), fitted }
 }
 
 type Search {
-  groups: List<List<Suspect>> = [],
+  // What the whole records determine stays above zero, whatever is set aside. Otherwise setting a
+  // measurement aside could seem to clear a disagreement, when it had only hidden it.
+  is_bounded: List<Bool>,
+  groups: List<List<Cause>> = [],
   abandoned: List<Set<MeasurementId>> = [],  // A review never goes back to these, so reviews end.
   recent: List<(Set<MeasurementId>, Fit)> = [],  // The last two fits, which are often needed again.
 }
 
-type Verdict = suspects(List<Suspect>) | sound(Fit)
+type Verdict = suspect(Fit) | sound(Fit)
+
+data Cause { id: MeasurementId, score: F64, implied: F64 }
+
+// A measurement that, if it were set aside, would leave the top one of a fit with only `left`.
+data Rival { cause: Cause, left: F64 }
+
+// A rival that explains its disagreement, and the fit without it.
+data Trial { cause: Cause, fitted: Fit }
 
 fn Search.set_aside(self) -> Set<MeasurementId> { Set.of(@groups.map(group => group[0].id)) }
 
 // Goes on until what's left is sound, and returns its fit.
 fn Search.add_groups(edit self, network: Network) -> Fit {
   loop {
-    match take @examine(network) {
-      :suspects(group) => @groups.push(group)
+    match take @examine(network, @set_aside()) {
+      :suspect(before) => @groups.push([worst(network, before)])
       :sound(fitted) => return fitted
     }
   }
 }
 
 // A group that was found early was judged while other faults were still in the fit. So this judges
-// each again, with only the others set aside, which may clear it, or show that it has more rivals.
-// Returns true if that changed what's set aside.
-fn Search.review(edit self, network: Network) -> Bool {
+// each again, with only the others set aside, which may clear it, or put another cause first.
+// What's left stays sound, and `fitted` stays its fit. Returns true if that changed what's set
+// aside.
+fn Search.review(edit self, network: Network, edit fitted: Fit) -> Bool {
   at_first = @set_aside()
   for _ in 0..@groups.size {
     current = @set_aside()
-    earlier = @groups.remove(0)
-    :suspects(group) = take @examine(network) else continue
-    @groups.push(group)
-    if @set_aside() == current { continue }
-
-    if @examine(network) is :suspects(_) {
-      // The new one scores higher but explains less, as when it needs a negative volume.
-      @groups[@groups.size - 1] = earlier
-    } else if @abandoned.has(@set_aside()) {
-      more = group.filter(suspect => not earlier.any(each => each.id == suspect.id))
-      @groups[@groups.size - 1] = earlier + more
-    } else {
-      @abandoned.push(current)
+    first = @groups.remove(0)[0].id
+    before = match take @examine(network, @set_aside()) {
+      :suspect(found) => found
+      :sound(without) => {
+        fitted = without
+        continue
+      }
     }
+
+    trials = @try_rivals(network, first, before, fitted)
+    var group = rank(network, keep_likely(trials))
+    if group[0].id != first {
+      instead = with_one(@set_aside(), group[0].id)
+      if not @abandoned.has(instead) and @examine(network, instead) is :sound(changed) {
+        @abandoned.push(current)
+        fitted = changed
+      } else {
+        kept = trials.first_where(trial => trial.cause.id == first) else panic("it's always tried")
+        group = [kept.cause] + group.filter(cause => cause.id != first)
+      }
+    }
+
+    @groups.push(group)
   }
 
   @set_aside() != at_first
 }
 
-// Finds the worst disagreement among the measurements that aren't set aside.
-fn Search.examine(edit self, network: Network) -> Verdict {
-  var set_aside = @set_aside()
-  var before = @plain_fit(network, set_aside)
+fn with_one(take ids: Set<MeasurementId>, id: MeasurementId) -> Set<MeasurementId> {
+  ids.add(id)
+  ids
+}
+
+fn Search.examine(edit self, network: Network, set_aside: Set<MeasurementId>) -> Verdict {
+  var fitted = @fit_holding(network, set_aside, Set())
 
   // Holding at zero comes last, since a bad figure can drag sound ones below zero. It then finds
   // what only shows as a negative volume, such as a vat that gave more than it held.
-  if not has_suspect(before) { before = fit_nonnegative(network, set_aside) }
-  if not has_suspect(before) { return :sound(before) }
-
-  chosen = choose(network, before)
-  set_aside.add(chosen)
-  held = Set.of(before.held.keys())
-  after = if held.is_empty() {
-    @plain_fit(network, set_aside)
-  } else {
-    fit(network, set_aside, held)
-  }
-
-  :suspects(describe([chosen] + find_rivals(chosen, before, after), before))
+  if not has_suspect(fitted) { fitted = fit_bounded(network, set_aside, @is_bounded) }
+  if has_suspect(fitted) { :suspect(fitted) } else { :sound(fitted) }
 }
 
-fn Search.plain_fit(edit self, network: Network, set_aside: Set<MeasurementId>) -> Fit {
+fn Search.fit_holding(
+  edit self,
+  network: Network,
+  set_aside: Set<MeasurementId>,
+  held: Set<Size>,
+) -> Fit {
+  if not held.is_empty() { return fit(network, set_aside, held) }
   found = @recent.find_where(((key, _)) => key == set_aside)
   fitted = if found is some(at) { @recent.remove(at).1 } else { fit(network, set_aside) }
   @recent.insert(0, (set_aside, fitted))
@@ -115,8 +148,103 @@ fn Search.plain_fit(edit self, network: Network, set_aside: Set<MeasurementId>) 
   fitted
 }
 
+// Sets each rival aside in place of `first`, and keeps those that leave no suspect when nothing may
+// be negative. `before` is the fit with `first`, and `sound` is the one without it.
+fn Search.try_rivals(
+  edit self,
+  network: Network,
+  first: MeasurementId,
+  before: Fit,
+  sound: Fit,
+) -> List<Trial> {
+  guess = if before.held.is_empty() { sound.held.keys() } else { before.held.keys() }
+  var causes = @find_rivals(network, first, before), trials = List<Trial>()
+  if not causes.any(cause => cause.id == first) {
+    implied = sound.volumes[first.quantity]
+    causes.push(Cause { id: first, score: score_of(before, first), implied })
+  }
+
+  for cause in causes {
+    fitted = fit_bounded(network, with_one(@set_aside(), cause.id), @is_bounded, guess)
+    if cause.id != first and has_suspect(fitted) { continue }
+    trials.push(Trial { cause: updated(network, cause, fitted), fitted })
+  }
+
+  trials
+}
+
+// A check supposes that just the same quantities stay at zero. Where that has made it wrong by more
+// than its own uncertainty explains, what the trial found takes its place.
+fn updated(network: Network, cause: Cause, trial: Fit) -> Cause {
+  recorded = to_float(network.quantities[cause.id.quantity].measurements[cause.id.index].liters)
+  volume = trial.volumes[cause.id.quantity]
+  drift = (volume - cause.implied).abs() * cause.score
+  is_near = drift < ordinary_score * (recorded - cause.implied).abs()
+  if is_near { cause } else { Cause { ..cause, implied: volume } }
+}
+
+// A trial takes several fits, so this picks the measurements that may pass one.
+fn Search.find_rivals(
+  edit self,
+  network: Network,
+  first: MeasurementId,
+  before: Fit,
+) -> List<Cause> {
+  after = @fit_without_worst(network, before)
+  var rivals = rivals_of_worst(before, after)
+  if worst(network, before).id == first { rivals.retain(rival => rival.left <= ordinary_score) }
+
+  // A level that's held at zero for some other reason hides the rivals on its far side.
+  held = after.held.filter_map((at, if_freed) => if if_freed < -tolerance { none } else { at })
+  if held.size < before.held.size {
+    looser = @fit_holding(network, @set_aside(), Set.of(held))
+    if has_suspect(looser) {
+      rivals.append(rivals_of_worst(looser, @fit_without_worst(network, looser)))
+    }
+  }
+
+  var causes = Map<MeasurementId, Cause>()
+  for rival in rivals { _ = causes.get_or_insert(rival.cause.id, rival.cause) }
+  causes.values()
+}
+
+fn Search.fit_without_worst(edit self, network: Network, before: Fit) -> Fit {
+  set_aside = with_one(@set_aside(), worst(network, before).id)
+  @fit_holding(network, set_aside, Set.of(before.held.keys()))
+}
+
+// The measurements that, if they were set aside, would clear the worst one, which is among them.
+//
+// That needs no fit for each. Setting a measurement aside lowers the sum of squares by the square
+// of its score, and setting two aside lowers it by the same amount in either order.
+fn rivals_of_worst(before: Fit, after: Fit) -> List<Rival> {
+  top = top_score(before)
+  all = checked(before).map(cause => {
+    Rival { cause, left: (lead(top, cause.score) + score_of(after, cause.id).powi(2)).sqrt() }
+  })
+
+  var rivals = List<Rival>()
+  for at, chance in chances(all.map(rival => rival.left)) {
+    if not is_alarming(chance, before) { rivals.push(all[at]) }
+  }
+
+  rivals
+}
+
+// The causes that would leave the one that fits best looking sound.
+fn keep_likely(trials: [Trial]) -> List<Cause> {
+  least = trials.map(trial => trial.fitted.misfit).min() else panic("one is always tried")
+  closest = trials.filter(trial => trial.fitted.misfit <= least + misfit_tolerance)
+  best = closest.max_by(trial => trial.cause.score)?.cause.id else panic("one has the least")
+  trials.filter_map(trial => {
+    if score_of(trial.fitted, best) <= ordinary_score { trial.cause } else { none }
+  })
+}
+
 // How often a normal error is at least so many standard deviations, in either direction.
 fn chances(scores: [F64]) -> List<F64> { Libm.erfc(scores.map(score => score / F64(2.0).sqrt())) }
+
+fn score_of(fitted: Fit, id: MeasurementId) -> F64 { fitted.checks.get(id)?.score else 0.0 }
 
 fn top_score(fitted: Fit) -> F64 {
   var top = 0.0
@@ -124,48 +252,58 @@ fn top_score(fitted: Fit) -> F64 {
   top
 }
 
+fn is_alarming(chance: F64, fitted: Fit) -> Bool {
+  chance * F64(fitted.checks.size) < false_alarm_rate
+}
+
 fn has_suspect(fitted: Fit) -> Bool {
-  not fitted.checks.is_empty()
-    and chances([top_score(fitted)])[0] * F64(fitted.checks.size) < false_alarm_rate
+  not fitted.checks.is_empty() and is_alarming(chances([top_score(fitted)])[0], fitted)
 }
 
 // Measurements that are in just the same balances score the same, but for rounding errors.
 fn is_tied(score: F64, top: F64) -> Bool { score >= top * (1.0 - 1e-12) }
 
+fn lead(top: F64, score: F64) -> F64 {
+  if is_tied(score, top) { 0.0 } else { top.powi(2) - score.powi(2) }
+}
+
+fn checked(fitted: Fit) -> List<Cause> {
+  fitted.checks.map((id, each) => Cause { id, score: each.score, implied: each.implied })
+}
+
+fn worst(network: Network, fitted: Fit) -> Cause { choose(network, checked(fitted)) }
+
 // Of those that tie for the top score, this takes a loss, so that no reading is rewritten on a
 // guess, and otherwise the least accurate.
-fn choose(network: Network, fitted: Fit) -> MeasurementId {
-  top = top_score(fitted)
-  tied = fitted.checks.filter_map((id, each) => if is_tied(each.score, top) { id } else { none })
-  tied.min_by(id => {
-    quantity = network.quantities[id.quantity]
-    (not quantity.is_loss, -quantity.measurements[id.index].uncertainty.units)
+fn choose(network: Network, causes: [Cause]) -> Cause {
+  top = causes.map(cause => cause.score).max() else panic("there's a cause")
+  causes.filter(cause => is_tied(cause.score, top)).min_by(cause => {
+    quantity = network.quantities[cause.id.quantity]
+    (not quantity.is_loss, -quantity.measurements[cause.id.index].uncertainty.units)
   }) else panic("some measurement has the top score")
 }
 
-// The measurements that, if they were set aside instead, would leave the chosen one looking sound.
-//
-// That needs no fit for each. Setting a measurement aside lowers the sum of squares by the square
-// of its score, and setting two aside lowers it by the same amount in either order.
-fn find_rivals(chosen: MeasurementId, before: Fit, after: Fit) -> List<MeasurementId> {
-  top = top_score(before)
-  var rivals = List<(F64, MeasurementId)>()
-  for id, each in before.checks {
-    lead = if is_tied(each.score, top) { 0.0 } else { top.powi(2) - each.score.powi(2) }
-    left_in_chosen = lead + (after.checks.get(id)?.score else 0.0).powi(2)
-    if id != chosen and left_in_chosen <= ordinary_score.powi(2) { rivals.push((lead, id)) }
-  }
-
-  rivals.sorted_by(((lead, _)) => lead).map(((_, id)) => id)
+// The one to set aside comes first, and then the rest by their scores.
+fn rank(network: Network, causes: [Cause]) -> List<Cause> {
+  top = causes.map(cause => cause.score).max() else panic("there's a cause")
+  chosen = choose(network, causes)
+  causes.sorted_by(cause => {
+    (cause.id != chosen.id, lead(top, cause.score), cause.id.quantity, cause.id.index)
+  })
 }
 
-fn describe(ids: [MeasurementId], fitted: Fit) -> List<Suspect> {
-  checks = ids.map(id => fitted.checks.get(id) else panic("a suspect has been checked"))
-  odds = chances(checks.map(each => each.score))
-  List.filled_by(ids.size, at => Suspect {
-    id: ids[at],
-    implied: checks[at].implied,
-    score: checks[at].score,
-    chance: odds[at],
-  })
+fn describe(network: Network, causes: [Cause]) -> List<Suspect> {
+  claim every suspect in result { is_possible(network, suspect) }
+
+  var suspects = List<Suspect>()
+  for at, chance in chances(causes.map(cause => cause.score)) {
+    Cause { id, score, implied } = causes[at]
+    liters = implied.round().to_int() else panic("a volume is a finite number")
+
+    // It has passed its trial, so it's below zero only within the uncertainties, where 0 fits best.
+    possible = if network.quantities[id.quantity].is_loss { liters } else { max(liters, 0) }
+    suspects.push(Suspect { id, implied: possible, score, chance })
+  }
+
+  suspects
 }

@@ -68,6 +68,43 @@ test "a vat that gave more than it held has suspects, though it wasn't read afte
   expect named(Network { node_count: 2, quantities }) == [[id(2), id(0), id(1)]]
 }
 
+// The vat held 1000, and two transfers took 500 and 3000. It wasn't read again, so without the
+// smaller one nothing would be determined, and yet no size of that one would make it right.
+test "a measurement isn't named just because the trouble can't be seen without it" {
+  quantities: List<Quantity> = [
+    measured(0, 1, 1000, 5),
+    measured(1, 0, 500, 5),
+    measured(1, 0, 3000, 5),
+    loss(1, 0, 1),
+    Quantity { from: 1, to: 0 },
+  ]
+  expect named(Network { node_count: 2, quantities }) == [[id(3), id(0), id(2)]]
+}
+
+// A vat gives one transfer before a level that wasn't read, and another after it.
+fn drained_twice(opening: Liters, first: Liters, second: Liters) -> Network {
+  quantities: List<Quantity> = [
+    measured(0, 1, opening, 10),
+    measured(1, 0, first, 1),
+    measured(2, 0, second, 100),
+    loss(1, 0, 1),
+    loss(2, 0, 1),
+    Quantity { from: 1, to: 2 },
+    Quantity { from: 2, to: 0 },
+  ]
+  Network { node_count: 3, quantities }
+}
+
+test "what's implied leaves no later level below zero" {
+  [group] = investigate(drained_twice(1000, 2000, 1500)).groups else panic("there's one")
+  expect group.map(suspect => (suspect.id, suspect.implied)) == [(id(3), -2500), (id(0), 3500)]
+}
+
+// Those before it fit a little better, since they also explain its 20 liters.
+test "a level that's just below zero doesn't hide the suspects before it" {
+  expect named(drained_twice(1000, 1020, 900)) == [[id(3), id(0), id(1), id(2), id(4)]]
+}
+
 // The middle reading is the worst at first, but two losses would explain the readings as well.
 test "a suspect isn't blamed alone when a second fault leaves it with rivals" {
   cellar = daily([1000, 1500, 1100])
@@ -81,9 +118,13 @@ test "a suspect is cleared when later ones explain it" {
   expect named(cellar) == [[id(2)], [id(4)]]
 }
 
+fn bounded(cellar: Network, set_aside: [MeasurementId]) -> Fit {
+  fit_bounded(cellar, Set.of(set_aside), find_bounded(cellar, Set()))
+}
+
 fn examined(cellar: Network, set_aside: [MeasurementId]) -> Fit {
   plain = fit(cellar, Set.of(set_aside))
-  if has_suspect(plain) { plain } else { fit_nonnegative(cellar, Set.of(set_aside)) }
+  if has_suspect(plain) { plain } else { bounded(cellar, set_aside) }
 }
 
 // Judges each group by a fit without each measurement in turn.
@@ -95,16 +136,24 @@ fn expect_sound_groups(cellar: Network) {
     others = firsts.filter(first => first != group[0])
     before = examined(cellar, others)
     expect has_suspect(before)
-    worst = choose(cellar, before)
-    if worst != group[0] {
-      expect group.has(worst) or has_suspect(examined(cellar, others + [worst]))
-      continue
-    }
+    trials = before.checks.map((other, _) => (other, bounded(cellar, others + [other])))
+    explaining = trials.filter(((_, without)) => not has_suspect(without))
+    least = explaining.map(((_, without)) => without.misfit).min() else panic("the first explains")
+    (best, _) = explaining
+        .filter(((_, without)) => without.misfit < least + 1e-3)
+        .max_by(((other, _)) => score_of(before, other))
+      else panic("one is the least")
 
-    for other, each in before.checks {
-      expect each.score <= (before.checks.get(worst)?.score else 0.0) + 1e-6
-      without = fit(cellar, Set.of(others + [other]), Set.of(before.held.keys()))
-      expect group.has(other) == ((without.checks.get(worst)?.score else 0.0) <= 2.576)
+    top = worst(cellar, before).id
+    for (other, without) in trials {
+      expect score_of(before, other) <= score_of(before, top) + 1e-6
+      could_be_cause = not has_suspect(without) and score_of(without, best) <= 2.576
+      linear = fit(cellar, Set.of(others + [other]), Set.of(before.held.keys()))
+      if top != group[0] or score_of(linear, top) <= 2.576 {
+        expect group.has(other) == could_be_cause
+      } else if group.has(other) {
+        expect could_be_cause and not before.held.is_empty()
+      }
     }
   }
 }
@@ -142,7 +191,7 @@ fn expect_possible_causes(cellar: Network) {
       rest = doubting(cellar, others + [each])
       if group.first_where(suspect => suspect.id == each) is some(suspect) {
         expect not has_suspect(fit_nonnegative(rest, Set()))
-        expect cellar.quantities[each.quantity].is_loss or suspect.implied_liters() >= 0
+        expect cellar.quantities[each.quantity].is_loss or suspect.implied >= 0
       } else {
         expect top_score(fit(rest, Set())) > 2.576
           or top_score(fit_nonnegative(rest, Set())) > 2.576
