@@ -36,10 +36,12 @@ pub fn fit_nonnegative(network: Network, set_aside: Set<MeasurementId>) -> Fit {
 
 // Whether each quantity is a level or a transfer that the records determine.
 pub fn find_bounded(network: Network, set_aside: Set<MeasurementId>) -> List<Bool> {
-  count = network.quantities.size
-  is_unmeasured = List.filled_by(count, index => trusted_of(network, index, set_aside).is_empty())
-  is_determined = Forest.new(network, is_unmeasured).is_determined
-  List.filled_by(count, index => is_determined[index] and not network.quantities[index].is_loss)
+  is_determined = Forest.new(network, find_unmeasured(network, set_aside)).is_determined
+  List.filled_by(is_determined.size, at => is_determined[at] and not network.quantities[at].is_loss)
+}
+
+pub fn find_unmeasured(network: Network, set_aside: Set<MeasurementId>) -> List<Bool> {
+  List.filled_by(network.quantities.size, at => trusted_of(network, at, set_aside).is_empty())
 }
 
 // Like `fit`, but no bounded quantity is negative. A good guess at which to hold saves rounds.

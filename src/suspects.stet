@@ -2,8 +2,9 @@
 // aside and the fit is made again, until none is left, so that one bad figure doesn't spread into
 // the good ones around it. Each is then reviewed, to name all that could be the cause in its place.
 
-import ./fit { Fit, find_bounded, fit, fit_bounded, fit_nonnegative, tolerance }
+import ./fit { Fit, find_bounded, find_unmeasured, fit, fit_bounded, fit_nonnegative, tolerance }
 import ./libm { Libm }
+import ./neighborhood { around }
 import ./network { MeasurementId, Network, to_float }
 
 pub data Suspect {
@@ -26,8 +27,12 @@ const false_alarm_rate = 0.01
 // A sound measurement scores less than this 99 times in 100.
 const ordinary_score = 2.576
 
-// Misfits that are this close differ only by rounding errors.
-const misfit_tolerance = 1e-3
+// Misfits or scores that are this close differ only by rounding errors.
+const score_tolerance = 1e-3
+
+// How many balances around a disagreement its rivals are tried against. Whole fits would make a
+// season several times as slow, and those further off have next to no bearing on it.
+const trial_size = 200
 
 pub spec fn is_possible(network: Network, suspect: Suspect) -> Bool {
   at = suspect.id.quantity
@@ -109,8 +114,7 @@ fn Search.review(edit self, network: Network, edit fitted: Fit) -> Bool {
         @abandoned.push(current)
         fitted = changed
       } else {
-        kept = trials.first_where(trial => trial.cause.id == first) else panic("it's always tried")
-        group = [kept.cause] + group.filter(cause => cause.id != first)
+        group = [trial_of(trials, first).cause] + group.filter(cause => cause.id != first)
       }
     }
 
@@ -158,19 +162,31 @@ fn Search.try_rivals(
   sound: Fit,
 ) -> List<Trial> {
   guess = if before.held.is_empty() { sound.held.keys() } else { before.held.keys() }
-  var causes = @find_rivals(network, first, before), trials = List<Trial>()
+  var causes = @find_rivals(network, first, before)
   if not causes.any(cause => cause.id == first) {
     implied = sound.volumes[first.quantity]
     causes.push(Cause { id: first, score: score_of(before, first), implied })
   }
 
-  for cause in causes {
-    fitted = fit_bounded(network, with_one(@set_aside(), cause.id), @is_bounded, guess)
-    if cause.id != first and has_suspect(fitted) { continue }
-    trials.push(Trial { cause: updated(network, cause, fitted), fitted })
-  }
+  centers = causes.map(cause => cause.id.quantity)
+  part = around(network, centers, find_unmeasured(network, @set_aside()), trial_size)
+  checks_elsewhere =
+    sound.checks.count((id, _) => { part.quantities[id.quantity].measurements.is_empty() })
 
-  trials
+  trials = causes.map(cause => {
+    fitted = fit_bounded(part, with_one(@set_aside(), cause.id), @is_bounded, guess)
+    Trial { cause: updated(network, cause, fitted), fitted }
+  })
+
+  // The whole is sound without `first`, so a score that's no worse than it leaves isn't a suspect.
+  usual = top_score(trial_of(trials, first).fitted) + score_tolerance
+  trials.filter(trial => {
+    top_score(trial.fitted) <= usual or not has_suspect(trial.fitted, checks_elsewhere)
+  })
+}
+
+fn trial_of(trials: [Trial], id: MeasurementId) -> read Trial {
+  trials.first_where(trial => trial.cause.id == id) else panic("what's set aside is always tried")
 }
 
 // A check supposes that just the same quantities stay at zero. Where that has made it wrong by more
@@ -225,7 +241,7 @@ fn rivals_of_worst(before: Fit, after: Fit) -> List<Rival> {
 
   var rivals = List<Rival>()
   for at, chance in chances(all.map(rival => rival.left)) {
-    if not is_alarming(chance, before) { rivals.push(all[at]) }
+    if not is_alarming(chance, before.checks.size) { rivals.push(all[at]) }
   }
 
   rivals
@@ -234,7 +250,7 @@ fn rivals_of_worst(before: Fit, after: Fit) -> List<Rival> {
 // The causes that would leave the one that fits best looking sound.
 fn keep_likely(trials: [Trial]) -> List<Cause> {
   least = trials.map(trial => trial.fitted.misfit).min() else panic("one is always tried")
-  closest = trials.filter(trial => trial.fitted.misfit <= least + misfit_tolerance)
+  closest = trials.filter(trial => trial.fitted.misfit <= least + score_tolerance)
   best = closest.max_by(trial => trial.cause.score)?.cause.id else panic("one has the least")
   trials.filter_map(trial => {
     if score_of(trial.fitted, best) <= ordinary_score { trial.cause } else { none }
@@ -252,12 +268,14 @@ fn top_score(fitted: Fit) -> F64 {
   top
 }
 
-fn is_alarming(chance: F64, fitted: Fit) -> Bool {
-  chance * F64(fitted.checks.size) < false_alarm_rate
+fn is_alarming(chance: F64, check_count: Int) -> Bool {
+  chance * F64(check_count) < false_alarm_rate
 }
 
-fn has_suspect(fitted: Fit) -> Bool {
-  not fitted.checks.is_empty() and is_alarming(chances([top_score(fitted)])[0], fitted)
+// A fit of part of the records is held to the standard of the whole.
+fn has_suspect(fitted: Fit, checks_elsewhere: Int = 0) -> Bool {
+  not fitted.checks.is_empty()
+    and is_alarming(chances([top_score(fitted)])[0], fitted.checks.size + checks_elsewhere)
 }
 
 // Measurements that are in just the same balances score the same, but for rounding errors.

@@ -1,0 +1,51 @@
+// Cuts a large network down to the balances around some quantities, which is far quicker to fit.
+// The others are left out, as if they were the outside, so nothing is asked of the part that isn't
+// also asked of the whole.
+
+import ./network { Network, Quantity, outside }
+
+// Keeps the `count` nearest nodes, and any that `is_unmeasured` quantities join to those, since an
+// error passes through such a one undiminished. Quantities keep their numbers, and those that are
+// left out have no measurements.
+pub fn around(network: Network, centers: [Size], is_unmeasured: [Bool], count: Size) -> Network {
+  numbers = number_nearest(network, centers, is_unmeasured, count)
+  quantities = network.quantities.map(quantity => {
+    from = numbers[quantity.from]
+    to = numbers[quantity.to]
+    if from == outside and to == outside {
+      Quantity { from, to }
+    } else {
+      Quantity { ..quantity, from, to }
+    }
+  })
+
+  Network { node_count: numbers.count(number => number != outside) + 1, quantities }
+}
+
+// Each node's new number, which is the outside's if it's left out.
+fn number_nearest(
+  network: Network,
+  centers: [Size],
+  is_unmeasured: [Bool],
+  count: Size,
+) -> List<Size> {
+  var exits = List.filled(network.node_count, List<(Size, Bool)>())
+  for index, quantity in network.quantities {
+    exits[quantity.from].push((quantity.to, is_unmeasured[index]))
+    exits[quantity.to].push((quantity.from, is_unmeasured[index]))
+  }
+
+  var numbers = List.filled(network.node_count, outside), kept: Size = 0
+  var needed = centers.flat_map(at => [network.quantities[at].from, network.quantities[at].to])
+  var wanted = Deque<Size>()
+  loop {
+    if needed.is_empty() and kept >= count { return numbers }
+    node = needed.pop() else wanted.pop_front() else return numbers
+    if node == outside or numbers[node] != outside { continue }
+    kept += 1
+    numbers[node] = kept
+    for (next, is_needed) in exits[node] {
+      if is_needed { needed.push(next) } else { wanted.push_back(next) }
+    }
+  }
+}
