@@ -164,3 +164,23 @@ test "a transfer that would be just below zero is a suspect, with 0" with scenar
     ]
   })
 }
+
+test "a slip in what left a vat that wasn't read again is one disagreement" with scenarios {
+  with_example(() => {
+    readings = "A,@1,3200,radar\nB,@1,0,radar\nB,@3,2995,radar"
+    expect expect_report("sent_more_than_it_held", readings, "T1,@2,A,B,3900,meter,,,5,3")
+      == [[("T1 leaving A", 3000)]]
+
+    transfer = "T1,@2,A,outside,3900,meter,2995,meter,5,3"
+    expect expect_report("both_ends_metered", "A,@1,3200,radar", transfer)
+      == [[("T1 leaving A", 3000)]]
+  })
+}
+
+test "a slip in what reached a vat that wasn't read before is one disagreement" with scenarios {
+  with_example(() => {
+    transfer = "T1,@2,outside,B,3000,meter,3895,meter,5,3"
+    expect expect_report("received_more_than_it_holds", "B,@3,3200,radar", transfer)
+      == [[("T1 reaching B", 2995)]]
+  })
+}
