@@ -209,3 +209,26 @@ test "in racking, the suspects are those that could be the cause" (seed: u64, sl
 test "in any network, the suspects are those that could be the cause" (seed: u64) {
   expect_possible_causes(random_network(seed))
 }
+
+// Tries each measurement in place of all the disagreements, and in place of each two of them.
+fn expect_no_simpler_answer(cellar: Network) {
+  firsts = named(cellar).map(group => group[0])
+  if firsts.size < 2 { return }
+  for each in all_ids(cellar) {
+    expect has_suspect(examined(cellar, [each]))
+    for at, one in firsts {
+      for other in firsts[..at] {
+        rest = firsts.filter(first => first != one and first != other)
+        expect has_suspect(examined(cellar, rest + [each]))
+      }
+    }
+  }
+}
+
+test "in racking, no measurement explains two disagreements" (seed: u64, slips: SlipCount) {
+  expect_no_simpler_answer(racking(seed, slips))
+}
+
+test "in any network, no measurement explains two disagreements" (seed: u64) {
+  expect_no_simpler_answer(random_network(seed))
+}
