@@ -12,6 +12,7 @@ None.
 6. No measurement is blamed alone when another explains the records as well.
 7. A quantity that my records can't determine is reported, and never given a number.
 8. The report never says that a level or a transfer should have been less than nothing.
+9. When one wrong measurement is enough to explain my records, I get one disagreement at most, and it names each measurement that explains them as well.
 
 ## Other rules
 - An instrument's uncertainty is one standard deviation, and a correction may be three times that, unless `--permit` says otherwise. A liter is always permitted, since figures are published in whole liters.
@@ -19,6 +20,7 @@ None.
 - A balance that has a quantity which the records can't determine is withheld, and listed as such.
 - Sound records get a suspect in about 1 run in 100, however large they are. A flag needs no suspect, so large, sound records have a few flags by chance.
 - A measurement is named only if setting it aside would leave no suspect, and bring the one that fits best within 2.576 standard deviations (99%), with no level or transfer below zero. That goes for each one that the whole records determine, even if it wouldn't be determined without that measurement.
+- Where one measurement explains two disagreements, they're reported as one, whatever other faults the records have.
 - A level or a transfer that the rest put just below zero, within those limits, is named with 0 implied. A loss may be implied to be negative.
 - A published volume is the best fit, rounded down or up so that the balances close. It isn't always the nearest liter.
 - Where no loss is stated, none is expected, to within a milliliter. No uncertainty is less than that.

@@ -2,7 +2,9 @@
 // aside and the fit is made again, until none is left, so that one bad figure doesn't spread into
 // the good ones around it. Each is then reviewed, to name all that could be the cause in its place.
 
-import ./fit { Fit, find_bounded, find_unmeasured, fit, fit_bounded, fit_nonnegative, tolerance }
+import ./fit {
+  Check, Fit, find_bounded, find_unmeasured, fit, fit_bounded, fit_nonnegative, tolerance,
+}
 import ./libm { Libm }
 import ./neighborhood { around }
 import ./network { MeasurementId, Network, to_float }
@@ -46,7 +48,12 @@ pub fn investigate(network: Network) -> Findings {
 
   var search = Search { is_bounded: find_bounded(network, Set()) }
   var fitted = search.add_groups(network)
-  while search.review(network, edit fitted) {}
+  var is_reviewed = false
+  loop {
+    while search.merge(network, edit fitted) { is_reviewed = false }
+    if is_reviewed { break }
+    is_reviewed = not search.review(network, edit fitted)
+  }
 
   // What's published leaves alone any quantity that's no longer determined.
   set_aside = search.set_aside()
@@ -54,7 +61,7 @@ pub fn investigate(network: Network) -> Findings {
     fitted = fit_nonnegative(network, set_aside)
   }
 
-  groups = search.groups.sorted_by(group => -group[0].score)
+  groups = search.groups.map(group => group.causes).sorted_by(causes => -causes[0].score)
   Findings { groups: groups.map(group => describe(network, group)), fitted }
 }
 
@@ -62,9 +69,15 @@ type Search {
   // What the whole records determine stays above zero, whatever is set aside. Otherwise setting a
   // measurement aside could seem to clear a disagreement, when it had only hidden it.
   is_bounded: List<Bool>,
-  groups: List<List<Cause>> = [],
-  abandoned: List<Set<MeasurementId>> = [],  // A review never goes back to these, so reviews end.
+  groups: List<Group> = [],
+  tried: List<Set<MeasurementId>> = [],          // The search never goes back to these, so it ends.
   recent: List<(Set<MeasurementId>, Fit)> = [],  // The last two fits, which are often needed again.
+}
+
+data Group {
+  first: MeasurementId,         // The one that's set aside.
+  rivals: List<MeasurementId>,  // Those that may explain it too, though most haven't been tried.
+  causes: List<Cause> = [],     // Those to name, once it has been reviewed.
 }
 
 type Verdict = suspect(Fit) | sound(Fit)
@@ -77,16 +90,50 @@ data Rival { cause: Cause, left: F64 }
 // A rival that explains its disagreement, and the fit without it.
 data Trial { cause: Cause, fitted: Fit }
 
-fn Search.set_aside(self) -> Set<MeasurementId> { Set.of(@groups.map(group => group[0].id)) }
+fn Search.set_aside(self) -> Set<MeasurementId> { Set.of(@groups.map(group => group.first)) }
 
 // Goes on until what's left is sound, and returns its fit.
 fn Search.add_groups(edit self, network: Network) -> Fit {
   loop {
     match take @examine(network, @set_aside()) {
-      :suspect(before) => @groups.push([worst(network, before)])
+      :suspect(before) => {
+        rivals = rivals_of_worst(before, @fit_without_worst(network, before))
+        @groups.push(Group { first: worst(network, before).id, rivals: ids_of(rivals) })
+      }
       :sound(fitted) => return fitted
     }
   }
+}
+
+// Setting aside the wrong one of a slip's suspects leaves some of the trouble, such as a vat that
+// gave more than it held, and that becomes a second group. So this puts a measurement that two
+// groups share in place of both, if it explains both. Returns true if it found one.
+fn Search.merge(edit self, network: Network, edit fitted: Fit) -> Bool {
+  current = @set_aside()
+  var sharing = Map<MeasurementId, List<Size>>()
+  for later in 0..@groups.size {
+    for id in copy @groups[later].rivals {
+      if current.has(id) { continue }
+      for earlier in sharing.get_or_insert(id, []) {
+        both = Set.of([@groups[earlier].first, @groups[later].first])
+        fitted = @try_instead(network, with_one(current.difference(both), id)) else continue
+        @groups[earlier].first = id
+        @groups.remove(later)
+        return true
+      }
+
+      sharing.get_or_insert(id, []).push(later)
+    }
+  }
+
+  false
+}
+
+// Returns the fit without these measurements, if it's sound, and they haven't been tried before.
+fn Search.try_instead(edit self, network: Network, set_aside: Set<MeasurementId>) -> Fit? {
+  if @tried.has(set_aside) { return none }
+  @tried.push(set_aside)
+  if take @examine(network, set_aside) is :sound(fitted) { fitted } else { none }
 }
 
 // A group that was found early was judged while other faults were still in the fit. So this judges
@@ -96,8 +143,8 @@ fn Search.add_groups(edit self, network: Network) -> Fit {
 fn Search.review(edit self, network: Network, edit fitted: Fit) -> Bool {
   at_first = @set_aside()
   for _ in 0..@groups.size {
-    current = @set_aside()
-    first = @groups.remove(0)[0].id
+    @tried.push_unique(@set_aside())
+    first = @groups.remove(0).first
     before = match take @examine(network, @set_aside()) {
       :suspect(found) => found
       :sound(without) => {
@@ -106,19 +153,19 @@ fn Search.review(edit self, network: Network, edit fitted: Fit) -> Bool {
       }
     }
 
-    trials = @try_rivals(network, first, before, fitted)
-    var group = rank(network, keep_likely(trials))
-    if group[0].id != first {
-      instead = with_one(@set_aside(), group[0].id)
-      if not @abandoned.has(instead) and @examine(network, instead) is :sound(changed) {
-        @abandoned.push(current)
+    rivals = @find_rivals(network, before)
+    trials =
+      @try_rivals(network, worth_trying(network, rivals, first, before), first, before, fitted)
+    var causes = rank(network, keep_likely(trials))
+    if causes[0].id != first {
+      if @try_instead(network, with_one(@set_aside(), causes[0].id)) is some(changed) {
         fitted = changed
       } else {
-        group = [trial_of(trials, first).cause] + group.filter(cause => cause.id != first)
+        causes = [trial_of(trials, first).cause] + causes.filter(cause => cause.id != first)
       }
     }
 
-    @groups.push(group)
+    @groups.push(Group { first: causes[0].id, rivals: ids_of(rivals), causes })
   }
 
   @set_aside() != at_first
@@ -155,19 +202,14 @@ fn Search.fit_holding(
 // Sets each rival aside in place of `first`, and keeps those that leave no suspect when nothing may
 // be negative. `before` is the fit with `first`, and `sound` is the one without it.
 fn Search.try_rivals(
-  edit self,
+  self,
   network: Network,
+  causes: [Cause],
   first: MeasurementId,
   before: Fit,
   sound: Fit,
 ) -> List<Trial> {
   guess = if before.held.is_empty() { sound.held.keys() } else { before.held.keys() }
-  var causes = @find_rivals(network, first, before)
-  if not causes.any(cause => cause.id == first) {
-    implied = sound.volumes[first.quantity]
-    causes.push(Cause { id: first, score: score_of(before, first), implied })
-  }
-
   centers = causes.map(cause => cause.id.quantity)
   part = around(network, centers, find_unmeasured(network, @set_aside()), trial_size)
   checks_elsewhere =
@@ -199,16 +241,33 @@ fn updated(network: Network, cause: Cause, trial: Fit) -> Cause {
   if is_near { cause } else { Cause { ..cause, implied: volume } }
 }
 
-// A trial takes several fits, so this picks the measurements that may pass one.
-fn Search.find_rivals(
-  edit self,
+// If `first` scores highest, a rival has to leave it looking sound. Otherwise any may be the best.
+fn worth_trying(
   network: Network,
+  rivals: [Rival],
   first: MeasurementId,
   before: Fit,
 ) -> List<Cause> {
+  is_top = worst(network, before).id == first
+  var causes = Map<MeasurementId, Cause>()
+  for Rival { cause, left } in rivals {
+    if left <= ordinary_score or not is_top { _ = causes.get_or_insert(cause.id, cause) }
+  }
+
+  // With a score of 0, its trial says what's implied.
+  check = before.checks.get(first) else Check { implied: 0.0, score: 0.0 }
+  _ = causes.get_or_insert(first, Cause { id: first, score: check.score, implied: check.implied })
+  causes.values()
+}
+
+fn ids_of(rivals: [Rival]) -> List<MeasurementId> {
+  Set.of(rivals.map(rival => rival.cause.id)).keys()
+}
+
+// The measurements that may explain a disagreement. One may be listed twice.
+fn Search.find_rivals(edit self, network: Network, before: Fit) -> List<Rival> {
   after = @fit_without_worst(network, before)
   var rivals = rivals_of_worst(before, after)
-  if worst(network, before).id == first { rivals.retain(rival => rival.left <= ordinary_score) }
 
   // A level that's held at zero for some other reason hides the rivals on its far side.
   held = after.held.filter_map((at, if_freed) => if if_freed < -tolerance { none } else { at })
@@ -219,9 +278,7 @@ fn Search.find_rivals(
     }
   }
 
-  var causes = Map<MeasurementId, Cause>()
-  for rival in rivals { _ = causes.get_or_insert(rival.cause.id, rival.cause) }
-  causes.values()
+  rivals
 }
 
 fn Search.fit_without_worst(edit self, network: Network, before: Fit) -> Fit {

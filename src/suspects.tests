@@ -214,15 +214,24 @@ test "in any network, the suspects are those that could be the cause" (seed: u64
 fn expect_no_simpler_answer(cellar: Network) {
   firsts = named(cellar).map(group => group[0])
   if firsts.size < 2 { return }
+  check_counts = firsts.map(own => examined(cellar, firsts.filter(id => id != own)).checks.size)
   for each in all_ids(cellar) {
     expect has_suspect(examined(cellar, [each]))
-    for at, one in firsts {
-      for other in firsts[..at] {
-        rest = firsts.filter(first => first != one and first != other)
-        expect has_suspect(examined(cellar, rest + [each]))
+    for one in 0..firsts.size {
+      for other in 0..one {
+        rest = firsts.filter(first => first != firsts[one] and first != firsts[other])
+        left = examined(cellar, rest + [each])
+
+        // A fit with more checks has a higher bar, but raising the bar doesn't explain anything.
+        check_count = min(check_counts[one], check_counts[other])
+        expect has_suspect(left) or is_alarming(chances([top_score(left)])[0], check_count)
       }
     }
   }
+}
+
+test "a disagreement isn't explained by a measurement that only adds to the checks" {
+  expect_no_simpler_answer(random_network(8755077061618305138))
 }
 
 test "in racking, no measurement explains two disagreements" (seed: u64, slips: SlipCount) {
