@@ -19,7 +19,7 @@ None.
 - When suspects tie and a loss is among them, the readings stand, and the liters are published as unexplained. Otherwise the least accurate one gets the correction. That's for an exact tie. Where one fits a little better, it gets the correction, and the others are still named.
 - A balance that has a quantity which the records can't determine is withheld, and listed as such.
 - Sound records get a suspect in about 1 run in 100, however large they are. A flag needs no suspect, so large, sound records have a few flags by chance.
-- A measurement is named only if setting it aside would leave no suspect, and bring the one that fits best within 2.576 standard deviations (99%), with no level or transfer below zero. That goes for each one that the whole records determine, even if it wouldn't be determined without that measurement.
+- A measurement is named only if setting it aside would leave no suspect, and bring the one that's set aside within 2.576 standard deviations (99%), with no level or transfer below zero. That goes for each one that the whole records determine, even if it wouldn't be determined without that measurement.
 - Where one measurement explains two disagreements, they're reported as one, whatever other faults the records have.
 - A level or a transfer that the rest put just below zero, within those limits, is named with 0 implied. A loss may be implied to be negative.
 - A published volume is the best fit, rounded down or up so that the balances close. It isn't always the nearest liter.

@@ -11,7 +11,6 @@ pub data Fit {
   checks: Map<MeasurementId, Check>,
   // Each quantity that's held at zero, with the volume that it would have if it alone were freed.
   held: Map<Size, F64>,
-  misfit: F64,  // The sum that was made as small as it could be.
 }
 
 // How a measurement compares with all the other records.
@@ -123,12 +122,7 @@ pub fn fit(network: Network, set_aside: Set<MeasurementId>, held: Set<Size> = Se
   }
 
   forest.fill(network, edit volumes)
-  var misfit = 0.0
-  for quantity, volume in volumes {
-    misfit += trusted[quantity].sum(own => (volume - own.liters).powi(2) / own.variance)
-  }
-
-  Fit { volumes, is_determined: forest.is_determined, checks, held: if_freed, misfit }
+  Fit { volumes, is_determined: forest.is_determined, checks, held: if_freed }
 }
 
 fn volume_if_freed(measured: Mean?, gap: Gap) -> F64 {

@@ -1,4 +1,4 @@
-import ./fit { find_bounded, find_unmeasured, fit_bounded }
+import ./fit { find_unmeasured, fit }
 import ./samples { loss, measured, random_network }
 
 // Node 1 leads to node 2, and so on to node 5. Nothing measured what went from 3 to 4.
@@ -24,9 +24,9 @@ test "the centers are always kept, and an unmeasured quantity is never cut" {
   expect kept_losses(5) == [true, true, true, true, true]
 }
 
-test "a part never fits worse than the whole" (seed: u64, count: u8) {
+test "volumes that balance the whole balance a part" (seed: u64, count: u8) {
   whole = random_network(seed)
   part = around(whole, [0], find_unmeasured(whole, Set()), Size(count % 8))
-  misfits = [part, whole].map(each => fit_bounded(each, Set(), find_bounded(whole, Set())).misfit)
-  expect misfits[0] <= misfits[1] + 1e-6
+  surpluses = part.surpluses(fit(whole, Set()).volumes)
+  expect surpluses.size > 1 and surpluses.all(surplus => surplus.is_near(0.0, 1e-9))
 }

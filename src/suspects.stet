@@ -29,7 +29,7 @@ const false_alarm_rate = 0.01
 // A sound measurement scores less than this 99 times in 100.
 const ordinary_score = 2.576
 
-// Misfits or scores that are this close differ only by rounding errors.
+// Scores that are this close differ only by rounding errors.
 const score_tolerance = 1e-3
 
 // How many balances around a disagreement its rivals are tried against. Whole fits would make a
@@ -156,7 +156,7 @@ fn Search.review(edit self, network: Network, edit fitted: Fit) -> Bool {
     rivals = @find_rivals(network, before)
     trials =
       @try_rivals(network, worth_trying(network, rivals, first, before), first, before, fitted)
-    var causes = rank(network, keep_likely(trials))
+    var causes = rank(network, trials)
     if causes[0].id != first {
       if @try_instead(network, with_one(@set_aside(), causes[0].id)) is some(changed) {
         fitted = changed
@@ -304,14 +304,17 @@ fn rivals_of_worst(before: Fit, after: Fit) -> List<Rival> {
   rivals
 }
 
-// The causes that would leave the one that fits best looking sound.
-fn keep_likely(trials: [Trial]) -> List<Cause> {
-  least = trials.map(trial => trial.fitted.misfit).min() else panic("one is always tried")
-  closest = trials.filter(trial => trial.fitted.misfit <= least + score_tolerance)
-  best = closest.max_by(trial => trial.cause.score)?.cause.id else panic("one has the least")
-  trials.filter_map(trial => {
-    if score_of(trial.fitted, best) <= ordinary_score { trial.cause } else { none }
+// The cause to set aside, and then by their scores, the others that would leave it looking sound.
+fn rank(network: Network, trials: [Trial]) -> List<Cause> {
+  causes = trials.map(trial => trial.cause)
+  chosen = choose(network, causes)
+  top = causes.map(cause => cause.score).max() else panic("there's a cause")
+  others = trials.filter_map(trial => {
+    clears_chosen = score_of(trial.fitted, chosen.id) <= ordinary_score
+    if trial.cause.id != chosen.id and clears_chosen { trial.cause } else { none }
   })
+
+  [chosen] + others.sorted_by(cause => (lead(top, cause.score), cause.id.quantity, cause.id.index))
 }
 
 // How often a normal error is at least so many standard deviations, in either direction.
@@ -356,15 +359,6 @@ fn choose(network: Network, causes: [Cause]) -> Cause {
     quantity = network.quantities[cause.id.quantity]
     (not quantity.is_loss, -quantity.measurements[cause.id.index].uncertainty.units)
   }) else panic("some measurement has the top score")
-}
-
-// The one to set aside comes first, and then the rest by their scores.
-fn rank(network: Network, causes: [Cause]) -> List<Cause> {
-  top = causes.map(cause => cause.score).max() else panic("there's a cause")
-  chosen = choose(network, causes)
-  causes.sorted_by(cause => {
-    (cause.id != chosen.id, lead(top, cause.score), cause.id.quantity, cause.id.index)
-  })
 }
 
 fn describe(network: Network, causes: [Cause]) -> List<Suspect> {

@@ -100,6 +100,22 @@ test "what's implied leaves no later level below zero" {
   expect group.map(suspect => (suspect.id, suspect.implied)) == [(id(3), -2500), (id(0), 3500)]
 }
 
+// A vat of 2960 is racked into another, which reads 3000 and then 2000. If the 3000 is right, the
+// first gave 40 liters more than it held, which is 2.8 deviations, and no suspect.
+test "a tie goes to the loss, though a reading would also explain what chance does" {
+  quantities: List<Quantity> = [
+    measured(0, 1, 2960, 10),
+    Quantity { from: 1, to: 0 },
+    Quantity { from: 1, to: 2 },
+    measured(2, 3, 3000, 10),
+    measured(3, 0, 2000, 10),
+    loss(1, 0, 1),
+    loss(2, 0, 1),
+    loss(3, 0, 1),
+  ]
+  expect named(Network { node_count: 4, quantities }) == [[id(7), id(3), id(4)]]
+}
+
 // Those before it fit a little better, since they also explain its 20 liters.
 test "a level that's just below zero doesn't hide the suspects before it" {
   expect named(drained_twice(1000, 1020, 900)) == [[id(3), id(0), id(1), id(2), id(4)]]
@@ -136,18 +152,15 @@ fn expect_sound_groups(cellar: Network) {
     others = firsts.filter(first => first != group[0])
     before = examined(cellar, others)
     expect has_suspect(before)
-    trials = before.checks.map((other, _) => (other, bounded(cellar, others + [other])))
-    explaining = trials.filter(((_, without)) => not has_suspect(without))
-    least = explaining.map(((_, without)) => without.misfit).min() else panic("the first explains")
-    (best, _) = explaining
-        .filter(((_, without)) => without.misfit < least + 1e-3)
-        .max_by(((other, _)) => score_of(before, other))
-      else panic("one is the least")
-
     top = worst(cellar, before).id
-    for (other, without) in trials {
-      expect score_of(before, other) <= score_of(before, top) + 1e-6
-      could_be_cause = not has_suspect(without) and score_of(without, best) <= 2.576
+    if top != group[0] {
+      expect group.has(top) or has_suspect(examined(cellar, others + [top]))
+    }
+
+    for other, each in before.checks {
+      expect each.score <= score_of(before, top) + 1e-6
+      without = bounded(cellar, others + [other])
+      could_be_cause = not has_suspect(without) and score_of(without, group[0]) <= 2.576
       linear = fit(cellar, Set.of(others + [other]), Set.of(before.held.keys()))
       if top != group[0] or score_of(linear, top) <= 2.576 {
         expect group.has(other) == could_be_cause
