@@ -209,6 +209,7 @@ fn Search.try_rivals(
   before: Fit,
   sound: Fit,
 ) -> List<Trial> {
+  // Starting from what `before` holds also stops a volume that's free to move at its nearest bound.
   guess = if before.held.is_empty() { sound.held.keys() } else { before.held.keys() }
   centers = causes.map(cause => cause.id.quantity)
   part = around(network, centers, find_unmeasured(network, @set_aside()), trial_size)

@@ -100,6 +100,22 @@ test "what's implied leaves no later level below zero" {
   expect group.map(suspect => (suspect.id, suspect.implied)) == [(id(3), -2500), (id(0), 3500)]
 }
 
+// A vat reads 3000 and then 2000. What left it wasn't metered, and went to an empty vat, which gave
+// 1500 and wasn't read again. So from 1500 to 3000 may have left the first.
+test "of the figures that would do, the one that's implied is nearest to what was recorded" {
+  quantities: List<Quantity> = [
+    measured(0, 1, 3000, 10),
+    measured(1, 0, 2000, 10),
+    Quantity { from: 1, to: 2 },
+    measured(2, 0, 1500, 10),
+    Quantity { from: 2, to: 0 },
+    loss(1, 0, 1),
+    loss(2, 0, 1),
+  ]
+  [group] = investigate(Network { node_count: 3, quantities }).groups else panic("there's one")
+  expect group.map(suspect => suspect.implied) == [-500, 3500, 1500, 1000, -500]
+}
+
 // A vat of 2960 is racked into another, which reads 3000 and then 2000. If the 3000 is right, the
 // first gave 40 liters more than it held, which is 2.8 deviations, and no suspect.
 test "a tie goes to the loss, though a reading would also explain what chance does" {
@@ -253,4 +269,31 @@ test "in racking, no measurement explains two disagreements" (seed: u64, slips: 
 
 test "in any network, no measurement explains two disagreements" (seed: u64) {
   expect_no_simpler_answer(random_network(seed))
+}
+
+// Doubting a measurement leaves it the nearest figure to its own that the rest allow.
+fn expect_nearest_implied(cellar: Network) {
+  groups = investigate(cellar).groups
+  firsts = groups.map(group => group[0].id)
+  is_bounded = find_bounded(cellar, Set())
+  for group in groups {
+    others = Set.of(firsts.filter(first => first != group[0].id))
+    for Suspect { id, implied, score, .. } in group {
+      nearest = fit_bounded(doubting(cellar, [id]), others, is_bounded).volumes[id.quantity]
+      recorded = to_float(cellar.quantities[id.quantity].measurements[id.index].liters)
+      deviation = (F64(implied) - recorded).abs() / score
+      expect (F64(implied) - nearest).abs() <= 0.5 + 4.0 * deviation
+    }
+  }
+}
+
+test "in racking, what's implied is the nearest figure that would do" (
+  seed: u64,
+  slips: SlipCount,
+) {
+  expect_nearest_implied(racking(seed, slips))
+}
+
+test "in any network, what's implied is the nearest figure that would do" (seed: u64) {
+  expect_nearest_implied(random_network(seed))
 }
