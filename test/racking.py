@@ -1,0 +1,91 @@
+#!/usr/bin/env python3
+"""Runs the built program, $PROGRAM, on simulated racking in which empty vats are left unread.
+
+It tries 1000 fortnights with one slip each, and then a quarter with 200 vats and 20 slips.
+"""
+import csv
+import datetime
+import json
+import os
+import random
+import subprocess
+import time
+
+
+def stamp(week, minutes=0):
+    moment = datetime.datetime(2026, 9, 1) + datetime.timedelta(weeks=week, minutes=minutes)
+    return moment.strftime("%Y-%m-%d %H:%M")
+
+
+def simulate(rng, vat_count, week_count):
+    """A third of the vats start empty. Most transfers empty a vat, and half are metered at both ends."""
+    def gauge(liters):
+        return [round(max(0, rng.gauss(liters, 10)), 1), "gauge"]
+
+    def meter(liters):
+        return [round(rng.gauss(liters, 1 + liters / 500), 1), "meter"]
+
+    levels = {f"V{n}": 0 if n % 3 == 2 else rng.uniform(2000, 9000) for n in range(vat_count)}
+    readings = [[vat, stamp(0), *gauge(level)] for vat, level in levels.items()]
+    transfers = []
+    for week in range(week_count):
+        for minute in range(1, vat_count // 2 + 1):
+            source = rng.choice([vat for vat in levels if levels[vat] > 300])
+            target = rng.choice([vat for vat in levels if vat != source])
+            sent = levels[source] * rng.choice([1, 1, rng.uniform(0.2, 0.8)])
+            received = sent - rng.gauss(5, 3)
+            levels[source] -= sent
+            levels[target] += received
+            transfers.append([f"T{len(transfers)}", stamp(week, minute), source, target,
+                              *meter(sent), *rng.choice([meter(received), ["", ""]]), 5, 3])
+        readings += [[vat, stamp(week + 1), *gauge(level)] for vat, level in levels.items() if level > 0]
+    return readings, transfers
+
+
+def add_slips(rng, readings, transfers, count):
+    """Returns the name, row and column of each figure that was changed."""
+    figures = [(f"{row[0]} at {row[1]}", row, 2) for row in readings]
+    figures += [(f"{row[0]} leaving {row[2]}", row, 4) for row in transfers]
+    figures += [(f"{row[0]} reaching {row[3]}", row, 6) for row in transfers if row[7]]
+    slips = rng.sample(figures, count)
+    for _, row, column in slips:
+        row[column] = round(abs(row[column] + rng.choice([-1, 1]) * rng.uniform(200, 3000)), 1)
+    return slips
+
+
+def disagreements(readings, transfers):
+    """Returns the names in each one."""
+    os.makedirs("racking", exist_ok=True)
+    for name, header, rows in [
+        ("instruments", "instrument liters percent", [["gauge", 10, ""], ["meter", 1, 0.2], ["guess", 10**7, ""]]),
+        ("readings", "vat time liters instrument", readings),
+        ("transfers", "transfer time from to sent sent_by received received_by loss loss_uncertainty", transfers),
+        ("losses", "vat from to liters uncertainty", []),
+    ]:
+        with open(f"racking/{name}.csv", "w", newline="") as file:
+            csv.writer(file).writerows([header.split()] + rows)
+
+    run = subprocess.run([os.environ["PROGRAM"], "--json", "racking"], stdout=subprocess.PIPE)
+    groups = json.loads(run.stdout)["disagreements"]
+    for group in groups:
+        assert all(each["implied"] >= 0 or each["quantity"].startswith("loss") for each in group), group
+    return [{each["quantity"] for each in group} for group in groups]
+
+
+for seed in range(1000):
+    rng = random.Random(seed)
+    readings, transfers = simulate(rng, 6, 2)
+    [(name, row, column)] = add_slips(rng, readings, transfers, 1)
+    groups = disagreements(readings, transfers)
+    if len(groups) > 1:
+        # That's only right if chance has made a second one, which stays when the slip has no say.
+        row[column + 1] = "guess"
+        assert disagreements(readings, transfers), (seed, name, groups)
+
+rng = random.Random(1)
+readings, transfers = simulate(rng, 200, 13)
+slips = {name for name, _, _ in add_slips(rng, readings, transfers, 20)}
+started = time.monotonic()
+groups = disagreements(readings, transfers)
+print(f"{len(readings)} readings and {len(transfers)} transfers took {time.monotonic() - started:.1f} s")
+assert sorted(sorted(group & slips) for group in groups) == sorted([name] for name in slips), (groups, slips)
