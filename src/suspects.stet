@@ -29,12 +29,12 @@ const false_alarm_rate = 0.01
 // A sound measurement scores less than this 99 times in 100.
 const ordinary_score = 2.576
 
-// Scores that are this close differ only by rounding errors.
-const score_tolerance = 1e-3
+// A score that's well past what makes a suspect, in records of any size.
+const certain_score = 8.0
 
-// How many balances around a disagreement its rivals are tried against. Whole fits would make a
-// season several times as slow, and those further off have next to no bearing on it.
-const trial_size = 200
+// How many balances around a disagreement its rivals are first tried against. Whole fits for all of
+// them would make a season several times as slow.
+const trial_size = 100
 
 pub spec fn is_possible(network: Network, suspect: Suspect) -> Bool {
   at = suspect.id.quantity
@@ -213,19 +213,18 @@ fn Search.try_rivals(
   guess = if before.held.is_empty() { sound.held.keys() } else { before.held.keys() }
   centers = causes.map(cause => cause.id.quantity)
   part = around(network, centers, find_unmeasured(network, @set_aside()), trial_size)
-  checks_elsewhere =
-    sound.checks.count((id, _) => { part.quantities[id.quantity].measurements.is_empty() })
-
-  trials = causes.map(cause => {
-    fitted = fit_bounded(part, with_one(@set_aside(), cause.id), @is_bounded, guess)
+  causes.filter_map(cause => {
+    set_aside = with_one(@set_aside(), cause.id)
+    var fitted = fit_bounded(part, set_aside, @is_bounded, guess)
+    if is_close_call(fitted, first) { fitted = fit_bounded(network, set_aside, @is_bounded, guess) }
+    if cause.id != first and has_suspect(fitted) { return none }
     Trial { cause: updated(network, cause, fitted), fitted }
   })
+}
 
-  // The whole is sound without `first`, so a score that's no worse than it leaves isn't a suspect.
-  usual = top_score(trial_of(trials, first).fitted) + score_tolerance
-  trials.filter(trial => {
-    top_score(trial.fitted) <= usual or not has_suspect(trial.fitted, checks_elsewhere)
-  })
+// The balances that a part leaves out can move a score by a fraction of a deviation.
+fn is_close_call(part: Fit, first: MeasurementId) -> Bool {
+  if has_suspect(part) { top_score(part) < certain_score } else { score_of(part, first) > 2.0 }
 }
 
 fn trial_of(trials: [Trial], id: MeasurementId) -> read Trial {
@@ -333,10 +332,8 @@ fn is_alarming(chance: F64, check_count: Int) -> Bool {
   chance * F64(check_count) < false_alarm_rate
 }
 
-// A fit of part of the records is held to the standard of the whole.
-fn has_suspect(fitted: Fit, checks_elsewhere: Int = 0) -> Bool {
-  not fitted.checks.is_empty()
-    and is_alarming(chances([top_score(fitted)])[0], fitted.checks.size + checks_elsewhere)
+fn has_suspect(fitted: Fit) -> Bool {
+  not fitted.checks.is_empty() and is_alarming(chances([top_score(fitted)])[0], fitted.checks.size)
 }
 
 // Measurements that are in just the same balances score the same, but for rounding errors.
