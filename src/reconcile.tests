@@ -165,3 +165,16 @@ test "any records that are accepted can be reconciled" (seed: u64) {
     expect each.unexplained == 0 or published.is_in_doubt
   }
 }
+
+// V5 was empty at first. With its loss set aside, chance errors in V2 are just enough for a
+// suspect.
+test "a slip that explains everything is preferred to a loss that leaves a slight disagreement" {
+  readings = "V0,@1,7707.9,G\nV1,@1,7338,G\nV2,@1,15.2,G\nV3,@1,2918.9,G\nV4,@1,3326.8,G\n"
+    + "V5,@1,993.4,G\nV2,@3,15012.1,G\nV4,@3,3314.6,G\nV5,@3,2886.4,G\n"
+    + "V1,@5,3340.9,G\nV5,@5,17949.9,G"
+  transfers = "T0,@2,V0,V2,7713.5,M,,,5,3\nT1,@2,V1,V2,7308.9,M,7341.3,M,5,3\n"
+    + "T2,@2,V3,V5,2921.9,M,2915.3,M,5,3\nT3,@4,V5,V2,1591.3,M,1583.7,M,5,3\n"
+    + "T4,@4,V4,V1,3327.7,M,3308.2,M,5,3\nT5,@4,V2,V5,16683.2,M,,,5,3"
+  records = read_records(files(readings, transfers, "", "G,10,\nM,1,0.2"))
+  expect reconcile(Cellar.new(records), 3).named() == [["V5 at 2026-10-01 00:00"]]
+}

@@ -48,6 +48,7 @@ pub fn investigate(network: Network) -> Findings {
 
   var search = Search { is_bounded: find_bounded(network, Set()) }
   var fitted = search.add_groups(network)
+  search.merge_all(network, edit fitted)
   var is_reviewed = false
   loop {
     while search.merge(network, edit fitted) { is_reviewed = false }
@@ -97,11 +98,24 @@ fn Search.add_groups(edit self, network: Network) -> Fit {
   loop {
     match take @examine(network, @set_aside()) {
       :suspect(before) => {
-        rivals = rivals_of_worst(before, @fit_without_worst(network, before))
+        rivals = @find_rivals(network, before)
         @groups.push(Group { first: worst(network, before).id, rivals: ids_of(rivals) })
       }
       :sound(fitted) => return fitted
     }
+  }
+}
+
+// Puts one measurement in place of all the groups, if it explains the whole records. It has to be a
+// rival in the first, which was found with nothing set aside. It needn't be one in the others,
+// since which suspect is set aside can decide whether a chance error is just enough for a group.
+fn Search.merge_all(edit self, network: Network, edit fitted: Fit) {
+  if @groups.size < 2 { return }
+  for id in @groups[0].rivals.filter(rival => rival != @groups[0].first) {
+    fitted = @try_instead(network, Set.of([id])) else continue
+    @groups.truncate(1)
+    @groups[0].first = id
+    return
   }
 }
 
@@ -241,7 +255,7 @@ fn updated(network: Network, cause: Cause, trial: Fit) -> Cause {
   if is_near { cause } else { Cause { ..cause, implied: volume } }
 }
 
-// If `first` scores highest, a rival has to leave it looking sound. Otherwise any may be the best.
+// If `first` scores highest, a rival has to leave it looking sound. Otherwise any may replace it.
 fn worth_trying(
   network: Network,
   rivals: [Rival],

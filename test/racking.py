@@ -57,7 +57,7 @@ def disagreements(readings, transfers):
     """Returns the names in each one."""
     os.makedirs("racking", exist_ok=True)
     for name, header, rows in [
-        ("instruments", "instrument liters percent", [["gauge", 10, ""], ["meter", 1, 0.2], ["guess", 10**7, ""]]),
+        ("instruments", "instrument liters percent", [["gauge", 10, ""], ["meter", 1, 0.2]]),
         ("readings", "vat time liters instrument", readings),
         ("transfers", "transfer time from to sent sent_by received received_by loss loss_uncertainty", transfers),
         ("losses", "vat from to liters uncertainty", []),
@@ -78,8 +78,8 @@ for seed in range(1000):
     [(name, row, column)] = add_slips(rng, readings, transfers, 1)
     groups = disagreements(readings, transfers)
     if len(groups) > 1:
-        # That's only right if chance has made a second one, which stays when the slip has no say.
-        row[column + 1] = "guess"
+        # That's only right if chance has made a second one, which stays when the slip is left blank.
+        row[column] = ""
         assert disagreements(readings, transfers), (seed, name, groups)
 
 rng = random.Random(1)
