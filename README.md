@@ -23,11 +23,11 @@ Times are written as `2026-10-01 08:00`, and may have seconds. Volumes are from 
 
 ## The report
 - **A balance** covers a vat from one reading to the next, or one transfer: opening + in − out − loss − unexplained = closing. It's *in doubt* if it has a suspect or a flag.
-- **A disagreement** is one that chance doesn't explain. It lists each measurement that could be the cause, with what the rest of the records imply for it. The first is set aside, so that its error doesn't spread.
+- **A disagreement** is one that chance doesn't explain. It lists each measurement that would explain all of it with no level or transfer below zero, and what the rest of the records imply for it. The first is set aside, so that its error doesn't spread.
 - **A flag** marks a correction beyond the permitted uncertainty. A flagged loss stays at what was expected, and the rest is *unexplained*.
 - **An undetermined quantity** gets no number, and its balances are withheld. An *unchecked* measurement is one that nothing else bears on, so an error in it wouldn't show.
 
-Suspects are weighed one at a time. So if two faults of the same size touch the same transfer or vat, a different pair that fits as well may be named in their place.
+Suspects are weighed one at a time. So if two faults of the same size touch the same transfer or vat, a different pair that fits as well may be named in their place. In large records, a suspect is tried against the 100 or so balances nearest to it, and against all of them if that's a close call.
 
 With weekly readings, 200 vats, 100 transfers a week and 20 faults, a quarter takes about 7 seconds, half a year 80 seconds, and a year 6 minutes. Each fault adds to the time.
 
@@ -36,11 +36,12 @@ With weekly readings, 200 vats, 100 transfers a week and 20 faults, a quarter ta
 - Every measurement that goes into the reconciliation is kept, unchanged, beside its volume.
 - A correction is flagged exactly when it's more than both the permitted uncertainty and a liter.
 - A balance's ordinary loss is never further than that from its expected loss, and liters are unexplained exactly when its whole loss is. Finding its expected loss is only tested.
+- No suspect level or transfer is implied to be less than nothing, since a negative figure is raised to 0. That it was only just below zero is only tested.
 - A balance is withheld exactly when one of its quantities has no volume. Deciding which have none is only tested.
 
 **Checked on every run:** each balance closes exactly in whole liters. It's proved that no other kind can be made, since the program would stop instead. That the rounding always gets there is only tested.
 
 **Only tested:**
 - That the corrections are the smallest, and that no level or transfer is negative, on generated networks.
-- The search for suspects and their grouping, against a fit without each measurement, and on simulated seasons with known faults.
+- The search for suspects and their grouping, against a fit without each measurement, and on simulated seasons and racking with known faults. That covers that each suspect could be the cause, that none is left out, what each implies, and that one slip is one disagreement.
 - Reading the files, working out uncertainties, sorting quantities into balances, the calls to C, and printing.
