@@ -72,11 +72,14 @@ pub fn fit_bounded(
 }
 
 // The quantities that are negative, and those that are held at zero for no reason.
+//
+// Any rise counts, however slight. While one end of a transfer is held, the other can only rise by
+// what the line may lose, which can be microliters, though the two together would rise by liters.
 fn find_misplaced(is_bounded: [Bool], fitted: Fit) -> List<Size> {
   var misplaced = List<Size>()
   for index in 0..is_bounded.size {
     if not is_bounded[index] { continue }
-    wants_to_rise = fitted.held.get(index) is some(if_freed) and if_freed > tolerance
+    wants_to_rise = fitted.held.get(index) is some(if_freed) and if_freed > 0.0
     if wants_to_rise or fitted.volumes[index] < -tolerance { misplaced.push(index) }
   }
 

@@ -178,3 +178,18 @@ test "a slip that explains everything is preferred to a loss that leaves a sligh
   records = read_records(files(readings, transfers, "", "G,10,\nM,1,0.2"))
   expect reconcile(Cellar.new(records), 3).named() == [["V5 at 2026-10-01 00:00"]]
 }
+
+// The fit holds both ends of the transfer at zero on its way, and neither can rise far by itself.
+test "a small transfer from a vat that dips empty isn't corrected to nothing" {
+  input = files("A,@1,0,G\nA,@3,0,G", "T,@4,A,outside,20,M,,,,", "A,@1,@5,10,1", "G,25,\nM,2,")
+  outcome = reconcile(Cellar.new(read_records(input)), 3)
+  expect outcome.rows() == [[30, 0, 0, 5, 0, 25], [25, 0, 20, 5, 0, 0], [0, 20, 20, 0, 0, 0]]
+  expect not outcome.needs_attention()
+}
+
+test "a reading is named beside an unmetered transfer that it makes slightly negative" {
+  readings = "A,@1,5000,G\nA,@3,{each(5000, 5005)},G\nA,@5,4100,G"
+  outcome = reconciled(readings, "T,@2,A,outside,,,,,,")
+  expect outcome.named() == [["loss in A from @3 to @5", "A at @3", "A at @5"].map(with_dates)]
+  expect outcome.groups[0][1].implied == 4100
+}
