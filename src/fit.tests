@@ -1,5 +1,6 @@
+import ./model
 import ./network { Measurement, Quantity }
-import ./samples { id, loss, measured, one_vat, random_network }
+import ./samples { all_ids, cellar_work, id, loss, measured, one_vat, random_network }
 
 fn are_near(actual: [F64], expected: [F64]) -> Bool {
   actual.size == expected.size
@@ -120,4 +121,30 @@ test "no balanced volumes without a negative one are closer" (seed: u64, aside: 
     expect volume > -1e-4 or not is_bounded
     expect rise.abs() < 1e-6 or (is_bounded and volume == 0.0 and rise > -1e-4)
   }
+}
+
+fn expect_models_fit(cellar: Network, aside: u8) {
+  ids = all_ids(cellar)
+  set_aside = [ids[Int(aside) % ids.size]]
+  fitted = fit_nonnegative(cellar, Set.of(set_aside))
+  best = model.best_fit(cellar, set_aside, model.bounds(cellar, set_aside))
+  for at, volume in fitted.volumes {
+    expect fitted.is_determined[at] == model.is_determined(cellar, set_aside, at)
+    expect volume.is_near(best.volumes[at], 1e-3) or not fitted.is_determined[at]
+  }
+
+  // The same volumes can come of holding either end of a transfer, so this holds the model's.
+  checks = fit(cellar, Set.of(set_aside), Set.of(best.held)).checks
+  for each in ids.filter(each => not best.held.has(each.quantity)) {
+    expect checks.has(each) == best.scores.has(each)
+    expect (checks.get(each)?.score else 0.0).is_near(best.score(each), 1e-4)
+  }
+}
+
+test "in cellar work, the fit is the model's" (seed: u64, slips: u8, aside: u8) {
+  expect_models_fit(cellar_work(seed, Size(slips % 3)), aside)
+}
+
+test "in any network, the fit is the model's" (seed: u64, aside: u8) {
+  expect_models_fit(random_network(seed), aside)
 }

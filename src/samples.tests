@@ -74,8 +74,11 @@ pub fn racking(seed: u64, slip_count: Size) -> Network {
     }
   }
 
-  records = read_records(files(readings, transfers, "", "G,10,\nM,1,0.2"))
-  var cellar = Cellar.new(records).network()
+  with_slips(edit rng, files(readings, transfers, "", "G,10,\nM,1,0.2"), slip_count)
+}
+
+fn with_slips(edit rng: random.Rng, input: Files, slip_count: Size) -> Network {
+  var cellar = Cellar.new(read_records(input)).network()
   written = all_ids(cellar).filter(each => not cellar.quantities[each.quantity].is_loss)
   for slip in rng.sample(written, min(slip_count, written.size)) {
     edit liters = cellar.quantities[slip.quantity].measurements[slip.index].liters
@@ -102,6 +105,64 @@ fn rack(edit rng: random.Rng, edit levels: [F64]) -> Text {
   })
 
   "{places[from]},{places[to]},{meters.join(",")},5,3"
+}
+
+// Vats are sampled, topped up and racked, often with no meter, and with no loss stated for the
+// line. So many transfers are within a gauge's uncertainty of zero, as the empty vats are.
+pub fn cellar_work(seed: u64, slip_count: Size, vat_count: Size = 3, weeks: Size = 3) -> Network {
+  var rng = random.new(seed)
+  input = work_records(edit rng, vat_count, weeks)
+  with_slips(edit rng, input, slip_count)
+}
+
+pub fn work_records(edit rng: random.Rng, vat_count: Size, weeks: Size) -> Files {
+  var levels = List.filled_by(vat_count, _ => {
+    if rng.chance(0.3) { 40.0 * rng.float() } else { racked_liters(edit rng) }
+  })
+
+  var readings = "", transfers = "", losses = ""
+  for week in 0..=weeks {
+    for vat, level in levels {
+      liters = if rng.chance(0.85) { noisy(edit rng, level, 10.0) } else { "" }
+      readings.add("V{vat},{time_in(week)},{liters},G\n")
+      if rng.chance(0.1) {
+        readings.add("V{vat},{time_in(week)},{noisy(edit rng, level, 25.0)},D\n")
+      }
+    }
+
+    if week == weeks { break }
+    for minute in 1..=rng.between(vat_count / 2, vat_count) {
+      transfers.add("T{week}.{minute},{time_in(week, minute)},{do_job(edit rng, edit levels)}\n")
+    }
+
+    for vat, edit level in levels {
+      if level < 10.0 or rng.chance(0.5) { continue }
+      level -= 5.0 + rng.normal()
+      losses.add("V{vat},{time_in(week)},{time_in(week + 1)},5,1\n")
+    }
+  }
+
+  files(readings, transfers, losses, "G,10,\nD,25,\nM,1,0.2")
+}
+
+fn time_in(week: Int, minute: Int = 0) -> Text {
+  "2026-10-{(1 + 7 * week).zero_pad(2)} 08:{minute.zero_pad(2)}"
+}
+
+// Moves a few liters, or part or all of a vat, and returns the rest of the row.
+fn do_job(edit rng: random.Rng, edit levels: [F64]) -> Text {
+  from = rng.below(levels.size)
+  to = (from + rng.between(1, levels.size - 1)) % levels.size
+  is_drawn_off = rng.chance(0.3)
+  sizes = [2.0 * rng.float(), 30.0 * rng.float(), levels[from] * rng.float(), levels[from]]
+  liters = min(sizes[rng.below(4)], levels[from])
+  levels[from] -= liters
+  if not is_drawn_off { levels[to] += liters }
+  meters = List.filled_by(2, _ => {
+    if rng.chance(0.4) { "{noisy(edit rng, liters, 1.0 + liters / 500.0)},M" } else { "," }
+  })
+
+  "V{from},{if is_drawn_off { "outside" } else { "V{to}" }},{meters.join(",")},,"
 }
 
 fn racked_liters(edit rng: random.Rng) -> F64 { 500.0 + 8000.0 * rng.float() }
