@@ -11,6 +11,7 @@ pub data Answer {
   volumes: List<F64>,
   misfit: F64,  // The sum of (correction / uncertainty)².
   held: List<Size>,
+  zero_count: Int,  // How many bounded volumes are zero, whether or not they had to be held.
   // The root of the misfit that each measurement's removal would save, with the same ones held.
   scores: Map<MeasurementId, F64>,
 }
@@ -68,7 +69,9 @@ pub fn best_fit(network: Network, set_aside: [MeasurementId], bounded: [Size] = 
     }
 
     scores = scores_of(rows, goal.rows, basis)
-    return Answer { volumes: goal.volumes, misfit: dot(goal.rows, goal.rows), held, scores }
+    misfit = dot(goal.rows, goal.rows)
+    zero_count = bounded.count(at => goal.volumes[at] < 1e-4)
+    return Answer { volumes: goal.volumes, misfit, held, zero_count, scores }
   }
 }
 
@@ -76,9 +79,15 @@ pub fn Answer.score(self, id: MeasurementId) -> F64 { @scores.get(id) else 0.0 }
 
 pub fn Answer.top_score(self) -> F64 { @scores.values().max() else 0.0 }
 
-pub fn Answer.check_count(self) -> Int { @scores.count((id, _) => not @held.has(id.quantity)) }
+// The bar for a suspect rises with the number of scores, which depends on which of the volumes at
+// zero are taken to be held. So these two are both false in the sliver where that would decide it.
+pub fn Answer.has_suspect(self) -> Bool {
+  is_beyond_chance(@top_score(), max(@scores.size + @zero_count, 1))
+}
 
-pub fn Answer.has_suspect(self) -> Bool { is_beyond_chance(@top_score(), max(@check_count(), 1)) }
+pub fn Answer.is_sound(self) -> Bool {
+  not is_beyond_chance(@top_score(), max(@scores.size - @zero_count, 1))
+}
 
 // Whether the worst of so many sound measurements would score that in less than 1 run in 100. The
 // area under the normal curve's tail is found by Simpson's rule.

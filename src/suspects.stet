@@ -29,6 +29,9 @@ const false_alarm_rate = 0.01
 // A sound measurement scores less than this 99 times in 100.
 const ordinary_score = 2.576
 
+// A score that may yet turn out to be ordinary, once other volumes are held at zero.
+const hopeful_score = 4.0
+
 // A score that's well past what makes a suspect, in records of any size.
 const certain_score = 8.0
 
@@ -170,16 +173,16 @@ fn Search.review(edit self, network: Network, edit fitted: Fit) -> Bool {
     rivals = @find_rivals(network, before)
     trials =
       @try_rivals(network, worth_trying(network, rivals, first, before), first, before, fitted)
-    var causes = rank(network, trials)
-    if causes[0].id != first {
-      if @try_instead(network, with_one(@set_aside(), causes[0].id)) is some(changed) {
+    var chosen = choose(network, trials.map(trial => trial.cause))
+    if chosen.id != first {
+      if @try_instead(network, with_one(@set_aside(), chosen.id)) is some(changed) {
         fitted = changed
       } else {
-        causes = [trial_of(trials, first).cause] + causes.filter(cause => cause.id != first)
+        chosen = trial_of(trials, first).cause
       }
     }
 
-    @groups.push(Group { first: causes[0].id, rivals: ids_of(rivals), causes })
+    @groups.push(Group { first: chosen.id, rivals: ids_of(rivals), causes: rank(trials, chosen) })
   }
 
   @set_aside() != at_first
@@ -255,7 +258,7 @@ fn updated(network: Network, cause: Cause, trial: Fit) -> Cause {
   if is_near { cause } else { Cause { ..cause, implied: volume } }
 }
 
-// If `first` scores highest, a rival has to leave it looking sound. Otherwise any may replace it.
+// If `first` scores highest, a rival has to come near to clearing it. Otherwise any may replace it.
 fn worth_trying(
   network: Network,
   rivals: [Rival],
@@ -265,7 +268,7 @@ fn worth_trying(
   is_top = worst(network, before).id == first
   var causes = Map<MeasurementId, Cause>()
   for Rival { cause, left } in rivals {
-    if left <= ordinary_score or not is_top { _ = causes.get_or_insert(cause.id, cause) }
+    if left <= hopeful_score or not is_top { _ = causes.get_or_insert(cause.id, cause) }
   }
 
   // With a score of 0, its trial says what's implied.
@@ -319,10 +322,8 @@ fn rivals_of_worst(before: Fit, after: Fit) -> List<Rival> {
 }
 
 // The cause to set aside, and then by their scores, the others that would leave it looking sound.
-fn rank(network: Network, trials: [Trial]) -> List<Cause> {
-  causes = trials.map(trial => trial.cause)
-  chosen = choose(network, causes)
-  top = causes.map(cause => cause.score).max() else panic("there's a cause")
+fn rank(trials: [Trial], chosen: Cause) -> List<Cause> {
+  top = trials.map(trial => trial.cause.score).max() else panic("there's a cause")
   others = trials.filter_map(trial => {
     clears_chosen = score_of(trial.fitted, chosen.id) <= ordinary_score
     if trial.cause.id != chosen.id and clears_chosen { trial.cause } else { none }

@@ -1,5 +1,6 @@
+import ./model
 import ./network { Liters, Measurement, Quantity }
-import ./samples { all_ids, id, loss, measured, one_vat, racking, random_network }
+import ./samples { all_ids, cellar_work, id, loss, measured, one_vat, racking, random_network }
 
 fn named(cellar: Network) -> List<List<MeasurementId>> {
   investigate(cellar).groups.map(group => group.map(suspect => suspect.id))
@@ -181,7 +182,7 @@ fn expect_sound_groups(cellar: Network) {
       if top != group[0] or score_of(linear, top) <= 2.576 {
         expect group.has(other) == could_be_cause
       } else if group.has(other) {
-        expect could_be_cause and not before.held.is_empty()
+        expect could_be_cause
       }
     }
   }
@@ -227,6 +228,43 @@ fn expect_possible_causes(cellar: Network) {
       }
     }
   }
+}
+
+// Has the model try every measurement in place of each group's first.
+fn expect_models_suspects(cellar: Network) {
+  groups = named(cellar)
+  firsts = groups.map(group => group[0])
+  bounds = model.bounds(cellar)
+  expect not model.best_fit(cellar, firsts).has_suspect()
+  expect not model.best_fit(cellar, firsts, bounds).has_suspect()
+  for group in groups {
+    others = firsts.filter(first => first != group[0])
+    expect not is_sound_without(cellar, others)
+    for each in all_ids(cellar).filter(each => not others.has(each)) {
+      rest = model.best_fit(cellar, others + [each], bounds)
+      clears_first = rest.score(group[0]) <= 2.576
+      if group.has(each) {
+        expect clears_first and not rest.has_suspect()
+      } else {
+        expect not (clears_first and is_sound_without(cellar, others + [each]))
+      }
+    }
+  }
+}
+
+fn is_sound_without(cellar: Network, set_aside: [MeasurementId]) -> Bool {
+  model.best_fit(cellar, set_aside).is_sound()
+    and model.best_fit(cellar, set_aside, model.bounds(cellar)).is_sound()
+}
+
+test "a suspect is named if it clears the first only once a volume is held at zero" {
+  expect_models_suspects(cellar_work(1904, 2))
+  expect_models_suspects(cellar_work(302, 2))
+  expect_models_suspects(racking(1881, 1))
+}
+
+test "when the best scorer can't be set aside, the rest are judged against the one that is" {
+  expect_models_suspects(cellar_work(2977, 3))
 }
 
 type SlipCount = Size where 1 <= it <= 3
