@@ -170,7 +170,11 @@ fn Search.review(edit self, network: Network, edit fitted: Fit) -> Bool {
       }
     }
 
-    rivals = @find_rivals(network, before)
+    var rivals = @find_rivals(network, before)
+    if not before.held.is_empty() {
+      rivals.append(@hidden_rivals(network, first, before, fitted))
+    }
+
     trials =
       @try_rivals(network, worth_trying(network, rivals, first, before), first, before, fitted)
     var chosen = choose(network, trials.map(trial => trial.cause))
@@ -296,6 +300,32 @@ fn Search.find_rivals(edit self, network: Network, before: Fit) -> List<Rival> {
   }
 
   rivals
+}
+
+// Checks suppose that what's held stays held, so they miss a rival whose removal would free it.
+// This sets aside in turn each measurement in the balances that unmeasured quantities join to
+// `first`'s.
+fn Search.hidden_rivals(
+  self,
+  network: Network,
+  first: MeasurementId,
+  before: Fit,
+  sound: Fit,
+) -> List<Rival> {
+  is_unmeasured = find_unmeasured(network, @set_aside())
+  joined = around(network, [first.quantity], is_unmeasured, 0)
+  part = around(network, [first.quantity], is_unmeasured, trial_size)
+  before.checks.filter_map((id, _) => {
+    if joined.quantities[id.quantity].measurements.is_empty() { return none }
+    trial = fit_bounded(part, with_one(@set_aside(), id), @is_bounded, before.held.keys())
+    left = score_of(trial, first)
+    if left > hopeful_score { return none }
+
+    // Setting both aside saves the same in either order.
+    saved = score_of(before, first).powi(2) + score_of(sound, id).powi(2) - left.powi(2)
+    cause = Cause { id, score: max(saved, 0.0).sqrt(), implied: trial.volumes[id.quantity] }
+    Rival { cause, left }
+  })
 }
 
 fn Search.fit_without_worst(edit self, network: Network, before: Fit) -> Fit {

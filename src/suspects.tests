@@ -267,6 +267,13 @@ test "when the best scorer can't be set aside, the rest are judged against the o
   expect_models_suspects(cellar_work(2977, 3))
 }
 
+// The slip is in what left a vat that wasn't read again, and it drags other unread vats to zero.
+test "a loss isn't blamed alone because other volumes are held at zero too" {
+  expect named(racking(4084, 2))[0] == [id(20), id(10), id(12), id(27)]
+  expect_models_suspects(racking(4084, 2))
+  expect_models_suspects(random_network(each(666, 1109, 3484, 6312)))
+}
+
 type SlipCount = Size where 1 <= it <= 3
 
 test "in racking, the suspects are those that could be the cause" (seed: u64, slips: SlipCount) {
