@@ -9,10 +9,13 @@ import ./network { Network, Quantity, outside }
 // left out have no measurements.
 pub fn around(network: Network, centers: [Size], is_unmeasured: [Bool], count: Size) -> Network {
   numbers = number_nearest(network, centers, is_unmeasured, count)
-  quantities = network.quantities.map(quantity => {
+  quantities = List.filled_by(network.quantities.size, at => {
+    quantity = network.quantities[at]
     from = numbers[quantity.from]
     to = numbers[quantity.to]
-    if from == outside and to == outside {
+
+    // A center is in no balance if it's the level of a vat that was only read once.
+    if from == outside and to == outside and not centers.has(at) {
       Quantity { from, to }
     } else {
       Quantity { ..quantity, from, to }

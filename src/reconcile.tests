@@ -79,6 +79,11 @@ test "a vat that's read once has a figure, and no balance" {
   expect outcome.figures[0].volume == 1000 and outcome.balances.is_empty()
 }
 
+test "two gauges on a vat that's read once each imply the other's figure" {
+  outcome = reconciled("A,@1,1000,G\nA,@1,1500,H")
+  expect outcome.groups[0].map(suspect => suspect.implied) == [1500, 1000]
+}
+
 // Three vats, read on odd days, with a transfer on each even day. Every figure is within half of
 // its uncertainty of the truth, but `stolen` liters leave one vat on day 4 or 6, with no record.
 fn with_theft(seed: u64, stolen: Int) -> (Reconciliation, Text) {
