@@ -112,6 +112,10 @@ pub fn fit(network: Network, set_aside: Set<MeasurementId>, held: Set<Size> = Se
   for quantity, gap in laplacian.solve(surpluses, links) {
     if held.has(quantity) {
       if_freed[quantity] = volume_if_freed(weighted_mean(trusted[quantity]), gap)
+      for own in trusted[quantity] {
+        checks[own.id] = Check { implied: 0.0, score: own.liters.abs() / own.variance.sqrt() }
+      }
+
       continue
     }
 

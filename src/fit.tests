@@ -135,7 +135,7 @@ fn expect_models_fit(cellar: Network, aside: u8) {
 
   // The same volumes can come of holding either end of a transfer, so this holds the model's.
   checks = fit(cellar, Set.of(set_aside), Set.of(best.held)).checks
-  for each in ids.filter(each => not best.held.has(each.quantity)) {
+  for each in ids {
     expect checks.has(each) == best.scores.has(each)
     expect (checks.get(each)?.score else 0.0).is_near(best.score(each), 1e-4)
   }

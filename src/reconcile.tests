@@ -198,3 +198,13 @@ test "a reading is named beside an unmetered transfer that it makes slightly neg
   expect outcome.named() == [["loss in A from @3 to @5", "A at @3", "A at @5"].map(with_dates)]
   expect outcome.groups[0][1].implied == 4100
 }
+
+// The gauge is so much the better instrument that the best fit takes all 500 liters off the
+// transfer.
+test "a measurement that's held at zero can still be a suspect" {
+  input = files("A,@1,0,G", "T,@2,A,outside,500,M,,,,", "A,@1,@3,2,1", "G,1,\nM,25,")
+  outcome = reconcile(Cellar.new(read_records(input)), 3)
+  expect outcome.named()
+    == [["loss in A from @1 to the end", "A at @1", "T leaving A"].map(with_dates)]
+  expect outcome.groups[0].map(suspect => suspect.implied) == [-500, 502, 0]
+}

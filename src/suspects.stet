@@ -303,8 +303,7 @@ fn Search.find_rivals(edit self, network: Network, before: Fit) -> List<Rival> {
 }
 
 // Checks suppose that what's held stays held, so they miss a rival whose removal would free it.
-// This sets aside in turn each measurement in the balances that unmeasured quantities join to
-// `first`'s.
+// This tries each measurement in `first`'s balances, or in any that unmeasured wine joins to them.
 fn Search.hidden_rivals(
   self,
   network: Network,
@@ -315,14 +314,15 @@ fn Search.hidden_rivals(
   is_unmeasured = find_unmeasured(network, @set_aside())
   joined = around(network, [first.quantity], is_unmeasured, 0)
   part = around(network, [first.quantity], is_unmeasured, trial_size)
+  top = worst(network, before)
   before.checks.filter_map((id, _) => {
     if joined.quantities[id.quantity].measurements.is_empty() { return none }
     trial = fit_bounded(part, with_one(@set_aside(), id), @is_bounded, before.held.keys())
-    left = score_of(trial, first)
+    left = score_of(trial, top.id)
     if left > hopeful_score { return none }
 
-    // Setting both aside saves the same in either order.
-    saved = score_of(before, first).powi(2) + score_of(sound, id).powi(2) - left.powi(2)
+    // This is the sum in `rivals_of_worst`, with `sound` for the fit without the worst.
+    saved = top.score.powi(2) + score_of(sound, id).powi(2) - left.powi(2)
     cause = Cause { id, score: max(saved, 0.0).sqrt(), implied: trial.volumes[id.quantity] }
     Rival { cause, left }
   })
