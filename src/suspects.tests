@@ -200,8 +200,8 @@ test "reviews end when explanations take turns at scoring highest, and name them
   expect_sound_groups(random_network(784))
 }
 
-// A model of setting measurements aside, which shares nothing with the search. They stay in the
-// records, but are all but worthless, so every level and transfer is still kept from below zero.
+// Another way to set measurements aside, which uses the program's fit but not its search. They stay
+// in the records, all but worthless, so every level and transfer is still kept from below zero.
 fn doubting(take cellar: Network, ids: [MeasurementId]) -> Network {
   for each in ids {
     cellar.quantities[each.quantity].measurements[each.index].uncertainty = 10_000_000
@@ -231,8 +231,7 @@ fn expect_possible_causes(cellar: Network) {
 }
 
 // Has the model try every measurement in place of each group's first.
-fn expect_models_suspects(cellar: Network) {
-  groups = named(cellar)
+fn expect_models_suspects(cellar: Network, groups: [List<MeasurementId>]) {
   firsts = groups.map(group => group[0])
   bounds = model.bounds(cellar)
   expect not model.best_fit(cellar, firsts).has_suspect()
@@ -258,20 +257,20 @@ fn is_sound_without(cellar: Network, set_aside: [MeasurementId]) -> Bool {
 }
 
 test "a suspect is named if it clears the first only once a volume is held at zero" {
-  expect_models_suspects(cellar_work(1904, 2))
-  expect_models_suspects(cellar_work(302, 2))
-  expect_models_suspects(racking(1881, 1))
+  expect_models_findings(cellar_work(1904, 2))
+  expect_models_findings(cellar_work(302, 2))
+  expect_models_findings(racking(1881, 1))
 }
 
 test "when the best scorer can't be set aside, the rest are judged against the one that is" {
-  expect_models_suspects(cellar_work(2977, 3))
+  expect_models_findings(cellar_work(2977, 3))
 }
 
 // The slip is in what left a vat that wasn't read again, and it drags other unread vats to zero.
 test "a loss isn't blamed alone because other volumes are held at zero too" {
   expect named(racking(4084, 2))[0] == [id(20), id(10), id(12), id(27)]
-  expect_models_suspects(racking(4084, 2))
-  expect_models_suspects(random_network(each(666, 1109, 3484, 6312)))
+  expect_models_findings(racking(4084, 2))
+  expect_models_findings(random_network(each(666, 1109, 3484, 6312)))
 }
 
 type SlipCount = Size where 1 <= it <= 3
@@ -341,4 +340,47 @@ test "in racking, what's implied is the nearest figure that would do" (
 
 test "in any network, what's implied is the nearest figure that would do" (seed: u64) {
   expect_nearest_implied(random_network(seed))
+}
+
+// Has the model try every measurement in place of all the disagreements.
+fn expect_no_single_cause(cellar: Network, groups: [List<Suspect>]) {
+  if groups.size < 2 { return }
+  for each in all_ids(cellar) { expect not is_sound_without(cellar, [each]) }
+}
+
+// What's implied is an estimate, with a deviation that its score gives. Written in its suspect's
+// place, it has to fit within 4 of those.
+fn expect_implied_to_fit(cellar: Network, groups: [List<Suspect>]) {
+  bounds = model.bounds(cellar)
+  for group in groups {
+    others = groups.map(other => other[0].id).filter(first => first != group[0].id)
+    for Suspect { id, implied, score, .. } in group {
+      var mended = copy cellar
+      edit written = mended.quantities[id.quantity].measurements[id.index]
+      deviation = max((F64(implied) - to_float(written.liters)).abs(), 1.0) / score
+      written.liters = Liters.units(1000 * implied)
+      written.uncertainty = Liters.from_float(deviation, :half_up) else panic("it's in range")
+      blank = model.best_fit(cellar, others + [id], bounds)
+      expect model.best_fit(mended, others, bounds).misfit <= blank.misfit + 16.0
+    }
+  }
+}
+
+fn expect_models_findings(cellar: Network) {
+  groups = investigate(cellar).groups
+  expect_models_suspects(cellar, groups.map(group => group.map(suspect => suspect.id)))
+  expect_no_single_cause(cellar, groups)
+  expect_implied_to_fit(cellar, groups)
+}
+
+test "in cellar work, the model agrees with the findings" (seed: u64, slips: SlipCount) {
+  expect_models_findings(cellar_work(seed, slips))
+}
+
+test "in racking, the model agrees with the findings" (seed: u64, slips: SlipCount) {
+  expect_models_findings(racking(seed, slips))
+}
+
+test "in any network, the model agrees with the findings" (seed: u64) {
+  expect_models_findings(random_network(seed))
 }
