@@ -37,19 +37,19 @@ const certain_score = 8.0
 
 // How many balances around a disagreement its rivals are first tried against. Whole fits for all of
 // them would make a season several times as slow.
-const trial_size = 100
+const usual_part_size = 100
 
 pub spec fn is_possible(network: Network, suspect: Suspect) -> Bool {
   at = suspect.id.quantity
   at < network.quantities.size and (network.quantities[at].is_loss or suspect.implied >= 0)
 }
 
-pub fn investigate(network: Network) -> Findings {
+pub fn investigate(network: Network, part_size: Size = usual_part_size) -> Findings {
   claim every group in result.groups {
     every suspect in group { is_possible(network, suspect) }
   }
 
-  var search = Search { is_bounded: find_bounded(network, Set()) }
+  var search = Search { is_bounded: find_bounded(network, Set()), part_size }
   var fitted = search.add_groups(network)
   search.merge_all(network, edit fitted)
   var is_reviewed = false
@@ -73,6 +73,7 @@ type Search {
   // What the whole records determine stays above zero, whatever is set aside. Otherwise setting a
   // measurement aside could seem to clear a disagreement, when it had only hidden it.
   is_bounded: List<Bool>,
+  part_size: Size,
   groups: List<Group> = [],
   tried: List<Set<MeasurementId>> = [],          // The search never goes back to these, so it ends.
   recent: List<(Set<MeasurementId>, Fit)> = [],  // The last two fits, which are often needed again.
@@ -233,19 +234,23 @@ fn Search.try_rivals(
   // Starting from what `before` holds also stops a volume that's free to move at its nearest bound.
   guess = if before.held.is_empty() { sound.held.keys() } else { before.held.keys() }
   centers = causes.map(cause => cause.id.quantity)
-  part = around(network, centers, find_unmeasured(network, @set_aside()), trial_size)
+  part = around(network, centers, find_unmeasured(network, @set_aside()), @part_size)
   causes.filter_map(cause => {
     set_aside = with_one(@set_aside(), cause.id)
     var fitted = fit_bounded(part, set_aside, @is_bounded, guess)
-    if is_close_call(fitted, first) { fitted = fit_bounded(network, set_aside, @is_bounded, guess) }
+    if is_close_call(fitted, first) {
+      fitted = fit_bounded(network, set_aside, @is_bounded, fitted.held.keys())
+    }
+
     if cause.id != first and has_suspect(fitted) { return none }
     Trial { cause: updated(network, cause, fitted), fitted }
   })
 }
 
-// The balances that a part leaves out can move a score by a fraction of a deviation.
+// The balances that a part leaves out can move a score by a few deviations. So a part only settles
+// that a rival plainly fails, or that it leaves nothing to check `first` against.
 fn is_close_call(part: Fit, first: MeasurementId) -> Bool {
-  if has_suspect(part) { top_score(part) < certain_score } else { score_of(part, first) > 2.0 }
+  if has_suspect(part) { top_score(part) < certain_score } else { part.checks.has(first) }
 }
 
 fn trial_of(trials: [Trial], id: MeasurementId) -> read Trial {
@@ -313,7 +318,7 @@ fn Search.hidden_rivals(
 ) -> List<Rival> {
   is_unmeasured = find_unmeasured(network, @set_aside())
   joined = around(network, [first.quantity], is_unmeasured, 0)
-  part = around(network, [first.quantity], is_unmeasured, trial_size)
+  part = around(network, [first.quantity], is_unmeasured, @part_size)
   top = worst(network, before)
   before.checks.filter_map((id, _) => {
     if joined.quantities[id.quantity].measurements.is_empty() { return none }

@@ -384,3 +384,51 @@ test "in racking, the model agrees with the findings" (seed: u64, slips: SlipCou
 test "in any network, the model agrees with the findings" (seed: u64) {
   expect_models_findings(random_network(seed))
 }
+
+// In a test, a large fit would spend nearly all of its time crossing into the C library's sandbox.
+type LocalSums {}
+
+LocalSums is Libm {
+  forward erfc
+
+  fn add_products(self, edit triangle: [F64], column: [F64], row: [F64]) {
+    var at = 0
+    for i in 0..row.size {
+      for j in i + 1..row.size {
+        triangle[at] += column[i] * row[j]
+        at += 1
+      }
+    }
+  }
+
+  fn multiply(self, triangle: [F64], mirror: F64, vector: [F64]) -> List<F64> {
+    var product = List.filled(vector.size, 0.0), at = 0
+    for i in 0..vector.size {
+      for j in i + 1..vector.size {
+        product[i] += triangle[at] * vector[j]
+        product[j] += mirror * triangle[at] * vector[i]
+        at += 1
+      }
+    }
+
+    product
+  }
+}
+
+// A month of 50 vats, with 10 slips, has more than three times as many balances as a part.
+fn expect_same_as_whole(seed: u64) {
+  cellar = cellar_work(seed, 10, vat_count: 50, weeks: 4)
+  expect cellar.node_count > 3 * usual_part_size
+  whole = investigate(cellar, part_size: cellar.node_count).groups
+  expect named(cellar) == whole.map(group => group.map(suspect => suspect.id))
+}
+
+test "a part of large records names the same suspects as the whole" (seed: u64)
+    with Libm = LocalSums {} {
+  expect_same_as_whole(seed)
+}
+
+test "a rival isn't named if only the balances beyond its part rule it out"
+    with Libm = LocalSums {} {
+  expect_same_as_whole(each(775, 791))
+}
