@@ -44,13 +44,18 @@ pub type Balance {
   // The ordinary loss is never further from what was expected than is permitted.
   claim is_permitted(@loss, @expected_loss, @permit)
 
+// The correction is what takes the original to the volume, and there's none without a volume.
+pub spec fn leads_to(entry: Entry, volume: Int?) -> Bool {
+  match volume {
+    some(v) => entry.correction is some(c) and entry.original.liters.units + c.units == v * 1000
+    none => entry.correction is none
+  }
+}
+
 fn judge(original: Measurement, volume: Int?, permit: Permit) -> Entry {
   claim result.original == original
   claim result.is_flagged == (volume is some(v) and not is_permitted(v, original, permit))
-  claim match volume {
-    some(v) => result.correction is some(c) and original.liters.units + c.units == v * 1000
-    none => result.correction is none
-  }
+  claim leads_to(result, volume)
 
   // Publishing whole liters can take a correction of up to one liter by itself.
   permitted = max(original.uncertainty * permit, 1)
@@ -60,7 +65,9 @@ fn judge(original: Measurement, volume: Int?, permit: Permit) -> Entry {
 }
 
 pub fn figure_of(quantity: Quantity, volume: Int?, permit: Permit) -> Figure {
-  claim result.volume == volume and result.entries.size == quantity.measurements.size
+  claim result.name == quantity.name and result.volume == volume
+  claim result.entries.size == quantity.measurements.size
+  claim every entry in result.entries { leads_to(entry, volume) }
   claim every index, entry in result.entries {
     original = quantity.measurements[index]
     entry.original == original
@@ -71,39 +78,62 @@ pub fn figure_of(quantity: Quantity, volume: Int?, permit: Permit) -> Figure {
   Figure { name: quantity.name, volume, entries }
 }
 
-spec fn has_volume(quantity: Size, volumes: [Int?]) -> Bool {
-  quantity < volumes.size and volumes[quantity] is not none
+pub spec fn has_volume(quantity: Size, figures: [Figure]) -> Bool {
+  quantity < figures.size and figures[quantity].volume is not none
 }
 
-spec fn is_known(account: Account, volumes: [Int?]) -> Bool {
-  has_volume(account.loss, volumes)
-    and (if account.opening is some(level) { has_volume(level, volumes) })
-    and (if account.closing is some(level) { has_volume(level, volumes) })
-    and (every flow in account.inflows { has_volume(flow, volumes) })
-    and (every flow in account.outflows { has_volume(flow, volumes) })
+pub spec fn is_known(account: Account, figures: [Figure]) -> Bool {
+  has_volume(account.loss, figures)
+    and (if account.opening is some(level) { has_volume(level, figures) })
+    and (if account.closing is some(level) { has_volume(level, figures) })
+    and (every flow in account.inflows { has_volume(flow, figures) })
+    and (every flow in account.outflows { has_volume(flow, figures) })
+}
+
+// A quantity's published volume. A transfer has no levels, so it opens and closes with 0.
+pub spec fn liters_of(quantity: Size?, figures: [Figure]) -> Int {
+  if quantity is some(at) and at < figures.size { figures[at].volume else 0 } else { 0 }
+}
+
+// The balance is made of its own account's published volumes.
+pub spec fn is_drawn_from(balance: Balance, account: Account, figures: [Figure]) -> Bool {
+  balance.scope == account.scope
+    and balance.opening == liters_of(account.opening, figures)
+    and balance.inflow == account.inflows.sum(flow => liters_of(flow, figures))
+    and balance.outflow == account.outflows.sum(flow => liters_of(flow, figures))
+    and balance.loss + balance.unexplained == liters_of(account.loss, figures)
+    and balance.closing == liters_of(account.closing, figures)
+}
+
+// Liters are unexplained exactly when the whole loss is beyond what's permitted, and then the
+// ordinary loss is the expected one, to the nearest liter.
+pub spec fn is_judged_by(balance: Balance, expected: Measurement, permit: Int) -> Bool {
+  if is_permitted(balance.loss + balance.unexplained, expected, permit) {
+    balance.unexplained == 0
+  } else {
+    balance.unexplained != 0 and -500 <= balance.loss * 1000 - expected.liters.units <= 500
+  }
 }
 
 // Returns none if the records don't determine every quantity in it.
 pub fn balance_of(
   account: Account,
-  volumes: [Int?],
+  figures: [Figure],
   expected_loss: Measurement,
   permit: Permit,
 ) -> Balance? {
-  claim (result is not none) == is_known(account, volumes)
-
-  // Liters are unexplained exactly when the whole loss is beyond what's permitted.
-  claim if result is some(balance) and volumes[account.loss] is some(whole_loss) {
-    balance.loss + balance.unexplained == whole_loss
+  claim (result is not none) == is_known(account, figures)
+  claim if result is some(balance) {
+    is_drawn_from(balance, account, figures)
+      and is_judged_by(balance, expected_loss, permit)
       and is_permitted(balance.loss, expected_loss, permit)
-      and (balance.unexplained == 0) == is_permitted(whole_loss, expected_loss, permit)
   }
 
-  opening = if account.opening is some(level) { try volumes[level] } else { 0 }
-  closing = if account.closing is some(level) { try volumes[level] } else { 0 }
-  inflow = try total(account.inflows, volumes)
-  outflow = try total(account.outflows, volumes)
-  whole_loss = try volumes[account.loss]
+  opening = if account.opening is some(level) { try figures[level].volume } else { 0 }
+  closing = if account.closing is some(level) { try figures[level].volume } else { 0 }
+  inflow = try total(account.inflows, figures)
+  outflow = try total(account.outflows, figures)
+  whole_loss = try figures[account.loss].volume
   if opening + inflow - outflow - whole_loss != closing { panic("the rounded volumes balance") }
 
   is_ordinary = not judge(expected_loss, whole_loss, permit).is_flagged
@@ -121,10 +151,11 @@ pub fn balance_of(
   }
 }
 
-fn total(quantities: [Size], volumes: [Int?]) -> Int? {
-  claim (result is not none) == every quantity in quantities { has_volume(quantity, volumes) }
+fn total(quantities: [Size], figures: [Figure]) -> Int? {
+  claim (result is not none) == every quantity in quantities { has_volume(quantity, figures) }
+  claim if result is some(liters) { liters == quantities.sum(flow => liters_of(flow, figures)) }
 
   var sum = 0
-  for quantity in quantities { sum += try volumes[quantity] }
+  for quantity in quantities { sum += try figures[quantity].volume }
   sum
 }

@@ -1,7 +1,10 @@
 // Takes a cellar through the fit, the search for suspects and the rounding, to what's published.
 
 import ./cellar { Account, Cellar, Scope }
-import ./ledger { Balance, Entry, Figure, Permit, balance_of, figure_of, is_permitted }
+import ./ledger {
+  Balance, Entry, Figure, Permit, balance_of, figure_of, is_drawn_from, is_judged_by, is_known,
+  is_permitted, leads_to,
+}
 import ./network { MeasurementId }
 import ./rounding { round_balanced }
 import ./suspects { Findings, Suspect, investigate }
@@ -25,21 +28,59 @@ pub table Standing | note: Str {
   set_aside        | "suspect, set aside"
 }
 
+pub spec fn unknown_scopes(accounts: [Account], figures: [Figure]) -> [Scope] {
+  accounts.filter(account => not is_known(account, figures)).map(account => account.scope)
+}
+
+// There's one balance for each account whose volumes are known, in order.
+pub spec fn are_balances_of(
+  balances: [Published],
+  cellar: Cellar,
+  figures: [Figure],
+  permit: Int,
+) -> Bool {
+  known = cellar.accounts.filter(account => is_known(account, figures))
+  balances.size == known.size and every at, account in known {
+    is_balance_of(balances[at].balance, account, cellar, figures, permit)
+  }
+}
+
+// It's made of the account's published volumes, and judged by the account's own expected loss.
+pub spec fn is_balance_of(
+  balance: Balance,
+  account: Account,
+  cellar: Cellar,
+  figures: [Figure],
+  permit: Int,
+) -> Bool {
+  is_drawn_from(balance, account, figures)
+    and account.loss < cellar.quantities.size
+    and cellar.quantities[account.loss].measurements.first() is some(expected)
+    and is_judged_by(balance, expected, permit)
+}
+
 pub fn reconcile(cellar: Cellar, permit: Permit) -> Reconciliation {
   // Every measurement is published, as it was read.
   claim result.figures.size == cellar.quantities.size
   claim every at, figure in result.figures {
     measurements = cellar.quantities[at].measurements
-    figure.entries.size == measurements.size
+    figure.name == cellar.quantities[at].name
+      and figure.entries.size == measurements.size
       and every index, entry in figure.entries { entry.original == measurements[index] }
   }
 
-  // The flags follow from the published volumes, and from what the caller permits.
+  // The corrections and flags follow from the published volumes, and from what the caller permits.
   claim every figure in result.figures {
     every entry in figure.entries {
-      entry.is_flagged == (figure.volume is some(v) and not is_permitted(v, entry.original, permit))
+      leads_to(entry, figure.volume)
+        and entry.is_flagged
+          == (figure.volume is some(v) and not is_permitted(v, entry.original, permit))
     }
   }
+
+  // An account is withheld if it has an undetermined quantity, and otherwise it's published.
+  claim result.withheld == unknown_scopes(cellar.accounts, result.figures)
+  claim are_balances_of(result.balances, cellar, result.figures, permit)
 
   // No level or transfer is said to have been less than nothing.
   claim every group in result.groups {
@@ -68,7 +109,7 @@ pub fn reconcile(cellar: Cellar, permit: Permit) -> Reconciliation {
   var balances = List<Published>(), withheld = List<Scope>()
   for account in cellar.accounts {
     expected_loss = cellar.quantities[account.loss].measurements[0]
-    if balance_of(account, volumes, expected_loss, permit) is some(balance) {
+    if balance_of(account, figures, expected_loss, permit) is some(balance) {
       balances.push(Published { balance, is_in_doubt: terms(account).any(at => is_in_doubt[at]) })
     } else {
       withheld.push(account.scope)
