@@ -1,6 +1,7 @@
 import random
+import ./model
 import ./records { read_records }
-import ./samples { files, with_dates }
+import ./samples { files, misread_records, with_dates }
 
 fn reconciled(
   readings: Str,
@@ -207,4 +208,18 @@ test "a measurement that's held at zero can still be a suspect" {
   expect outcome.named()
     == [["loss in A from @1 to the end", "A at @1", "T leaving A"].map(with_dates)]
   expect outcome.groups[0].map(suspect => suspect.implied) == [-500, 502, 0]
+}
+
+test "just what the model determines is published, within a liter of its fit" (seed: u64) {
+  cellar = Cellar.new(misread_records(seed))
+  network = cellar.network()
+  outcome = reconcile(cellar, 3)
+  set_aside = outcome.groups.map(group => group[0].id)
+  best = model.best_fit(network, set_aside, model.bounds(network, set_aside))
+  for at, figure in outcome.figures {
+    expect (figure.volume is not none) == model.is_determined(network, set_aside, at)
+    volume = figure.volume else continue
+    expect F64(volume).is_near(best.volumes[at], 1.001)
+    expect volume >= 0 or network.quantities[at].is_loss
+  }
 }

@@ -3,7 +3,7 @@
 import random
 import ./cellar { Cellar }
 import ./network { Liters, Measurement, MeasurementId, Network, Quantity }
-import ./records { Files, read_records }
+import ./records { Files, Records, read_records }
 
 pub fn measured(from: Size, to: Size, liters: Liters, uncertainty: Liters) -> Quantity {
   Quantity { from, to, measurements: [Measurement { liters, uncertainty }] }
@@ -115,7 +115,18 @@ pub fn cellar_work(seed: u64, slip_count: Size, vat_count: Size = 3, weeks: Size
   with_slips(edit rng, input, slip_count)
 }
 
-pub fn work_records(edit rng: random.Rng, vat_count: Size, weeks: Size) -> Files {
+// Cellar work in which one level is misread, by a figure that uses all three decimal places.
+pub fn misread_records(seed: u64) -> Records {
+  var rng = random.new(seed), records = read_records(work_records(edit rng, 3, 3))
+  edit levels = records.readings.get("V{rng.below(3)}") else panic("there are three vats")
+  for edit reading in levels.get_or_insert(levels.keys()[rng.below(4)], []) {
+    reading.liters += 300.125
+  }
+
+  records
+}
+
+fn work_records(edit rng: random.Rng, vat_count: Size, weeks: Size) -> Files {
   var levels = List.filled_by(vat_count, _ => {
     if rng.chance(0.3) { 40.0 * rng.float() } else { racked_liters(edit rng) }
   })
