@@ -238,10 +238,7 @@ fn Search.try_rivals(
   causes.filter_map(cause => {
     set_aside = with_one(@set_aside(), cause.id)
     var fitted = fit_bounded(part, set_aside, @is_bounded, guess)
-    if is_close_call(fitted, first) {
-      fitted = fit_bounded(network, set_aside, @is_bounded, fitted.held.keys())
-    }
-
+    if is_close_call(fitted, first) { fitted = fit_bounded(network, set_aside, @is_bounded, guess) }
     if cause.id != first and has_suspect(fitted) { return none }
     Trial { cause: updated(network, cause, fitted), fitted }
   })
