@@ -2,6 +2,7 @@
 
 ## Open questions about the spec
 - **Which levels and transfers do "the records determine" while a suspect is tried?** It's taken as those that the whole records determine, with the suspect in them. Say that a vat of 1000 gives 500 and 3000, and isn't read again. The 500 isn't named, since no size of it would do, though without it nothing would be determined.
+- **Does a measurement explain the records "as well" (rules 6 and 9) if it fits a little better overall, but doesn't clear the one that's set aside?** It's taken not to, as the rule for naming below says. That happens beside a volume that's held at zero, in about 1 simulated month in 10,000 with one slip.
 
 ## Rules that must always hold
 1. Every published balance closes exactly, in whole liters.
@@ -19,14 +20,14 @@
 - When suspects tie and a loss is among them, the readings stand, and the liters are published as unexplained. Otherwise the least accurate one gets the correction. That's for an exact tie. Where one fits a little better, it gets the correction, and the others are still named.
 - A balance that has a quantity which the records can't determine is withheld, and listed as such.
 - Sound records get a suspect in about 1 run in 100, however large they are. A flag needs no suspect, so large, sound records have a few flags by chance.
-- A measurement is named only if setting it aside would leave no suspect, and bring the one that's set aside within 2.576 standard deviations (99%), with no level or transfer below zero.
+- A measurement is named when setting it aside would leave no suspect, and bring the one that's set aside within 2.576 standard deviations (99%), with no level or transfer below zero, and not otherwise. One that leaves a suspect until some volume is held at zero may go unnamed.
 - Where one measurement explains two disagreements, they're reported as one, whatever other faults the records have.
 - A level or a transfer that the rest put just below zero, within those limits, is named with 0 implied. A loss may be implied to be negative.
-- Where the rest allow a range of figures for a suspect, what's implied is the one nearest to what was recorded.
+- Where the rest allow a range of figures for a suspect, what's implied is the one nearest to what was recorded. It's an estimate, so it may differ from the published volume, within the uncertainties.
 - A published volume is the best fit, rounded down or up so that the balances close. It isn't always the nearest liter.
 - Where no loss is stated, none is expected, to within a milliliter. No uncertainty is less than that.
 - A reconciled loss may be negative, which is a gain.
-- A level or a transfer that would be negative is held at zero, and the rest is fitted around it. That isn't done for undetermined ones, so a contradiction among those alone isn't seen.
+- A level or a transfer that would be negative is held at zero, and the rest is fitted around it. Its own measurements can still be suspects. Undetermined ones aren't held, so a contradiction among those alone isn't seen.
 - Losses in one balance are added up, and their uncertainties count as independent. So do two readings by one instrument.
 - What happens before a vat's first reading, or after its last, gets a balance from "the start" or to "the end".
 - A transfer, or a loss that happens at once, is refused if it has the same time as a reading of its vat.

@@ -27,21 +27,29 @@ Times are written as `2026-10-01 08:00`, and may have seconds. Volumes are from 
 - **A flag** marks a correction beyond the permitted uncertainty. A flagged loss stays at what was expected, and the rest is *unexplained*.
 - **An undetermined quantity** gets no number, and its balances are withheld. An *unchecked* measurement is one that nothing else bears on, so an error in it wouldn't show.
 
-Suspects are weighed one at a time. So if two faults of the same size touch the same transfer or vat, a different pair that fits as well may be named in their place. In large records, a suspect is tried against the 100 or so balances nearest to it, and against all of them if that's a close call.
+Suspects are weighed one at a time. So if two faults of the same size touch the same transfer or vat, a different pair that fits as well may be named in their place. In large records, a suspect is tried against the 100 or so balances nearest to it, and against all of them unless that plainly settles it.
 
-With weekly readings, 200 vats, 100 transfers a week and 20 faults, a quarter takes about 7 seconds, half a year 80 seconds, and a year 6 minutes. Each fault adds to the time.
+With weekly readings, 200 vats, 100 transfers a week and 20 faults, a quarter takes about 7 seconds, half a year 80 seconds, and a year 6 minutes. Each fault adds to the time, and a slight one adds most.
 
 ## What's proved, checked and tested
-**Proved,** of the figures that the reports print from (src/ledger.stet and src/reconcile.stet):
-- Every measurement that goes into the reconciliation is kept, unchanged, beside its volume.
+**Proved,** of the figures that the reports print from (src/ledger.stet and src/reconcile.stet). The proofs begin once the records are sorted into balances, and end before printing. They say nothing about which volumes the fit chooses.
+- Every measurement that goes into the reconciliation is kept, unchanged, beside its volume, and its correction is the difference between them.
 - A correction is flagged exactly when it's more than both the permitted uncertainty and a liter.
-- A balance's ordinary loss is never further than that from its expected loss, and liters are unexplained exactly when its whole loss is. Finding its expected loss is only tested.
+- Each balance is either published once or withheld, and it's withheld exactly when one of its quantities has no volume. Deciding which have none is only tested.
+- A balance's opening, in, out and closing are the published volumes of its own quantities, and its loss and unexplained liters add up to its published loss.
+- Liters are unexplained exactly when a balance's whole loss is further from its own expected loss than is permitted. Its ordinary loss is then the expected one, to the nearest liter. Adding up the expected loss from the records is only tested.
 - No suspect level or transfer is implied to be less than nothing, since a negative figure is raised to 0. That it was only just below zero is only tested.
-- A balance is withheld exactly when one of its quantities has no volume. Deciding which have none is only tested.
 
 **Checked on every run:** each balance closes exactly in whole liters. It's proved that no other kind can be made, since the program would stop instead. That the rounding always gets there is only tested.
 
-**Only tested:**
-- That the corrections are the smallest, and that no level or transfer is negative, on generated networks.
-- The search for suspects and their grouping, against a fit without each measurement, and on simulated seasons and racking with known faults. That covers that each suspect could be the cause, that none is left out, what each implies, and that one slip is one disagreement.
-- Reading the files, working out uncertainties, sorting quantities into balances, the calls to C, and printing.
+**Tested against a model** that shares no code with the program (src/model.tests), on small drawn records with unmetered transfers, empty vats and slips:
+- That the corrections are the smallest, that no level or transfer is negative, and that each published volume is within a liter of the best fit.
+- Which quantities the records determine.
+- That each suspect could be the cause, that none is left out, that what each implies would fit, and that no one measurement explains all of several disagreements. A score that's right at the bar for a suspect, beside a volume of zero, may go either way.
+
+**Otherwise tested:**
+- That a part of large records names the same suspects as the whole, on drawn months of 50 vats. What a suspect implies isn't compared, and can differ.
+- That no one measurement explains two disagreements among others. That's judged by the program's own fit.
+- That known faults are found in simulated seasons and racking, by the built program.
+- That the printed tables and the JSON have the right balances, readings and flags, on drawn records.
+- Reading the files, working out uncertainties, sorting quantities into balances, and the calls to C.
