@@ -223,3 +223,18 @@ test "just what the model determines is published, within a liter of its fit" (s
     expect volume >= 0 or network.quantities[at].is_loss
   }
 }
+
+test "an unmetered transfer doesn't hide that a vat gave more than it held" {
+  outcome = reconciled("A,@1,1000,G", "T,@2,A,outside,5000,M,,,,\nU,@3,A,outside,,,,,,")
+  expect outcome.named()
+    == [["loss in A from @1 to the end", "A at @1", "T leaving A"].map(with_dates)]
+  expect outcome.groups[0].map(suspect => suspect.implied) == [-4000, 5000, 1000]
+  expect outcome.balances.map(each => each.is_in_doubt) == [true]
+}
+
+test "two unmetered deliveries don't hide that wine has left a vat" {
+  outcome = reconciled("A,@1,5000,G\nA,@4,1000,G", "T,@2,outside,A,,,,,,\nU,@3,outside,A,,,,,,")
+  expect outcome.named() == [["loss in A from @1 to @4", "A at @1", "A at @4"].map(with_dates)]
+  expect outcome.groups[0].map(suspect => suspect.implied) == [4000, 1000, 5000]
+  expect outcome.balances.is_empty()
+}
