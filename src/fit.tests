@@ -117,7 +117,7 @@ test "no balanced volumes without a negative one are closer" (seed: u64, aside: 
   expect fitted.is_determined == fit(cellar, set_aside).is_determined
   for index, volume in fitted.volumes {
     rise = slope(cellar, set_aside, fitted.volumes, index)
-    is_bounded = fitted.is_determined[index] and not cellar.quantities[index].is_loss
+    is_bounded = not cellar.quantities[index].is_loss
     expect volume > -1e-4 or not is_bounded
     expect rise.abs() < 1e-6 or (is_bounded and volume == 0.0 and rise > -1e-4)
   }
@@ -127,7 +127,7 @@ fn expect_models_fit(cellar: Network, aside: u8) {
   ids = all_ids(cellar)
   set_aside = [ids[Int(aside) % ids.size]]
   fitted = fit_nonnegative(cellar, Set.of(set_aside))
-  best = model.best_fit(cellar, set_aside, model.bounds(cellar, set_aside))
+  best = model.best_fit(cellar, set_aside, model.bounds(cellar))
   for at, volume in fitted.volumes {
     expect fitted.is_determined[at] == model.is_determined(cellar, set_aside, at)
     expect volume.is_near(best.volumes[at], 1e-3) or not fitted.is_determined[at]

@@ -37,10 +37,8 @@ pub fn is_determined(network: Network, set_aside: [MeasurementId], quantity: Siz
   not reached.has(network.quantities[quantity].to)
 }
 
-// The levels and transfers that the records determine, which may not be negative.
-pub fn bounds(network: Network, set_aside: [MeasurementId] = []) -> List<Size> {
-  unknowns(network).filter(at => is_determined(network, set_aside, at))
-}
+// No level or transfer may be negative, whether or not the records determine it.
+pub fn bounds(network: Network) -> List<Size> { unknowns(network) }
 
 // Walks downhill from volumes that are all positive. One that reaches zero on the way is held
 // there, until the misfit's slope says that it should rise.

@@ -215,7 +215,7 @@ test "just what the model determines is published, within a liter of its fit" (s
   network = cellar.network()
   outcome = reconcile(cellar, 3)
   set_aside = outcome.groups.map(group => group[0].id)
-  best = model.best_fit(network, set_aside, model.bounds(network, set_aside))
+  best = model.best_fit(network, set_aside, model.bounds(network))
   for at, figure in outcome.figures {
     expect (figure.volume is not none) == model.is_determined(network, set_aside, at)
     volume = figure.volume else continue

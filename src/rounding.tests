@@ -33,7 +33,7 @@ test "whole liters balance, and each is within a liter of the fit" (seed: u64) {
   var surpluses = List.filled(cellar.node_count, 0)
   for index, quantity in cellar.quantities {
     expect fitted.volumes[index].floor() <= F64(whole[index]) <= fitted.volumes[index].ceil()
-    expect whole[index] >= 0 or quantity.is_loss or not fitted.is_determined[index]
+    expect whole[index] >= 0 or quantity.is_loss
     surpluses[quantity.from] -= whole[index]
     surpluses[quantity.to] += whole[index]
   }
