@@ -1,7 +1,6 @@
 # Notes
 
 ## Open questions about the spec
-- **Which levels and transfers do "the records determine" while a suspect is tried?** It's taken as those that the whole records determine, with the suspect in them. Say that a vat of 1000 gives 500 and 3000, and isn't read again. The 500 isn't named, since no size of it would do, though without it nothing would be determined.
 - **Does a measurement explain the records "as well" (rules 6 and 9) if it fits a little better overall, but doesn't clear the one that's set aside?** It's taken not to, as the rule for naming below says. That happens beside a volume that's held at zero, in about 1 simulated month in 10,000 with one slip.
 
 ## Rules that must always hold
@@ -27,7 +26,7 @@
 - A published volume is the best fit, rounded down or up so that the balances close. It isn't always the nearest liter.
 - Where no loss is stated, none is expected, to within a milliliter. No uncertainty is less than that.
 - A reconciled loss may be negative, which is a gain.
-- A level or a transfer that would be negative is held at zero, and the rest is fitted around it. Its own measurements can still be suspects. Undetermined ones aren't held, so a contradiction among those alone isn't seen.
+- A level or a transfer that would be negative is held at zero, and the rest is fitted around it. Its own measurements can still be suspects. That goes for undetermined ones too, so records that no unmetered amounts could satisfy have a disagreement. Such a quantity still gets no number, even where only zero would do.
 - Losses in one balance are added up, and their uncertainties count as independent. So do two readings by one instrument.
 - What happens before a vat's first reading, or after its last, gets a balance from "the start" or to "the end".
 - A transfer, or a loss that happens at once, is refused if it has the same time as a reading of its vat.

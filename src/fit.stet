@@ -2,7 +2,7 @@
 
 import ./laplacian { Gap, Link }
 import ./network { MeasurementId, Network, to_float }
-import ./unmeasured { Forest }
+import ./unmeasured { Forest, lift_negatives }
 
 pub data Fit {
   volumes: List<F64>,  // One that isn't determined only serves to balance its nodes.
@@ -28,35 +28,26 @@ data Mean { liters: F64, variance: F64 }
 // In liters. This is far above the arithmetic's errors, and far below what rounding can hide.
 pub const tolerance = 1e-5
 
-// Like `fit`, but no determined level or transfer is negative, as an empty vat's easily could be.
-pub fn fit_nonnegative(network: Network, set_aside: Set<MeasurementId>) -> Fit {
-  fit_bounded(network, set_aside, find_bounded(network, set_aside))
-}
-
-// Whether each quantity is a level or a transfer that the records determine.
-pub fn find_bounded(network: Network, set_aside: Set<MeasurementId>) -> List<Bool> {
-  is_determined = Forest.new(network, find_unmeasured(network, set_aside)).is_determined
-  List.filled_by(is_determined.size, at => is_determined[at] and not network.quantities[at].is_loss)
-}
-
 pub fn find_unmeasured(network: Network, set_aside: Set<MeasurementId>) -> List<Bool> {
   List.filled_by(network.quantities.size, at => trusted_of(network, at, set_aside).is_empty())
 }
 
-// Like `fit`, but no bounded quantity is negative. A good guess at which to hold saves rounds.
+// Like `fit`, but no level or transfer is negative, not even one that the records don't determine.
+// A good guess at which to hold saves rounds.
 //
 // This is Júdice and Pires's block pivoting. It holds or frees every misplaced quantity at once for
 // as long as that makes progress, and otherwise only the last, which can't go round in circles.
-pub fn fit_bounded(
-  network: Network,
-  set_aside: Set<MeasurementId>,
-  is_bounded: [Bool],
-  guess: [Size] = [],
-) -> Fit {
+pub fn fit_nonnegative(network: Network, set_aside: Set<MeasurementId>, guess: [Size] = []) -> Fit {
   var held = Set.of(guess), fewest = Int.max_value(), rounds_without_progress = 0
   loop {
-    fitted = fit(network, set_aside, held)
-    misplaced = find_misplaced(is_bounded, fitted)
+    var fitted = fit(network, set_aside, held)
+
+    // Most undetermined volumes are only negative by the fit's choice, and holding those would take
+    // a round for each.
+    is_free =
+      List.filled_by(fitted.volumes.size, at => not (fitted.is_determined[at] or held.has(at)))
+    lift_negatives(network, is_free, edit fitted.volumes)
+    misplaced = find_misplaced(network, fitted)
     if misplaced.is_empty() { return fitted }
 
     rounds_without_progress = if misplaced.size < fewest { 0 } else { rounds_without_progress + 1 }
@@ -75,10 +66,10 @@ pub fn fit_bounded(
 //
 // Any rise counts, however slight. While one end of a transfer is held, the other can only rise by
 // what the line may lose, which can be microliters, though the two together would rise by liters.
-fn find_misplaced(is_bounded: [Bool], fitted: Fit) -> List<Size> {
+fn find_misplaced(network: Network, fitted: Fit) -> List<Size> {
   var misplaced = List<Size>()
-  for index in 0..is_bounded.size {
-    if not is_bounded[index] { continue }
+  for index, quantity in network.quantities {
+    if quantity.is_loss { continue }
     wants_to_rise = fitted.held.get(index) is some(if_freed) and if_freed > 0.0
     if wants_to_rise or fitted.volumes[index] < -tolerance { misplaced.push(index) }
   }
@@ -129,7 +120,10 @@ pub fn fit(network: Network, set_aside: Set<MeasurementId>, held: Set<Size> = Se
   }
 
   forest.fill(network, edit volumes)
-  Fit { volumes, is_determined: forest.is_determined, checks, held: if_freed }
+
+  // Holding one of two unmeasured transfers at zero is a choice, so it determines neither.
+  is_determined = Forest.new(network, trusted.map(each => each.is_empty())).is_determined
+  Fit { volumes, is_determined, checks, held: if_freed }
 }
 
 fn volume_if_freed(measured: Mean?, gap: Gap) -> F64 {

@@ -2,9 +2,7 @@
 // aside and the fit is made again, until none is left, so that one bad figure doesn't spread into
 // the good ones around it. Each is then reviewed, to name all that could be the cause in its place.
 
-import ./fit {
-  Check, Fit, find_bounded, find_unmeasured, fit, fit_bounded, fit_nonnegative, tolerance,
-}
+import ./fit { Check, Fit, find_unmeasured, fit, fit_nonnegative, tolerance }
 import ./libm { Libm }
 import ./neighborhood { around }
 import ./network { MeasurementId, Network, to_float }
@@ -49,7 +47,7 @@ pub fn investigate(network: Network, part_size: Size = usual_part_size) -> Findi
     every suspect in group { is_possible(network, suspect) }
   }
 
-  var search = Search { is_bounded: find_bounded(network, Set()), part_size }
+  var search = Search { part_size }
   var fitted = search.add_groups(network)
   search.merge_all(network, edit fitted)
   var is_reviewed = false
@@ -59,20 +57,11 @@ pub fn investigate(network: Network, part_size: Size = usual_part_size) -> Findi
     is_reviewed = not search.review(network, edit fitted)
   }
 
-  // What's published leaves alone any quantity that's no longer determined.
-  set_aside = search.set_aside()
-  if find_bounded(network, set_aside) != search.is_bounded {
-    fitted = fit_nonnegative(network, set_aside)
-  }
-
   groups = search.groups.map(group => group.causes).sorted_by(causes => -causes[0].score)
   Findings { groups: groups.map(group => describe(network, group)), fitted }
 }
 
 type Search {
-  // What the whole records determine stays above zero, whatever is set aside. Otherwise setting a
-  // measurement aside could seem to clear a disagreement, when it had only hidden it.
-  is_bounded: List<Bool>,
   part_size: Size,
   groups: List<Group> = [],
   tried: List<Set<MeasurementId>> = [],          // The search never goes back to these, so it ends.
@@ -203,7 +192,7 @@ fn Search.examine(edit self, network: Network, set_aside: Set<MeasurementId>) ->
 
   // Holding at zero comes last, since a bad figure can drag sound ones below zero. It then finds
   // what only shows as a negative volume, such as a vat that gave more than it held.
-  if not has_suspect(fitted) { fitted = fit_bounded(network, set_aside, @is_bounded) }
+  if not has_suspect(fitted) { fitted = fit_nonnegative(network, set_aside) }
   if has_suspect(fitted) { :suspect(fitted) } else { :sound(fitted) }
 }
 
@@ -237,8 +226,8 @@ fn Search.try_rivals(
   part = around(network, centers, find_unmeasured(network, @set_aside()), @part_size)
   causes.filter_map(cause => {
     set_aside = with_one(@set_aside(), cause.id)
-    var fitted = fit_bounded(part, set_aside, @is_bounded, guess)
-    if is_close_call(fitted, first) { fitted = fit_bounded(network, set_aside, @is_bounded, guess) }
+    var fitted = fit_nonnegative(part, set_aside, guess)
+    if is_close_call(fitted, first) { fitted = fit_nonnegative(network, set_aside, guess) }
     if cause.id != first and has_suspect(fitted) { return none }
     Trial { cause: updated(network, cause, fitted), fitted }
   })
@@ -316,10 +305,18 @@ fn Search.hidden_rivals(
   is_unmeasured = find_unmeasured(network, @set_aside())
   joined = around(network, [first.quantity], is_unmeasured, 0)
   part = around(network, [first.quantity], is_unmeasured, @part_size)
+  held = Set.of(fit_nonnegative(part, @set_aside(), before.held.keys()).held.keys())
   top = worst(network, before)
   before.checks.filter_map((id, _) => {
     if joined.quantities[id.quantity].measurements.is_empty() { return none }
-    trial = fit_bounded(part, with_one(@set_aside(), id), @is_bounded, before.held.keys())
+
+    // Much unmeasured wine can join thousands, so one plain fit weeds out those that free nothing.
+    set_aside = with_one(@set_aside(), id)
+    as_held = fit(part, set_aside, held)
+    frees_some = as_held.held.any((_, if_freed) => if_freed > 0.0)
+    if not frees_some and score_of(as_held, top.id) > hopeful_score { return none }
+
+    trial = fit_nonnegative(part, set_aside, before.held.keys())
     left = score_of(trial, top.id)
     if left > hopeful_score { return none }
 

@@ -152,7 +152,7 @@ test "a suspect is cleared when later ones explain it" {
 }
 
 fn bounded(cellar: Network, set_aside: [MeasurementId]) -> Fit {
-  fit_bounded(cellar, Set.of(set_aside), find_bounded(cellar, Set()))
+  fit_nonnegative(cellar, Set.of(set_aside))
 }
 
 fn examined(cellar: Network, set_aside: [MeasurementId]) -> Fit {
@@ -319,11 +319,10 @@ test "in any network, no measurement explains two disagreements" (seed: u64) {
 fn expect_nearest_implied(cellar: Network) {
   groups = investigate(cellar).groups
   firsts = groups.map(group => group[0].id)
-  is_bounded = find_bounded(cellar, Set())
   for group in groups {
     others = Set.of(firsts.filter(first => first != group[0].id))
     for Suspect { id, implied, score, .. } in group {
-      nearest = fit_bounded(doubting(cellar, [id]), others, is_bounded).volumes[id.quantity]
+      nearest = fit_nonnegative(doubting(cellar, [id]), others).volumes[id.quantity]
       recorded = to_float(cellar.quantities[id.quantity].measurements[id.index].liters)
       deviation = (F64(implied) - recorded).abs() / score
       expect (F64(implied) - nearest).abs() <= 0.5 + 4.0 * deviation

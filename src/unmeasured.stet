@@ -2,7 +2,7 @@
 // as one balance. Within a group, a quantity follows from the balances unless it's on a cycle of
 // unmeasured ones, since any amount could go round that cycle unseen.
 
-import ./network { Network }
+import ./network { Network, Quantity }
 
 // A spanning tree of each group.
 pub type Forest {
@@ -12,17 +12,12 @@ pub type Forest {
   branches: List<Branch>,                  // A parent's branch comes before its children's.
 }
 
-data Branch { node: Size, parent: Size, quantity: Size }
+// It's forward if its quantity flows from the parent to the node.
+data Branch { node: Size, parent: Size, quantity: Size, is_forward: Bool }
 data Position { group: Size, depth: Int, branch: Branch? }
 
 pub fn Forest.new(network: Network, is_unmeasured: [Bool]) -> Forest {
-  var exits = List.filled(network.node_count, List<Branch>())
-  for index, quantity in network.quantities {
-    if not is_unmeasured[index] { continue }
-    exits[quantity.from].push(Branch { node: quantity.to, parent: quantity.from, quantity: index })
-    exits[quantity.to].push(Branch { node: quantity.from, parent: quantity.to, quantity: index })
-  }
-
+  exits = find_exits(network, is_unmeasured)
   var found: List<Position?> = List.filled(network.node_count, none)
   var branches = List<Branch>(), group_count: Size = 0, queue = Deque<(Size, Int)>()
   for root in 0..network.node_count {
@@ -50,6 +45,18 @@ pub fn Forest.new(network: Network, is_unmeasured: [Bool]) -> Forest {
   }
 }
 
+// The ways out of each node, in either direction along the chosen quantities.
+fn find_exits(network: Network, is_chosen: [Bool]) -> List<List<Branch>> {
+  var exits = List.filled(network.node_count, List<Branch>())
+  for quantity, Quantity { from, to, .. } in network.quantities {
+    if not is_chosen[quantity] or from == to { continue }
+    exits[from].push(Branch { node: to, parent: from, quantity, is_forward: true })
+    exits[to].push(Branch { node: from, parent: to, quantity, is_forward: false })
+  }
+
+  exits
+}
+
 // Each unmeasured quantity that isn't a branch makes a cycle with the branches between its ends.
 fn find_determined(network: Network, is_unmeasured: [Bool], positions: [Position]) -> List<Bool> {
   var is_determined = List.filled(network.quantities.size, true)
@@ -75,8 +82,56 @@ pub fn Forest.fill(self, network: Network, edit volumes: [F64]) {
   var surpluses = network.surpluses(volumes)
   for branch in reverse @branches {
     surplus = surpluses[branch.node]
-    leaves_node = network.quantities[branch.quantity].from == branch.node
-    volumes[branch.quantity] += if leaves_node { surplus } else { -surplus }
+    volumes[branch.quantity] += if branch.is_forward { -surplus } else { surplus }
     surpluses[branch.parent] += surplus
   }
+}
+
+// Raises each negative level or transfer toward zero, as far as that can be done by sending wine
+// round cycles of free quantities. That changes no balance, and takes no other below zero.
+pub fn lift_negatives(network: Network, is_free: [Bool], edit volumes: [F64]) {
+  exits = find_exits(network, is_free)
+  floors = network.quantities.map(quantity => if quantity.is_loss { -F64.infinity() } else { 0.0 })
+  for index, quantity in network.quantities {
+    while is_free[index] and volumes[index] < floors[index] {
+      way = find_way(exits, quantity.to, quantity.from, at => volumes[at] > floors[at]) else break
+      var liters = -volumes[index]
+      for step in way.filter(step => not step.is_forward) {
+        liters = min(liters, volumes[step.quantity] - floors[step.quantity])
+      }
+
+      volumes[index] += liters
+      for step in way {
+        volumes[step.quantity] += if step.is_forward { liters } else { -liters }
+      }
+    }
+  }
+}
+
+// A shortest way between two nodes, which only goes against a quantity if that can fall.
+fn find_way(
+  exits: [List<Branch>],
+  start: Size,
+  goal: Size,
+  can_fall: fn(Size) -> Bool,
+) -> List<Branch>? {
+  var arrivals: List<Branch?> = List.filled(exits.size, none), queue = Deque<Size>(), node = start
+  while node != goal {
+    for step in exits[node] {
+      if step.node == start or arrivals[step.node] is not none { continue }
+      if not step.is_forward and not can_fall(step.quantity) { continue }
+      arrivals[step.node] = step
+      queue.push_back(step.node)
+    }
+
+    node = if arrivals[goal] is none { try queue.pop_front() } else { goal }
+  }
+
+  var way = List<Branch>()
+  while arrivals[node] is some(step) {
+    way.push(step)
+    node = step.parent
+  }
+
+  way
 }

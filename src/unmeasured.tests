@@ -36,3 +36,13 @@ test "a quantity is determined unless the others join its ends" (ends: Ends) {
     expect forest.is_determined[index] == not reached.has(goal)
   }
 }
+
+test "a negative volume is lifted by those beside it, as far as they have wine to give" {
+  cellar = network_of(3, [(1, 2), (1, 2), (1, 2), (1, 2), (2, 1)])
+  var volumes: List<F64> = [-50.0, 20.0, 10.0, 100.0, 0.0]
+  lift_negatives(cellar, [true, true, true, false, false], edit volumes)
+  expect volumes == [-20.0, 0.0, 0.0, 100.0, 0.0]
+
+  lift_negatives(cellar, [true, true, true, false, true], edit volumes)
+  expect volumes == [0.0, 0.0, 0.0, 100.0, 20.0]
+}

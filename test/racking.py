@@ -1,7 +1,8 @@
 #!/usr/bin/env python3
 """Runs the built program, $PROGRAM, on simulated racking in which empty vats are left unread.
 
-It tries 1000 fortnights with one slip each, and then a quarter with 200 vats and 20 slips.
+It tries 1000 fortnights with one slip each, and then a quarter with 200 vats and 20 slips, first
+in full and then with most of its other figures left blank.
 """
 import csv
 import datetime
@@ -84,8 +85,21 @@ for seed in range(1000):
 
 rng = random.Random(1)
 readings, transfers = simulate(rng, 200, 13)
-slips = {name for name, _, _ in add_slips(rng, readings, transfers, 20)}
+changed = add_slips(rng, readings, transfers, 20)
+slips = {name for name, _, _ in changed}
 started = time.monotonic()
 groups = disagreements(readings, transfers)
 print(f"{len(readings)} readings and {len(transfers)} transfers took {time.monotonic() - started:.1f} s")
 assert sorted(sorted(group & slips) for group in groups) == sorted([name] for name in slips), (groups, slips)
+
+kept = [row for _, row, _ in changed]
+for row in readings:
+    if row not in kept and rng.random() < 0.4:
+        row[2] = ""
+for row in transfers:
+    if row not in kept and rng.random() < 0.8:
+        row[4] = row[6] = ""
+started = time.monotonic()
+groups = disagreements(readings, transfers)
+print(f"with most left blank, {len(groups)} disagreements took {time.monotonic() - started:.1f} s")
+assert groups and all(group & slips for group in groups), (groups, slips)
