@@ -1,7 +1,7 @@
 import random
 import ./model
 import ./records { read_records }
-import ./samples { files, misread_records, with_dates }
+import ./samples { day_text, files, misread_records, with_dates }
 
 fn reconciled(
   readings: Str,
@@ -237,4 +237,13 @@ test "two unmetered deliveries don't hide that wine has left a vat" {
   expect outcome.named() == [["loss in A from @1 to @4", "A at @1", "A at @4"].map(with_dates)]
   expect outcome.groups[0].map(suspect => suspect.implied) == [4000, 1000, 5000]
   expect outcome.balances.is_empty()
+}
+
+// The quarter should lose 130 liters, give or take 36, and it loses 390.
+test "a slow leak isn't passed off as ordinary loss because the vat is read weekly" {
+  readings = List.filled_by(14, week => "A,{day_text(7 * week)},{10_000 - 30 * week},G").join("\n")
+  outcome = reconciled(readings, "", "A,{day_text(0)},{day_text(91)},130,36")
+  expect outcome.flagged_count() == 1 and outcome.needs_attention()
+  expect outcome.balances.all(each => each.balance.loss == 10 and each.is_in_doubt)
+  expect outcome.balances.sum(each => each.balance.unexplained) == 234
 }

@@ -4,6 +4,7 @@ import random
 import ./cellar { Cellar }
 import ./network { Liters, Measurement, MeasurementId, Network, Quantity }
 import ./records { Files, Records, read_records }
+import ./sheet { time_text }
 
 pub fn measured(from: Size, to: Size, liters: Liters, uncertainty: Liters) -> Quantity {
   Quantity { from, to, measurements: [Measurement { liters, uncertainty }] }
@@ -206,3 +207,6 @@ pub fn with_dates(text: Str) -> Text {
 
   expanded
 }
+
+// Midnight, so many days after 1 October 2026.
+pub fn day_text(day: Int) -> Text { time_text(Moment.from_seconds(1_790_812_800) + 24h * day) }
