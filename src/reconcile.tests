@@ -247,3 +247,56 @@ test "a slow leak isn't passed off as ordinary loss because the vat is read week
   expect outcome.balances.all(each => each.balance.loss == 10 and each.is_in_doubt)
   expect outcome.balances.sum(each => each.balance.unexplained) == 234
 }
+
+type DayCount = Int where 1 <= it <= 24
+
+// A vat is read daily, and one row gives its loss for all of those days. It loses steadily, and in
+// all by so many of that row's standard deviations more. Returns the row's two figures too.
+fn leaking(
+  seed: u64,
+  days: DayCount,
+  deviations: F64,
+  permit: Permit,
+) -> (Reconciliation, Int, Int) {
+  var rng = random.new(seed)
+  stated = rng.below(if rng.chance(0.5) { 20 } else { 500 })
+  uncertainty = [1, 5, 40][rng.below(3)]
+  daily = (F64(stated) + deviations * F64(uncertainty)) / F64(days)
+  readings = List.filled_by(Size(days + 1), day => {
+    "A,{day_text(day)},{(9000.0 - daily * F64(day)).to_fixed(3)},G"
+  })
+
+  row = "A,{day_text(0)},{day_text(days)},{stated},{uncertainty}"
+  input = files(readings.join("\n"), "", row, "G,{["0.1", "2", "10"][rng.below(3)]},")
+  (reconcile(Cellar.new(read_records(input)), permit), stated, uncertainty)
+}
+
+type Deviations = Int where -20 <= it <= 20
+
+test "however often a vat is read, its ordinary loss stays within what's permitted" (
+  seed: u64,
+  days: DayCount,
+  deviations: Deviations,
+) {
+  permit = Permit(2 + Int(seed % 3))
+  (outcome, stated, uncertainty) = leaking(seed, days, F64(deviations), permit)
+
+  // Rounding can move the level at each end of a run of ordinary balances by a liter.
+  var are_ordinary = outcome.balances.map(each => each.balance.unexplained == 0)
+  are_ordinary.dedup()
+  rounding = 1 + 2 * are_ordinary.count(is_ordinary => is_ordinary)
+  ordinary = outcome.balances.sum(each => each.balance.loss)
+  expect (ordinary - stated).abs() <= permit * uncertainty + rounding
+  for each in outcome.balances {
+    expect each.balance.unexplained == 0 or (each.is_in_doubt and outcome.flagged_count() > 0)
+  }
+}
+
+test "a steady loss that's within its uncertainty isn't flagged as a whole" (
+  seed: u64,
+  days: DayCount,
+) {
+  (outcome, _, _) = leaking(seed, days, each(-1.0, 0.0, 1.0), 3)
+  expect outcome.flagged_count() == outcome.figures.count(figure => figure.entries[0].is_flagged)
+  expect outcome.groups.is_empty()
+}
