@@ -1,6 +1,7 @@
 # Notes
 
 ## Open questions about the spec
+- **Should separate rows of losses.csv be judged together?** They aren't. If 13 weekly rows each say 10 ± 10, and 30 liters go every week, each correction is permitted and nothing is flagged. One row for the quarter, 130 ± 36, is flagged. The alternative is to judge each vat's total too.
 - **Does a measurement explain the records "as well" (rules 6 and 9) if it fits a little better overall, but doesn't clear the one that's set aside?** It's taken not to, as the rule for naming below says. That happens beside a volume that's held at zero, in about 1 simulated month in 10,000 with one slip.
 
 ## Rules that must always hold
@@ -25,6 +26,7 @@
 - Where the rest allow a range of figures for a suspect, what's implied is the one nearest to what was recorded. It's an estimate, so it may differ from the published volume, within the uncertainties.
 - A published volume is the best fit, rounded down or up so that the balances close. It isn't always the nearest liter.
 - Where no loss is stated, none is expected, to within a milliliter. No uncertainty is less than that.
+- A spread loss is judged as a whole by the unrounded fit, leaving out what's already unexplained in single balances. Where rows overlap, a balance's correction is shared among them by variance. A flagged one needs no suspect.
 - A reconciled loss may be negative, which is a gain.
 - A level or a transfer that would be negative is held at zero, and the rest is fitted around it. Its own measurements can still be suspects. That goes for undetermined ones too, so records that no unmetered amounts could satisfy have a disagreement. Such a quantity still gets no number, even where only zero would do.
 - Losses in one balance are added up, and their uncertainties count as independent. So do two readings by one instrument.

@@ -18,12 +18,20 @@ pub data Account {
   outflows: List<Size> = [],
   loss: Size,
   closing: Size? = none,
+  earlier_loss: Liters = 0,  // What the vat was expected to lose in its earlier balances.
 }
+
+// A row of losses.csv that falls in several balances.
+pub data Spread { name: Text, expected: Measurement, parts: List<Part> }
+
+// A balance's loss, and the share of its correction that falls to one row, going by variance.
+pub data Part { loss: Size, share: F64 }
 
 // Account n is node n + 1 of the network.
 pub type Cellar {
   pub readonly quantities: List<Quantity> = [],
   pub readonly accounts: List<Account> = [],
+  pub readonly spreads: List<Spread> = [],
   timelines: Map<Text, Timeline> = Map(),
 }
 
@@ -87,7 +95,7 @@ fn Cellar.add_vat(edit self, vat: Str, levels: Map<Moment, List<Measurement>>, a
   if activity.times.any(time => time > times[times.size - 1]) { bounds.push(none) }
 
   first_account = @accounts.size
-  var opening: Size = 0
+  var opening: Size = 0, earlier_loss: Liters = 0
   for index, bound in bounds {
     is_last = index == bounds.size - 1
     when = if bound is some(time) {
@@ -112,7 +120,8 @@ fn Cellar.add_vat(edit self, vat: Str, levels: Map<Moment, List<Measurement>>, a
     if index > 0 {
       scope = Scope { kind: :vat, name: vat, from: bounds[index - 1], to: bound }
       loss = @add_loss(scope, expected_loss(activity.losses, scope))
-      @accounts.push(Account { scope, opening, loss, closing: level })
+      @accounts.push(Account { scope, opening, loss, closing: level, earlier_loss })
+      earlier_loss += @quantities[loss].measurements[0].liters
     }
 
     opening = level
@@ -120,6 +129,24 @@ fn Cellar.add_vat(edit self, vat: Str, levels: Map<Moment, List<Measurement>>, a
 
   ends = @accounts[first_account..].filter_map(account => account.scope.to)
   @timelines[vat] = Timeline { first_account, ends }
+  @spreads.append(find_spreads(activity.losses, @accounts[first_account..]))
+}
+
+fn find_spreads(losses: [Loss], accounts: [Account]) -> List<Spread> {
+  variances = accounts.map(account => losses.sum(loss => variance_in(loss, account.scope)))
+  losses.filter_map(loss => {
+    var parts = List<Part>()
+    for at, account in accounts {
+      variance = variance_in(loss, account.scope)
+      if variance > 0.0 {
+        parts.push(Part { loss: account.loss, share: variance / variances[at] })
+      }
+    }
+
+    if parts.size < 2 { return none }
+    scope = Scope { kind: :vat, name: loss.vat, from: loss.from, to: loss.to }
+    Spread { name: "loss spread over {scope.title()}", expected: loss.expected, parts }
+  })
 }
 
 fn Cellar.add_transfer(edit self, transfer: Transfer) {
@@ -166,17 +193,14 @@ fn Cellar.add_loss(edit self, scope: Scope, expected: Measurement?) -> Size {
   })
 }
 
-// Adds up the parts of a vat's losses that fall in one balance. A loss's variance is shared out as
-// its liters are, so that its parts together have the stated uncertainty.
+// Adds up the parts of a vat's losses that fall in one balance.
 fn expected_loss(losses: [Loss], scope: Scope) -> Measurement? {
   var liters: Liters = 0, variance = 0.0, sources = List<Text>()
   for loss in losses {
-    whole = seconds_done(loss, loss.to)
-    before = if scope.from is some(from) { seconds_done(loss, from) } else { 0 }
-    after = seconds_done(loss, scope.to else loss.to)
+    (before, after, whole) = progress(loss, scope)
     if after == before { continue }
     liters += share(loss.expected.liters, after, whole) - share(loss.expected.liters, before, whole)
-    variance += to_float(loss.expected.uncertainty).powi(2) * F64(after - before) / F64(whole)
+    variance += variance_in(loss, scope)
     sources.push(loss.expected.source)
   }
 
@@ -187,6 +211,19 @@ fn expected_loss(losses: [Loss], scope: Scope) -> Measurement? {
     uncertainty: max(uncertainty, least_uncertainty),
     source: sources.join(" + "),
   }
+}
+
+// A loss's variance is shared out as its liters are, so that its parts together have the stated
+// uncertainty.
+fn variance_in(loss: Loss, scope: Scope) -> F64 {
+  (before, after, whole) = progress(loss, scope)
+  to_float(loss.expected.uncertainty).powi(2) * F64(after - before) / F64(whole)
+}
+
+// A loss's seconds by the start of a balance, by its end, and in all.
+fn progress(loss: Loss, scope: Scope) -> (Int, Int, Int) {
+  before = if scope.from is some(from) { seconds_done(loss, from) } else { 0 }
+  (before, seconds_done(loss, scope.to else loss.to), seconds_done(loss, loss.to))
 }
 
 // How long a loss has gone on by some time. One that happens at once counts as taking a second.

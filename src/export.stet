@@ -2,7 +2,7 @@
 
 import json { Json }
 import ./cellar { Kind, Scope }
-import ./ledger { Entry }
+import ./ledger { Entry, Figure }
 import ./network { Liters, MeasurementId }
 import ./reconcile { Published, Reconciliation, Standing }
 import ./sheet { time_text }
@@ -13,6 +13,7 @@ data Document {
   balances: List<BalanceJson>,
   withheld: List<ScopeJson>,
   quantities: List<QuantityJson>,
+  flagged_spread_losses: List<QuantityJson>,
 }
 
 data SuspectJson { quantity: Text, source: Text, recorded: Liters, implied: Int, chance: F64 }
@@ -52,6 +53,7 @@ pub fn json_report(outcome: Reconciliation) -> Text {
     balances: outcome.balances.map(each => balance_json(each)),
     withheld: outcome.withheld.map(scope => scope_json(scope)),
     quantities: List.filled_by(outcome.figures.size, at => quantity_json(outcome, at)),
+    flagged_spread_losses: outcome.overruns.map(overrun => overrun_json(overrun.figure)),
   }
 
   "{json.pretty(json.encode(document))}\n"
@@ -97,6 +99,11 @@ fn quantity_json(outcome: Reconciliation, quantity: Size) -> QuantityJson {
     measurement_json(figure.entries[index], outcome.standing(MeasurementId { quantity, index }))
   })
 
+  QuantityJson { name: figure.name, reconciled: figure.volume, measurements }
+}
+
+fn overrun_json(figure: Figure) -> QuantityJson {
+  measurements = figure.entries.map(entry => measurement_json(entry, :checked))
   QuantityJson { name: figure.name, reconciled: figure.volume, measurements }
 }
 

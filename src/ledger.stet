@@ -106,9 +106,17 @@ pub spec fn is_drawn_from(balance: Balance, account: Account, figures: [Figure])
 }
 
 // Liters are unexplained exactly when the whole loss is beyond what's permitted, and then the
-// ordinary loss is the expected one, to the nearest liter.
-pub spec fn is_judged_by(balance: Balance, expected: Measurement, permit: Int) -> Bool {
-  if is_permitted(balance.loss + balance.unexplained, expected, permit) {
+// ordinary loss is the expected one, to the nearest liter. But where a spread loss is flagged, the
+// ordinary loss is always the expected one, rounded down or up.
+pub spec fn is_judged_by(
+  balance: Balance,
+  expected: Measurement,
+  permit: Int,
+  is_in_overrun: Bool,
+) -> Bool {
+  if is_in_overrun {
+    -1000 <= balance.loss * 1000 - expected.liters.units <= 1000
+  } else if is_permitted(balance.loss + balance.unexplained, expected, permit) {
     balance.unexplained == 0
   } else {
     balance.unexplained != 0 and -500 <= balance.loss * 1000 - expected.liters.units <= 500
@@ -121,11 +129,12 @@ pub fn balance_of(
   figures: [Figure],
   expected_loss: Measurement,
   permit: Permit,
+  is_in_overrun: Bool,
 ) -> Balance? {
   claim (result is not none) == is_known(account, figures)
   claim if result is some(balance) {
     is_drawn_from(balance, account, figures)
-      and is_judged_by(balance, expected_loss, permit)
+      and is_judged_by(balance, expected_loss, permit, is_in_overrun)
       and is_permitted(balance.loss, expected_loss, permit)
   }
 
@@ -136,8 +145,16 @@ pub fn balance_of(
   whole_loss = try figures[account.loss].volume
   if opening + inflow - outflow - whole_loss != closing { panic("the rounded volumes balance") }
 
-  is_ordinary = not judge(expected_loss, whole_loss, permit).is_flagged
-  loss = if is_ordinary { whole_loss } else { expected_loss.liters.to_int(:half_up) }
+  loss = if is_in_overrun {
+    // Rounding the vat's running total stops half a liter a day from becoming a whole one.
+    earlier = account.earlier_loss
+    (earlier + expected_loss.liters).to_int(:half_up) - earlier.to_int(:half_up)
+  } else if judge(expected_loss, whole_loss, permit).is_flagged {
+    expected_loss.liters.to_int(:half_up)
+  } else {
+    whole_loss
+  }
+
   Balance {
     scope: account.scope,
     opening,

@@ -1,7 +1,7 @@
 // These tests run the real main on a simulated machine.
 import json
 import server/scenarios { CommandResult, run_command, write_file }
-import ./samples { files }
+import ./samples { files, with_dates }
 
 const example = embed "../example/"
 const example_report: Str = embed "../example/report.txt"
@@ -61,6 +61,21 @@ test "a suspect's chance is given as odds" with scenarios {
   with_example(() => {
     write_records(files("A,@1,1000,G\nA,@3,870,G", "", "A,@1,@3,10,10", "G,20,"))
     expect run_command("in").stdout.count("1 in 15787") == 3
+  })
+}
+
+test "a spread loss that's flagged as a whole is in both reports" with scenarios {
+  with_example(() => {
+    readings = "A,@1,900,G\nA,@2,870,G\nA,@3,840,G\nA,@4,810,G\nA,@5,780,G"
+    write_records(files(readings, "", "A,@1,@5,40,20", "G,1,"))
+    run = run_command("in")
+    expect run.exit_code == 1
+    row = run.stdout.lines().first_where(line => line.contains("spread")) else ""
+    expect row.words().list().join(" ")
+      == with_dates("loss spread over A from @1 to @5 40 +80 60 losses.csv:2")
+
+    document = json.parse(run_command("in --json").stdout)
+    expect document.at("flagged_spread_losses").item(0).at("reconciled").int() == 120
   })
 }
 

@@ -6,11 +6,13 @@ import ./ledger {
   is_permitted, leads_to,
 }
 import ./network { MeasurementId }
+import ./overruns { Overrun, covers, find_overruns }
 import ./rounding { round_balanced }
 import ./suspects { Findings, Suspect, investigate }
 
 pub data Reconciliation {
   figures: List<Figure>,  // One for each of the cellar's quantities.
+  overruns: List<Overrun>,
   balances: List<Published>,
   withheld: List<Scope>,  // The balances that have an undetermined quantity.
   groups: List<List<Suspect>>,
@@ -37,11 +39,12 @@ pub spec fn are_balances_of(
   balances: [Published],
   cellar: Cellar,
   figures: [Figure],
+  overruns: [Overrun],
   permit: Int,
 ) -> Bool {
   known = cellar.accounts.filter(account => is_known(account, figures))
   balances.size == known.size and every at, account in known {
-    is_balance_of(balances[at].balance, account, cellar, figures, permit)
+    is_balance_of(balances[at].balance, account, cellar, figures, overruns, permit)
   }
 }
 
@@ -51,12 +54,13 @@ pub spec fn is_balance_of(
   account: Account,
   cellar: Cellar,
   figures: [Figure],
+  overruns: [Overrun],
   permit: Int,
 ) -> Bool {
   is_drawn_from(balance, account, figures)
     and account.loss < cellar.quantities.size
     and cellar.quantities[account.loss].measurements.first() is some(expected)
-    and is_judged_by(balance, expected, permit)
+    and is_judged_by(balance, expected, permit, covers(overruns, account.loss))
 }
 
 pub fn reconcile(cellar: Cellar, permit: Permit) -> Reconciliation {
@@ -80,7 +84,7 @@ pub fn reconcile(cellar: Cellar, permit: Permit) -> Reconciliation {
 
   // An account is withheld if it has an undetermined quantity, and otherwise it's published.
   claim result.withheld == unknown_scopes(cellar.accounts, result.figures)
-  claim are_balances_of(result.balances, cellar, result.figures, permit)
+  claim are_balances_of(result.balances, cellar, result.figures, result.overruns, permit)
 
   // No level or transfer is said to have been less than nothing.
   claim every group in result.groups {
@@ -106,18 +110,21 @@ pub fn reconcile(cellar: Cellar, permit: Permit) -> Reconciliation {
     for suspect in group { is_in_doubt[suspect.id.quantity] = true }
   }
 
+  overruns = find_overruns(cellar.spreads, figures, findings.fitted.volumes, permit)
   var balances = List<Published>(), withheld = List<Scope>()
   for account in cellar.accounts {
     expected_loss = cellar.quantities[account.loss].measurements[0]
-    if balance_of(account, figures, expected_loss, permit) is some(balance) {
-      balances.push(Published { balance, is_in_doubt: terms(account).any(at => is_in_doubt[at]) })
+    is_in_overrun = covers(overruns, account.loss)
+    if balance_of(account, figures, expected_loss, permit, is_in_overrun) is some(balance) {
+      has_doubtful_term = terms(account).any(at => is_in_doubt[at])
+      balances.push(Published { balance, is_in_doubt: is_in_overrun or has_doubtful_term })
     } else {
       withheld.push(account.scope)
     }
   }
 
   standings = find_standings(cellar, findings)
-  Reconciliation { figures, balances, withheld, groups: findings.groups, standings }
+  Reconciliation { figures, overruns, balances, withheld, groups: findings.groups, standings }
 }
 
 fn terms(account: Account) -> List<Size> {
@@ -157,7 +164,7 @@ pub fn Reconciliation.standing(self, id: MeasurementId) -> Standing {
 }
 
 pub fn Reconciliation.flagged_count(self) -> Int {
-  @figures.sum(figure => figure.entries.count(entry => entry.is_flagged))
+  @figures.sum(figure => figure.entries.count(entry => entry.is_flagged)) + @overruns.size
 }
 
 pub fn Reconciliation.needs_attention(self) -> Bool {

@@ -300,3 +300,14 @@ test "a steady loss that's within its uncertainty isn't flagged as a whole" (
   expect outcome.flagged_count() == outcome.figures.count(figure => figure.entries[0].is_flagged)
   expect outcome.groups.is_empty()
 }
+
+fn overrun_volumes(levels: [Int]) -> List<Int?> {
+  readings = List.filled_by(levels.size, at => "A,@{2 * at + 1},{levels[at]},G").join("\n")
+  input = files(readings, "", "A,@1,@9,40,20\nA,@4,,500,200", "G,0.1,")
+  reconcile(Cellar.new(read_records(input)), 3).overruns.map(overrun => overrun.figure.volume)
+}
+
+test "a rough figure for the lees neither hides a slow leak nor makes one" {
+  expect overrun_volumes([3000, 2965, 2430, 2395, 2360]) == [115]
+  expect overrun_volumes([3000, 2990, 2180, 2170, 2160]).is_empty()
+}

@@ -75,7 +75,8 @@ fn odds(chance: F64) -> Text {
 }
 
 fn flagged_corrections(outcome: Reconciliation) -> Text {
-  rows = outcome.figures.flat_map(figure => {
+  figures = outcome.figures + outcome.overruns.map(overrun => overrun.figure)
+  rows = figures.flat_map(figure => {
     figure.entries.filter(entry => entry.is_flagged).map(entry => flagged_row(figure, entry))
   })
 
