@@ -79,6 +79,23 @@ test "a spread loss that's flagged as a whole is in both reports" with scenarios
   })
 }
 
+// 1000 liters were moved, and 1900 was written for both ends.
+const miscopied = "T,@3,A,B,1900,M,1900,M,,"
+const around_miscopied = """
+  A,@1,5000,G\nA,@2,5000,G\nA,@4,4000,G\nA,@5,4000,G
+  B,@1,1000,G\nB,@2,1000,G\nB,@4,2000,G\nB,@5,2000,G
+  """
+
+test "a transfer that's wrong at both ends is a suspect" with scenarios {
+  with_example(() => {
+    write_records(files(around_miscopied, miscopied))
+    report = run_command("in").stdout
+    expect not report.contains("this is most likely wrong")
+    expect report.lines().count(line => line.starts_with("  T ") and line.ends_with("suspect")) == 2
+    expect report.lines().any(line => line.starts_with("  T ") and line.ends_with("in doubt"))
+  })
+}
+
 test "bad input exits with 2, and prints no report" with scenarios {
   with_example(() => {
     expect run_command("in --permit 0").exit_code == 2
