@@ -311,3 +311,54 @@ test "a rough figure for the lees neither hides a slow leak nor makes one" {
   expect overrun_volumes([3000, 2965, 2430, 2395, 2360]) == [115]
   expect overrun_volumes([3000, 2990, 2180, 2170, 2160]).is_empty()
 }
+
+// Three vats are read on five days, with a transfer between each two. Every figure is right, but
+// for two of the same size, which may be a leak or a gain. Returns the quantities that are wrong.
+fn with_twin_faults(seed: u64) -> (Cellar, List<Text>) {
+  var rng = random.new(seed), errors = Map<Text, Int>()
+  size = rng.between(300, 900) * [-1, 1][rng.below(2)]
+  ends = List.filled_by(10, _ => rng.sample([0, 1, 2], 2))
+  when = 2 * rng.between(2, 3)  // The first or last two readings would look like just one leak.
+  (giver, taker) = (ends[when][0], ends[when][1])
+  twins: List<(Text, Text, Int)> = [
+    ("T{when} leaving V{giver}", "T{when} reaching V{taker}", size),
+    ("V{giver} at @{when - 1}", "V{giver} at @{when + 1}", size),
+    (loss_name(giver, when), loss_name(taker, when), -size),
+    (loss_name(giver, when), loss_name(giver, (when + 2) % 8 + 2), -size),
+  ]
+  (one, other, other_size) = twins[rng.below(4)]
+  errors[one] = size
+  errors[other] = other_size
+
+  var levels = [20_000, 20_000, 20_000], readings = "", transfers = ""
+  for day in 1..=9 {
+    if day % 2 == 1 {
+      for vat, level in levels {
+        readings.add("V{vat},@{day},{level + (errors.get("V{vat} at @{day}") else 0)},G\n")
+      }
+
+      continue
+    }
+
+    (from, to, liters) = (ends[day][0], ends[day][1], rng.between(1000, 3000))
+    levels[from] -= liters
+    levels[to] += liters
+    for vat, edit level in levels { level -= errors.get(loss_name(vat, day)) else 0 }
+    sent = liters + (errors.get("T{day} leaving V{from}") else 0)
+    received = liters + (errors.get("T{day} reaching V{to}") else 0)
+    transfers.add("T{day},@{day},V{from},V{to},{sent},M,{received},M,,\n")
+  }
+
+  input = files(readings, transfers, "", "G,10,\nM,{[1, 5, 20][rng.below(3)]},")
+  (Cellar.new(read_records(input)), errors.keys().map(name => with_dates(name)))
+}
+
+fn loss_name(vat: Int, day: Int) -> Text { "loss in V{vat} from @{day - 1} to @{day + 1}" }
+
+test "of two faults of the same size, neither is published as sound" (seed: u64) {
+  (cellar, faults) = with_twin_faults(seed)
+  outcome = reconcile(cellar, 3)
+  for id, standing in outcome.standings {
+    if faults.has(outcome.figures[id.quantity].name) { expect standing is :suspect | :set_aside }
+  }
+}
