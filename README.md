@@ -27,7 +27,7 @@ Times are written as `2026-10-01 08:00`, and may have seconds. Volumes are from 
 - **A flag** marks a correction beyond the permitted uncertainty. A flagged loss stays at what was expected, and the rest is *unexplained*. A loss that's spread over several balances is judged as a whole too, so that a slow leak shows. If it's flagged, all of those balances keep their expected loss. The JSON lists it under `flagged_spread_losses`.
 - **An undetermined quantity** gets no number, and its balances are withheld. An *unchecked* measurement is one that nothing else bears on, so an error in it wouldn't show.
 
-Suspects are weighed one at a time. So if two faults of the same size touch the same transfer or vat, a different pair that fits as well may be named in their place. In large records, a suspect is tried against the 100 or so balances nearest to it, and against all of them unless that plainly settles it.
+Suspects are weighed one at a time, and then in pairs. Where two other measurements would together explain two disagreements, as when a transfer is wrong by the same amount at both ends, they're listed after them. The JSON has those under `pairings`, which counts disagreements from 0. In large records, a suspect is tried against the 100 or so balances nearest to it, and against all of them unless that plainly settles it.
 
 With weekly readings, 200 vats, 100 transfers a week and 20 faults, a quarter takes about 7 seconds, half a year 80 seconds, and a year 6 minutes. Each fault adds to the time, and a slight one adds most.
 
@@ -51,6 +51,7 @@ With weekly readings, 200 vats, 100 transfers a week and 20 faults, a quarter ta
 - That a part of large records names the same suspects as the whole, on drawn months of 50 vats. What a suspect implies isn't compared, and can differ.
 - That no one measurement explains two disagreements among others. That's judged by the program's own fit.
 - That a steady leak or gain isn't published as ordinary loss, however often the vat is read.
+- That both of two faults of the same size are suspects. The model checks that each pair that's named would do, but not that none is left out.
 - That known faults are found in simulated seasons and racking, by the built program.
 - That the printed tables and the JSON have the right balances, readings and flags, on drawn records.
 - Reading the files, working out uncertainties, sorting quantities into balances, and the calls to C.

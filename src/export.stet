@@ -10,6 +10,7 @@ import ./suspects { Suspect }
 
 data Document {
   disagreements: List<List<SuspectJson>>,
+  pairings: List<PairingJson>,
   balances: List<BalanceJson>,
   withheld: List<ScopeJson>,
   quantities: List<QuantityJson>,
@@ -17,6 +18,7 @@ data Document {
 }
 
 data SuspectJson { quantity: Text, source: Text, recorded: Liters, implied: Int, chance: F64 }
+data PairingJson { disagreements: List<Size>, suspects: List<SuspectJson> }
 data ScopeJson { kind: Kind, name: Text, from: Text?, to: Text? }
 
 data BalanceJson {
@@ -50,6 +52,10 @@ MeasurementJson is Json { writes_null = true }
 pub fn json_report(outcome: Reconciliation) -> Text {
   document = Document {
     disagreements: outcome.groups.map(group => group.map(each => suspect_json(outcome, each))),
+    pairings: outcome.pairings.map(pairing => PairingJson {
+      disagreements: [pairing.earlier, pairing.later],
+      suspects: pairing.suspects.map(each => suspect_json(outcome, each)),
+    }),
     balances: outcome.balances.map(each => balance_json(each)),
     withheld: outcome.withheld.map(scope => scope_json(scope)),
     quantities: List.filled_by(outcome.figures.size, at => quantity_json(outcome, at)),

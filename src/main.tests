@@ -93,6 +93,12 @@ test "a transfer that's wrong at both ends is a suspect" with scenarios {
     expect not report.contains("this is most likely wrong")
     expect report.lines().count(line => line.starts_with("  T ") and line.ends_with("suspect")) == 2
     expect report.lines().any(line => line.starts_with("  T ") and line.ends_with("in doubt"))
+    expect report.contains("Disagreements 1 and 2: two of these together would explain both")
+
+    document = json.parse(run_command("in --json").stdout)
+    named = json.decode<List<Named>>(document.at("pairings").item(0).at("suspects").json())
+    expect named.map(each => (each.quantity, each.implied))
+      == [("T leaving A", 1000), ("T reaching B", 1000)]
   })
 }
 
@@ -147,6 +153,7 @@ data Disagreements { disagreements: List<List<Named>> }
 data Named { quantity: Text, implied: Int }
 
 Disagreements is json.Json
+Named is json.Json
 
 test "a vat that held enough for either meter leaves both as suspects" with scenarios {
   with_example(() => {

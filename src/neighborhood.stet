@@ -25,6 +25,16 @@ pub fn around(network: Network, centers: [Size], is_unmeasured: [Bool], count: S
   Network { node_count: numbers.count(number => number != outside) + 1, quantities }
 }
 
+// The measured quantities in the centers' balances, or in any that unmeasured wine joins to those.
+pub fn measured_beside(network: Network, centers: [Size], is_unmeasured: [Bool]) -> Set<Size> {
+  var found = Set<Size>()
+  for at, quantity in around(network, centers, is_unmeasured, 0).quantities {
+    if not quantity.measurements.is_empty() { found.add(at) }
+  }
+
+  found
+}
+
 // Each node's new number, which is the outside's if it's left out.
 fn number_nearest(
   network: Network,

@@ -8,7 +8,7 @@ import ./ledger {
 import ./network { MeasurementId }
 import ./overruns { Overrun, covers, find_overruns }
 import ./rounding { round_balanced }
-import ./suspects { Findings, Suspect, investigate }
+import ./suspects { Findings, Pairing, Suspect, investigate }
 
 pub data Reconciliation {
   figures: List<Figure>,  // One for each of the cellar's quantities.
@@ -16,6 +16,7 @@ pub data Reconciliation {
   balances: List<Published>,
   withheld: List<Scope>,  // The balances that have an undetermined quantity.
   groups: List<List<Suspect>>,
+  pairings: List<Pairing>,
   standings: Map<MeasurementId, Standing>,
 }
 
@@ -93,6 +94,12 @@ pub fn reconcile(cellar: Cellar, permit: Permit) -> Reconciliation {
     }
   }
 
+  claim every pairing in result.pairings {
+    every suspect in pairing.suspects {
+      cellar.quantities[suspect.id.quantity].is_loss or suspect.implied >= 0
+    }
+  }
+
   network = cellar.network()
   findings = investigate(network)
   whole = round_balanced(network, findings.fitted.volumes)
@@ -105,9 +112,10 @@ pub fn reconcile(cellar: Cellar, permit: Permit) -> Reconciliation {
     at => figure_of(cellar.quantities[at], volumes[at], permit),
   )
 
+  standings = find_standings(cellar, findings)
   var is_in_doubt = figures.map(figure => figure.entries.any(entry => entry.is_flagged))
-  for group in findings.groups {
-    for suspect in group { is_in_doubt[suspect.id.quantity] = true }
+  for id, standing in standings {
+    if standing is :suspect | :set_aside { is_in_doubt[id.quantity] = true }
   }
 
   overruns = find_overruns(cellar.spreads, figures, findings.fitted.volumes, permit)
@@ -123,8 +131,15 @@ pub fn reconcile(cellar: Cellar, permit: Permit) -> Reconciliation {
     }
   }
 
-  standings = find_standings(cellar, findings)
-  Reconciliation { figures, overruns, balances, withheld, groups: findings.groups, standings }
+  Reconciliation {
+    figures,
+    overruns,
+    balances,
+    withheld,
+    groups: findings.groups,
+    pairings: findings.pairings,
+    standings,
+  }
 }
 
 fn terms(account: Account) -> List<Size> {
@@ -147,8 +162,8 @@ fn find_standings(cellar: Cellar, findings: Findings) -> Map<MeasurementId, Stan
     }
   }
 
-  for group in findings.groups {
-    for suspect in group[1..] { standings[suspect.id] = :suspect }
+  for suspects in findings.groups + findings.pairings.map(pairing => pairing.suspects) {
+    for suspect in suspects { standings[suspect.id] = :suspect }
   }
 
   for group in findings.groups { standings[group[0].id] = :set_aside }

@@ -40,23 +40,30 @@ fn summary(outcome: Reconciliation) -> Text {
 fn suspect_groups(outcome: Reconciliation) -> Text {
   var sections = List<Text>()
   for index, group in outcome.groups {
-    verdict = if group.size == 1 {
+    is_paired = outcome.pairings.any(pairing => index == pairing.earlier or index == pairing.later)
+    verdict = if is_paired {
+      "the records can't tell this from a pair of faults that's listed below"
+    } else if group.size == 1 {
       "this is most likely wrong"
     } else {
       "the records can't tell which of these is wrong"
     }
 
-    rows = group.map(suspect => suspect_row(outcome, suspect))
-    sections.push(
-      section(
-        "Disagreement {index + 1}: {verdict}",
-        rows,
-        "quantity|>recorded|>the rest imply|by chance|source",
-      )
-    )
+    sections.push(suspect_table(outcome, "Disagreement {index + 1}: {verdict}", group))
+  }
+
+  for pairing in outcome.pairings {
+    both = "Disagreements {pairing.earlier + 1} and {pairing.later + 1}"
+    title = "{both}: two of these together would explain both"
+    sections.push(suspect_table(outcome, title, pairing.suspects))
   }
 
   sections.join("\n")
+}
+
+fn suspect_table(outcome: Reconciliation, title: Str, suspects: [Suspect]) -> Text {
+  rows = suspects.map(suspect => suspect_row(outcome, suspect))
+  section(title, rows, "quantity|>recorded|>the rest imply|by chance|source")
 }
 
 fn suspect_row(outcome: Reconciliation, suspect: Suspect) -> List<Text> {

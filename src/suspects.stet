@@ -4,8 +4,11 @@
 
 import ./fit { Check, Fit, find_unmeasured, fit, fit_nonnegative, tolerance }
 import ./libm { Libm }
-import ./neighborhood { around }
+import ./neighborhood { around, measured_beside }
 import ./network { MeasurementId, Network, to_float }
+import ./unmeasured { Forest }
+
+part pairs
 
 pub data Suspect {
   id: MeasurementId,
@@ -18,6 +21,7 @@ pub data Findings {
   // Each group is one disagreement, and any one of its suspects would explain it. The first of them
   // was set aside. The worst group comes first.
   groups: List<List<Suspect>>,
+  pairings: List<Pairing>,
   fitted: Fit,  // The fit of what's left.
 }
 
@@ -47,6 +51,10 @@ pub fn investigate(network: Network, part_size: Size = usual_part_size) -> Findi
     every suspect in group { is_possible(network, suspect) }
   }
 
+  claim every pairing in result.pairings {
+    every suspect in pairing.suspects { is_possible(network, suspect) }
+  }
+
   var search = Search { part_size }
   var fitted = search.add_groups(network)
   search.merge_all(network, edit fitted)
@@ -58,7 +66,8 @@ pub fn investigate(network: Network, part_size: Size = usual_part_size) -> Findi
   }
 
   groups = search.groups.map(group => group.causes).sorted_by(causes => -causes[0].score)
-  Findings { groups: groups.map(group => describe(network, group)), fitted }
+  pairings = find_pairings(network, groups.map(causes => causes[0].id))
+  Findings { groups: groups.map(group => describe(network, group)), pairings, fitted }
 }
 
 type Search {
@@ -303,12 +312,12 @@ fn Search.hidden_rivals(
   sound: Fit,
 ) -> List<Rival> {
   is_unmeasured = find_unmeasured(network, @set_aside())
-  joined = around(network, [first.quantity], is_unmeasured, 0)
+  joined = measured_beside(network, [first.quantity], is_unmeasured)
   part = around(network, [first.quantity], is_unmeasured, @part_size)
   held = Set.of(fit_nonnegative(part, @set_aside(), before.held.keys()).held.keys())
   top = worst(network, before)
   before.checks.filter_map((id, _) => {
-    if joined.quantities[id.quantity].measurements.is_empty() { return none }
+    if not joined.has(id.quantity) { return none }
 
     // Much unmeasured wine can join thousands, so one plain fit weeds out those that free nothing.
     set_aside = with_one(@set_aside(), id)

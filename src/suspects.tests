@@ -151,6 +151,16 @@ test "a suspect is cleared when later ones explain it" {
   expect named(cellar) == [[id(2)], [id(4)]]
 }
 
+fn paired(cellar: Network) -> List<List<(MeasurementId, Int)>> {
+  investigate(cellar).pairings
+    .map(each => each.suspects.map(suspect => (suspect.id, suspect.implied)))
+}
+
+test "two losses are named beside two readings only if those are off by the same amount" {
+  expect paired(daily([1000, 1000, 1300, 1300, 1000, 1000])) == [[(id(7), -300), (id(9), 300)]]
+  expect paired(daily([1000, 1000, 1300, 1500, 1000, 1000])).is_empty()
+}
+
 fn bounded(cellar: Network, set_aside: [MeasurementId]) -> Fit {
   fit_nonnegative(cellar, Set.of(set_aside))
 }
@@ -365,8 +375,25 @@ fn expect_implied_to_fit(cellar: Network, groups: [List<Suspect>]) {
   }
 }
 
+// Has the model look for a partner with which each suspect clears both disagreements.
+fn expect_models_pairings(cellar: Network, firsts: [MeasurementId], pairings: [Pairing]) {
+  for Pairing { earlier, later, suspects } in pairings {
+    both = [firsts[earlier], firsts[later]]
+    others = firsts.filter(first => not both.has(first))
+    for suspect in suspects {
+      has_partner = suspects.any(partner => {
+        rest = model.best_fit(cellar, others + [suspect.id, partner.id], model.bounds(cellar))
+        not rest.has_suspect() and both.all(first => rest.score(first) <= 2.576)
+      })
+
+      expect has_partner
+    }
+  }
+}
+
 fn expect_models_findings(cellar: Network) {
-  groups = investigate(cellar).groups
+  Findings { groups, pairings, .. } = investigate(cellar)
+  expect_models_pairings(cellar, groups.map(group => group[0].id), pairings)
   expect_models_suspects(cellar, groups.map(group => group.map(suspect => suspect.id)))
   expect_no_single_cause(cellar, groups)
   expect_implied_to_fit(cellar, groups)
