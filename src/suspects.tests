@@ -283,6 +283,13 @@ test "a loss isn't blamed alone because other volumes are held at zero too" {
   expect_models_findings(random_network(each(666, 1109, 3484, 6312)))
 }
 
+// The loss would leave a misfit of 14.1, and the meter 2.7 deviations off. The meter leaves 15.3.
+test "a meter isn't blamed alone when a loss fits the records better" {
+  cellar = racking(19304, 3)
+  expect named(cellar)[1].map(each => cellar.quantities[each.quantity].name)
+    == ["T12 leaving V1", "loss in V1 from 2026-10-08 08:00 to 2026-10-15 08:00"]
+}
+
 type SlipCount = Size where 1 <= it <= 3
 
 test "in racking, the suspects are those that could be the cause" (seed: u64, slips: SlipCount) {
