@@ -245,17 +245,18 @@ fn expect_models_suspects(cellar: Network, groups: [List<MeasurementId>]) {
   firsts = groups.map(group => group[0])
   bounds = model.bounds(cellar)
   expect not model.best_fit(cellar, firsts).has_suspect()
-  expect not model.best_fit(cellar, firsts, bounds).has_suspect()
+  published = model.best_fit(cellar, firsts, bounds)
+  expect not published.has_suspect()
   for group in groups {
     others = firsts.filter(first => first != group[0])
     expect not is_sound_without(cellar, others)
     for each in all_ids(cellar).filter(each => not others.has(each)) {
       rest = model.best_fit(cellar, others + [each], bounds)
-      clears_first = rest.score(group[0]) <= 2.576
+      explains = rest.score(group[0]) <= 2.576 or rest.misfit <= published.misfit + 1e-6
       if group.has(each) {
-        expect clears_first and not rest.has_suspect()
+        expect explains and not rest.has_suspect()
       } else {
-        expect not (clears_first and is_sound_without(cellar, others + [each]))
+        expect not (explains and is_sound_without(cellar, others + [each]))
       }
     }
   }
@@ -288,6 +289,11 @@ test "a meter isn't blamed alone when a loss fits the records better" {
   cellar = racking(19304, 3)
   expect named(cellar)[1].map(each => cellar.quantities[each.quantity].name)
     == ["T12 leaving V1", "loss in V1 from 2026-10-08 08:00 to 2026-10-15 08:00"]
+}
+
+test "whatever the model finds to fit as well is named" {
+  expect_models_findings(racking(18088, 2))
+  expect_models_findings(cellar_work(each(13802, 14690), 3))
 }
 
 type SlipCount = Size where 1 <= it <= 3
