@@ -3,7 +3,6 @@
 ## Open questions about the spec
 - **Is a wrong row of transfers.csv one mistake, or two?** Its two ends are taken as independent, and one fault is preferred to two. So if both are wrong by the same amount and only one vat shows it, as with a shipment to the outside, that vat is blamed and the transfer isn't. Nor is a wrong time or vat ever suspected. The alternative is to try a whole transfer as one suspect, which would also name sound shipments beside every leak.
 - **Should separate rows of losses.csv be judged together?** They aren't. If 13 weekly rows each say 10 ± 10, and 30 liters go every week, each correction is permitted and nothing is flagged. One row for the quarter, 130 ± 36, is flagged. The alternative is to judge each vat's total too.
-- **Does a measurement explain the records "as well" (rules 6 and 9) if it fits a little better overall, but doesn't clear the one that's set aside?** It's taken not to, as the rule for naming below says. That happens beside a volume that's held at zero, in about 1 simulated month in 10,000 with one slip.
 
 ## Rules that must always hold
 1. Every published balance closes exactly, in whole liters.
@@ -21,7 +20,7 @@
 - When suspects tie and a loss is among them, the readings stand, and the liters are published as unexplained. Otherwise the least accurate one gets the correction. That's for an exact tie. Where one fits a little better, it gets the correction, and the others are still named.
 - A balance that has a quantity which the records can't determine is withheld, and listed as such.
 - Sound records get a suspect in about 1 run in 100, however large they are. A flag needs no suspect, so large, sound records have a few flags by chance.
-- A measurement is named when setting it aside would leave no suspect, and bring the one that's set aside within 2.576 standard deviations (99%), with no level or transfer below zero, and not otherwise. One that leaves a suspect until some volume is held at zero may go unnamed.
+- A measurement is named when setting it aside would leave no suspect, and would either bring the one that's set aside within 2.576 standard deviations (99%) or fit the records at least as well, with no level or transfer below zero, and not otherwise. One that leaves a suspect until some volume is held at zero may go unnamed.
 - A pair is named by the same test, for both of its disagreements. That doesn't change which measurements get the corrections, even if the pair are losses. Larger sets aren't looked for, nor pairs on a level that has two gauges, nor those where both disagreements show only as volumes below zero.
 - Where one measurement explains two disagreements, they're reported as one, whatever other faults the records have.
 - A level or a transfer that the rest put just below zero, within those limits, is named with 0 implied. A loss may be implied to be negative.

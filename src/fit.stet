@@ -7,6 +7,7 @@ import ./unmeasured { Forest, lift_negatives }
 pub data Fit {
   volumes: List<F64>,  // One that isn't determined only serves to balance its nodes.
   is_determined: List<Bool>,
+  misfit: F64,  // The sum of (correction / uncertainty)².
   // For each measurement that other records say something about.
   checks: Map<MeasurementId, Check>,
   // Each quantity that's held at zero, with the volume that it would have if it alone were freed.
@@ -120,10 +121,13 @@ pub fn fit(network: Network, set_aside: Set<MeasurementId>, held: Set<Size> = Se
   }
 
   forest.fill(network, edit volumes)
+  misfit = trusted.sum(
+    all => all.sum(own => (volumes[own.id.quantity] - own.liters).powi(2) / own.variance)
+  )
 
   // Holding one of two unmeasured transfers at zero is a choice, so it determines neither.
   is_determined = Forest.new(network, trusted.map(each => each.is_empty())).is_determined
-  Fit { volumes, is_determined, checks, held: if_freed }
+  Fit { volumes, is_determined, misfit, checks, held: if_freed }
 }
 
 fn volume_if_freed(measured: Mean?, gap: Gap) -> F64 {

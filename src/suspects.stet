@@ -185,7 +185,11 @@ fn Search.review(edit self, network: Network, edit fitted: Fit) -> Bool {
       }
     }
 
-    @groups.push(Group { first: chosen.id, rivals: ids_of(rivals), causes: rank(trials, chosen) })
+    @groups.push(Group {
+      first: chosen.id,
+      rivals: ids_of(rivals),
+      causes: rank(trials, chosen, fitted),
+    })
   }
 
   @set_aside() != at_first
@@ -359,12 +363,14 @@ fn rivals_of_worst(before: Fit, after: Fit) -> List<Rival> {
   rivals
 }
 
-// The cause to set aside, and then by their scores, the others that would leave it looking sound.
-fn rank(trials: [Trial], chosen: Cause) -> List<Cause> {
+// The cause to set aside, and then by their scores, the others that would leave it looking sound,
+// or that fit as well. `sound` is the fit without it.
+fn rank(trials: [Trial], chosen: Cause, sound: Fit) -> List<Cause> {
   top = trials.map(trial => trial.cause.score).max() else panic("there's a cause")
   others = trials.filter_map(trial => {
     clears_chosen = score_of(trial.fitted, chosen.id) <= ordinary_score
-    if trial.cause.id != chosen.id and clears_chosen { trial.cause } else { none }
+    fits_as_well = trial.fitted.misfit <= sound.misfit + 1e-6
+    if trial.cause.id != chosen.id and (clears_chosen or fits_as_well) { trial.cause } else { none }
   })
 
   [chosen] + others.sorted_by(cause => (lead(top, cause.score), cause.id.quantity, cause.id.index))

@@ -174,7 +174,8 @@ fn examined(cellar: Network, set_aside: [MeasurementId]) -> Fit {
 fn expect_sound_groups(cellar: Network) {
   groups = named(cellar)
   firsts = groups.map(group => group[0])
-  expect not has_suspect(examined(cellar, firsts))
+  published = examined(cellar, firsts)
+  expect not has_suspect(published)
   for group in groups {
     others = firsts.filter(first => first != group[0])
     before = examined(cellar, others)
@@ -187,7 +188,8 @@ fn expect_sound_groups(cellar: Network) {
     for other, each in before.checks {
       expect each.score <= score_of(before, top) + 1e-6
       without = bounded(cellar, others + [other])
-      could_be_cause = not has_suspect(without) and score_of(without, group[0]) <= 2.576
+      could_be_cause = not has_suspect(without)
+        and (score_of(without, group[0]) <= 2.576 or without.misfit <= published.misfit + 1e-6)
       linear = fit(cellar, Set.of(others + [other]), Set.of(before.held.keys()))
       if top != group[0] or score_of(linear, top) <= 2.576 {
         expect group.has(other) == could_be_cause
