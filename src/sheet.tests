@@ -5,6 +5,11 @@ test "a spreadsheet's export is read, with its mark, spaces, notes and empty row
   expect rows.size == 1 and rows[0].name("vat") == "Cuvée 1" and rows[0].place == "a.csv:3"
 }
 
+test "other columns may share a name, and an empty row may have any number of cells" {
+  text = each("note,vat,Note\na,V1,b\n", "vat,note\nV1,a\n \n", "vat,note\n,,,\nV1,a\n")
+  expect read_rows("a.csv", text, ["vat"]).map(row => row.name("vat")) == ["V1"]
+}
+
 test "a missing column or a broken row is refused" {
   expect read_rows("a.csv", each("", "vats\n"), ["vat"]) fails Mistake {
     place: "a.csv",
