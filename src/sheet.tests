@@ -10,6 +10,18 @@ test "other columns may share a name, and an empty row may have any number of ce
   expect read_rows("a.csv", text, ["vat"]).map(row => row.name("vat")) == ["V1"]
 }
 
+test "no spare columns or empty rows change what's read" (spares: List<u8>, blanks: List<u8>) {
+  headings = spares.map(pick => "{["", " ", "note", "Note"][Int(pick) % 4]},").join("")
+  empty_row = blanks.map(pick => ["", " ", "\t", "\u{a0}"][Int(pick) % 4]).join(",")
+  text = "{empty_row}\n{headings}vat\n{empty_row}\n{"x,".repeat(spares.size)}V1\n{empty_row}"
+  expect read_rows("a.csv", text, ["vat"]).map(row => (row.place, row.name("vat")))
+    == [("a.csv:4", "V1")]
+}
+
+test "a column that's needed can't be there twice" {
+  expect read_rows("a.csv", "vat,Vat\nV1,V2\n", ["vat"]) fails Mistake { place: "a.csv:1", .. }
+}
+
 test "a missing column or a broken row is refused" {
   expect read_rows("a.csv", each("", "vats\n"), ["vat"]) fails Mistake {
     place: "a.csv",
