@@ -19,27 +19,44 @@ pub type Row {
 // The header has to have every one of the columns, so that a misspelled one can't pass for blanks.
 // Other columns are ignored, and so are rows with nothing in them.
 pub fn read_rows(file: Str, text: Str, columns: [Str]) -> List<Row> {
-  var rows = List<Row>()
-  {
-    var reader = csv.named_reader(text, ',')
-    reader.rename_columns(name => unicode.name_key(name))
-    for column in columns {
-      if not reader.names.has(column) {
-        fail Mistake { place: file, problem: "there's no column named {column}" }
-      }
+  lines = read_lines(file, text)
+  header = lines.first() else Line { place: file, cells: [] }
+  names = header.cells.map(name => unicode.name_key(name))
+  positions = columns.map(column => {
+    if names.count(name => name == column) > 1 {
+      fail Mistake { place: header.place, problem: "two columns have the same name" }
     }
 
-    while reader.next() {
-      if reader.row.all(cell => cell.is_blank()) { continue }
-      var cells = Map<Text, Text>()
-      for index, cell in reader.row { cells[reader.names[index]] = unicode.trim(cell) }
-      rows.push(Row { place: "{file}:{reader.line}", cells })
+    names.find_where(name => name == column)
+      else fail Mistake { place: file, problem: "there's no column named {column}" }
+  })
+
+  lines[1..].map(line => {
+    if line.cells.size != names.size {
+      problem = "a row has a different number of cells than the header"
+      fail Mistake { place: line.place, problem }
     }
-  } catch csv.ParseError(e) {
+
+    Row { place: line.place, cells: Map.of(positions, at => (names[at], line.cells[at])) }
+  })
+}
+
+data Line { place: Text, cells: List<Text> }
+
+// The rows that have something in them, with their cells trimmed.
+fn read_lines(file: Str, text: Str) -> List<Line> {
+  var reader = csv.reader(text, ','), lines = List<Line>()
+  {
+    while reader.next() {
+      cells = reader.row.map(cell => "{unicode.trim(cell)}")
+      if cells.all(cell => cell.is_empty()) { continue }
+      lines.push(Line { place: "{file}:{reader.line}", cells })
+    }
+  } catch e {
     fail Mistake { place: "{file}:{e.line}", problem: "{e.kind.message()}" }
   }
 
-  rows
+  lines
 }
 
 pub fn Row.mistake(self, problem: Str) -> Mistake { Mistake { place: @place, problem } }
