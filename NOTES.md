@@ -3,6 +3,7 @@
 ## Open questions about the spec
 - **Is a wrong row of transfers.csv one mistake, or two?** Its two ends are taken as independent, and one fault is preferred to two. So if both are wrong by the same amount and only one vat shows it, as with a shipment to the outside, that vat is blamed and the transfer isn't. Nor is a wrong time or vat ever suspected. The alternative is to try a whole transfer as one suspect, which would also name sound shipments beside every leak.
 - **Should separate rows of losses.csv be judged together?** They aren't. If 13 weekly rows each say 10 ± 10, and 30 liters go every week, each correction is permitted and nothing is flagged. One row for the quarter, 130 ± 36, is flagged. The alternative is to judge each vat's total too.
+- **Should less than a liter be a disagreement?** It can be. An instrument with only a `percent` is taken to be all but exact near zero, so readings of 0 and then 0.5 disagree, and in whole liters a suspect's implied figure can be its own. The alternative is to require `liters` of every instrument.
 
 ## Rules that must always hold
 1. Every published balance closes exactly, in whole liters.
@@ -22,7 +23,7 @@
 - Sound records get a suspect in about 1 run in 100, however large they are. A flag needs no suspect, so large, sound records have a few flags by chance.
 - A measurement is named when setting it aside would leave no suspect, and would either bring the one that's set aside within 2.576 standard deviations (99%) or fit the records at least as well, with no level or transfer below zero, and not otherwise. One that leaves a suspect until some volume is held at zero may go unnamed.
 - A pair is named by the same test, for both of its disagreements. That doesn't change which measurements get the corrections, even if the pair are losses. Larger sets aren't looked for, nor pairs on a level that has two gauges, nor those where both disagreements show only as volumes below zero.
-- Where one measurement explains two disagreements, they're reported as one, whatever other faults the records have.
+- Where one measurement explains two disagreements, they're reported as one, whatever other faults the records have. They may stay apart if it only just leaves no suspect.
 - A level or a transfer that the rest put just below zero, within those limits, is named with 0 implied. A loss may be implied to be negative.
 - Where the rest allow a range of figures for a suspect, what's implied is the one nearest to what was recorded. It's an estimate, so it may differ from the published volume, within the uncertainties.
 - A published volume is the best fit, rounded down or up so that the balances close. It isn't always the nearest liter.

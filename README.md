@@ -7,7 +7,7 @@ Reconciles a winery's tank gauges and flow meters by their stated accuracy. It f
     tmp/main example --json       # the same, for other programs
     tmp/main example --permit 2   # flags a correction of more than 2 times its uncertainty, not 3
 
-It exits with 0 if nothing is suspect or flagged, 1 if something is, 2 for bad input, and 3 if its output was lost.
+It exits with 0 if nothing is suspect or flagged, 1 if something is, 2 for bad input, and 3 if its output was lost, or 141 if that was to a closed pipe.
 
 ## The records
 A folder has four CSV files, as [example/](example) does. Each needs all of its columns, and the last two may have no rows.
@@ -32,9 +32,9 @@ Suspects are weighed one at a time, and then in pairs. Where two other measureme
 With weekly readings, 200 vats, 100 transfers a week and 20 faults, a quarter takes about 7 seconds, half a year 80 seconds, and a year 6 minutes. Each fault adds to the time, and a slight one adds most.
 
 ## What's proved, checked and tested
-**Proved,** of the figures that the reports print from (src/ledger.stet and src/reconcile.stet). The proofs begin once the records are sorted into balances, and end before printing. They say nothing about which volumes the fit chooses.
-- Every measurement that goes into the reconciliation is kept, unchanged, beside its volume, and its correction is the difference between them.
-- A correction is flagged exactly when it's more than both the permitted uncertainty and a liter.
+**Proved,** of the figures that the reports print from (src/ledger.stet and src/reconcile.stet). The proofs begin once the records are sorted into balances, and end before printing. They say nothing about which volumes the fit chooses, who is named, which balances are in doubt, or the exit code.
+- Every reading, metered figure and balance's expected loss is kept, unchanged, beside its volume, and its correction is the difference between them.
+- Such a correction is flagged exactly when it's more than both the permitted uncertainty and a liter.
 - Each balance is either published once or withheld, and it's withheld exactly when one of its quantities has no volume. Deciding which have none is only tested.
 - A balance's opening, in, out and closing are the published volumes of its own quantities, and its loss and unexplained liters add up to its published loss.
 - Liters are unexplained exactly when a balance's whole loss is further from its own expected loss than is permitted. Its ordinary loss is then the expected one, to the nearest liter. The exception is a balance in which a flagged spread loss falls, whose ordinary loss is always within a liter of the expected one. Adding up the expected loss from the records, and finding which spread losses to flag, are only tested.
@@ -49,7 +49,7 @@ With weekly readings, 200 vats, 100 transfers a week and 20 faults, a quarter ta
 
 **Otherwise tested:**
 - That a part of large records names the same suspects as the whole, on drawn months of 50 vats. What a suspect implies isn't compared, and can differ.
-- That no one measurement explains two disagreements among others. That's judged by the program's own fit.
+- That no one measurement explains two disagreements among others. That's judged by the program's own fit. It fails in about 1 in 1000 networks of random figures, where that measurement leaves a score just under the bar, so a long `stet test --for` can meet one.
 - That a steady leak or gain isn't published as ordinary loss, however often the vat is read.
 - That both of two faults of the same size are suspects. The model checks that each pair that's named would do, but not that none is left out.
 - That known faults are found in simulated seasons and racking, by the built program.
