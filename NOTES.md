@@ -22,7 +22,7 @@
 - A balance that has a quantity which the records can't determine is withheld, and listed as such.
 - Sound records get a suspect in about 1 run in 100, however large they are. A flag needs no suspect, so large, sound records have a few flags by chance.
 - A measurement is named when setting it aside would leave no suspect, and would either bring the one that's set aside within 2.576 standard deviations (99%) or fit the records at least as well, with no level or transfer below zero, and not otherwise. One that leaves a suspect until some volume is held at zero may go unnamed.
-- A pair is named by the same test, for both of its disagreements. That doesn't change which measurements get the corrections, even if the pair are losses. Larger sets aren't looked for, nor pairs on a level that has two gauges, nor those where both disagreements show only as volumes below zero.
+- A pair is named when it would leave no suspect, and bring both that are set aside within 2.576 standard deviations. That doesn't change which measurements get the corrections, even if the pair are losses. Larger sets aren't looked for, nor pairs on a level that has two gauges, nor those where both disagreements show only as volumes below zero.
 - Where one measurement explains two disagreements, they're reported as one, whatever other faults the records have. They may stay apart if it only just leaves no suspect.
 - A level or a transfer that the rest put just below zero, within those limits, is named with 0 implied. A loss may be implied to be negative.
 - Where the rest allow a range of figures for a suspect, what's implied is the one nearest to what was recorded. It's an estimate, so it may differ from the published volume, within the uncertainties.
@@ -30,7 +30,8 @@
 - Where no loss is stated, none is expected, to within a milliliter. No uncertainty is less than that.
 - A spread loss is judged as a whole by the unrounded fit, leaving out what's already unexplained in single balances. Where rows overlap, a balance's correction is shared among them by variance. A flagged one needs no suspect.
 - A reconciled loss may be negative, which is a gain.
-- A level or a transfer that would be negative is held at zero, and the rest is fitted around it. Its own measurements can still be suspects. That goes for undetermined ones too, so records that no unmetered amounts could satisfy have a disagreement. Such a quantity still gets no number, even where only zero would do.
+- A level or a transfer that would be negative is held at zero, and the rest is fitted around it. Its own measurements can still be suspects.
+- An undetermined level or transfer can't be negative either, so records that no unmetered amounts could satisfy have a disagreement. It still gets no number, even where only zero would do.
 - Losses in one balance are added up, and their uncertainties count as independent. So do two readings by one instrument.
 - What happens before a vat's first reading, or after its last, gets a balance from "the start" or to "the end".
 - A transfer, or a loss that happens at once, is refused if it has the same time as a reading of its vat.
