@@ -1,7 +1,7 @@
 // These tests run the real main on a simulated machine.
 import json
 import server/scenarios { CommandResult, run_command, write_file }
-import ./samples { files, with_dates }
+import ./samples { day_text, files, with_dates }
 
 const example = embed "../example/"
 const example_report: Str = embed "../example/report.txt"
@@ -134,12 +134,18 @@ test "damaged records are refused or reconciled" (file: u8, position: u16, new_b
 const reports = embed "reports/"
 
 // Expects the whole report that's in reports/NAME.txt, and returns the disagreements in the JSON.
-fn expect_report(name: Str, readings: Str, transfers: Str) -> List<List<(Text, Int)>> {
-  input = files(readings, transfers, "", "radar,10,\nmeter,1,0.2")
+fn expect_report(
+  name: Str,
+  readings: Str,
+  transfers: Str = "",
+  losses: Str = "",
+) -> List<List<(Text, Int)>> {
+  input = files(readings, transfers, losses, "radar,10,\nscale,0.1,\nmeter,1,0.2")
   write_records(Files {
     ..input,
     readings: input.readings.replace("00:00", "08:00"),
     transfers: input.transfers.replace("00:00", "08:00"),
+    losses: input.losses.replace("00:00", "08:00"),
   })
 
   (_, report) = reports.first_where(each => each.0 == "{name}.txt") else panic("it's there")
@@ -221,5 +227,38 @@ test "a slip in what reached a vat that wasn't read before is one disagreement" 
     transfer = "T1,@2,outside,B,3000,meter,3895,meter,5,3"
     expect expect_report("received_more_than_it_holds", "B,@3,3200,radar", transfer)
       == [[("T1 reaching B", 2995)]]
+  })
+}
+
+fn weekly_readings(levels: [Int], gauge: Str) -> Text {
+  List.filled_by(levels.size, week => "A,{day_text(7 * week)},{levels[week]},{gauge}").join("\n")
+}
+
+fn weekly_losses(weeks: Size) -> Text {
+  List.filled_by(weeks, week => "A,{day_text(7 * week)},{day_text(7 * week + 7)},10,10").join("\n")
+}
+
+test "a slow leak isn't passed off as ordinary loss because each week has a row" with scenarios {
+  with_example(() => {
+    readings = weekly_readings(List.filled_by(14, week => 9000 - 30 * week), "radar")
+    _ = expect_report("leak_under_weekly_rows", readings, losses: weekly_losses(13))
+
+    total = json.parse(run_command("in --json").stdout)
+    expect total.at("flagged_spread_losses").item(0).at("reconciled").int() == 365
+  })
+}
+
+test "rough lees don't hide a leak under weekly rows" with scenarios {
+  with_example(() => {
+    levels = [9000, 8970, 8940, 8810, 8780, 8750, 8720, 8690, 8660, 8630]
+    losses = "{weekly_losses(9)}\nA,2026-10-16 12:00,,100,100"
+    _ = expect_report("leak_beside_rough_lees", weekly_readings(levels, "scale"), losses: losses)
+  })
+}
+
+test "a week that's already flagged doesn't count against the other weeks" with scenarios {
+  with_example(() => {
+    readings = weekly_readings([9000, 8970, 8660, 8630, 8600], "scale")
+    _ = expect_report("one_bad_week", readings, losses: weekly_losses(4))
   })
 }
