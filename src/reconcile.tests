@@ -1,7 +1,7 @@
 import random
 import ./model
 import ./records { read_records }
-import ./samples { day_text, files, misread_records, with_dates }
+import ./samples { day_text, files, hour_text, misread_records, with_dates }
 
 fn reconciled(
   readings: Str,
@@ -249,14 +249,16 @@ test "a slow leak isn't passed off as ordinary loss because the vat is read week
 }
 
 type DayCount = Int where 1 <= it <= 24
+type RowCount = Size where 1 <= it <= 30
 
-// A vat is read daily, and one row gives its loss for all of those days. It loses steadily, and in
-// all by so many of that row's standard deviations more. Returns the row's two figures too.
+// A vat is read daily, and some rows give its loss for all of those days. It loses steadily, and in
+// all by so many of their total's standard deviations more. Returns that total's two figures too.
 fn leaking(
   seed: u64,
   days: DayCount,
   deviations: F64,
   permit: Permit,
+  row_count: RowCount = 1,
 ) -> (Reconciliation, Int, Int) {
   var rng = random.new(seed)
   stated = rng.below(if rng.chance(0.5) { 20 } else { 500 })
@@ -266,20 +268,42 @@ fn leaking(
     "A,{day_text(day)},{(9000.0 - daily * F64(day)).to_fixed(3)},G"
   })
 
-  row = "A,{day_text(0)},{day_text(days)},{stated},{uncertainty}"
-  input = files(readings.join("\n"), "", row, "G,{["0.1", "2", "10"][rng.below(3)]},")
+  gauge = "G,{["0.1", "2", "10"][rng.below(3)]},"
+  rows = divided(edit rng, days, F64(stated), F64(uncertainty), row_count)
+  input = files(readings.join("\n"), "", rows, gauge)
   (reconcile(Cellar.new(read_records(input)), permit), stated, uncertainty)
+}
+
+// Divides a loss and its variance among rows, in any order, which needn't end at a reading.
+fn divided(
+  edit rng: random.Rng,
+  days: DayCount,
+  liters: F64,
+  uncertainty: F64,
+  row_count: RowCount,
+) -> Text {
+  cuts = List.filled_by(Size(row_count - 1), _ => 6 * rng.between(0, 4 * days))
+  hours = Set.of(cuts + [0, 24 * days]).keys().sorted()
+  var rows = List.filled_by(Size(hours.size - 1), at => {
+    share = F64(hours[at + 1] - hours[at]) / F64(24 * days)
+    times = "{hour_text(hours[at])},{hour_text(hours[at + 1])}"
+    "A,{times},{(liters * share).to_fixed(3)},{(uncertainty * share.sqrt()).to_fixed(3)}"
+  })
+
+  rng.shuffle(edit rows)
+  rows.join("\n")
 }
 
 type Deviations = Int where -20 <= it <= 20
 
-test "however often a vat is read, its ordinary loss stays within what's permitted" (
+test "however a vat's readings and rows fall, its ordinary loss stays within what's permitted" (
   seed: u64,
   days: DayCount,
   deviations: Deviations,
+  row_count: RowCount,
 ) {
   permit = Permit(2 + Int(seed % 3))
-  (outcome, stated, uncertainty) = leaking(seed, days, F64(deviations), permit)
+  (outcome, stated, uncertainty) = leaking(seed, days, F64(deviations), permit, each(1, row_count))
 
   // Rounding can move the level at each end of a run of ordinary balances by a liter.
   var are_ordinary = outcome.balances.map(each => each.balance.unexplained == 0)
@@ -292,11 +316,23 @@ test "however often a vat is read, its ordinary loss stays within what's permitt
   }
 }
 
+test "a steady leak that's flagged under one row is flagged when that row is divided" (
+  seed: u64,
+  days: DayCount,
+  deviations: Deviations,
+  row_count: RowCount,
+) {
+  (whole, _, _) = leaking(seed, days, F64(deviations) / 2.0, 3)
+  (in_periods, _, _) = leaking(seed, days, F64(deviations) / 2.0, 3, row_count)
+  expect whole.flagged_count() == 0 or in_periods.flagged_count() > 0
+}
+
 test "a steady loss that's within its uncertainty isn't flagged as a whole" (
   seed: u64,
   days: DayCount,
+  row_count: RowCount,
 ) {
-  (outcome, _, _) = leaking(seed, days, each(-1.0, 0.0, 1.0), 3)
+  (outcome, _, _) = leaking(seed, days, each(-1.0, 0.0, 1.0), 3, each(1, row_count))
   expect outcome.flagged_count() == outcome.figures.count(figure => figure.entries[0].is_flagged)
   expect outcome.groups.is_empty()
 }

@@ -209,4 +209,6 @@ pub fn with_dates(text: Str) -> Text {
 }
 
 // Midnight, so many days after 1 October 2026.
-pub fn day_text(day: Int) -> Text { time_text(Moment.from_seconds(1_790_812_800) + 24h * day) }
+pub fn day_text(day: Int) -> Text { hour_text(24 * day) }
+
+pub fn hour_text(hour: Int) -> Text { time_text(Moment.from_seconds(1_790_812_800) + 1h * hour) }
