@@ -2,7 +2,7 @@
 
 ## Open questions about the spec
 - **Is a wrong row of transfers.csv one mistake, or two?** Its two ends are taken as independent, and one fault is preferred to two. So if both are wrong by the same amount and only one vat shows it, as with a shipment to the outside, that vat is blamed and the transfer isn't. Nor is a wrong time or vat ever suspected. The alternative is to try a whole transfer as one suspect, which would also name sound shipments beside every leak.
-- **Should separate rows of losses.csv be judged together?** They aren't. If 13 weekly rows each say 10 ± 10, and 30 liters go every week, each correction is permitted and nothing is flagged. One row for the quarter, 130 ± 36, is flagged. The alternative is to judge each vat's total too.
+- **Should a rough spread row be left out of its vat's total?** It isn't, and shorter runs of rows aren't totaled, so rule 10 has an exception. Beside 13 weekly rows of 10 ± 10, a week of fermentation at 500 ± 300 makes the total permit over 900 liters. A leak of 20 a week then passes, though it's flagged if the 13 are one row. The alternative is to also total each chain of rows that follow one another.
 - **Should less than a liter be a disagreement?** It can be. An instrument with only a `percent` is taken to be all but exact near zero, so readings of 0 and then 0.5 disagree, and in whole liters a suspect's implied figure can be its own. The alternative is to require `liters` of every instrument.
 
 ## Rules that must always hold
@@ -15,6 +15,7 @@
 7. A quantity that my records can't determine is reported, and never given a number.
 8. The report never says that a level or a transfer should have been less than nothing.
 9. When one wrong measurement is enough to explain my records, I get one disagreement at most, and it names each measurement that explains them as well.
+10. A steady leak that's flagged under a vat's only spread row is flagged too when I divide that row into periods.
 
 ## Other rules
 - An instrument's uncertainty is one standard deviation, and a correction may be three times that, unless `--permit` says otherwise. A liter is always permitted, since figures are published in whole liters.
@@ -29,6 +30,7 @@
 - A published volume is the best fit, rounded down or up so that the balances close. It isn't always the nearest liter.
 - Where no loss is stated, none is expected, to within a milliliter. No uncertainty is less than that.
 - A spread loss is judged as a whole by the unrounded fit, leaving out what's already unexplained in single balances. Where rows overlap, a balance's correction is shared among them by variance. A flagged one needs no suspect.
+- A vat's total has every row whose `to` is after its `from`, even one that falls in a single balance. It leaves out the whole of any balance that's under a flagged row. Flagged totals are listed after the flagged rows of all vats.
 - A reconciled loss may be negative, which is a gain.
 - A level or a transfer that would be negative is held at zero, and the rest is fitted around it. Its own measurements can still be suspects.
 - An undetermined level or transfer can't be negative either, so records that no unmetered amounts could satisfy have a disagreement. It still gets no number, even where only zero would do.

@@ -25,6 +25,7 @@ Times are written as `2026-10-01 08:00`, and may have seconds. Volumes are from 
 - **A balance** covers a vat from one reading to the next, or one transfer: opening + in − out − loss − unexplained = closing. It's *in doubt* if it has a suspect or a flag.
 - **A disagreement** is one that chance doesn't explain. It lists each measurement that would explain all of it with no level or transfer below zero, and what the rest of the records imply for it. The first is set aside, so that its error doesn't spread.
 - **A flag** marks a correction beyond the permitted uncertainty. A flagged loss stays at what was expected, and the rest is *unexplained*. A loss that's spread over several balances is judged as a whole too, so that a slow leak shows. If it's flagged, all of those balances keep their expected loss. The JSON lists it under `flagged_spread_losses`.
+- **A vat's total** is judged last, as one spread loss, where two or more of its rows are spread over time. What's expected is their sum, its uncertainty is the root of their summed squares, and what's already unexplained is left out. Shorter runs of rows, losses that happen at once and transfers' losses aren't totaled. So one rough spread row can hide a leak under the vat's other rows.
 - **An undetermined quantity** gets no number, and its balances are withheld. An *unchecked* measurement is one that nothing else bears on, so an error in it wouldn't show.
 
 Suspects are weighed one at a time, and then in pairs. Where two other measurements would together explain two disagreements, as when a transfer is wrong by the same amount at both ends, they're listed after them. The JSON has those under `pairings`, which counts disagreements from 0. In large records, a suspect is tried against the 100 or so balances nearest to it, and against all of them unless that plainly settles it.
@@ -37,7 +38,7 @@ With weekly readings, 200 vats, 100 transfers a week and 20 faults, a quarter ta
 - Such a correction is flagged exactly when it's more than both the permitted uncertainty and a liter.
 - Each balance is either published once or withheld, and it's withheld exactly when one of its quantities has no volume. Deciding which have none is only tested.
 - A balance's opening, in, out and closing are the published volumes of its own quantities, and its loss and unexplained liters add up to its published loss.
-- Liters are unexplained exactly when a balance's whole loss is further from its own expected loss than is permitted. Its ordinary loss is then the expected one, to the nearest liter. The exception is a balance in which a flagged spread loss falls, whose ordinary loss is always within a liter of the expected one. Adding up the expected loss from the records, and finding which spread losses to flag, are only tested.
+- Liters are unexplained exactly when a balance's whole loss is further from its own expected loss than is permitted. Its ordinary loss is then the expected one, to the nearest liter. The exception is a balance in which a flagged spread loss falls, whose ordinary loss is always within a liter of the expected one. Adding up the expected loss from the records, and finding which spread losses and totals to flag, are only tested.
 - No suspect level or transfer is implied to be less than nothing, since a negative figure is raised to 0. That it was only just below zero is only tested.
 
 **Checked on every run:** each balance closes exactly in whole liters. It's proved that no other kind can be made, since the program would stop instead. That the rounding always gets there is only tested.
@@ -50,7 +51,7 @@ With weekly readings, 200 vats, 100 transfers a week and 20 faults, a quarter ta
 **Otherwise tested:**
 - That a part of large records names the same suspects as the whole, on drawn months of 50 vats. What a suspect implies isn't compared, and can differ.
 - That no one measurement explains two disagreements among others. That's judged by the program's own fit. It fails in about 1 in 1000 networks of random figures, where that measurement leaves a score just under the bar, so a long `stet test --for` can meet one.
-- That a steady leak or gain isn't published as ordinary loss, however often the vat is read.
+- That a steady leak or gain isn't published as ordinary loss, however often the vat is read, and however its row is divided into periods.
 - That both of two faults of the same size are suspects. The model checks that each pair that's named would do, but not that none is left out.
 - That known faults are found in simulated seasons and racking, by the built program.
 - That the printed tables and the JSON have the right balances, readings and flags, on drawn records.

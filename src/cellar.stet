@@ -1,7 +1,7 @@
 // Turns the records into a network. There's a balance for each vat from one reading to the next,
 // and one for each transfer, whose line may lose some wine too.
 
-import ./network { Liters, Measurement, Network, Quantity, outside, to_float }
+import ./network { Liters, Measurement, Network, Quantity, combined, outside, to_float }
 import ./records { Loss, Records, Transfer, least_uncertainty }
 import ./sheet { time_text }
 
@@ -21,10 +21,10 @@ pub data Account {
   earlier_loss: Liters = 0,  // What the vat was expected to lose in its earlier balances.
 }
 
-// A row of losses.csv that falls in several balances.
+// A row of losses.csv that falls in several balances, or the total of a vat's spread rows.
 pub data Spread { name: Text, expected: Measurement, parts: List<Part> }
 
-// A balance's loss, and the share of its correction that falls to one row, going by variance.
+// A balance's loss, and the share of its correction that falls to one spread, going by variance.
 pub data Part { loss: Size, share: F64 }
 
 // Account n is node n + 1 of the network.
@@ -32,6 +32,7 @@ pub type Cellar {
   pub readonly quantities: List<Quantity> = [],
   pub readonly accounts: List<Account> = [],
   pub readonly spreads: List<Spread> = [],
+  pub readonly totals: List<Spread> = [],
   timelines: Map<Text, Timeline> = Map(),
 }
 
@@ -130,23 +131,49 @@ fn Cellar.add_vat(edit self, vat: Str, levels: Map<Moment, List<Measurement>>, a
   ends = @accounts[first_account..].filter_map(account => account.scope.to)
   @timelines[vat] = Timeline { first_account, ends }
   @spreads.append(find_spreads(activity.losses, @accounts[first_account..]))
+  if find_total(activity.losses, @accounts[first_account..]) is some(total) { @totals.push(total) }
 }
 
 fn find_spreads(losses: [Loss], accounts: [Account]) -> List<Spread> {
-  variances = accounts.map(account => losses.sum(loss => variance_in(loss, account.scope)))
+  variances = variances_in(losses, accounts)
   losses.filter_map(loss => {
-    var parts = List<Part>()
-    for at, account in accounts {
-      variance = variance_in(loss, account.scope)
-      if variance > 0.0 {
-        parts.push(Part { loss: account.loss, share: variance / variances[at] })
-      }
-    }
-
+    parts = parts_of([loss], accounts, variances)
     if parts.size < 2 { return none }
     scope = Scope { kind: :vat, name: loss.vat, from: loss.from, to: loss.to }
     Spread { name: "loss spread over {scope.title()}", expected: loss.expected, parts }
   })
+}
+
+// Losses that happen at once are left out, or a rough figure for the lees would hide a leak.
+fn find_total(losses: [Loss], accounts: [Account]) -> Spread? {
+  rows = losses.filter(loss => loss.to > loss.from)
+  if rows.size < 2 { return none }
+  expected = Measurement {
+    liters: rows.sum(row => row.expected.liters),
+    uncertainty: combined(rows.map(row => row.expected.uncertainty)),
+    source: "losses.csv, {rows.size} rows",
+  }
+
+  (from, to) = (rows.map(row => row.from).min(), rows.map(row => row.to).max())
+  scope = Scope { kind: :vat, name: rows[0].vat, from, to }
+  parts = parts_of(rows, accounts, variances_in(losses, accounts))
+  Spread { name: "losses spread over {scope.title()}", expected, parts }
+}
+
+// `variances` are those of all the vat's losses, in each account.
+fn parts_of(rows: [Loss], accounts: [Account], variances: [F64]) -> List<Part> {
+  var parts = List<Part>()
+  for at, variance in variances_in(rows, accounts) {
+    if variance > 0.0 {
+      parts.push(Part { loss: accounts[at].loss, share: variance / variances[at] })
+    }
+  }
+
+  parts
+}
+
+fn variances_in(losses: [Loss], accounts: [Account]) -> List<F64> {
+  accounts.map(account => losses.sum(loss => variance_in(loss, account.scope)))
 }
 
 fn Cellar.add_transfer(edit self, transfer: Transfer) {

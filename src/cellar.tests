@@ -59,6 +59,15 @@ test "a loss is spread by time, and losses in one balance add up" {
     == [(0, 0.001), (27, 5)]
 }
 
+test "a vat's total has its spread rows, if there are two, and only the balances they fall in" {
+  losses = "A,@1,@2,1,1\nA,@3,@4,2.5,2\nA,@5,,100,100"
+  [total] = cellar_of(three_readings, "", losses).totals else panic("there's one")
+  expect total.expected
+    == Measurement { liters: 3.5, uncertainty: 2.236, source: "losses.csv, 2 rows" }
+  expect total.parts.map(part => part.share.to_fixed(4)) == ["1.0000", "0.0004"]
+  expect cellar_of(three_readings, "", "A,@2,@6,40,8\nA,@5,,100,100").totals.is_empty()
+}
+
 type Day = Int where 1 <= it <= 9
 
 test "every milliliter of an expected loss is in some balance" (first: Day, last: Day, units: u16) {

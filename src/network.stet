@@ -29,6 +29,12 @@ pub data MeasurementId { quantity: Size, index: Size }
 
 pub fn to_float(liters: Liters) -> F64 { F64(liters.units) / 1000.0 }
 
+// The uncertainty of a sum or a difference of independent figures, to the nearest milliliter.
+pub fn combined(uncertainties: [Liters]) -> Liters {
+  variance = uncertainties.sum(each => to_float(each).powi(2))
+  Liters.from_float(variance.sqrt(), :half_up) else panic("it's in range")
+}
+
 // What each node takes in, less what it gives out.
 pub fn Network.surpluses(self, volumes: [F64]) -> List<F64> {
   var surpluses = List.filled(@node_count, 0.0)

@@ -1,7 +1,7 @@
 // Judges each spread loss as a whole. What its n parts are permitted adds up to √n times what the
-// row itself is, so a slow leak could pass in every one of them.
+// row itself is, so a slow leak could pass in every one of them. The same goes for a vat's n rows.
 
-import ./cellar { Part, Spread }
+import ./cellar { Cellar, Part, Spread }
 import ./ledger { Figure, Permit, figure_of }
 import ./network { Quantity, outside, to_float }
 
@@ -12,22 +12,33 @@ pub fn covers(overruns: [Overrun], loss: Size) -> Bool {
   overruns.any(overrun => overrun.losses.has(loss))
 }
 
-// This goes by the `exact` volumes, since the roundings of many parts could add up to a flag.
+// The totals come last, so that what's unexplained under a flagged row isn't counted again.
 pub fn find_overruns(
-  spreads: [Spread],
+  cellar: Cellar,
   figures: [Figure],
   exact: [F64],
   permit: Permit,
 ) -> List<Overrun> {
-  spreads.filter_map(spread => {
-    Spread { name, expected, parts } = spread
-    total = to_float(expected.liters) + parts.sum(part => absorbed(part, figures, exact))
-    volume = total.round().to_int() else panic("a volume is a finite number")
-    row = Quantity { from: outside, to: outside, measurements: [expected], is_loss: true, name }
-    figure = figure_of(row, volume, permit)
-    if not figure.entries[0].is_flagged { return none }
-    Overrun { figure, losses: parts.map(part => part.loss) }
-  })
+  rows = cellar.spreads.filter_map(row => overrun_of(row, [], figures, exact, permit))
+  rows + cellar.totals.filter_map(total => overrun_of(total, rows, figures, exact, permit))
+}
+
+// This goes by the `exact` volumes, since the roundings of many parts could add up to a flag.
+fn overrun_of(
+  spread: Spread,
+  earlier: [Overrun],
+  figures: [Figure],
+  exact: [F64],
+  permit: Permit,
+) -> Overrun? {
+  Spread { name, expected, parts } = spread
+  remaining = parts.filter(part => not covers(earlier, part.loss))
+  total = to_float(expected.liters) + remaining.sum(part => absorbed(part, figures, exact))
+  volume = total.round().to_int() else panic("a volume is a finite number")
+  row = Quantity { from: outside, to: outside, measurements: [expected], is_loss: true, name }
+  figure = figure_of(row, volume, permit)
+  if not figure.entries[0].is_flagged { return none }
+  Overrun { figure, losses: parts.map(part => part.loss) }
 }
 
 // The liters beyond what's expected that a part would pass as ordinary loss, if judged alone.

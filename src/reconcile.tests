@@ -348,6 +348,34 @@ test "a rough figure for the lees neither hides a slow leak nor makes one" {
   expect overrun_volumes([3000, 2990, 2180, 2170, 2160]).is_empty()
 }
 
+// Each vat loses 30 liters a day, and is read daily.
+fn flagged_spreads(losses: Str) -> List<(Text, Int?, Text)> {
+  readings = ["A", "B"].flat_map(vat => {
+    List.filled_by(9, day => "{vat},@{day + 1},{1000 - 30 * day},G")
+  })
+
+  input = files(readings.join("\n"), "", losses, "G,0.1,")
+  reconcile(Cellar.new(read_records(input)), 3).overruns.map(overrun => {
+    (overrun.figure.name, overrun.figure.volume, overrun.figure.entries[0].original.source)
+  })
+}
+
+test "what's unexplained under a flagged row isn't counted again in its vat's total" {
+  expect flagged_spreads("A,@1,@5,40,20\nA,@5,@9,120,1")
+    == [(with_dates("loss spread over A from @1 to @5"), 120, "losses.csv:2")]
+}
+
+// B's first row is flagged. The next two absorb 50 liters each, where its total permits 92.
+test "totals come after every flagged row, and span their rows whatever the order" {
+  rows = "A,@5,@7,10,20\nA,@7,@9,10,20\nA,@1,@3,10,20\nA,@3,@5,10,20\n"
+    + "B,@1,@3,0,19\nB,@3,@5,10,17\nB,@5,@7,10,17\nB,@7,@9,60,1"
+  expect flagged_spreads(rows) == [
+    (with_dates("loss spread over B from @1 to @3"), 60, "losses.csv:6"),
+    (with_dates("losses spread over A from @1 to @9"), 240, "losses.csv, 4 rows"),
+    (with_dates("losses spread over B from @1 to @9"), 180, "losses.csv, 4 rows"),
+  ]
+}
+
 // Three vats are read on five days, with a transfer between each two. Every figure is right, but
 // for two of the same size, which may be a leak or a gain. Returns the quantities that are wrong.
 fn with_twin_faults(seed: u64) -> (Cellar, List<Text>) {
