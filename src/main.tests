@@ -140,7 +140,7 @@ fn expect_report(
   transfers: Str = "",
   losses: Str = "",
 ) -> List<List<(Text, Int)>> {
-  input = files(readings, transfers, losses, "radar,10,\nscale,0.1,\nmeter,1,0.2")
+  input = files(readings, transfers, losses, "radar,10,\nscale,0.1,\nmeter,1,0.2\ntanker,1,0.2")
   write_records(Files {
     ..input,
     readings: input.readings.replace("00:00", "08:00"),
@@ -260,5 +260,42 @@ test "a week that's already flagged doesn't count against the other weeks" with 
   with_example(() => {
     readings = weekly_readings([9000, 8970, 8660, 8630, 8600], "scale")
     _ = expect_report("one_bad_week", readings, losses: weekly_losses(4))
+  })
+}
+
+// 1000 liters were shipped.
+const around_shipment = "A,@1,9000,radar\nA,@2,9000,radar\nA,@4,8000,radar\nA,@5,8000,radar"
+
+test "a shipment that one meter got wrong at both ends is a suspect" with scenarios {
+  with_example(() => {
+    shipment = "T1,@3,A,outside,1900,meter,1900,meter,,"
+    _ = expect_report("shipment_wrong_at_both_ends", around_shipment, shipment)
+
+    document = json.parse(run_command("in --json").stdout)
+    pairing = document.at("pairings").item(0)
+    expect json.decode<List<Int>>(pairing.at("disagreements").json()) == [0]
+    expect json.decode<List<Named>>(pairing.at("suspects").json()) == [
+      Named { quantity: "T1 leaving A", implied: 1000 },
+      Named { quantity: "T1 reaching outside", implied: 1000 },
+    ]
+  })
+}
+
+test "two instruments that agree vouch for each other" with scenarios {
+  with_example(() => {
+    shipment = "T1,@3,A,outside,1900,meter,1900,tanker,,"
+    _ = expect_report("two_meters_agree", around_shipment, shipment)
+  })
+}
+
+test "each transfer that's large enough to be the mistake is named, in order" with scenarios {
+  with_example(() => {
+    transfers = """
+      T1,@3,A,outside,1900,meter,1900,meter,,
+      T2,2026-10-03 10:00,A,outside,500,meter,500,meter,,
+      T3,2026-10-03 12:00,A,B,2000,meter,2000,meter,,
+      """
+    readings = "{around_shipment.replace("8000", "5500")}\nB,@1,2000,radar"
+    _ = expect_report("either_of_two_shipments", readings, transfers)
   })
 }
