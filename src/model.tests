@@ -40,15 +40,40 @@ pub fn is_determined(network: Network, set_aside: [MeasurementId], quantity: Siz
 // No level or transfer may be negative, whether or not the records determine it.
 pub fn bounds(network: Network) -> List<Size> { unknowns(network) }
 
+// The two ends of each transfer that one instrument measured, going by what the report calls them.
+pub fn ends_by_one_meter(network: Network) -> List<List<MeasurementId>> {
+  var ends = Map<(Text, Text), List<MeasurementId>>()
+  for quantity, each in network.quantities {
+    transfer = each.name.cut(' ').0
+    if not each.name.contains(" leaving ") and not each.name.contains(" reaching ") { continue }
+    meter = (each.measurements.first() else continue).source.cut(',').0
+    ends.get_or_insert(("{transfer}", "{meter}"), []).push(MeasurementId { quantity, index: 0 })
+  }
+
+  ends.values().filter(ids => ids.size == 2)
+}
+
 // Walks downhill from volumes that are all positive. One that reaches zero on the way is held
-// there, until the misfit's slope says that it should rise.
-pub fn best_fit(network: Network, set_aside: [MeasurementId], bounded: [Size] = []) -> Answer {
+// there, until the misfit's slope says that it should rise. The `shifted` measurements may all be
+// wrong by one amount.
+pub fn best_fit(
+  network: Network,
+  set_aside: [MeasurementId],
+  bounded: [Size] = [],
+  shifted: [MeasurementId] = [],
+) -> Answer {
   rows = rows_of(network, set_aside)
+  shift = Move {
+    volumes: List.filled(network.quantities.size, 0.0),
+    rows: rows.map(row => if shifted.has(row.id) { 1.0 / row.uncertainty } else { 0.0 }),
+  }
+
   moves = Map.of(unknowns(network), at => (at, one_more_liter(network, rows, at)))
   var volumes = List.filled(network.quantities.size, 0.0), held = List<Size>()
   for _, move in moves { add(edit volumes, move.volumes, 1.0) }
   loop {
-    basis = orthonormal(moves.filter_map((at, move) => if held.has(at) { none } else { move }))
+    free = moves.filter_map((at, move) => if held.has(at) { none } else { move })
+    basis = orthonormal(free + [shift])
     errors = rows.map(row => (volumes[row.id.quantity] - row.liters) / row.uncertainty)
     goal = reduced(Move { volumes, rows: errors }, basis)
     negative = bounded.filter(at => goal.volumes[at] < -1e-9)
@@ -66,7 +91,9 @@ pub fn best_fit(network: Network, set_aside: [MeasurementId], bounded: [Size] = 
       continue
     }
 
-    scores = scores_of(rows, goal.rows, basis)
+    // A shift is one mistake, so it takes away one check, as setting a measurement aside does.
+    var scores = scores_of(rows, goal.rows, basis)
+    if shifted.first() is some(id) { _ = scores.swap_remove(id) }
     misfit = dot(goal.rows, goal.rows)
     zero_count = bounded.count(at => goal.volumes[at] < 1e-4)
     return Answer { volumes: goal.volumes, misfit, held, zero_count, scores }

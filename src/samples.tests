@@ -60,7 +60,13 @@ pub fn all_ids(cellar: Network) -> List<MeasurementId> {
 // Four vats are racked for a fortnight, and read weekly unless they're empty. Then some readings
 // and meters are written down wrong.
 pub fn racking(seed: u64, slip_count: Size) -> Network {
-  var rng = random.new(seed), readings = "", transfers = ""
+  var rng = random.new(seed)
+  input = racking_records(edit rng)
+  with_slips(edit rng, input, slip_count)
+}
+
+fn racking_records(edit rng: random.Rng) -> Files {
+  var readings = "", transfers = ""
   var levels = List.filled_by(4, _ => if rng.chance(0.4) { 0.0 } else { racked_liters(edit rng) })
   for day in 1..=15 {
     time = "2026-10-{day.zero_pad(2)} 08:00"
@@ -75,7 +81,28 @@ pub fn racking(seed: u64, slip_count: Size) -> Network {
     }
   }
 
-  with_slips(edit rng, files(readings, transfers, "", "G,10,\nM,1,0.2"), slip_count)
+  files(readings, transfers, "", "G,10,\nM,1,0.2")
+}
+
+// Racking or cellar work in which one transfer is wrong by the same amount at both ends, if any is
+// metered at both. A few transfers are received by a second meter. There may be other slips too.
+pub fn miscopied(seed: u64, slip_count: Size) -> Network {
+  var rng = random.new(seed)
+  var input = if rng.chance(0.6) { racking_records(edit rng) } else { work_records(edit rng, 3, 3) }
+  var rows = input.transfers.lines().map(line => line.split(',').map(cell => "{cell}"))
+  metered = List.filled_by(rows.size, at => at).filter(at => rows[at].count(x => x == "M") == 2)
+  for at in metered { if rng.chance(0.2) { rows[at][7] = "N" } }
+  if rng.choice(metered) is some(at) {
+    ends = [4, 6].map(column => rows[at][column].to_float() else panic("it's a number"))
+    size = [50.0, 150.0, 5000.0][rng.below(3)] * (2.0 * rng.float() - 1.0)
+    error = max(size, -min(ends[0], ends[1]))
+    rows[at][4] = (ends[0] + error).to_fixed(1)
+    rows[at][6] = (ends[1] + error).to_fixed(1)
+  }
+
+  input.transfers = rows.map(cells => cells.join(",")).join("\n")
+  input.instruments.add("\nN,1,0.2")
+  with_slips(edit rng, input, slip_count)
 }
 
 fn with_slips(edit rng: random.Rng, input: Files, slip_count: Size) -> Network {

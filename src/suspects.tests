@@ -1,6 +1,8 @@
 import ./model
 import ./network { Liters, Measurement, Quantity }
-import ./samples { all_ids, cellar_work, id, loss, measured, one_vat, racking, random_network }
+import ./samples {
+  all_ids, cellar_work, id, loss, measured, miscopied, one_vat, racking, random_network,
+}
 
 fn named(cellar: Network) -> List<List<MeasurementId>> {
   investigate(cellar).groups.map(group => group.map(suspect => suspect.id))
@@ -424,6 +426,34 @@ test "in racking, the model agrees with the findings" (seed: u64, slips: SlipCou
 
 test "in any network, the model agrees with the findings" (seed: u64) {
   expect_models_findings(random_network(seed))
+}
+
+// Has the model try each transfer that one instrument measured, in place of each group's first.
+fn expect_models_transfers(cellar: Network) {
+  Findings { groups, pairings, .. } = investigate(cellar)
+  firsts = groups.map(group => group[0].id)
+  bounds = model.bounds(cellar)
+  published = model.best_fit(cellar, firsts, bounds)
+  suspects = (groups + pairings.map(each => each.suspects)).join([]).map(suspect => suspect.id)
+  for first in firsts {
+    others = firsts.filter(other => other != first)
+    for ends in model.ends_by_one_meter(cellar) {
+      rest = model.best_fit(cellar, others, bounds, ends)
+      explains = rest.score(first) <= 2.576 or rest.misfit <= published.misfit + 1e-6
+      if explains and rest.is_sound() and model.best_fit(cellar, others, [], ends).is_sound() {
+        expect ends.any(end => suspects.has(end))
+      }
+    }
+  }
+}
+
+type OtherSlips = Size where it <= 2
+
+test "a transfer is named if one mistake at both ends explains a disagreement" (
+  seed: u64,
+  slips: OtherSlips,
+) {
+  expect_models_transfers(miscopied(seed, slips))
 }
 
 // In a test, a large fit would spend nearly all of its time crossing into the C library's sandbox.
