@@ -1,7 +1,6 @@
 # Notes
 
 ## Open questions about the spec
-- **Is a wrong row of transfers.csv one mistake, or two?** Its two ends are taken as independent, and one fault is preferred to two. So if both are wrong by the same amount and only one vat shows it, as with a shipment to the outside, that vat is blamed and the transfer isn't. Nor is a wrong time or vat ever suspected. The alternative is to try a whole transfer as one suspect, which would also name sound shipments beside every leak.
 - **Should a rough spread row be left out of its vat's total?** It isn't, and shorter runs of rows aren't totaled, so rule 10 has an exception. Beside 13 weekly rows of 10 ± 10, a week of fermentation at 500 ± 300 makes the total permit over 900 liters. A leak of 20 a week then passes, though it's flagged if the 13 are one row. The alternative is to also total each chain of rows that follow one another.
 - **Should less than a liter be a disagreement?** It can be. An instrument with only a `percent` is taken to be all but exact near zero, so readings of 0 and then 0.5 disagree, and in whole liters a suspect's implied figure can be its own. The alternative is to require `liters` of every instrument.
 
@@ -16,6 +15,7 @@
 8. The report never says that a level or a transfer should have been less than nothing.
 9. When one wrong measurement is enough to explain my records, I get one disagreement at most, and it names each measurement that explains them as well.
 10. A steady leak that's flagged under a vat's only spread row is flagged too when I divide that row into periods.
+11. A transfer that one instrument got equally wrong at both ends isn't published as sound when it explains a disagreement as well as what's blamed.
 
 ## Other rules
 - An instrument's uncertainty is one standard deviation, and a correction may be three times that, unless `--permit` says otherwise. A liter is always permitted, since figures are published in whole liters.
@@ -24,6 +24,7 @@
 - Sound records get a suspect in about 1 run in 100, however large they are. A flag needs no suspect, so large, sound records have a few flags by chance.
 - A measurement is named when setting it aside would leave no suspect, and would either bring the one that's set aside within 2.576 standard deviations (99%) or fit the records at least as well, with no level or transfer below zero, and not otherwise. One that leaves a suspect until some volume is held at zero may go unnamed.
 - A pair is named when it would leave no suspect, and bring both that are set aside within 2.576 standard deviations. That doesn't change which measurements get the corrections, even if the pair are losses. Larger sets aren't looked for, nor pairs on a level that has two gauges, nor those where both disagreements show only as volumes below zero.
+- Both ends of a transfer that one instrument measured are named by the rule for one measurement, so also where they fit the records at least as well. The difference between them still has to fit the line's loss. They're skipped if either is already named for that disagreement, alone or in a pair, or is set aside for another. They never get the correction, and one such mistake can be named for two disagreements.
 - Where one measurement explains two disagreements, they're reported as one, whatever other faults the records have. They may stay apart if it only just leaves no suspect.
 - A level or a transfer that the rest put just below zero, within those limits, is named with 0 implied. A loss may be implied to be negative.
 - Where the rest allow a range of figures for a suspect, what's implied is the one nearest to what was recorded. It's an estimate, so it may differ from the published volume, within the uncertainties.

@@ -28,7 +28,11 @@ Times are written as `2026-10-01 08:00`, and may have seconds. Volumes are from 
 - **A vat's total** is judged last, as one spread loss, where two or more of its rows are spread over time. What's expected is their sum, its uncertainty is the root of their summed squares, and what's already unexplained is left out. Shorter runs of rows, losses that happen at once and transfers' losses aren't totaled. So one rough spread row can hide a leak under the vat's other rows.
 - **An undetermined quantity** gets no number, and its balances are withheld. An *unchecked* measurement is one that nothing else bears on, so an error in it wouldn't show.
 
-Suspects are weighed one at a time, and then in pairs. Where two other measurements would together explain two disagreements, as when a transfer is wrong by the same amount at both ends, they're listed after them. The JSON has those under `pairings`, which counts disagreements from 0. In large records, a suspect is tried against the 100 or so balances nearest to it, and against all of them unless that plainly settles it.
+Suspects are weighed one at a time, and then in pairs. Where two other measurements would together explain two disagreements, as when a transfer is wrong by the same amount at both ends, they're listed after them. The JSON has those under `pairings`, which counts disagreements from 0.
+
+Where one instrument measured both ends of a transfer, their being wrong by the same amount is one mistake. If that would explain a disagreement, both ends are named in a table after any pairs, and their balances are in doubt, but no volume changes. In the JSON it's an entry of `pairings` with one disagreement. Two different instruments that agree vouch for each other, so they're only named as a pair, for two disagreements. A wrong time or vat is never suspected.
+
+In large records, a suspect is tried against the 100 or so balances nearest to it, and against all of them unless that plainly settles it.
 
 With weekly readings, 200 vats, 100 transfers a week and 20 faults, a quarter takes about 7 seconds, half a year 80 seconds, and a year 6 minutes. Each fault adds to the time, and a slight one adds most.
 
@@ -47,6 +51,7 @@ With weekly readings, 200 vats, 100 transfers a week and 20 faults, a quarter ta
 - That the corrections are the smallest, that no level or transfer is negative, and that each published volume is within a liter of the best fit.
 - Which quantities the records determine.
 - That each suspect could be the cause, that none is left out, that what each implies would fit, and that no one measurement explains all of several disagreements. A score that's right at the bar for a suspect, beside a volume of zero, may go either way.
+- That the transfers that are named as wrong at both ends are just those that could be the cause, and that what's implied for them would fit.
 
 **Otherwise tested:**
 - That a part of large records names the same suspects as the whole, on drawn months of 50 vats. What a suspect implies isn't compared, and can differ.

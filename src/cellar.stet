@@ -1,7 +1,9 @@
 // Turns the records into a network. There's a balance for each vat from one reading to the next,
 // and one for each transfer, whose line may lose some wine too.
 
-import ./network { Liters, Measurement, Network, Quantity, combined, outside, to_float }
+import ./network {
+  Liters, Measurement, MeteredTwice, Network, Quantity, combined, outside, to_float,
+}
 import ./records { Loss, Records, Transfer, least_uncertainty }
 import ./sheet { time_text }
 
@@ -33,6 +35,7 @@ pub type Cellar {
   pub readonly accounts: List<Account> = [],
   pub readonly spreads: List<Spread> = [],
   pub readonly totals: List<Spread> = [],
+  metered_twice: List<MeteredTwice> = [],
   timelines: Map<Text, Timeline> = Map(),
 }
 
@@ -65,7 +68,7 @@ pub fn Cellar.new(records: Records) -> Cellar {
 }
 
 pub fn Cellar.network(self) -> Network {
-  Network { node_count: @accounts.size + 1, quantities: @quantities }
+  Network { node_count: @accounts.size + 1, quantities: @quantities, metered_twice: @metered_twice }
 }
 
 pub fn Scope.start_text(self) -> Text {
@@ -200,6 +203,7 @@ fn Cellar.add_transfer(edit self, transfer: Transfer) {
   scope = Scope { kind: :transfer, name: transfer.name, from: transfer.time, to: transfer.time }
   loss = @add_loss(scope, transfer.loss)
   @accounts.push(Account { scope, inflows: [sent], outflows: [received], loss })
+  if transfer.is_metered_twice { @metered_twice.push(MeteredTwice { sent, received, loss }) }
 }
 
 fn Cellar.node_at(self, vat: Text?, time: Moment) -> Size {

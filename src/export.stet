@@ -53,7 +53,7 @@ pub fn json_report(outcome: Reconciliation) -> Text {
   document = Document {
     disagreements: outcome.groups.map(group => group.map(each => suspect_json(outcome, each))),
     pairings: outcome.pairings.map(pairing => PairingJson {
-      disagreements: [pairing.earlier, pairing.later],
+      disagreements: pairing.disagreements,
       suspects: pairing.suspects.map(each => suspect_json(outcome, each)),
     }),
     balances: outcome.balances.map(each => balance_json(each)),

@@ -91,9 +91,7 @@ pub fn best_fit(
       continue
     }
 
-    // A shift is one mistake, so it takes away one check, as setting a measurement aside does.
-    var scores = scores_of(rows, goal.rows, basis)
-    if shifted.first() is some(id) { _ = scores.swap_remove(id) }
+    scores = scores_of(rows, goal.rows, basis)
     misfit = dot(goal.rows, goal.rows)
     zero_count = bounded.count(at => goal.volumes[at] < 1e-4)
     return Answer { volumes: goal.volumes, misfit, held, zero_count, scores }

@@ -23,9 +23,20 @@ pub data Quantity {
 
 // Every node but the outside has one loss, with one measurement, which leads to the outside. So any
 // levels and transfers can be balanced, if at a price.
-pub data Network { node_count: Size, quantities: List<Quantity> }
+pub data Network {
+  node_count: Size,
+  quantities: List<Quantity>,
+  metered_twice: List<MeteredTwice> = [],
+}
+
+// The quantities of a transfer that one instrument measured at both ends.
+pub data MeteredTwice { sent: Size, received: Size, loss: Size }
 
 pub data MeasurementId { quantity: Size, index: Size }
+
+pub fn MeteredTwice.ends(self) -> List<MeasurementId> {
+  [MeasurementId { quantity: @sent, index: 0 }, MeasurementId { quantity: @received, index: 0 }]
+}
 
 pub fn to_float(liters: Liters) -> F64 { F64(liters.units) / 1000.0 }
 

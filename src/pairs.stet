@@ -5,8 +5,9 @@
 
 part of suspects
 
-// Each suspect would explain both groups, together with another of them.
-pub data Pairing { earlier: Size, later: Size, suspects: List<Suspect> }
+// Each suspect would explain these groups, together with another of them. That's two groups for a
+// pair of faults, and one for the two ends of a transfer.
+pub data Pairing { disagreements: List<Size>, suspects: List<Suspect> }
 
 // The two balances that a measurement joins, in order. Those that unmeasured wine joins count as
 // one.
@@ -33,7 +34,10 @@ fn find_pairings(network: Network, firsts: [MeasurementId]) -> List<Pairing> {
       both = [firsts[earlier], firsts[later]]
       causes = Exchange { both, others: Set.of(firsts).difference(Set.of(both)) }.causes(network)
       if causes.is_empty() { continue }
-      pairings.push(Pairing { earlier, later, suspects: describe(network, causes) })
+      pairings.push(Pairing {
+        disagreements: [earlier, later],
+        suspects: describe(network, causes),
+      })
     }
   }
 

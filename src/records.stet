@@ -16,7 +16,14 @@ pub data Records {
 // A vat is none for the outside.
 pub data End { vat: Text?, measurement: Measurement? }
 
-pub data Transfer { name: Text, time: Moment, sent: End, received: End, loss: Measurement? }
+pub data Transfer {
+  name: Text,
+  time: Moment,
+  sent: End,
+  received: End,
+  loss: Measurement?,
+  is_metered_twice: Bool,  // One instrument measured both ends.
+}
 
 // A loss that's spread evenly over a time, or that happens at once if `to` is `from`.
 pub data Loss { vat: Text, from: Moment, to: Moment, expected: Measurement }
@@ -97,7 +104,10 @@ fn read_transfers(text: Str, instruments: Map<Text, Accuracy>, records: Records)
     if sent.vat == received.vat { fail row.mistake("from and to are the same") }
     has_loss = not row.is_blank("loss") or not row.is_blank("loss_uncertainty")
     loss = if has_loss { some(read_expected(row, "loss", "loss_uncertainty")) } else { none }
-    transfers.push(Transfer { name, time, sent, received, loss })
+    is_metered_twice = sent.measurement is not none
+      and received.measurement is not none
+      and row.name("sent_by") == row.name("received_by")
+    transfers.push(Transfer { name, time, sent, received, loss, is_metered_twice })
   }
 
   transfers

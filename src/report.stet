@@ -40,7 +40,7 @@ fn summary(outcome: Reconciliation) -> Text {
 fn suspect_groups(outcome: Reconciliation) -> Text {
   var sections = List<Text>()
   for index, group in outcome.groups {
-    is_paired = outcome.pairings.any(pairing => index == pairing.earlier or index == pairing.later)
+    is_paired = outcome.pairings.any(pairing => pairing.disagreements.has(index))
     verdict = if is_paired {
       "the records can't tell this from a pair of faults that's listed below"
     } else if group.size == 1 {
@@ -53,8 +53,13 @@ fn suspect_groups(outcome: Reconciliation) -> Text {
   }
 
   for pairing in outcome.pairings {
-    both = "Disagreements {pairing.earlier + 1} and {pairing.later + 1}"
-    title = "{both}: two of these together would explain both"
+    numbers = pairing.disagreements.map(index => "{index + 1}").join(" and ")
+    title = if pairing.disagreements.size == 1 {
+      "Disagreement {numbers}: both ends of one transfer would explain it"
+    } else {
+      "Disagreements {numbers}: two of these together would explain both"
+    }
+
     sections.push(suspect_table(outcome, title, pairing.suspects))
   }
 

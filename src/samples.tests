@@ -91,7 +91,10 @@ pub fn miscopied(seed: u64, slip_count: Size) -> Network {
   var input = if rng.chance(0.6) { racking_records(edit rng) } else { work_records(edit rng, 3, 3) }
   var rows = input.transfers.lines().map(line => line.split(',').map(cell => "{cell}"))
   metered = List.filled_by(rows.size, at => at).filter(at => rows[at].count(x => x == "M") == 2)
-  for at in metered { if rng.chance(0.2) { rows[at][7] = "N" } }
+  for at in metered {
+    if rng.chance(0.2) { rows[at][7] = "N" }
+  }
+
   if rng.choice(metered) is some(at) {
     ends = [4, 6].map(column => rows[at][column].to_float() else panic("it's a number"))
     size = [50.0, 150.0, 5000.0][rng.below(3)] * (2.0 * rng.float() - 1.0)

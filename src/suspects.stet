@@ -5,10 +5,11 @@
 import ./fit { Check, Fit, find_unmeasured, fit, fit_nonnegative, tolerance }
 import ./libm { Libm }
 import ./neighborhood { around, measured_beside }
-import ./network { MeasurementId, Network, to_float }
+import ./network { Measurement, MeasurementId, MeteredTwice, Network, Quantity, combined, to_float }
+import ./records { least_uncertainty }
 import ./unmeasured { Forest }
 
-part pairs
+part pairs, both_ends
 
 pub data Suspect {
   id: MeasurementId,
@@ -65,9 +66,10 @@ pub fn investigate(network: Network, part_size: Size = usual_part_size) -> Findi
     is_reviewed = not search.review(network, edit fitted)
   }
 
-  groups = search.groups.map(group => group.causes).sorted_by(causes => -causes[0].score)
-  pairings = find_pairings(network, groups.map(causes => causes[0].id))
-  Findings { groups: groups.map(group => describe(network, group)), pairings, fitted }
+  groups = search.groups.sorted_by(group => -group.causes[0].score)
+  pairs = find_pairings(network, groups.map(group => group.first))
+  pairings = pairs + find_miscopied(network, groups, pairs, fitted, part_size)
+  Findings { groups: groups.map(group => describe(network, group.causes)), pairings, fitted }
 }
 
 type Search {
@@ -81,6 +83,7 @@ data Group {
   first: MeasurementId,         // The one that's set aside.
   rivals: List<MeasurementId>,  // Those that may explain it too, though most haven't been tried.
   causes: List<Cause> = [],     // Those to name, once it has been reviewed.
+  held: List<Size> = [],        // What the review had to hold at zero, for it to show.
 }
 
 type Verdict = suspect(Fit) | sound(Fit)
@@ -189,6 +192,7 @@ fn Search.review(edit self, network: Network, edit fitted: Fit) -> Bool {
       first: chosen.id,
       rivals: ids_of(rivals),
       causes: rank(trials, chosen, fitted),
+      held: before.held.keys(),
     })
   }
 
@@ -363,14 +367,17 @@ fn rivals_of_worst(before: Fit, after: Fit) -> List<Rival> {
   rivals
 }
 
-// The cause to set aside, and then by their scores, the others that would leave it looking sound,
-// or that fit as well. `sound` is the fit without it.
+// Whether a trial leaves `first` looking sound, or fits as well as `sound`, the fit without it.
+fn explains(trial: Fit, first: MeasurementId, sound: Fit) -> Bool {
+  score_of(trial, first) <= ordinary_score or trial.misfit <= sound.misfit + 1e-6
+}
+
+// The cause to set aside, and then by their scores, the others that explain it.
 fn rank(trials: [Trial], chosen: Cause, sound: Fit) -> List<Cause> {
   top = trials.map(trial => trial.cause.score).max() else panic("there's a cause")
   others = trials.filter_map(trial => {
-    clears_chosen = score_of(trial.fitted, chosen.id) <= ordinary_score
-    fits_as_well = trial.fitted.misfit <= sound.misfit + 1e-6
-    if trial.cause.id != chosen.id and (clears_chosen or fits_as_well) { trial.cause } else { none }
+    is_rival = trial.cause.id != chosen.id and explains(trial.fitted, chosen.id, sound)
+    if is_rival { trial.cause } else { none }
   })
 
   [chosen] + others.sorted_by(cause => (lead(top, cause.score), cause.id.quantity, cause.id.index))

@@ -394,8 +394,9 @@ fn expect_implied_to_fit(cellar: Network, groups: [List<Suspect>]) {
 
 // Has the model look for a partner with which each suspect clears both disagreements.
 fn expect_models_pairings(cellar: Network, firsts: [MeasurementId], pairings: [Pairing]) {
-  for Pairing { earlier, later, suspects } in pairings {
-    both = [firsts[earlier], firsts[later]]
+  for Pairing { disagreements, suspects } in pairings {
+    if disagreements.size == 1 { continue }  // That's for `expect_models_transfers`.
+    both = disagreements.map(at => firsts[at])
     others = firsts.filter(first => not both.has(first))
     for suspect in suspects {
       has_partner = suspects.any(partner => {
@@ -408,8 +409,52 @@ fn expect_models_pairings(cellar: Network, firsts: [MeasurementId], pairings: [P
   }
 }
 
+// Written in their places, the ends that are implied have to fit about as well as the best shift.
+fn expect_ends_to_fit(
+  take cellar: Network,
+  others: [MeasurementId],
+  ends: [Suspect],
+  shifted: model.Answer,
+) {
+  for Suspect { id, implied, .. } in ends {
+    cellar.quantities[id.quantity].measurements[id.index].liters = Liters.units(1000 * implied)
+  }
+
+  expect model.best_fit(cellar, others, model.bounds(cellar)).misfit <= shifted.misfit + 1.0
+}
+
+// Has the model try each transfer that one instrument measured, in place of each group's first.
+fn expect_models_transfers(cellar: Network, groups: [List<Suspect>], pairings: [Pairing]) {
+  firsts = groups.map(group => group[0].id)
+  bounds = model.bounds(cellar)
+  published = model.best_fit(cellar, firsts, bounds)
+  expect pairings.map(each => each.disagreements).map(all => (-all.size, all)).is_sorted()
+  for at, first in firsts {
+    others = firsts.filter(other => other != first)
+    own = pairings.filter(each => each.disagreements.has(at))
+    pairs = own.filter(each => each.disagreements.size == 2).flat_map(each => each.suspects)
+    skipped = (groups[at] + pairs).map(suspect => suspect.id)
+    listed = own.filter(each => each.disagreements.size == 1).flat_map(each => each.suspects)
+    var expected = List<MeasurementId>()
+    for ends in model.ends_by_one_meter(cellar).filter(ends => not ends.any(x => skipped.has(x))) {
+      rest = model.best_fit(cellar, others, bounds, ends)
+      could_be_cause = rest.score(first) <= 2.576 or rest.misfit <= published.misfit + 1e-6
+      if listed.any(suspect => suspect.id == ends[0]) {
+        expect could_be_cause and not rest.has_suspect()
+        expect_ends_to_fit(cellar, others, listed.filter(suspect => ends.has(suspect.id)), rest)
+        expected.extend(ends)
+      } else if could_be_cause and rest.is_sound() {
+        expect not model.best_fit(cellar, others, [], ends).is_sound()
+      }
+    }
+
+    expect listed.map(suspect => suspect.id) == expected
+  }
+}
+
 fn expect_models_findings(cellar: Network) {
   Findings { groups, pairings, .. } = investigate(cellar)
+  expect_models_transfers(cellar, groups, pairings)
   expect_models_pairings(cellar, groups.map(group => group[0].id), pairings)
   expect_models_suspects(cellar, groups.map(group => group.map(suspect => suspect.id)))
   expect_no_single_cause(cellar, groups)
@@ -428,32 +473,33 @@ test "in any network, the model agrees with the findings" (seed: u64) {
   expect_models_findings(random_network(seed))
 }
 
-// Has the model try each transfer that one instrument measured, in place of each group's first.
-fn expect_models_transfers(cellar: Network) {
-  Findings { groups, pairings, .. } = investigate(cellar)
-  firsts = groups.map(group => group[0].id)
-  bounds = model.bounds(cellar)
-  published = model.best_fit(cellar, firsts, bounds)
-  suspects = (groups + pairings.map(each => each.suspects)).join([]).map(suspect => suspect.id)
-  for first in firsts {
-    others = firsts.filter(other => other != first)
-    for ends in model.ends_by_one_meter(cellar) {
-      rest = model.best_fit(cellar, others, bounds, ends)
-      explains = rest.score(first) <= 2.576 or rest.misfit <= published.misfit + 1e-6
-      if explains and rest.is_sound() and model.best_fit(cellar, others, [], ends).is_sound() {
-        expect ends.any(end => suspects.has(end))
-      }
-    }
-  }
-}
-
 type OtherSlips = Size where it <= 2
+
+fn expect_miscopied_found(seed: u64, slips: OtherSlips) {
+  cellar = miscopied(seed, slips)
+  Findings { groups, pairings, .. } = investigate(cellar)
+  expect_models_transfers(cellar, groups, pairings)
+}
 
 test "a transfer is named if one mistake at both ends explains a disagreement" (
   seed: u64,
   slips: OtherSlips,
 ) {
-  expect_models_transfers(miscopied(seed, slips))
+  expect_miscopied_found(seed, slips)
+}
+
+test "a miscopied transfer is named if it only explains a disagreement by freeing what's held" {
+  expect_miscopied_found(10644, 0)
+}
+
+test "a miscopied transfer is named if it fits as well, though it doesn't clear what's blamed" {
+  expect_miscopied_found(7539, 0)
+}
+
+// Another score is just under the bar, which would be lower if the two ends counted as one check.
+test "a miscopied transfer that ties with what's blamed is held to the same bar" {
+  expect_miscopied_found(4730, 2)
+  expect investigate(miscopied(4730, 2)).pairings.size == 1
 }
 
 // In a test, a large fit would spend nearly all of its time crossing into the C library's sandbox.
@@ -490,8 +536,13 @@ LocalSums is Libm {
 fn expect_same_as_whole(seed: u64) {
   cellar = cellar_work(seed, 10, vat_count: 50, weeks: 4)
   expect cellar.node_count > 3 * usual_part_size
-  whole = investigate(cellar, part_size: cellar.node_count).groups
-  expect named(cellar) == whole.map(group => group.map(suspect => suspect.id))
+  whole = investigate(cellar, part_size: cellar.node_count)
+  expect all_named(investigate(cellar)) == all_named(whole)
+}
+
+fn all_named(findings: Findings) -> List<List<MeasurementId>> {
+  tables = findings.groups + findings.pairings.map(pairing => pairing.suspects)
+  tables.map(suspects => suspects.map(suspect => suspect.id))
 }
 
 test "a part of large records names the same suspects as the whole" (seed: u64)
