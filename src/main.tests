@@ -299,3 +299,10 @@ test "each transfer that's large enough to be the mistake is named, in order" wi
     _ = expect_report("either_of_two_shipments", readings, transfers)
   })
 }
+
+test "a leak over just two balances is flagged" with scenarios {
+  with_example(() => {
+    readings = "A,@1,900,scale\nA,@2,862,scale\nA,@3,824,scale"
+    _ = expect_report("leak_over_two_balances", readings, losses: "A,@1,@3,20,14")
+  })
+}

@@ -327,6 +327,16 @@ test "a steady leak that's flagged under one row is flagged when that row is div
   expect whole.flagged_count() == 0 or in_periods.flagged_count() > 0
 }
 
+// No balance is flagged by itself, since 4 deviations over n balances are 4 / √n in each.
+test "a leak of 4 deviations is flagged once, over any number of balances and rows" {
+  (days, row_count) = (each(2..=12), each(1, 2, 30))
+  var rng = random.new(1)
+  readings = List.filled_by(Size(days + 1), day => "A,{day_text(day)},{9000 - 500 * day / days},G")
+  rows = divided(edit rng, days, 100.0, 100.0, row_count)
+  outcome = reconcile(Cellar.new(read_records(files(readings.join("\n"), "", rows, "G,0.1,"))), 3)
+  expect outcome.flagged_count() == 1 and outcome.overruns.size == 1
+}
+
 test "a steady loss that's within its uncertainty isn't flagged as a whole" (
   seed: u64,
   days: DayCount,
