@@ -306,3 +306,11 @@ test "a leak over just two balances is flagged" with scenarios {
     _ = expect_report("leak_over_two_balances", readings, losses: "A,@1,@3,20,14")
   })
 }
+
+test "a spread loss isn't flagged for a part that's undetermined" with scenarios {
+  with_example(() => {
+    readings = "A,@1,3000,radar\nA,@2,2995,radar"
+    shipment = "T1,@3,A,outside,3900,meter,,,,"
+    _ = expect_report("undetermined_spread_part", readings, shipment, "A,@1,@5,20,6")
+  })
+}

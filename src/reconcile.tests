@@ -358,6 +358,25 @@ test "a rough figure for the lees neither hides a slow leak nor makes one" {
   expect overrun_volumes([3000, 2990, 2180, 2170, 2160]).is_empty()
 }
 
+type Overdraft = Int where 300 <= it <= 100_000
+
+// A vat gives more than it held, after its last reading, so the loss since then is undetermined.
+test "an undetermined loss adds nothing to a spread loss or a total" (
+  overdraft: Overdraft,
+  is_leaking: Bool,
+) {
+  daily = if is_leaking { 29 } else { 10 }
+  readings = List.filled_by(7, day => "A,@{day + 1},{3000 - daily * day},G").join("\n")
+  shipment = "T,@8,A,outside,{3000 + overdraft},M,,,,"
+  rows = each("A,@1,@9,80,28", "A,@1,@3,20,14\nA,@3,@5,20,14\nA,@5,@7,20,14\nA,@7,@9,20,14")
+  input = files(readings, shipment, rows, "G,0.1,\nM,1,")
+  outcome = reconcile(Cellar.new(read_records(input)), 3)
+  expect outcome.withheld.size == 1
+  expect outcome.flagged_count() == outcome.overruns.size
+  expect outcome.overruns.map(overrun => overrun.figure.volume)
+    == if is_leaking { [some(80 + 6 * 19)] } else { [] }
+}
+
 // Each vat loses 30 liters a day, and is read daily.
 fn flagged_spreads(losses: Str) -> List<(Text, Int?, Text)> {
   readings = ["A", "B"].flat_map(vat => {
