@@ -2,7 +2,6 @@
 
 ## Open questions about the spec
 - **Should a rough spread row be left out of its vat's total?** It isn't, and shorter runs of rows aren't totaled, so rule 10 has an exception. Beside 13 weekly rows of 10 ± 10, a week of fermentation at 500 ± 300 makes the total permit over 900 liters. A leak of 20 a week then passes, though it's flagged if the 13 are one row. The alternative is to also total each chain of rows that follow one another.
-- **Should less than a liter be a disagreement?** It can be. An instrument with only a `percent` is taken to be all but exact near zero, so readings of 0 and then 0.5 disagree, and in whole liters a suspect's implied figure can be its own. The alternative is to require `liters` of every instrument.
 
 ## Rules that must always hold
 1. Every published balance closes exactly, in whole liters.
@@ -28,6 +27,7 @@
 - Where one measurement explains two disagreements, they're reported as one, whatever other faults the records have. They may stay apart if it only just leaves no suspect.
 - A level or a transfer that the rest put just below zero, within those limits, is named with 0 implied. A loss may be implied to be negative.
 - Where the rest allow a range of figures for a suspect, what's implied is the one nearest to what was recorded. It's an estimate, so it may differ from the published volume, within the uncertainties.
+- Where a disagreement is less than a liter, what's implied for a suspect can be its own figure, since that's in whole liters.
 - A published volume is the best fit, rounded down or up so that the balances close. It isn't always the nearest liter.
 - Where no loss is stated, none is expected, to within a milliliter. No uncertainty is less than that.
 - A spread loss is judged as a whole by the unrounded fit, leaving out what's already unexplained in single balances. Where rows overlap, a balance's correction is shared among them by variance. A flagged one needs no suspect.

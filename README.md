@@ -21,6 +21,8 @@ A folder has four CSV files, as [example/](example) does. Each needs all of its 
 
 Times are written as `2026-10-01 08:00`, and may have seconds. Volumes are from 0 to 100,000,000 liters, with at most three decimal places.
 
+An instrument with only a `percent` is taken as all but exact near zero, so less than a liter can be a disagreement, as with readings of 0 and then 0.5. Give its `liters` too.
+
 ## The report
 - **A balance** covers a vat from one reading to the next, or one transfer: opening + in − out − loss − unexplained = closing. It's *in doubt* if it has a suspect or a flag.
 - **A disagreement** is one that chance doesn't explain. It lists each measurement that would explain all of it with no level or transfer below zero, and what the rest of the records imply for it. The first is set aside, so that its error doesn't spread.
