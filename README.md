@@ -32,7 +32,7 @@ An instrument with only a `percent` is taken as all but exact near zero, so less
 
 Suspects are weighed one at a time, and then in pairs. Where two other measurements would together explain two disagreements, as when a transfer is wrong by the same amount at both ends, they're listed after them. The JSON has those under `pairings`, which counts disagreements from 0.
 
-Where one instrument measured both ends of a transfer, their being wrong by the same amount is one mistake. If that would explain a disagreement, both ends are named in a table after any pairs, and their balances are in doubt, but no volume changes. In the JSON it's an entry of `pairings` with one disagreement. Two different instruments that agree vouch for each other, so they're only named as a pair, for two disagreements. A wrong time or vat is never suspected.
+Where one instrument measured both ends of a transfer, their being wrong by the same amount is one mistake. If that would explain a disagreement, both ends are named in a table after any pairs, and their balances are in doubt, but no volume changes. In the JSON it's an entry of `pairings` with one disagreement. Two different instruments that agree vouch for each other: the same error in both is two mistakes, and is only named where it explains two disagreements. A wrong time or vat is never suspected.
 
 In large records, a suspect is tried against the 100 or so balances nearest to it, and against all of them unless that plainly settles it.
 
