@@ -1,7 +1,7 @@
 # Notes
 
 ## Open questions about the spec
-- **Should a rough spread row be left out of its vat's total?** It isn't, and shorter runs of rows aren't totaled, so rule 10 has an exception. Beside 13 weekly rows of 10 ± 10, a week of fermentation at 500 ± 300 makes the total permit over 900 liters. A leak of 20 a week then passes, though it's flagged if the 13 are one row. The alternative is to also total each chain of rows that follow one another.
+None.
 
 ## Rules that must always hold
 1. Every published balance closes exactly, in whole liters.
@@ -13,8 +13,10 @@
 7. A quantity that my records can't determine is reported, and never given a number.
 8. The report never says that a level or a transfer should have been less than nothing.
 9. When one wrong measurement is enough to explain my records, I get one disagreement at most, and it names each measurement that explains them as well.
-10. A steady leak that's flagged under a vat's only spread row is flagged too when I divide that row into periods.
+10. A steady leak that's flagged under a vat's only spread row is flagged too when I divide that row into periods. A rough spread row beside them stays in the vat's total, and can hide that leak.
 11. A transfer that one instrument got equally wrong at both ends isn't published as sound when it explains a disagreement as well as what's blamed.
+12. An instrument isn't called off when one mistake explains my records as well, nor called off alone when another instrument does.
+13. A calibration adjusts just the figures that it covers, once each, and I still see every original, unchanged.
 
 ## Other rules
 - An instrument's uncertainty is one standard deviation, and a correction may be three times that, unless `--permit` says otherwise. A liter is always permitted, since figures are published in whole liters.
@@ -42,3 +44,7 @@
 - Names have to match exactly, and a vat has to be in readings.csv. A repeated instrument, transfer, or reading of one vat by one gauge at one time is refused.
 - Other columns and empty rows are ignored. Only the first mistake in the files is reported.
 - Undetermined quantities don't change the exit code.
+- A figure under a calibration of 0% counts as adjusted. Rows that only touch don't overlap.
+- calibrations.csv may have no rows, but needs its header. It's checked right after instruments.csv.
+- For `--instruments`, a wrong loss is one balance's, or one row of losses.csv over all the balances that it falls in. A steady leak may be a gain.
+- An instrument that's beyond ±10% is `unchecked`, but it's allowed for when the others are judged.
