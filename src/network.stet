@@ -7,10 +7,17 @@ pub type Liters = Decimal(3)
 pub const outside: Size = 0
 
 pub data Measurement {
-  liters: Liters,
-  uncertainty: Liters,  // One standard deviation.
-  source: Text = "",    // Where the cellar manager can find it.
+  liters: Liters,              // What the fit goes by, which is after any calibration.
+  uncertainty: Liters,         // One standard deviation.
+  source: Text = "",           // Where the cellar manager can find it.
+  unadjusted: Liters? = none,  // What was recorded, if a calibration covers it.
 } where uncertainty > 0
+
+pub fn Measurement.recorded(self) -> Liters { @unadjusted else @liters }
+
+pub fn Measurement.adjusted(self) -> Liters? {
+  if @unadjusted is none { none } else { @liters }
+}
 
 // A level in a vat, one end of a transfer, or a loss. Two gauges may measure the same level.
 pub data Quantity {

@@ -1,10 +1,17 @@
-// The cellar manager's four files, read and checked against each other.
+// The cellar manager's files, read and checked against each other.
 
+import ./calibrations { Calibration, Calibrations, Percent, is_before }
 import ./network { Liters, Measurement }
 import ./sheet { Mistake, Row, read_rows, time_text }
 
 // The text of each file.
-pub data Files { instruments: Text, readings: Text, transfers: Text, losses: Text }
+pub data Files {
+  instruments: Text,
+  readings: Text,
+  transfers: Text,
+  losses: Text,
+  calibrations: Text? = none,
+}
 
 pub data Records {
   // For each vat, what was read at each time. A level that wasn't measured has an empty list.
@@ -33,10 +40,11 @@ pub const least_uncertainty: Liters = 0.001
 
 const outside_name = "outside"
 
-data Accuracy { liters: Liters, percent: Liters }
+data Instrument { liters: Liters, percent: Liters, calibrations: Calibrations }
 
 pub fn read_records(files: Files) -> Records {
-  instruments = read_instruments(files.instruments)
+  var instruments = read_instruments(files.instruments)
+  if files.calibrations is some(text) { read_calibrations(text, edit instruments) }
   readings = read_readings(files.readings, instruments)
   var records = Records { readings, transfers: [], losses: [] }
   records.transfers = read_transfers(files.transfers, instruments, records)
@@ -44,23 +52,37 @@ pub fn read_records(files: Files) -> Records {
   records
 }
 
-fn read_instruments(text: Str) -> Map<Text, Accuracy> {
-  var instruments = Map<Text, Accuracy>()
+fn read_instruments(text: Str) -> Map<Text, Instrument> {
+  var instruments = Map<Text, Instrument>()
   for row in read_rows("instruments.csv", text, ["instrument", "liters", "percent"]) {
     name = row.name("instrument")
     if instruments.has(name) { fail row.mistake("{name} is listed twice") }
     liters: Liters = if row.is_blank("liters") { 0 } else { row.number("liters") }
     percent: Liters = if row.is_blank("percent") { 0 } else { row.number("percent", 100) }
     if liters == 0 and percent == 0 { fail row.mistake("{name} has no uncertainty") }
-    instruments[name] = Accuracy { liters, percent }
+    instruments[name] = Instrument { liters, percent, calibrations: Calibrations.new() }
   }
 
   instruments
 }
 
+fn read_calibrations(text: Str, edit instruments: Map<Text, Instrument>) {
+  for row in read_rows("calibrations.csv", text, ["instrument", "from", "to", "percent"]) {
+    name = row.name("instrument")
+    edit instrument = instruments.get(name) else fail row.mistake("{name} isn't in instruments.csv")
+    from = if row.is_blank("from") { none } else { some(row.time("from")) }
+    to = if row.is_blank("to") { none } else { some(row.time("to")) }
+    if not is_before(from, to) { fail row.mistake("to isn't after from") }
+    percent = Percent.units(row.number("percent", 50, least: -50).units)
+    if not instrument.calibrations.add(Calibration { from, to, percent }) {
+      fail row.mistake("this overlaps an earlier row for {name}")
+    }
+  }
+}
+
 fn read_readings(
   text: Str,
-  instruments: Map<Text, Accuracy>,
+  instruments: Map<Text, Instrument>,
 ) -> Map<Text, Map<Moment, List<Measurement>>> {
   var readings = Map<Text, Map<Moment, List<Measurement>>>(), seen = Set<(Text, Moment, Text)>()
   for row in read_rows("readings.csv", text, ["vat", "time", "liters", "instrument"]) {
@@ -68,7 +90,7 @@ fn read_readings(
     time = row.time("time")
     if vat == outside_name { fail row.mistake("a vat can't be named {outside_name}") }
     edit level = readings.get_or_insert(vat, Map()).get_or_insert(time, [])
-    level.push(read_measurement(row, "liters", "instrument", instruments) else continue)
+    level.push(read_measurement(row, "liters", "instrument", time, instruments) else continue)
 
     // A row that was pasted twice would count as two gauges that agree.
     instrument = row.name("instrument")
@@ -84,7 +106,11 @@ fn read_readings(
   readings
 }
 
-fn read_transfers(text: Str, instruments: Map<Text, Accuracy>, records: Records) -> List<Transfer> {
+fn read_transfers(
+  text: Str,
+  instruments: Map<Text, Instrument>,
+  records: Records,
+) -> List<Transfer> {
   columns = "transfer time from to sent sent_by received received_by loss loss_uncertainty"
   var transfers = List<Transfer>(), names = Set<Text>()
   for row in read_rows("transfers.csv", text, columns.words().list()) {
@@ -93,12 +119,12 @@ fn read_transfers(text: Str, instruments: Map<Text, Accuracy>, records: Records)
     time = row.time("time")
     sent = End {
       vat: records.vat_or_outside(row, "from", time),
-      measurement: read_measurement(row, "sent", "sent_by", instruments),
+      measurement: read_measurement(row, "sent", "sent_by", time, instruments),
     }
 
     received = End {
       vat: records.vat_or_outside(row, "to", time),
-      measurement: read_measurement(row, "received", "received_by", instruments),
+      measurement: read_measurement(row, "received", "received_by", time, instruments),
     }
 
     if sent.vat == received.vat { fail row.mistake("from and to are the same") }
@@ -129,15 +155,17 @@ fn read_measurement(
   row: Row,
   column: Str,
   instrument_column: Str,
-  instruments: Map<Text, Accuracy>,
+  time: Moment,
+  instruments: Map<Text, Instrument>,
 ) -> Measurement? {
   if row.is_blank(column) { return none }
   liters = row.number(column)
   name = row.name(instrument_column)
-  accuracy = instruments.get(name) else fail row.mistake("{name} isn't in instruments.csv")
-  proportional = Liters.units((liters.units * accuracy.percent.units).ceil_div(100_000))
-  uncertainty = max(accuracy.liters + proportional, least_uncertainty)
-  Measurement { liters, uncertainty, source: "{name}, {row.place}" }
+  instrument = instruments.get(name) else fail row.mistake("{name} isn't in instruments.csv")
+  proportional = Liters.units((liters.units * instrument.percent.units).ceil_div(100_000))
+  uncertainty = max(instrument.liters + proportional, least_uncertainty)
+  figure = Measurement { liters, uncertainty, source: "{name}, {row.place}" }
+  instrument.calibrations.apply(figure, time)
 }
 
 fn read_expected(row: Row, column: Str, uncertainty_column: Str) -> Measurement {

@@ -1,4 +1,4 @@
-import ./samples { files, with_dates }
+import ./samples { calibrated, files, with_dates }
 
 const two_vats = "A,@1,1000,G\nB,@1,0,G"
 
@@ -77,4 +77,62 @@ test losses_problem {
   "A,@3,@2,1,1" => "2: to is before from"
   "C,@2,,1,1"   => "2: there's no vat named C in readings.csv"
   "A,@1,,1,1"   => with_dates("2: A was read at @1 too, so it isn't clear which came first")
+}
+
+fn adjusted_by(percent: Str, liters: Str) -> Liters? {
+  records = read_records(calibrated(files("A,@1,{liters},G"), "G,,,{percent}"))
+  records.readings.values()[0].values()[0][0].adjusted()
+}
+
+test adjusted_by {
+  "+1.00", "5050"    => 5000
+  "-1", "4950"       => 5000
+  "2", "4980"        => 4882.353
+  "0", "7.5"         => 7.5
+  "50", "0.002"      => 0.001
+  "-20", "0.002"     => 0.003
+  "-50", "100000000" => 200_000_000
+}
+
+test "an adjusted figure keeps its original, and the uncertainty of that" {
+  input = calibrated(files("A,@1,1250,G", instruments: "G,2,1"), "G,,,25")
+  figure = read_records(input).readings.values()[0].values()[0][0]
+  expect figure.liters == 1000 and figure.recorded() == 1250 and figure.uncertainty == 14.5
+}
+
+test "a row covers its own instrument's figures, from its start until just before its end" {
+  readings = "A,@1,1200,G\nA,@3,1200,G\nA,@3,1200,H\nA,@5,1200,G\nA,@7,1200,G\nA,@9,1200,G"
+  transfers = "T,@2,A,outside,1200,G,1200,G,6,1\nU,@4,A,outside,1200,H,1200,G,6,1"
+  records =
+    read_records(calibrated(files(readings, transfers), "G,@5,@7,50\nG,@9,,-20\nG,@2,@5,20"))
+  expect records.readings.values()[0].values().join([]).map(each => each.liters)
+    == [1200, 1000, 1200, 800, 1200, 1500]
+  ends = records.transfers.flat_map(each => [
+    each.sent.measurement,
+    each.received.measurement,
+    each.loss,
+  ])
+  expect ends.map(each => each?.liters) == [1000, 1000, 6, 1200, 1000, 6]
+}
+
+fn calibrations_problem(rows: Str) -> Text {
+  refusal(calibrated(files(two_vats), rows)).trim_prefix("calibrations.csv:")
+}
+
+test calibrations_problem {
+  ""                              => "accepted"
+  "G,,@2,1\nG,@2,,1\nH,,,1"       => "accepted"
+  "g,,,1"                         => "2: g isn't in instruments.csv"
+  "G,May,,1"                      => "2: from must be a time such as 2026-10-01 08:00"
+  "G,,2026-10-02,1"               => "2: to must be a time such as 2026-10-01 08:00"
+  "G,@2,@2,1"                     => "2: to isn't after from"
+  "G,@3,@2,1"                     => "2: to isn't after from"
+  "G,,,1\nG,,,1"                  => "3: this overlaps an earlier row for G"
+  "G,,@2,1\nG,,@1,1"              => "3: this overlaps an earlier row for G"
+  "G,@3,@4,1\nG,@7,,1\nG,@2,@5,1" => "4: this overlaps an earlier row for G"
+}
+
+test "a calibration's percent is read exactly, or not at all" {
+  expect calibrations_problem("G,,,{each("", "50.001", "-50.001", "1.0005", "+-1", "1%")}")
+    == "2: percent must be a number from -50 to 50, with at most 3 decimal places"
 }

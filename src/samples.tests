@@ -229,6 +229,10 @@ pub fn files(
   }
 }
 
+pub fn calibrated(take input: Files, rows: Str) -> Files {
+  Files { ..input, calibrations: "instrument,from,to,percent\n{with_dates(rows)}" }
+}
+
 pub fn with_dates(text: Str) -> Text {
   var expanded = copy text
   for day in 1..=9 {

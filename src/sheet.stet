@@ -75,9 +75,9 @@ pub fn Row.name(self, column: Str) -> Text {
   name
 }
 
-pub fn Row.number(self, column: Str, limit: Liters = max_liters) -> Liters {
-  if Liters.read(@cell(column)) is some(number) and 0 <= number <= limit { return number }
-  range = "from 0 to {limit.text().without_trailing_zeros()}"
+pub fn Row.number(self, column: Str, limit: Liters = max_liters, least: Liters = 0) -> Liters {
+  if Liters.read(@cell(column)) is some(number) and least <= number <= limit { return number }
+  range = "from {least.text().without_trailing_zeros()} to {limit.text().without_trailing_zeros()}"
   fail @mistake("{column} must be a number {range}, with at most 3 decimal places")
 }
 
