@@ -1,9 +1,10 @@
 // The reconciliation as JSON, for other programs. It has all that the text report has.
 
+import format { Flat }
 import json { Json }
 import ./cellar { Kind, Scope }
 import ./ledger { Entry, Figure }
-import ./network { Liters, MeasurementId }
+import ./network { Liters, Measurement, MeasurementId }
 import ./reconcile { Published, Reconciliation, Standing }
 import ./sheet { time_text }
 import ./suspects { Suspect }
@@ -17,7 +18,10 @@ data Document {
   flagged_spread_losses: List<QuantityJson>,
 }
 
-data SuspectJson { quantity: Text, source: Text, recorded: Liters, implied: Int, chance: F64 }
+// This is a record of its own so that `adjusted` is left out, where others' fields would be null.
+data Recorded { recorded: Liters, adjusted: Liters? }
+
+data SuspectJson { quantity: Text, source: Text, figure: Flat<Recorded>, implied: Int, chance: F64 }
 data PairingJson { disagreements: List<Size>, suspects: List<SuspectJson> }
 data ScopeJson { kind: Kind, name: Text, from: Text?, to: Text? }
 
@@ -36,7 +40,7 @@ data QuantityJson { name: Text, reconciled: Int?, measurements: List<Measurement
 
 data MeasurementJson {
   source: Text,
-  recorded: Liters,
+  figure: Flat<Recorded>,
   uncertainty: Liters,
   correction: Liters?,
   permitted: Liters,
@@ -70,10 +74,14 @@ fn suspect_json(outcome: Reconciliation, suspect: Suspect) -> SuspectJson {
   SuspectJson {
     quantity: outcome.figures[suspect.id.quantity].name,
     source: original.source,
-    recorded: original.liters,
+    figure: recorded_json(original),
     implied: suspect.implied,
     chance: suspect.chance,
   }
+}
+
+fn recorded_json(original: Measurement) -> Flat<Recorded> {
+  Flat(Recorded { recorded: original.recorded(), adjusted: original.adjusted() })
 }
 
 fn scope_json(scope: Scope) -> ScopeJson {
@@ -116,7 +124,7 @@ fn overrun_json(figure: Figure) -> QuantityJson {
 fn measurement_json(entry: Entry, standing: Standing) -> MeasurementJson {
   MeasurementJson {
     source: entry.original.source,
-    recorded: entry.original.liters,
+    figure: recorded_json(entry.original),
     uncertainty: entry.original.uncertainty,
     correction: entry.correction,
     permitted: entry.permitted,

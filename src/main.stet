@@ -11,8 +11,8 @@ import ./records { Files, read_records }
 import ./report { text_report }
 
 // Reconciles a cellar's tank gauges and flow meters, and names the measurements most likely to be
-// wrong. FOLDER has instruments.csv, readings.csv, transfers.csv and losses.csv. Exits with 1 if
-// anything is suspect or flagged.
+// wrong. FOLDER has instruments.csv, readings.csv, transfers.csv and losses.csv, and may have
+// calibrations.csv. Exits with 1 if anything is suspect or flagged.
 data Options {
   folder: cli.File,
   permit: Permit = 3,  // flag a correction of more than N times its uncertainty
@@ -22,11 +22,14 @@ data Options {
 Options is cli.Cli { folder as "FOLDER", permit as "--permit N" }
 
 fn read_files(folder: Path) -> Files {
+  optional: Path = "{folder}/calibrations.csv"
   Files {
     instruments: io.read_text("{folder}/instruments.csv"),
     readings: io.read_text("{folder}/readings.csv"),
     transfers: io.read_text("{folder}/transfers.csv"),
     losses: io.read_text("{folder}/losses.csv"),
+    // A link that leads nowhere exists, so it's refused, and isn't taken for no calibrations.
+    calibrations: if io.exists(optional) { some(io.read_text(optional)) } else { none },
   }
 }
 

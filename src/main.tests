@@ -1,7 +1,8 @@
 // These tests run the real main on a simulated machine.
+import file_details
 import json
-import server/scenarios { CommandResult, run_command, write_file }
-import ./samples { day_text, files, with_dates }
+import server/scenarios { CommandResult, main_host, run_command, write_file }
+import ./samples { calibrated, day_text, files, with_dates }
 
 const example = embed "../example/"
 const example_report: Str = embed "../example/report.txt"
@@ -18,6 +19,7 @@ fn write_records(input: Files) {
   write_file("in/readings.csv", input.readings)
   write_file("in/transfers.csv", input.transfers)
   write_file("in/losses.csv", input.losses)
+  if input.calibrations is some(text) { write_file("in/calibrations.csv", text) }
 }
 
 test "the example has suspects, so it exits with 1" with scenarios {
@@ -122,7 +124,8 @@ test "damaged records are refused or reconciled" (file: u8, position: u16, new_b
   })
 
   edit damaged = texts[Int(file) % 4]
-  index = Int(position) % damaged.size
+  offset = Int(position) % damaged.size
+  index = each(offset, damaged.size - 1 - offset)  // Most are small, and would only hit the header.
   if new_byte is some(byte) { damaged[index] = byte } else { damaged.truncate(index) }
 
   [instruments, readings, transfers, losses] =
@@ -132,6 +135,11 @@ test "damaged records are refused or reconciled" (file: u8, position: u16, new_b
 }
 
 const reports = embed "reports/"
+
+fn saved(name: Str) -> Text {
+  (_, report) = reports.first_where(each => each.0 == name) else panic("it's there")
+  report.utf8_lossy()
+}
 
 // Expects the whole report that's in reports/NAME.txt, and returns the disagreements in the JSON.
 fn expect_report(
@@ -148,8 +156,7 @@ fn expect_report(
     losses: input.losses.replace("00:00", "08:00"),
   })
 
-  (_, report) = reports.first_where(each => each.0 == "{name}.txt") else panic("it's there")
-  expect run_command("in") == CommandResult { exit_code: 1, stdout: report.utf8_lossy() }
+  expect run_command("in") == CommandResult { exit_code: 1, stdout: saved("{name}.txt") }
 
   document = json.decode<Disagreements>(run_command("in --json").stdout)
   document.disagreements.map(group => group.map(each => (each.quantity, each.implied)))
@@ -312,5 +319,90 @@ test "a spread loss isn't flagged for a part that's undetermined" with scenarios
     readings = "A,@1,3000,radar\nA,@2,2995,radar"
     shipment = "T1,@3,A,outside,3900,meter,,,,"
     _ = expect_report("undetermined_spread_part", readings, shipment, "A,@1,@5,20,6")
+  })
+}
+
+test "an adjusted figure is shown beside its original, and only the rest is a correction"
+    with scenarios {
+  with_example(() => {
+    readings = """
+      A,2026-10-01 08:00,20000,radar\nA,2026-10-02 08:00,15000,radar
+      A,2026-10-03 08:00,11000,radar\nA,2026-10-04 08:00,8000,radar
+      B,2026-10-01 08:00,1000,radar\nB,2026-10-03 08:00,10000,radar
+      """
+    transfers = """
+      T1,2026-10-01 12:00,A,B,5100,meter,,,,
+      T2,2026-10-02 12:00,A,B,4980,meter,4000,hose,0,3
+      T3,2026-10-03 12:00,A,outside,3000,meter,,,,
+      """
+    input = files(readings, transfers, "", "radar,10,\nmeter,1,0.2\nhose,1,0.2")
+    write_records(calibrated(input, "meter,2026-10-01 12:00,2026-10-03 12:00,2"))
+    expect run_command("in")
+      == CommandResult { exit_code: 1, stdout: saved("calibrated_meter.txt") }
+
+    suspect = json.parse(run_command("in --json").stdout).at("disagreements").item(0).item(0).json()
+    expect suspect.words()
+      .list()
+      .join("")
+      .contains(`"recorded":4980.000,"adjusted":4882.353,"implied"`)
+  })
+}
+
+fn two_gauges(calibrations: Str) -> Files {
+  readings =
+    "A,2026-10-01 08:00,4950,radar\nA,2026-10-01 08:00,5000,dip\nA,2026-10-02 08:00,5002.5,radar"
+  calibrated(files(readings, instruments: "radar,1,0.2\ndip,25,"), calibrations)
+}
+
+test "in the JSON, only what's adjusted says so" with scenarios {
+  with_example(() => {
+    write_records(two_gauges("radar,2026-10-02 08:00,,0.05\nradar,,2026-10-02 08:00,-1"))
+    expect run_command("in --json") == CommandResult { stdout: saved("calibrated_radar.json") }
+  })
+}
+
+test "a correction that's undetermined is still null in the JSON" with scenarios {
+  with_example(() => {
+    write_records(files("A,@1,3000,G", "T,@2,A,outside,3900,M,,,,"))
+    expect run_command("in --json").stdout.contains(`"correction": null`)
+  })
+}
+
+test "calibrations that cover no figure change nothing" with scenarios {
+  with_example(() => {
+    without = run_command("in --json")
+    write_file(
+      "in/calibrations.csv",
+      "instrument,from,to,percent\n{each("", "meter,2030-01-01 00:00,,5")}",
+    )
+    expect run_command("in") == CommandResult { exit_code: 1, stdout: example_report }
+    expect run_command("in --json") == without
+  })
+}
+
+test "calibrations that overlap are refused" with scenarios {
+  with_example(() => {
+    write_records(two_gauges("radar,,2026-10-05 08:00,1\ndip,,,-0.5\nradar,2026-10-04 08:00,,2"))
+    overlap = "cellar: calibrations.csv:4: this overlaps an earlier row for radar\n"
+    expect run_command("in") == CommandResult { exit_code: 2, stderr: overlap }
+  })
+}
+
+type Unreadable = not_text | folder | broken_link
+
+test "calibrations that are there but can't be read are refused" with scenarios {
+  with_example(() => {
+    match each(Unreadable.all) {
+      :not_text => write_file("in/calibrations.csv", [u8(0xff)])
+      :folder => write_file("in/calibrations.csv/inside", "")
+      :broken_link => main_host().edit_disk(disk => {
+        with Fs, Disk, FileInfo, FileControl = edit disk {
+          file_details.make_symlink("gone", "in/calibrations.csv")
+        }
+      })
+    }
+
+    run = run_command("in")
+    expect run.exit_code == 2 and run.stdout.is_empty() and run.stderr.contains("calibrations.csv")
   })
 }

@@ -2,7 +2,7 @@
 
 import unicode { Align }
 import ./ledger { Entry, Figure }
-import ./network { Liters, MeasurementId }
+import ./network { Liters, Measurement, MeasurementId }
 import ./reconcile { Published, Reconciliation }
 import ./suspects { Suspect }
 
@@ -68,14 +68,15 @@ fn suspect_groups(outcome: Reconciliation) -> Text {
 
 fn suspect_table(outcome: Reconciliation, title: Str, suspects: [Suspect]) -> Text {
   rows = suspects.map(suspect => suspect_row(outcome, suspect))
-  section(title, rows, "quantity|>recorded|>the rest imply|by chance|source")
+  figure_table(outcome, title, rows, ">the rest imply|by chance|source")
 }
 
 fn suspect_row(outcome: Reconciliation, suspect: Suspect) -> List<Text> {
   original = outcome.entry(suspect.id).original
   [
     outcome.figures[suspect.id.quantity].name,
-    exact(original.liters),
+    exact(original.recorded()),
+    adjusted(original),
     "{suspect.implied}",
     odds(suspect.chance),
     original.source,
@@ -92,17 +93,19 @@ fn flagged_corrections(outcome: Reconciliation) -> Text {
     figure.entries.filter(entry => entry.is_flagged).map(entry => flagged_row(figure, entry))
   })
 
-  section(
+  figure_table(
+    outcome,
     "Corrections beyond the permitted uncertainty",
     rows,
-    "quantity|>recorded|>correction|>permitted|source",
+    ">correction|>permitted|source",
   )
 }
 
 fn flagged_row(figure: Figure, entry: Entry) -> List<Text> {
   [
     figure.name,
-    exact(entry.original.liters),
+    exact(entry.original.recorded()),
+    adjusted(entry.original),
     correction(entry),
     exact(entry.permitted),
     entry.original.source,
@@ -147,7 +150,10 @@ fn all_volumes(outcome: Reconciliation) -> Text {
   var rows = List<List<Text>>()
   for quantity, figure in outcome.figures {
     volume = if figure.volume is some(liters) { "{liters}" } else { "?" }
-    if figure.entries.is_empty() { rows.push([figure.name, "", "", volume, "", "not measured"]) }
+    if figure.entries.is_empty() {
+      rows.push([figure.name, "", "", "", volume, "", "not measured"])
+    }
+
     for index, entry in figure.entries {
       notes = [
         if entry.is_flagged { "FLAGGED" } else { "" },
@@ -155,7 +161,8 @@ fn all_volumes(outcome: Reconciliation) -> Text {
       ]
       rows.push([
         figure.name,
-        exact(entry.original.liters),
+        exact(entry.original.recorded()),
+        adjusted(entry.original),
         exact(entry.original.uncertainty),
         volume,
         correction(entry),
@@ -165,18 +172,40 @@ fn all_volumes(outcome: Reconciliation) -> Text {
     }
   }
 
-  section(
+  figure_table(
+    outcome,
     "Readings and reconciled volumes",
     rows,
-    "quantity|>recorded|>±|>reconciled|>correction|source",
+    ">±|>reconciled|>correction|source",
   )
 }
 
 fn exact(liters: Liters) -> Text { liters.text().without_trailing_zeros() }
 
+fn adjusted(original: Measurement) -> Text { exact(original.adjusted() else return "") }
+
 fn correction(entry: Entry) -> Text {
   liters = entry.correction else return "?"
   if liters > 0 { "+{exact(liters)}" } else { exact(liters) }
+}
+
+// Each row begins with a quantity, what was recorded and what that was adjusted to. The last of
+// those is left out unless some figure, in any table, is adjusted.
+fn figure_table(
+  outcome: Reconciliation,
+  title: Str,
+  take rows: List<List<Text>>,
+  more_headings: Str,
+) -> Text {
+  is_any_adjusted = outcome.figures.any(
+    figure => figure.entries.any(entry => entry.original.adjusted() is not none)
+  )
+  if is_any_adjusted {
+    return section(title, rows, "quantity|>recorded|>adjusted|{more_headings}")
+  }
+
+  for edit row in rows { row.remove(2) }
+  section(title, rows, "quantity|>recorded|{more_headings}")
 }
 
 // A titled table, or nothing if it has no rows. A heading that begins with > is aligned right.
