@@ -1,9 +1,9 @@
 // Solves the equations of a weighted least-squares fit on a network, which are also those of an
 // electrical circuit: each node's surplus drains to node 0, the ground, through weighted links.
 //
-// Nodes are eliminated one at a time, and then restored in reverse. Only differences between linked
-// nodes are ever worked out, and never a node's own potential, since subtracting two potentials
-// would lose every digit when one instrument is a million times as accurate as another.
+// Nodes are eliminated one at a time, and then restored in reverse. `solve` only works out
+// differences between linked nodes, and never a node's own potential, since subtracting two
+// potentials would lose every digit when one instrument is a million times as accurate as another.
 
 import ./libm { Libm }
 
@@ -19,18 +19,13 @@ pub data Gap {
 pub fn solve(surpluses: [F64], links: [Link]) -> List<Gap> {
   require surpluses.size > 0
 
-  plan = Plan.new(surpluses.size, links)
-  var weights = List.filled(plan.later.size, 0.0), pending = List.filled(surpluses.size, 0.0)
-  for node, surplus in surpluses { pending[plan.turns[node]] = surplus }
-  for link in links {
-    if link.from != link.to { weights[plan.slot(link)] += link.weight }
-  }
-
-  ground_turn = surpluses.size - 1
-  for turn in 0..ground_turn { eliminate(plan, turn, edit weights, edit pending) }
-
+  circuit = Circuit.new(surpluses.size, links)
+  pending = circuit.drained(surpluses)
+  Circuit { plan, weights, .. } = circuit
   var gaps = List.filled(weights.size, Gap { difference: 0.0, resistance: 0.0 })
-  for turn in reverse 0..ground_turn { restore(plan, turn, weights, pending[turn], edit gaps) }
+  for turn in reverse 0..surpluses.size - 1 {
+    restore(plan, turn, weights, pending[turn], edit gaps)
+  }
 
   links.map(link => {
     if link.from == link.to { return Gap { difference: 0.0, resistance: 0.0 } }
@@ -40,17 +35,68 @@ pub fn solve(surpluses: [F64], links: [Link]) -> List<Gap> {
   })
 }
 
-// Replaces a node with direct links between its neighbors, and shares its surplus among them.
-fn eliminate(plan: Plan, turn: Size, edit weights: [F64], edit pending: [F64]) {
+// The links once every node is eliminated, which serve for any surpluses.
+pub type Circuit {
+  plan: Plan,
+  weights: List<F64>,  // For each slot.
+  totals: List<F64>,   // For each turn but the ground's, the sum of its weights.
+}
+
+pub fn Circuit.new(node_count: Size, links: [Link]) -> Circuit {
+  require node_count > 0
+
+  plan = Plan.new(node_count, links)
+  var weights = List.filled(plan.later.size, 0.0), totals = List<F64>()
+  for link in links {
+    if link.from != link.to { weights[plan.slot(link)] += link.weight }
+  }
+
+  for turn in 0..node_count - 1 { totals.push(eliminate(plan, turn, edit weights)) }
+  Circuit { plan, weights, totals }
+}
+
+// Each node's potential. This is far quicker than `solve`, but a gap that's worked out from these
+// is only accurate beside the potentials at its ends, and not beside its own size.
+pub fn Circuit.potentials(self, surpluses: [F64]) -> List<F64> {
+  pending = @drained(surpluses)
+  var by_turn = List.filled(surpluses.size, 0.0)
+  for turn, total in reverse @totals {
+    var sum = pending[turn]
+    for slot in @plan.starts[turn]..@plan.starts[turn + 1] {
+      sum += @weights[slot] * by_turn[@plan.later[slot]]
+    }
+
+    by_turn[turn] = sum / total
+  }
+
+  @plan.turns.map(turn => by_turn[turn])
+}
+
+// The surplus that each node has at its turn, when it's shared among its neighbors.
+fn Circuit.drained(self, surpluses: [F64]) -> List<F64> {
+  var pending = List.filled(surpluses.size, 0.0)
+  for node, surplus in surpluses { pending[@plan.turns[node]] = surplus }
+  for turn, total in @totals {
+    surplus = pending[turn]
+    if surplus == 0.0 { continue }
+    for slot in @plan.starts[turn]..@plan.starts[turn + 1] {
+      pending[@plan.later[slot]] += @weights[slot] / total * surplus
+    }
+  }
+
+  pending
+}
+
+// Replaces a node with direct links between its neighbors. Returns the total of its own weights.
+fn eliminate(plan: Plan, turn: Size, edit weights: [F64]) -> F64 {
   own = copy weights[plan.starts[turn]..plan.starts[turn + 1]]
   total = own.sum()
   shares = own.map(weight => weight / total)
-  for i, neighbor in plan.neighbors(turn) { pending[neighbor] += shares[i] * pending[turn] }
-
   slots = plan.slots_among_neighbors(turn)
   var triangle = slots.map(slot => weights[slot])
   Libm.add_products(edit triangle, own, shares)
   for i, slot in slots { weights[slot] = triangle[i] }
+  total
 }
 
 // Works out the gaps from an eliminated node to its neighbors, from the gaps among those.
