@@ -1,0 +1,116 @@
+// Fits the amounts of some chosen errors, and keeps what each of the others would add to them.
+//
+// This is the sweep operator of stepwise regression, on the patterns' overlaps with each other and
+// with the records. It keeps only the diagonal, the records' row and the chosen patterns' rows.
+
+import ./misfit { Misfit, Pattern, slope_along }
+
+// An error's amount, when all else that's chosen is allowed for.
+pub data Estimate { amount: F64, deviation: F64 }
+
+pub fn Estimate.score(self) -> F64 { @amount.abs() / @deviation }
+
+// The chosen errors can mimic a pattern if they leave it less than this share of its weight.
+const least_share = 1e-10
+
+pub type Regression {
+  pub readonly patterns: Frozen<List<Pattern>>,
+  pub readonly unexplained: F64,  // The misfit that's left.
+  weights: List<F64>,  // What's left of each weight. For one that's chosen, minus its variance.
+  slopes: List<F64>,  // What's left of each slope. For one that's chosen, its amount.
+  rows: Map<Size, List<F64>> = Map(),  // How much of a chosen error each pattern would pass for.
+}
+
+// Nothing is chosen at first.
+pub fn Regression.new(misfit: Misfit, take patterns: List<Pattern>) -> Regression {
+  slopes = misfit.slopes(misfit.recorded)
+  var unexplained = 0.0
+  for figure, liters in misfit.recorded { unexplained += liters * slopes[figure] }
+  Regression {
+    unexplained,
+    weights: patterns.map(pattern => pattern.weight),
+    slopes: patterns.map(pattern => slope_along(pattern.shifts, slopes)),
+    patterns: Frozen.of(patterns),
+  }
+}
+
+pub fn Regression.chosen(self) -> List<Size> { @rows.keys().sorted() }
+
+pub fn Regression.has(self, error: Size) -> Bool { @rows.has(error) }
+
+// This is none if the records can't tell it from the errors that are chosen, or from no error.
+pub fn Regression.estimate(self, error: Size) -> Estimate? {
+  if @weights[error] < 0.0 and @has(error) {
+    return Estimate { amount: @slopes[error], deviation: (-@weights[error]).sqrt() }
+  }
+
+  @estimate_from(error, @weights[error], @slopes[error])
+}
+
+pub fn Regression.score(self, error: Size) -> F64 { @estimate(error)?.score() else 0.0 }
+
+fn Regression.estimate_from(self, error: Size, weight: F64, slope: F64) -> Estimate? {
+  if weight <= least_share * @patterns[error].weight.abs() { return none }
+  Estimate { amount: slope / weight, deviation: 1.0 / weight.sqrt() }
+}
+
+// Another error's estimate if it took a chosen one's place, and the score that it would leave that.
+pub data Rival { error: Size, estimate: Estimate, left: F64 }
+
+// The errors that would bring a chosen one's score down to `limit`.
+pub fn Regression.rivals(self, chosen: Size, limit: F64) -> List<Rival> {
+  row = @rows.get(chosen) else panic("it's chosen")
+  (amount, variance) = (@slopes[chosen], -@weights[chosen])
+  var rivals = List<Rival>()
+  for error, overlap in row {
+    weight = @weights[error] + overlap.powi(2) / variance
+    slope = @slopes[error] + overlap * amount / variance
+
+    // Two errors lower the misfit by the same amount in either order.
+    gap = amount.powi(2) / variance - slope.powi(2) / weight
+    if gap > limit.powi(2) or @has(error) { continue }
+    estimate = @estimate_from(error, weight, slope) else continue
+    left = max(gap + @score(error).powi(2), 0.0).sqrt()
+    if left <= limit { rivals.push(Rival { error, estimate, left }) }
+  }
+
+  rivals
+}
+
+// Returns false, and changes nothing, if the error has no estimate.
+pub fn Regression.choose(edit self, misfit: Misfit, error: Size) -> Bool {
+  require not @has(error)
+
+  if @estimate(error) is none { return false }
+  slopes = misfit.slopes_from(@patterns[error].shifts)
+  overlaps = @patterns.map(pattern => slope_along(pattern.shifts, slopes))
+  var own = copy overlaps
+  for other, row in @rows {
+    for at, edit entry in own { entry -= overlaps[other] * row[at] }
+  }
+
+  for other, row in @rows { own[other] = row[error] }
+  @sweep(error, own, 1.0)
+  @rows[error] = own.map(entry => entry * -@weights[error])
+  true
+}
+
+pub fn Regression.drop(edit self, error: Size) {
+  own = @rows.swap_remove(error) else panic("it's chosen")
+  @sweep(error, own, -1.0)
+}
+
+// `own` is the error's row, and `sign` is 1 to choose it or -1 to drop it.
+fn Regression.sweep(edit self, error: Size, own: [F64], sign: F64) {
+  pivot = @weights[error]
+  @unexplained -= @slopes[error].powi(2) / pivot
+  for other, edit row in @rows { sweep_row(edit row, own, error, own[other] / pivot, sign) }
+  sweep_row(edit @slopes, own, error, @slopes[error] / pivot, sign)
+  for at, edit weight in @weights { weight -= own[at].powi(2) / pivot }
+  @weights[error] = -1.0 / pivot
+}
+
+fn sweep_row(edit row: [F64], own: [F64], error: Size, factor: F64, sign: F64) {
+  for at, edit entry in row { entry -= factor * own[at] }
+  row[error] = sign * factor
+}
