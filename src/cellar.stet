@@ -26,15 +26,19 @@ pub data Account {
 // A row of losses.csv that falls in several balances, or the total of a vat's spread rows.
 pub data Spread { name: Text, expected: Measurement, parts: List<Part> }
 
-// A balance's loss, and the share of its correction that falls to one spread, going by variance.
+// A balance's loss, and a share. In a Spread, that's the spread's share of its correction, by
+// variance.
 pub data Part { loss: Size, share: F64 }
 
 // Account n is node n + 1 of the network.
 pub type Cellar {
+  pub readonly instruments: List<Text>,
   pub readonly quantities: List<Quantity> = [],
   pub readonly accounts: List<Account> = [],
   pub readonly spreads: List<Spread> = [],
   pub readonly totals: List<Spread> = [],
+  // Each balance's share, by time, of a vat's leak or of an error in a spread row.
+  pub readonly steady_losses: List<List<Part>> = [],
   metered_twice: List<MeteredTwice> = [],
   timelines: Map<Text, Timeline> = Map(),
 }
@@ -46,7 +50,7 @@ data Timeline { first_account: Size, ends: List<Moment> }
 data Activity { times: List<Moment> = [], losses: List<Loss> = [] }
 
 pub fn Cellar.new(records: Records) -> Cellar {
-  var activities = Map<Text, Activity>(), cellar = Cellar {}
+  var activities = Map<Text, Activity>(), cellar = Cellar { instruments: records.instruments }
   for transfer in records.transfers {
     for end in [transfer.sent, transfer.received] {
       activities.get_or_insert(end.vat else continue, Activity {}).times.push(transfer.time)
@@ -135,6 +139,20 @@ fn Cellar.add_vat(edit self, vat: Str, levels: Map<Moment, List<Measurement>>, a
   @timelines[vat] = Timeline { first_account, ends }
   @spreads.append(find_spreads(activity.losses, @accounts[first_account..]))
   if find_total(activity.losses, @accounts[first_account..]) is some(total) { @totals.push(total) }
+
+  periods = [(times[0], times[times.size - 1])] + activity.losses.map(loss => (loss.from, loss.to))
+  for (from, to) in Set.of(periods) {
+    parts = parts_by_time(from, to, @accounts[first_account..])
+    if parts.size > 1 { @steady_losses.push(parts) }
+  }
+}
+
+fn parts_by_time(from: Moment, to: Moment, accounts: [Account]) -> List<Part> {
+  accounts.filter_map(account => {
+    within = min(account.scope.to else to, to) - max(account.scope.from else from, from)
+    if within <= 0s { return none }
+    Part { loss: account.loss, share: within.float_seconds() / (to - from).float_seconds() }
+  })
 }
 
 fn find_spreads(losses: [Loss], accounts: [Account]) -> List<Spread> {

@@ -11,7 +11,11 @@ import ./unmeasured { Forest }
 pub data Shift { figure: Size, liters: F64 }
 
 // An error of unknown amount. Its weight is the misfit that one unit would give perfect records.
-pub data Pattern { shifts: List<Shift>, weight: F64 }
+pub data Pattern {
+  shifts: List<Shift>,
+  weight: F64,
+  least_weight: F64 = 0.0,  // With no more than this left to it, it isn't worth estimating.
+}
 
 // `share` is its say in the mean of its quantity's figures.
 data Figure { quantity: Size, variance: F64, share: F64 }

@@ -11,6 +11,7 @@ pub data Measurement {
   uncertainty: Liters,         // One standard deviation.
   source: Text = "",           // Where the cellar manager can find it.
   unadjusted: Liters? = none,  // What was recorded, if a calibration covers it.
+  instrument: Size? = none,    // Its place in instruments.csv. A loss has none.
 } where uncertainty > 0
 
 pub fn Measurement.recorded(self) -> Liters { @unadjusted else @liters }

@@ -14,6 +14,7 @@ pub data Files {
 }
 
 pub data Records {
+  instruments: List<Text>,
   // For each vat, what was read at each time. A level that wasn't measured has an empty list.
   readings: Map<Text, Map<Moment, List<Measurement>>>,
   transfers: List<Transfer>,
@@ -40,13 +41,13 @@ pub const least_uncertainty: Liters = 0.001
 
 const outside_name = "outside"
 
-data Instrument { liters: Liters, percent: Liters, calibrations: Calibrations }
+data Instrument { number: Size, liters: Liters, percent: Liters, calibrations: Calibrations }
 
 pub fn read_records(files: Files) -> Records {
   var instruments = read_instruments(files.instruments)
   if files.calibrations is some(text) { read_calibrations(text, edit instruments) }
   readings = read_readings(files.readings, instruments)
-  var records = Records { readings, transfers: [], losses: [] }
+  var records = Records { instruments: instruments.keys(), readings, transfers: [], losses: [] }
   records.transfers = read_transfers(files.transfers, instruments, records)
   records.losses = read_losses(files.losses, records)
   records
@@ -60,7 +61,8 @@ fn read_instruments(text: Str) -> Map<Text, Instrument> {
     liters: Liters = if row.is_blank("liters") { 0 } else { row.number("liters") }
     percent: Liters = if row.is_blank("percent") { 0 } else { row.number("percent", 100) }
     if liters == 0 and percent == 0 { fail row.mistake("{name} has no uncertainty") }
-    instruments[name] = Instrument { liters, percent, calibrations: Calibrations.new() }
+    number = instruments.size
+    instruments[name] = Instrument { number, liters, percent, calibrations: Calibrations.new() }
   }
 
   instruments
@@ -164,7 +166,13 @@ fn read_measurement(
   instrument = instruments.get(name) else fail row.mistake("{name} isn't in instruments.csv")
   proportional = Liters.units((liters.units * instrument.percent.units).ceil_div(100_000))
   uncertainty = max(instrument.liters + proportional, least_uncertainty)
-  figure = Measurement { liters, uncertainty, source: "{name}, {row.place}" }
+  figure = Measurement {
+    liters,
+    uncertainty,
+    source: "{name}, {row.place}",
+    instrument: instrument.number,
+  }
+
   instrument.calibrations.apply(figure, time)
 }
 

@@ -50,7 +50,8 @@ pub fn Regression.estimate(self, error: Size) -> Estimate? {
 pub fn Regression.score(self, error: Size) -> F64 { @estimate(error)?.score() else 0.0 }
 
 fn Regression.estimate_from(self, error: Size, weight: F64, slope: F64) -> Estimate? {
-  if weight <= least_share * @patterns[error].weight.abs() { return none }
+  pattern = @patterns[error]
+  if weight <= max(least_share * pattern.weight, pattern.least_weight) { return none }
   Estimate { amount: slope / weight, deviation: 1.0 / weight.sqrt() }
 }
 
