@@ -13,6 +13,9 @@ pub fn Estimate.score(self) -> F64 { @amount.abs() / @deviation }
 // The chosen errors can mimic a pattern if they leave it less than this share of its weight.
 const least_share = 1e-10
 
+// Two errors have little to do with each other if their correlation, squared, is less than this.
+const slight_share = 0.001
+
 pub type Regression {
   pub readonly patterns: Frozen<List<Pattern>>,
   pub readonly unexplained: F64,  // The misfit that's left.
@@ -60,10 +63,9 @@ pub data Rival { error: Size, estimate: Estimate, left: F64 }
 
 // The errors that would bring a chosen one's score down to `limit`.
 pub fn Regression.rivals(self, chosen: Size, limit: F64) -> List<Rival> {
-  row = @rows.get(chosen) else panic("it's chosen")
   (amount, variance) = (@slopes[chosen], -@weights[chosen])
   var rivals = List<Rival>()
-  for error, overlap in row {
+  for error, overlap in @row(chosen) {
     weight = @weights[error] + overlap.powi(2) / variance
     slope = @slopes[error] + overlap * amount / variance
 
@@ -77,6 +79,16 @@ pub fn Regression.rivals(self, chosen: Size, limit: F64) -> List<Rival> {
 
   rivals
 }
+
+// The chosen errors that bear on this one's estimate. If it's chosen, it's among them.
+pub fn Regression.tangled_with(self, error: Size) -> List<Size> {
+  scale = if @has(error) { -@weights[error] } else { @patterns[error].weight }
+  @chosen().filter(other => {
+    other == error or @row(other)[error].powi(2) > slight_share * scale * -@weights[other]
+  })
+}
+
+fn Regression.row(self, chosen: Size) -> [F64] { @rows.get(chosen) else panic("it's chosen") }
 
 // Returns false, and changes nothing, if the error has no estimate.
 pub fn Regression.choose(edit self, misfit: Misfit, error: Size) -> Bool {

@@ -398,6 +398,17 @@ fn is_alarming(chance: F64, check_count: Int) -> Bool {
   chance * F64(check_count) < false_alarm_rate
 }
 
+// The score past which the worst of so many checks is alarming.
+pub fn alarming_score(check_count: Int) -> F64 {
+  var low = ordinary_score, high = certain_score
+  while high - low > 1e-6 {
+    middle = (low + high) / 2.0
+    if is_alarming(chances([middle])[0], check_count) { high = middle } else { low = middle }
+  }
+
+  high
+}
+
 fn has_suspect(fitted: Fit) -> Bool {
   not fitted.checks.is_empty() and is_alarming(chances([top_score(fitted)])[0], fitted.checks.size)
 }

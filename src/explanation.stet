@@ -1,0 +1,157 @@
+// Looks for the fewest errors that explain the records. Each has a price, which is the misfit that
+// chance could give one of its kind, and the search lowers the sum of those and the misfit that's
+// left. It goes a step at a time, so it may miss a cheaper explanation that's far from its own.
+
+import ./errors { Errors }
+import ./regression { Estimate, Regression }
+import ./suspects { alarming_score }
+
+// An instrument that's further out than this share isn't called off.
+pub const plausible_amount = 0.1
+
+// A saving of less than this is a tie.
+const least_saving = 0.01
+
+pub data Prices { instrument: F64, mistake: F64 }
+
+pub fn Prices.new(errors: Errors) -> Prices {
+  regression = errors.explain([])
+  checked = List
+    .filled_by(regression.patterns.size, at => Size(at))
+    .filter(error => regression.estimate(error) is not none)
+  instrument_count = checked.count(error => errors.is_instrument(error))
+  Prices {
+    instrument: alarming_score(instrument_count).powi(2),
+    mistake: alarming_score(checked.size - instrument_count).powi(2),
+  }
+}
+
+type Search {
+  errors: read Errors,
+  prices: Prices,
+  fixed: Size? = none,  // An error that's neither brought in nor dropped.
+}
+
+// What bringing an error in may save, and the chosen one that it would best replace.
+data Opening { saving: F64, replaced: Size? = none, left: F64 = F64.infinity() }
+
+pub fn find_explanation(errors: Errors, prices: Prices) -> Regression {
+  search = Search { errors, prices }
+  var regression = errors.explain([]), seen = Set.of([regression.chosen()])
+  loop {
+    // The true volumes are estimated again whenever much has been explained, and at the end.
+    half = regression.unexplained / 2.0
+    if search.descend(edit regression, half) { search.reconsider(edit regression) }
+    chosen = regression.chosen()
+    regression = errors.explain(chosen)
+    if not seen.add(chosen) { return regression }
+  }
+}
+
+// Returns true once no step would lower the cost, or false if one takes the misfit below `floor`.
+fn Search.descend(self, edit regression: Regression, floor: F64 = -F64.infinity()) -> Bool {
+  @drop_needless(edit regression)
+  loop {
+    regression = @step(regression) else return true
+    if regression.unexplained < floor { return false }
+  }
+}
+
+fn Search.step(self, regression: Regression) -> Regression? {
+  for (error, opening) in @openings(regression) {
+    var trial = copy regression
+    if opening.replaced is some(other) { trial.drop(other) }
+    if not trial.choose(@errors.misfit, error) { continue }
+    @drop_needless(edit trial)
+    if @is_better(trial, regression) { return trial }
+  }
+
+  none
+}
+
+// An instrument and a leak that partly cancel can pass for several other mistakes, and no one step
+// leads back from those. So this starts again around each error that's chosen, this time without
+// it, and around each other that spans many figures, this time with it.
+fn Search.reconsider(self, edit regression: Regression) {
+  for error in 0..regression.patterns.size {
+    is_wide = @errors.is_instrument(error) or regression.patterns[error].shifts.size > 2
+    if not is_wide and not regression.has(error) { continue }
+    tangled = regression.tangled_with(error)
+    if tangled.size < 2 { continue }
+
+    var trial = copy regression
+    for other in tangled { trial.drop(other) }
+    if not regression.has(error) and not trial.choose(@errors.misfit, error) { continue }
+    _ = Search { ..self, fixed: error }.descend(edit trial)
+    _ = @descend(edit trial)
+    if @is_better(trial, regression) { regression = trial }
+  }
+}
+
+// Drops the errors that aren't worth their price, weakest first.
+fn Search.drop_needless(self, edit regression: Regression) {
+  loop {
+    free = regression.chosen().filter(error => error != @fixed)
+    weakest = free.min_by(error => @worth(regression, error)) else return
+    if @worth(regression, weakest) >= 0.0 { return }
+    regression.drop(weakest)
+  }
+}
+
+// The errors that may lower the cost, alone or in place of some that are chosen, best first.
+fn Search.openings(self, regression: Regression) -> List<(Size, Opening)> {
+  var openings = List.filled_by(regression.patterns.size, error => Opening {
+    saving: @worth(regression, Size(error)),
+  })
+
+  for chosen in regression.chosen().filter(error => error != @fixed) {
+    price = @price(chosen, regression.estimate(chosen))
+    for rival in regression.rivals(chosen, price.sqrt()) {
+      edit opening = openings[rival.error]
+      opening.saving += price - rival.left.powi(2)
+      if rival.left < opening.left {
+        opening = Opening { ..opening, replaced: chosen, left: rival.left }
+      }
+    }
+  }
+
+  List
+    .filled_by(openings.size, error => (Size(error), openings[error]))
+    .filter(
+      ((error, opening)) => opening.saving > least_saving
+        and not regression.has(error)
+        and error != @fixed
+    )
+    .sorted_by(((_, opening)) => -opening.saving)
+}
+
+// Scaling all instruments alike changes nothing but the losses. So if those are understated, two
+// absurd percentages can explain them, and would hide a small one between the two instruments.
+// That's why an absurd one may not come in by making another absurd.
+fn Search.is_better(self, after: Regression, before: Regression) -> Bool {
+  newly_absurd = after.chosen().filter(error => {
+    @is_absurd(error, after.estimate(error))
+      and not (before.has(error) and @is_absurd(error, before.estimate(error)))
+  })
+
+  newly_absurd.size < 2 and @cost(after) < @cost(before) - least_saving
+}
+
+fn Search.cost(self, regression: Regression) -> F64 {
+  regression.unexplained
+    + regression.chosen().sum(error => @price(error, regression.estimate(error)))
+}
+
+fn Search.worth(self, regression: Regression, error: Size) -> F64 {
+  regression.score(error).powi(2) - @price(error, regression.estimate(error))
+}
+
+// An absurd percentage only stands in for mistakes in the instrument's figures, so it costs two.
+fn Search.price(self, error: Size, estimate: Estimate?) -> F64 {
+  if @is_absurd(error, estimate) { return 2.0 * @prices.mistake }
+  if @errors.is_instrument(error) { @prices.instrument } else { @prices.mistake }
+}
+
+fn Search.is_absurd(self, error: Size, estimate: Estimate?) -> Bool {
+  @errors.is_instrument(error) and estimate is some(found) and found.amount.abs() > plausible_amount
+}
