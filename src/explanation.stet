@@ -6,8 +6,8 @@ import ./errors { Errors }
 import ./regression { Estimate, Regression }
 import ./suspects { alarming_score }
 
-// An instrument that's further out than this share isn't called off.
-pub const plausible_amount = 0.1
+// An instrument that's further out than this isn't called off. It's 10%, to two decimals.
+pub const plausible_amount = 0.10005
 
 // A saving of less than this is a tie.
 const least_saving = 0.01

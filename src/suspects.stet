@@ -30,7 +30,7 @@ pub data Findings {
 const false_alarm_rate = 0.01
 
 // A sound measurement scores less than this 99 times in 100.
-const ordinary_score = 2.576
+pub const ordinary_score = 2.576
 
 // A score that may yet turn out to be ordinary, once other volumes are held at zero.
 const hopeful_score = 4.0

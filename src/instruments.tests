@@ -1,0 +1,80 @@
+import ./records { read_records }
+import ./samples { files }
+
+fn verdicts(readings: Str, transfers: Str, losses: Str = "") -> List<Verdict> {
+  input = files(readings, transfers, losses, "G,10,\nH,10,\nM,5,")
+  assess_instruments(Cellar.new(read_records(input))).map(each => each.verdict)
+}
+
+// 5000 liters go from A to B, 3000 come back, and 8000 go again. M reads them at `scale`.
+fn shuttled(scale: F64) -> Text {
+  [first, second, third] = [5000.0, 3000.0, 8000.0].map(liters => (scale * liters).to_fixed(3))
+    else panic("there are three")
+  "T,@2,A,B,{first},M,,,,\nU,@4,B,A,{second},M,,,,\nV,@6,A,B,{third},M,,,,"
+}
+
+const gauged = """
+  A,@1,20000,G\nA,@3,15000,G\nA,@5,18000,G\nA,@7,10000,G
+  B,@1,9000,H\nB,@3,14000,H\nB,@5,11000,H\nB,@7,19000,H
+  """
+
+fn meter_verdict(scale: F64) -> Verdict {
+  found = verdicts(gauged, shuttled(scale))
+  expect found[..2] == [:no_sign, :no_sign]
+  found[2]
+}
+
+test meter_verdict {
+  1.0    => :no_sign
+  1.002  => :no_sign
+  1.01   => :off(1, [])
+  0.9875 => :off(-1.25, [])
+  1.1    => :off(10, [])
+  0.9    => :off(-10, [])
+  1.1001 => :unchecked
+  0.8999 => :unchecked
+  0.264  => :unchecked
+  3.785  => :unchecked
+}
+
+fn with_one_gauge(scale: F64) -> List<Verdict> {
+  verdicts(gauged.replace("H", "G"), shuttled(scale))
+}
+
+// In the third, the meter at 10% would still do.
+test with_one_gauge {
+  1.05   => [:off(-4.76, ["M"]), :unchecked, :off(5, ["G"])]
+  1.1    => [:off(-9.09, ["M"]), :unchecked, :off(10, ["G"])]
+  1.1005 => [:off(-9.13, ["M"]), :unchecked, :unchecked]
+  1.11   => [:off(-9.91, []), :unchecked, :unchecked]
+  0.905  => [:unchecked, :unchecked, :off(-9.5, [])]
+  1.2    => [:unchecked, :unchecked, :unchecked]
+}
+
+test "each of three instruments that could be off names the other two" {
+  readings = "A,@1,20000,G\nA,@3,15000,G\nA,@5,18000,G\nA,@7,10000,G"
+  transfers = "T,@2,A,outside,5050,M,,,,\nU,@4,outside,A,3030,M,,,,\nV,@6,A,outside,8080,M,,,,\n"
+    + "W,@2,A,outside,1000,H,,,,\nX,@4,outside,A,600,H,,,,\nY,@6,A,outside,1600,H,,,,"
+  levels = readings.replace("15000", "14000").replace("18000", "17600").replace("10000", "8000")
+  expect verdicts(levels, transfers)
+    == [:off(-0.83, ["H", "M"]), :off(5.26, ["G", "M"]), :off(1, ["G", "H"])]
+}
+
+test "a steady leak or gain clears an instrument" {
+  daily = each(5050, 4950)
+  readings = List.filled_by(5, at => "A,@{2 * at + 1},{30_000 - daily * at},G").join("\n")
+  transfers = List.filled_by(4, at => "T{at},@{2 * at + 2},A,outside,5000,M,,,,").join("\n")
+  expect verdicts(readings, transfers) == [:unchecked, :unchecked, :unchecked]
+}
+
+test "one wrong row of losses clears an instrument, though it falls in several balances" {
+  readings = "A,@1,30000,G\nA,@3,25000,G\nA,@5,20000,G\nA,@7,20000,G\nA,@9,20000,G"
+  transfers = "T,@2,A,outside,5000,M,,,,\nU,@4,A,outside,5000,M,,,,"
+  expect verdicts(readings, transfers, "A,@1,@5,400,2") == [:unchecked, :unchecked, :unchecked]
+  expect verdicts(readings, transfers, "A,@1,@3,200,2\nA,@3,@5,200,2")[2] == :off(4.17, ["G"])
+}
+
+test "records with no balances leave every instrument unchecked" {
+  expect verdicts(each("A,@1,,", "A,@1,1000,G", "A,@1,1000,G\nA,@1,1050,H"), "")
+    == [:unchecked, :unchecked, :unchecked]
+}
