@@ -1,8 +1,9 @@
-// The reconciliation as JSON, for other programs. It has all that the text report has.
+// The reports as JSON, for other programs. Each has all that its text has.
 
 import format { Flat }
 import json { Json }
 import ./cellar { Kind, Scope }
+import ./instruments { Assessment, Offset }
 import ./ledger { Entry, Figure }
 import ./network { Liters, Measurement, MeasurementId }
 import ./reconcile { Published, Reconciliation, Standing }
@@ -48,7 +49,19 @@ data MeasurementJson {
   standing: Standing,
 }
 
+data InstrumentsDocument { instruments: List<InstrumentJson> }
+
+data InstrumentJson {
+  instrument: Text,
+  figures: Size,
+  percent: Offset? = none,
+  verdict: Text,
+  rivals: List<Text> = [],
+}
+
 Document is Json
+InstrumentsDocument is Json
+InstrumentJson is Json { writes_null = true }
 ScopeJson is Json { writes_null = true }
 QuantityJson is Json { writes_null = true }
 MeasurementJson is Json { writes_null = true }
@@ -67,6 +80,19 @@ pub fn json_report(outcome: Reconciliation) -> Text {
   }
 
   "{json.pretty(json.encode(document))}\n"
+}
+
+pub fn json_instruments(assessments: [Assessment]) -> Text {
+  "{json.pretty(json.encode(InstrumentsDocument { instruments: assessments.map(instrument_json) }))}\n"
+}
+
+fn instrument_json(assessment: Assessment) -> InstrumentJson {
+  (instrument, figures) = (assessment.name, assessment.figure_count)
+  match assessment.verdict {
+    :off(percent, rivals) => InstrumentJson { instrument, figures, percent, verdict: "off", rivals }
+    :no_sign => InstrumentJson { instrument, figures, verdict: "no_sign" }
+    :unchecked => InstrumentJson { instrument, figures, verdict: "unchecked" }
+  }
 }
 
 fn suspect_json(outcome: Reconciliation, suspect: Suspect) -> SuspectJson {

@@ -4,11 +4,12 @@ import cli
 import io
 import system
 import ./cellar { Cellar }
-import ./export { json_report }
+import ./export { json_instruments, json_report }
+import ./instruments { assess_instruments }
 import ./ledger { Permit }
 import ./reconcile { reconcile }
 import ./records { Files, read_records }
-import ./report { text_report }
+import ./report { text_instruments, text_report }
 
 // Reconciles a cellar's tank gauges and flow meters, and names the measurements most likely to be
 // wrong. FOLDER has instruments.csv, readings.csv, transfers.csv and losses.csv, and may have
@@ -16,6 +17,7 @@ import ./report { text_report }
 data Options {
   folder: cli.File,
   permit: Permit = 3,  // flag a correction of more than N times its uncertainty
+  instruments: Bool,   // say which instruments are off throughout, and exit with 1 if any is
   json: Bool,          // print JSON in place of the report
 }
 
@@ -37,15 +39,32 @@ fn report_error(exit_code: u8, message: Str) -> u8 {
   io.report(exit_code, "cellar: {system.unquoted_line(message)}")
 }
 
+// What to print, and whether any of it needs attention.
+fn answer(cellar: Cellar, options: Options) -> (Text, Bool) {
+  if options.instruments {
+    assessments = assess_instruments(cellar)
+    output = if options.json {
+      json_instruments(assessments)
+    } else {
+      text_instruments(assessments)
+    }
+
+    return (output, assessments.any(each => each.verdict is :off(_, _)))
+  }
+
+  outcome = reconcile(cellar, options.permit)
+  output = if options.json { json_report(outcome) } else { text_report(outcome) }
+  (output, outcome.needs_attention())
+}
+
 fn main() -> u8 {
   options = cli.read<Options>("cellar") catch e { return cli.report(e) }
   files = read_files(options.folder.path()) catch e { return report_error(2, "{e}") }
   records = read_records(files) catch e { return report_error(2, "{e.place}: {e.problem}") }
-  outcome = reconcile(Cellar.new(records), options.permit)
-  output = if options.json { json_report(outcome) } else { text_report(outcome) }
+  (output, needs_attention) = answer(Cellar.new(records), options)
   io.with_stdout(print => print(output)) catch e {
     return report_error(3, "the output is incomplete: {e}")
   }
 
-  if outcome.needs_attention() { 1 } else { 0 }
+  if needs_attention { 1 } else { 0 }
 }

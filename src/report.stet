@@ -1,6 +1,7 @@
 // The report for the cellar manager. What needs attention comes first.
 
 import unicode { Align }
+import ./instruments { Assessment }
 import ./ledger { Entry, Figure }
 import ./network { Liters, Measurement, MeasurementId }
 import ./reconcile { Published, Reconciliation }
@@ -21,6 +22,27 @@ pub fn text_report(outcome: Reconciliation) -> Text {
     all_volumes(outcome),
   ]
   sections.filter(text => not text.is_empty()).join("\n")
+}
+
+pub fn text_instruments(assessments: [Assessment]) -> Text {
+  titled_table(
+    "Instruments",
+    assessments.map(instrument_row),
+    "instrument|>figures|>percent|verdict",
+  )
+}
+
+fn instrument_row(assessment: Assessment) -> List<Text> {
+  findings: List<Text> = match assessment.verdict {
+    :off(percent, rivals) => [
+      if percent < 0 { "{percent}" } else { "+{percent}" },
+      if rivals.is_empty() { "off" } else { "off, or else {rivals.join(" or ")}" },
+    ]
+    :no_sign => ["", "no sign"]
+    :unchecked => ["", "unchecked"]
+  }
+
+  [assessment.name, "{assessment.figure_count}"] + findings
 }
 
 fn undetermined(outcome: Reconciliation) -> List<Text> {
@@ -208,9 +230,12 @@ fn figure_table(
   section(title, rows, "quantity|>recorded|{more_headings}")
 }
 
-// A titled table, or nothing if it has no rows. A heading that begins with > is aligned right.
 fn section(title: Str, rows: [List<Text>], headings: Str = "") -> Text {
-  if rows.is_empty() { return "" }
+  if rows.is_empty() { "" } else { titled_table(title, rows, headings) }
+}
+
+// A heading that begins with > is aligned right.
+fn titled_table(title: Str, rows: [List<Text>], headings: Str) -> Text {
   columns = headings.split('|').list()
   alignments: List<Align> = columns.map(name => if name.starts_with(">") { :right } else { :left })
   var lines = copy rows

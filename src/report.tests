@@ -107,3 +107,9 @@ test "the JSON has the balances, readings and flags that the claims are about" (
     Volume { name: figure.name, reconciled: figure.volume, measurements }
   })
 }
+
+test "several rivals are joined by or" {
+  meter = Assessment { name: "meter", figure_count: 1200, verdict: :off(-0.5, ["dip", "hose"]) }
+  expect text_instruments([meter])
+    .ends_with("  meter          1200    -0.50  off, or else dip or hose\n")
+}
