@@ -12,13 +12,16 @@ pub const plausible_amount = 0.10005
 // A saving of less than this is a tie.
 const least_saving = 0.01
 
+// A fresh start around an error drops a few of those that bear on it most. Dropping more took
+// minutes where every vat leaked, and found no more.
+const max_tangled = 6
+const slight_bearing = 0.002
+
 pub data Prices { instrument: F64, mistake: F64 }
 
 pub fn Prices.new(errors: Errors) -> Prices {
   regression = errors.explain([])
-  checked = List
-    .filled_by(regression.patterns.size, at => Size(at))
-    .filter(error => regression.estimate(error) is not none)
+  checked = regression.all().filter(error => regression.estimate(error) is not none)
   instrument_count = checked.count(error => errors.is_instrument(error))
   Prices {
     instrument: alarming_score(instrument_count).powi(2),
@@ -51,10 +54,15 @@ pub fn find_explanation(errors: Errors, prices: Prices) -> Regression {
 // Returns true once no step would lower the cost, or false if one takes the misfit below `floor`.
 fn Search.descend(self, edit regression: Regression, floor: F64 = -F64.infinity()) -> Bool {
   @drop_needless(edit regression)
-  loop {
-    regression = @step(regression) else return true
+
+  // With absurd figures, rounding errors could make a circle look downhill.
+  var seen = Set<List<Size>>()
+  while seen.add(regression.chosen()) {
+    regression = @step(regression) else break
     if regression.unexplained < floor { return false }
   }
+
+  true
 }
 
 fn Search.step(self, regression: Regression) -> Regression? {
@@ -76,16 +84,41 @@ fn Search.reconsider(self, edit regression: Regression) {
   for error in 0..regression.patterns.size {
     is_wide = @errors.is_instrument(error) or regression.patterns[error].shifts.size > 2
     if not is_wide and not regression.has(error) { continue }
-    tangled = regression.tangled_with(error)
-    if tangled.size < 2 { continue }
+    better = @restarted(regression, error) else continue
+    for other in regression.chosen() {
+      if not better.has(other) { regression.drop(other) }
+    }
 
-    var trial = copy regression
-    for other in tangled { trial.drop(other) }
-    if not regression.has(error) and not trial.choose(@errors.misfit, error) { continue }
-    _ = Search { ..self, fixed: error }.descend(edit trial)
-    _ = @descend(edit trial)
-    if @is_better(trial, regression) { regression = trial }
+    for other in better {
+      if not regression.has(other) { _ = regression.choose(@errors.misfit, other) }
+    }
   }
+}
+
+// Returns the errors to choose, if the opposite choice of this one leads to a lower cost.
+fn Search.restarted(self, regression: Regression, error: Size) -> List<Size>? {
+  var tangled =
+    regression.chosen().filter(other => regression.bearing(other, error) > slight_bearing)
+  tangled.sort_by(other => -regression.bearing(other, error))
+  tangled.truncate(max_tangled)
+  if tangled.size < 2 { return none }
+
+  // Leaving out distant mistakes saves most of the time. The instruments keep their numbers.
+  kept = regression.all().filter(other => {
+    @errors.is_instrument(other)
+      or other == error
+      or regression.has(other)
+      or tangled.any(each => regression.bearing(each, other) > slight_bearing)
+  })
+
+  own = kept.find(error) else panic("it's kept")
+  before = regression.narrowed(kept)
+  var trial = copy before
+  for other in tangled { trial.drop(kept.find(other) else panic("it's kept")) }
+  if not before.has(own) and not trial.choose(@errors.misfit, own) { return none }
+  _ = Search { ..self, fixed: own }.descend(edit trial)
+  _ = @descend(edit trial)
+  if @is_better(trial, before) { trial.chosen().map(at => kept[at]) } else { none }
 }
 
 // Drops the errors that aren't worth their price, weakest first.
@@ -100,10 +133,7 @@ fn Search.drop_needless(self, edit regression: Regression) {
 
 // The errors that may lower the cost, alone or in place of some that are chosen, best first.
 fn Search.openings(self, regression: Regression) -> List<(Size, Opening)> {
-  var openings = List.filled_by(regression.patterns.size, error => Opening {
-    saving: @worth(regression, Size(error)),
-  })
-
+  var openings = regression.all().map(error => Opening { saving: @worth(regression, error) })
   for chosen in regression.chosen().filter(error => error != @fixed) {
     price = @price(chosen, regression.estimate(chosen))
     for rival in regression.rivals(chosen, price.sqrt()) {
@@ -115,14 +145,11 @@ fn Search.openings(self, regression: Regression) -> List<(Size, Opening)> {
     }
   }
 
-  List
-    .filled_by(openings.size, error => (Size(error), openings[error]))
-    .filter(
-      ((error, opening)) => opening.saving > least_saving
-        and not regression.has(error)
-        and error != @fixed
-    )
-    .sorted_by(((_, opening)) => -opening.saving)
+  hopeful = regression.all().filter(error => {
+    openings[error].saving > least_saving and not regression.has(error) and error != @fixed
+  })
+
+  hopeful.sorted_by(error => -openings[error].saving).map(error => (error, openings[error]))
 }
 
 // Scaling all instruments alike changes nothing but the losses. So if those are understated, two

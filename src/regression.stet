@@ -13,9 +13,6 @@ pub fn Estimate.score(self) -> F64 { @amount.abs() / @deviation }
 // The chosen errors can mimic a pattern if they leave it less than this share of its weight.
 const least_share = 1e-10
 
-// Two errors have little to do with each other if their correlation, squared, is less than this.
-const slight_share = 0.001
-
 pub type Regression {
   pub readonly patterns: Frozen<List<Pattern>>,
   pub readonly unexplained: F64,  // The misfit that's left.
@@ -36,6 +33,8 @@ pub fn Regression.new(misfit: Misfit, take patterns: List<Pattern>) -> Regressio
     patterns: Frozen.of(patterns),
   }
 }
+
+pub fn Regression.all(self) -> List<Size> { List.filled_by(@patterns.size, error => Size(error)) }
 
 pub fn Regression.chosen(self) -> List<Size> { @rows.keys().sorted() }
 
@@ -80,12 +79,28 @@ pub fn Regression.rivals(self, chosen: Size, limit: F64) -> List<Rival> {
   rivals
 }
 
-// The chosen errors that bear on this one's estimate. If it's chosen, it's among them.
-pub fn Regression.tangled_with(self, error: Size) -> List<Size> {
+// How much a chosen error bears on another's estimate, from 0 to 1.
+pub fn Regression.bearing(self, chosen: Size, error: Size) -> F64 {
+  if chosen == error { return 1.0 }
   scale = if @has(error) { -@weights[error] } else { @patterns[error].weight }
-  @chosen().filter(other => {
-    other == error or @row(other)[error].powi(2) > slight_share * scale * -@weights[other]
-  })
+  if scale <= 0.0 { 0.0 } else { @row(chosen)[error].powi(2) / (scale * -@weights[chosen]) }
+}
+
+// The same regression, of just these errors, which have to include all that are chosen. Error n of
+// the result is kept[n].
+pub fn Regression.narrowed(self, kept: [Size]) -> Regression {
+  var rows = Map<Size, List<F64>>()
+  for at, error in kept {
+    if @rows.get(error) is some(row) { rows[at] = kept.map(other => row[other]) }
+  }
+
+  Regression {
+    patterns: Frozen.of(kept.map(error => @patterns[error])),
+    unexplained: @unexplained,
+    weights: kept.map(error => @weights[error]),
+    slopes: kept.map(error => @slopes[error]),
+    rows,
+  }
 }
 
 fn Regression.row(self, chosen: Size) -> [F64] { @rows.get(chosen) else panic("it's chosen") }
