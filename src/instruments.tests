@@ -1,5 +1,8 @@
+import random
+import ./model
 import ./records { read_records }
 import ./samples { files }
+import ./trials { Mistake, Trial }
 
 fn verdicts(readings: Str, transfers: Str, losses: Str = "") -> List<Verdict> {
   input = files(readings, transfers, losses, "G,10,\nH,10,\nM,5,")
@@ -77,4 +80,52 @@ test "one wrong row of losses clears an instrument, though it falls in several b
 test "records with no balances leave every instrument unchecked" {
   expect verdicts(each("A,@1,,", "A,@1,1000,G", "A,@1,1000,G\nA,@1,1050,H"), "")
     == [:unchecked, :unchecked, :unchecked]
+}
+
+// So few vats and days that mistakes and instruments can often pass for each other.
+fn small_trial(edit rng: random.Rng, noise: F64) -> Trial {
+  Trial { vat_count: Size(rng.between(1, 3)), day_count: Size(rng.between(1, 5)), noise }
+}
+
+test "no instrument is off when one mistake is all that's wrong" (seed: u64, mistake: Mistake) {
+  var rng = random.new(seed)
+  trial = Trial { ..small_trial(edit rng, 0.0), mistakes: [mistake] }
+  expect not assess_instruments(trial.cellar(rng.next())).any(each => each.verdict is :off(_, _))
+}
+
+// The model's scores are for the recorded figures, so they can differ by the percentage itself.
+fn is_plainly_ordinary(score: F64) -> Bool { score < 2.576 / 1.1 }
+fn is_plainly_beyond(score: F64) -> Bool { score > 2.576 * 1.1 }
+
+test "when one instrument is all that's wrong, the verdicts are the model's" (seed: u64) {
+  var rng = random.new(seed)
+  wrong = ["G0", "M0"][rng.below(2)]
+  percent = [0.2, 1.0, 8.0][rng.below(3)] * (2.0 * rng.float() - 1.0)
+  cellar = Trial { ..small_trial(edit rng, 0.0), offsets: [(wrong, percent)] }.cellar(rng.next())
+  left = model.leftovers(cellar.network())
+  for Assessment { name, verdict, .. } in assess_instruments(cellar) {
+    own = left.instruments.get(name) else {
+      expect verdict == :unchecked
+      continue
+    }
+
+    with_a_mistake =
+      left.mistakes.map(each => left.score(own, [each])).min() else panic("there's one")
+    :off(found, rivals) = verdict else {
+      is_plain = is_plainly_beyond(with_a_mistake)
+        and model.is_beyond_chance(left.score(own) / 1.1, left.instruments.size)
+      expect name != wrong or not is_plain
+      continue
+    }
+
+    expect not is_plainly_ordinary(with_a_mistake) and (name == wrong or rivals.has(wrong))
+    expect left.percent(own) is some(best) and best.is_near(F64(found.units) / 100.0, 0.03)
+    for other, theirs in left.instruments {
+      if other == name { continue }
+      is_plausible = left.percent(theirs) is some(needed) and needed.abs() <= 10.0
+      expect rivals.has(other)
+        or not (is_plausible and is_plainly_ordinary(left.score(own, [theirs])))
+      expect not rivals.has(other) or not is_plainly_beyond(left.score(left.records, [theirs]))
+    }
+  }
 }

@@ -124,6 +124,63 @@ pub fn is_beyond_chance(score: F64, check_count: Int) -> Bool {
   2.0 * area / tau.sqrt() * F64(check_count) < 0.01
 }
 
+// What the records, and each thing that may be wrong with them, leave once they're balanced. Each
+// is a list of corrections in standard deviations, with nothing held at zero.
+pub data Leftovers {
+  records: List<F64>,
+  instruments: Map<Text, List<F64>>,  // For all of an instrument's figures.
+  mistakes: List<List<F64>>,
+}
+
+// This goes by what the report calls things, and supposes that a vat's balances are equally long.
+pub fn leftovers(network: Network) -> Leftovers {
+  rows = rows_of(network, [])
+  basis = orthonormal(unknowns(network).map(at => one_more_liter(network, rows, at)))
+  var instruments = Map<Text, List<MeasurementId>>(), leaks = Map<Text, List<MeasurementId>>()
+  for Row { id, .. } in rows {
+    quantity = network.quantities[id.quantity]
+    if not quantity.is_loss {
+      instruments.get_or_insert(quantity.measurements[id.index].source.cut(',').0, []).push(id)
+    } else if quantity.name.cut_text(" from ") is (vat, some(_)) {
+      leaks.get_or_insert(vat, []).push(id)
+    }
+  }
+
+  singles: List<List<MeasurementId>> = rows.map(row => [row.id])
+  Leftovers {
+    records: leftover(rows, basis, row => row.liters),
+    instruments: Map.of(instruments.entry_list(), entry => {
+      (
+        entry.key,
+        leftover(rows, basis, row => if entry.value.has(row.id) { row.liters } else { 0.0 }),
+      )
+    }),
+    mistakes: (singles + ends_by_one_meter(network) + leaks.values()).map(ids => {
+      leftover(rows, basis, row => if ids.has(row.id) { 1.0 } else { 0.0 })
+    }),
+  }
+}
+
+// The percentage whose calibration would leave the least, if any makes a difference.
+pub fn Leftovers.percent(self, instrument: [F64]) -> F64? {
+  if dot(instrument, instrument) < 1e-9 { return none }
+  share = dot(@records, instrument) / dot(instrument, instrument)
+  100.0 * share / (1.0 - share)
+}
+
+// The root of the misfit that one error would save, with some others allowed for.
+pub fn Leftovers.score(self, error: [F64], others: [List<F64>] = []) -> F64 {
+  basis = orthonormal(others
+    .filter(each => dot(each, each) > 1e-9)
+    .map(rows => Move { volumes: [], rows }))
+  rest = reduced(Move { volumes: [], rows: error }, basis).rows
+  if dot(rest, rest) < 1e-6 { 0.0 } else { dot(rest, @records).abs() / dot(rest, rest).sqrt() }
+}
+
+fn leftover(rows: [Row], basis: [Move], liters: fn(Row) -> F64) -> List<F64> {
+  reduced(Move { volumes: [], rows: rows.map(row => liters(row) / row.uncertainty) }, basis).rows
+}
+
 fn rows_of(network: Network, set_aside: [MeasurementId]) -> List<Row> {
   var rows = List<Row>()
   for quantity in 0..network.quantities.size {

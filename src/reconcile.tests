@@ -1,4 +1,5 @@
 import random
+import ./instruments { assess_instruments }
 import ./model
 import ./records { read_records }
 import ./samples { day_text, files, hour_text, misread_records, with_dates }
@@ -141,7 +142,7 @@ test "stolen wine is unexplained, in the vat and the days that it left" (
 }
 
 // Records that are nonsense, with the least and the greatest figures that the files may have.
-test "any records that are accepted can be reconciled" (seed: u64) {
+fn nonsense(seed: u64) -> Cellar {
   var rng = random.new(seed), readings = "", transfers = "", losses = ""
   amounts = ["0", "0.001", "0.5", "7.25", "1000", "1000", "1003", "99999999.499", "100000000"]
   places = ["V0", "V1", "V2", "outside"]
@@ -164,7 +165,15 @@ test "any records that are accepted can be reconciled" (seed: u64) {
   }
 
   instruments = "I0,0.001,\nI1,,0.5\nI2,10,\nI3,100000000,100\nspare,3,"
-  outcome = reconcile(Cellar.new(read_records(files(readings, transfers, losses, instruments))), 3)
+  Cellar.new(read_records(files(readings, transfers, losses, instruments)))
+}
+
+test "any records that are accepted have their instruments assessed" (seed: u64) {
+  expect assess_instruments(nonsense(seed)).size == 5
+}
+
+test "any records that are accepted can be reconciled" (seed: u64) {
+  outcome = reconcile(nonsense(seed), 3)
   for published in outcome.balances {
     each = published.balance
     expect min(min(each.opening, each.closing), min(each.inflow, each.outflow)) >= 0

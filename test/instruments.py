@@ -1,0 +1,92 @@
+#!/usr/bin/env python3
+"""Runs the built program, $PROGRAM, with --instruments, on simulated seasons whose faults are known."""
+import csv
+import datetime
+import json
+import os
+import random
+import subprocess
+import time
+
+
+def stamp(week, minutes=0):
+    moment = datetime.datetime(2026, 9, 1) + datetime.timedelta(weeks=week, minutes=minutes)
+    return moment.strftime("%Y-%m-%d %H:%M")
+
+
+def write(name, header, rows):
+    os.makedirs("instruments", exist_ok=True)
+    with open(f"instruments/{name}.csv", "w", newline="") as file:
+        csv.writer(file).writerows([header.split()] + rows)
+
+
+def simulate(seed, vat_count, offsets={}, slip_count=0, leak_count=0, week_count=13):
+    """Every vat has its own gauge and is read weekly. Each transfer is metered by one of two meters."""
+    rng = random.Random(seed)
+
+    def measure(liters, instrument, uncertainty):
+        return [round(max(0, rng.gauss(liters * (1 + offsets.get(instrument, 0) / 100), uncertainty)), 1), instrument]
+
+    levels = {f"V{n}": rng.uniform(5000, 50000) for n in range(vat_count)}
+    leaks = {vat: rng.uniform(20, 60) for vat in rng.sample(list(levels), leak_count)}
+    readings, transfers, losses = [], [], []
+    for week in range(week_count + 1):
+        readings += [[vat, stamp(week), *measure(level, f"gauge {vat}", 10)] for vat, level in levels.items()]
+        if week == week_count:
+            break
+        for minute in range(1, vat_count // 2 + 1):
+            source = rng.choice([vat for vat in levels if levels[vat] > 4000])
+            target = rng.choice([vat for vat in levels if vat != source])
+            sent = levels[source] * rng.uniform(0.2, 0.7)
+            received = sent - rng.gauss(5, 1)
+            levels[source] -= sent
+            levels[target] += received
+            meter = rng.choice(["meter", "hose"])
+            transfers.append([f"T{len(transfers)}", stamp(week, minute), source, target,
+                              *measure(sent, meter, 1 + sent / 500), *measure(received, meter, 1 + received / 500), 5, 1])
+        for vat in levels:
+            levels[vat] -= rng.gauss(6, 2) + leaks.get(vat, 0)
+            losses.append([vat, stamp(week), stamp(week + 1), 6, 2])
+
+    for row, column in rng.sample([(row, 2) for row in readings] + [(row, 4) for row in transfers], slip_count):
+        row[column] = round(rng.choice([row[column] * 10, row[column] + rng.uniform(200, 2000)]), 1)
+
+    write("instruments", "instrument liters percent",
+          [[f"gauge {vat}", 10, ""] for vat in levels] + [["meter", 1, 0.2], ["hose", 1, 0.2]])
+    write("readings", "vat time liters instrument", readings)
+    write("transfers", "transfer time from to sent sent_by received received_by loss loss_uncertainty", transfers)
+    write("losses", "vat from to liters uncertainty", losses)
+
+
+def found_off():
+    run = subprocess.run([os.environ["PROGRAM"], "--instruments", "--json", "instruments"], stdout=subprocess.PIPE)
+    off = {each["instrument"]: each for each in json.loads(run.stdout)["instruments"] if each["verdict"] == "off"}
+    assert run.returncode == (1 if off else 0)
+    return off
+
+
+def expect_found(offsets, tolerance):
+    off = found_off()
+    assert off.keys() == offsets.keys(), (off, offsets)
+    for name, each in off.items():
+        assert abs(each["percent"] - offsets[name]) <= tolerance and not each["rivals"], each
+
+
+# The quarters in which a meter used to go unblamed.
+for percent in [1, 0.5]:
+    simulate(1, 30, {"meter": percent})
+    expect_found({"meter": percent}, 0.05)
+
+# At 1 in 100, more than 12 of 500 would happen by chance once in 500 tries.
+alarms = 0
+for seed in range(500):
+    simulate(seed, 10)
+    alarms += bool(found_off())
+print(f"{alarms} of 500 sound quarters had an instrument that was off")
+assert alarms <= 12
+
+offsets = {"meter": 0.5, "gauge V3": -2, "gauge V50": 4, "gauge V120": 1.5}
+simulate(1, 200, offsets, slip_count=17, leak_count=3)
+started = time.monotonic()
+expect_found(offsets, 0.25)
+print(f"a quarter with 200 vats and 20 mistakes took {time.monotonic() - started:.1f} s")
