@@ -17,6 +17,8 @@ const least_saving = 0.01
 const max_tangled = 6
 const slight_bearing = 0.002
 
+pub fn is_plausible(estimate: Estimate) -> Bool { estimate.amount.abs() <= plausible_amount }
+
 pub data Prices { instrument: F64, mistake: F64 }
 
 pub fn Prices.new(errors: Errors) -> Prices {
@@ -137,6 +139,7 @@ fn Search.openings(self, regression: Regression) -> List<(Size, Opening)> {
   for chosen in regression.chosen().filter(error => error != @fixed) {
     price = @price(chosen, regression.estimate(chosen))
     for rival in regression.rivals(chosen, price.sqrt()) {
+      if rival.left.powi(2) > price { continue }
       edit opening = openings[rival.error]
       opening.saving += price - rival.left.powi(2)
       if rival.left < opening.left {
@@ -180,5 +183,5 @@ fn Search.price(self, error: Size, estimate: Estimate?) -> F64 {
 }
 
 fn Search.is_absurd(self, error: Size, estimate: Estimate?) -> Bool {
-  @errors.is_instrument(error) and estimate is some(found) and found.amount.abs() > plausible_amount
+  @errors.is_instrument(error) and estimate is some(found) and not is_plausible(found)
 }

@@ -2,7 +2,7 @@
 
 import ./cellar { Cellar }
 import ./errors { Errors }
-import ./explanation { Prices, find_explanation, plausible_amount }
+import ./explanation { Prices, find_explanation, is_plausible, plausible_amount }
 import ./regression { Estimate, Regression, Rival }
 import ./suspects { ordinary_score }
 
@@ -18,15 +18,18 @@ pub data Assessment { name: Text, figure_count: Size, verdict: Verdict }
 // called off itself, though it keeps the others from being called off alone.
 data Contender { instrument: Size, percent: Offset? }
 
+type Judge { errors: read Errors, prices: Prices }
+
 pub fn assess_instruments(cellar: Cellar) -> List<Assessment> {
   errors = Errors.new(cellar)
   prices = Prices.new(errors)
-  regression = preferring_mistakes(errors, find_explanation(errors, prices))
+  judge = Judge { errors, prices }
+  regression = judge.preferring_mistakes(find_explanation(errors, prices))
   contests = regression.chosen()
     .filter(
       error => errors.is_instrument(error) and regression.score(error).powi(2) > prices.instrument
     )
-    .map(instrument => contenders(errors, regression, instrument))
+    .map(instrument => judge.contenders(regression, instrument))
 
   List.filled_by(cellar.instruments.size, at => {
     instrument = Size(at)
@@ -37,46 +40,57 @@ pub fn assess_instruments(cellar: Cellar) -> List<Assessment> {
 }
 
 // Puts a mistake in the place of each instrument that one would clear.
-fn preferring_mistakes(errors: Errors, take regression: Regression) -> Regression {
-  for instrument in regression.chosen().filter(error => errors.is_instrument(error)) {
-    mistake = clearing_mistake(errors, regression, instrument) else continue
-    return preferring_mistakes(errors, exchanged(errors, regression, instrument, mistake.error))
+fn Judge.preferring_mistakes(self, take regression: Regression) -> Regression {
+  for instrument in regression.chosen().filter(error => @errors.is_instrument(error)) {
+    mistake = @clearing_mistake(regression, instrument) else continue
+    return @preferring_mistakes(@exchanged(regression, instrument, mistake.error))
   }
 
   regression
 }
 
-// Of the mistakes that would bring an instrument within chance, this is the one that fits best.
-fn clearing_mistake(errors: Errors, regression: Regression, instrument: Size) -> Rival? {
-  regression.rivals(instrument, ordinary_score)
-    .filter(rival => not errors.is_instrument(rival.error))
-    .max_by(rival => rival.estimate.score())
-}
-
-fn exchanged(errors: Errors, regression: Regression, chosen: Size, rival: Size) -> Regression {
-  errors.explain(regression.chosen().filter(error => error != chosen) + [rival])
-}
-
-// A chosen instrument, and the others that would bring it within chance.
-fn contenders(errors: Errors, regression: Regression, chosen: Size) -> List<Contender> {
-  rivals =
-    regression.rivals(chosen, ordinary_score).filter(rival => errors.is_instrument(rival.error))
-  others = rivals.map(rival => {
-    contender(errors, exchanged(errors, regression, chosen, rival.error), rival.error, rival.left)
+// The mistake that fits best, of those that bring an instrument within an ordinary score. One that
+// fits at least as well as the instrument only has to leave it short of being off.
+fn Judge.clearing_mistake(self, regression: Regression, instrument: Size) -> Rival? {
+  clearing = regression.rivals(instrument, ordinary_score).filter(rival => {
+    limit = if rival.behind <= 0.0 { @prices.instrument.sqrt() } else { ordinary_score }
+    not @errors.is_instrument(rival.error) and rival.left <= limit
   })
 
-  ([contender(errors, regression, chosen, 0.0)] + others).filter_map(each => each)
+  clearing.min_by(rival => rival.behind)
+}
+
+fn Judge.exchanged(self, regression: Regression, chosen: Size, rival: Size) -> Regression {
+  @errors.explain(regression.chosen().filter(error => error != chosen) + [rival])
+}
+
+// A chosen instrument, and the others that would bring it within an ordinary score.
+fn Judge.contenders(self, regression: Regression, chosen: Size) -> List<Contender> {
+  others = regression.rivals(chosen, ordinary_score).filter_map(rival => {
+    if not @errors.is_instrument(rival.error) { return none }
+
+    // Beside each other, two that compare only with each other can both go far beyond the limit, to
+    // explain understated losses. That says nothing about which is off, so just their fits count.
+    runs_away = regression.estimate(rival.error) is some(beside)
+      and not is_plausible(beside)
+      and is_plausible(rival.estimate)
+    left = if runs_away { max(rival.behind, 0.0).sqrt() } else { rival.left }
+    if left > ordinary_score { return none }
+    @contender(@exchanged(regression, chosen, rival.error), rival.error, left)
+  })
+
+  if @contender(regression, chosen, 0.0) is some(own) { [own] + others } else { others }
 }
 
 // `left` is the score that it leaves its rival. Stopping its percentage at the limit adds to that.
-fn contender(errors: Errors, regression: Regression, instrument: Size, left: F64) -> Contender? {
+fn Judge.contender(self, regression: Regression, instrument: Size, left: F64) -> Contender? {
   if not regression.has(instrument) { return none }
   Estimate { amount, deviation } = try regression.estimate(instrument)
   excess = max(amount.abs() - plausible_amount, 0.0) / deviation
   if left.powi(2) + excess.powi(2) > ordinary_score.powi(2) { return none }
 
   hundredths = (10_000.0 * amount).round().to_int(-1000, 1000)
-  is_cleared = clearing_mistake(errors, regression, instrument) is not none
+  is_cleared = @clearing_mistake(regression, instrument) is not none
   Contender {
     instrument,
     percent: if is_cleared { none } else { hundredths.map(units => Offset.units(units)) },

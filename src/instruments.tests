@@ -129,3 +129,26 @@ test "when one instrument is all that's wrong, the verdicts are the model's" (se
     }
   }
 }
+
+// Two vats each lose twice what's expected, which is still too little to be a leak.
+test "losses that are understated don't get one of two rivals called off alone" {
+  levels = [20000, 15000, 18000, 10000, 16000]
+  readings = List.filled_by(5, at => {
+    "A,@{2 * at + 1},{levels[at] - 15 * at},G\nB,@{2 * at + 1},{29000 - levels[at] - 15 * at},G"
+  })
+
+  transfers = "{shuttled(1.01)}\nW,@8,B,A,6060,M,,,,"
+  [:off(_, of_gauge), _, :off(_, of_meter)] = verdicts(
+    readings.join("\n"),
+    transfers,
+    "A,@1,@9,28,2\nB,@1,@9,28,2",
+  ) else panic("both are off")
+  expect of_gauge == ["M"] and of_meter == ["G"]
+}
+
+// The gaps are 6.9 and 2.7 deviations. A slip in the first leaves 2.7², and a percentage leaves 3².
+test "an instrument isn't off where one mistake fits better, and leaves no more than chance" {
+  readings = "A,@1,1000,G\nA,@3,11000,G\nB,@1,1000,G\nB,@3,11000,G"
+  transfers = "T,@2,outside,A,,,10103.5,M,,\nU,@2,outside,B,,,10040.5,M,,"
+  expect verdicts(readings, transfers) == [:no_sign, :unchecked, :no_sign]
+}

@@ -57,10 +57,16 @@ fn Regression.estimate_from(self, error: Size, weight: F64, slope: F64) -> Estim
   Estimate { amount: slope / weight, deviation: 1.0 / weight.sqrt() }
 }
 
-// Another error's estimate if it took a chosen one's place, and the score that it would leave that.
-pub data Rival { error: Size, estimate: Estimate, left: F64 }
+// An error that could take a chosen one's place.
+pub data Rival {
+  error: Size,
+  estimate: Estimate,  // Its own, in that place.
+  behind: F64,         // How much more misfit it would leave.
+  // The score that the chosen one would have beside it, which is at least the root of that.
+  left: F64,
+}
 
-// The errors that would bring a chosen one's score down to `limit`.
+// Those that are no more than `limit` squared behind.
 pub fn Regression.rivals(self, chosen: Size, limit: F64) -> List<Rival> {
   (amount, variance) = (@slopes[chosen], -@weights[chosen])
   var rivals = List<Rival>()
@@ -69,11 +75,11 @@ pub fn Regression.rivals(self, chosen: Size, limit: F64) -> List<Rival> {
     slope = @slopes[error] + overlap * amount / variance
 
     // Two errors lower the misfit by the same amount in either order.
-    gap = amount.powi(2) / variance - slope.powi(2) / weight
-    if gap > limit.powi(2) or @has(error) { continue }
+    behind = amount.powi(2) / variance - slope.powi(2) / weight
+    if behind > limit.powi(2) or @has(error) { continue }
     estimate = @estimate_from(error, weight, slope) else continue
-    left = max(gap + @score(error).powi(2), 0.0).sqrt()
-    if left <= limit { rivals.push(Rival { error, estimate, left }) }
+    left = max(behind + @score(error).powi(2), 0.0).sqrt()
+    rivals.push(Rival { error, estimate, behind, left })
   }
 
   rivals

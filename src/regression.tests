@@ -49,6 +49,11 @@ test "after any choices and drops, the scores and the rivals are the model's" (s
     if chosen.has(error) or not before.scores.has(id) { continue }
     left = model.best_fit(network, others + [id]).score(ids[first])
     found = rivals.first_where(rival => rival.error == error)
-    expect if found is some(rival) { rival.left.is_near(left, 1e-2) } else { left > 2.99 }
+    behind = model.best_fit(network, others + [id]).misfit - best.misfit
+    expect if found is some(rival) {
+      rival.left.is_near(left, 1e-2) and rival.behind.is_near(behind, 1e-2)
+    } else {
+      left > 2.99 and behind > 8.99
+    }
   }
 }
