@@ -152,3 +152,22 @@ test "an instrument isn't off where one mistake fits better, and leaves no more 
   transfers = "T,@2,outside,A,,,10103.5,M,,\nU,@2,outside,B,,,10040.5,M,,"
   expect verdicts(readings, transfers) == [:no_sign, :unchecked, :no_sign]
 }
+
+test "a meter that's off isn't hidden because every vat loses far more than expected" {
+  levels = [20000, 15000, 18000, 10000, 16000]
+  var readings = "", transfers = "", losses = ""
+  for pair in 0..3 {
+    for at, level in levels {
+      readings.add(
+        "A{pair},@{2 * at + 1},{level - 60 * at},G\nB{pair},@{2 * at + 1},{29000 - level - 60 * at},G\n"
+      )
+    }
+
+    rows =
+      "{shuttled(1.01)}\nW,@8,B,A,6060,M,,,,".replace("A,", "A{pair},").replace("B,", "B{pair},")
+    for row in rows.lines() { transfers.add("{pair}{row}\n") }
+    losses.add("A{pair},@1,@9,120,2\nB{pair},@1,@9,120,2\n")
+  }
+
+  expect verdicts(readings, transfers, losses) == [:off(-0.99, ["M"]), :unchecked, :off(1, ["G"])]
+}
