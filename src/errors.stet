@@ -3,7 +3,7 @@
 
 import ./cellar { Cellar }
 import ./misfit { Misfit, Pattern, Shift }
-import ./network { MeasurementId }
+import ./network { MeasurementId, to_float }
 import ./regression { Regression }
 
 // The true volumes have settled when none moves by more than this many liters.
@@ -15,19 +15,23 @@ const max_rounds = 50
 pub type Errors {
   pub readonly misfit: Misfit,
   pub readonly figures: List<List<Size>>,  // Those that each instrument gave.
+  // The figures that may be of nothing, as they were recorded. No figure can be negative, so a
+  // sound gauge's chance errors in an empty vat are all upward, and don't average out.
+  pub readonly empties: List<Shift>,
   mistakes: List<Pattern>,
 }
 
 pub fn Errors.new(cellar: Cellar) -> Errors {
   network = cellar.network()
   misfit = Misfit.new(network)
-  var figures = List.filled(cellar.instruments.size, List<Size>())
+  var figures = List.filled(cellar.instruments.size, List<Size>()), empties = List<Shift>()
   for quantity, each in network.quantities {
     for index, measurement in each.measurements {
-      figures[measurement.instrument else continue].push(misfit.figure(MeasurementId {
-        quantity,
-        index,
-      }))
+      figure = misfit.figure(MeasurementId { quantity, index })
+      figures[measurement.instrument else continue].push(figure)
+      if measurement.liters <= measurement.uncertainty * 3 {
+        empties.push(Shift { figure, liters: to_float(measurement.liters) })
+      }
     }
   }
 
@@ -39,7 +43,7 @@ pub fn Errors.new(cellar: Cellar) -> Errors {
   })))
 
   mistakes = misfit.slips(singles + both_ends) + steady
-  Errors { misfit, figures, mistakes }
+  Errors { misfit, figures, empties, mistakes }
 }
 
 pub fn Errors.is_instrument(self, error: Size) -> Bool { error < @figures.size }

@@ -31,6 +31,19 @@ pub fn Prices.new(errors: Errors) -> Prices {
   }
 }
 
+// A chosen instrument has to be so whether the figures near zero are right, or were of nothing.
+pub fn Prices.is_beyond_chance(
+  self,
+  errors: Errors,
+  regression: Regression,
+  instrument: Size,
+) -> Bool {
+  Estimate { amount, deviation } = regression.estimate(instrument) else return false
+  if_empty = amount - regression.effect_of(errors.misfit, errors.empties, instrument)
+  bar = @instrument.sqrt() * deviation
+  min(amount, if_empty) > bar or max(amount, if_empty) < -bar
+}
+
 type Search {
   errors: read Errors,
   prices: Prices,
@@ -73,7 +86,9 @@ fn Search.step(self, regression: Regression) -> Regression? {
     if opening.replaced is some(other) { trial.drop(other) }
     if not trial.choose(@errors.misfit, error) { continue }
     @drop_needless(edit trial)
-    if @is_better(trial, regression) { return trial }
+    if not @is_better(trial, regression) { continue }
+    is_new_instrument = @errors.is_instrument(error) and trial.has(error)
+    if not is_new_instrument or @prices.is_beyond_chance(@errors, trial, error) { return trial }
   }
 
   none

@@ -24,13 +24,8 @@ pub fn assess_instruments(cellar: Cellar) -> List<Assessment> {
   errors = Errors.new(cellar)
   prices = Prices.new(errors)
   judge = Judge { errors, prices }
-  regression = judge.preferring_mistakes(find_explanation(errors, prices))
-  contests = regression.chosen()
-    .filter(
-      error => errors.is_instrument(error) and regression.score(error).powi(2) > prices.instrument
-    )
-    .map(instrument => judge.contenders(regression, instrument))
-
+  regression = judge.without_cleared(find_explanation(errors, prices))
+  contests = judge.chosen_instruments(regression).map(each => judge.contenders(regression, each))
   List.filled_by(cellar.instruments.size, at => {
     instrument = Size(at)
     verdict = off_verdict(cellar.instruments, contests, instrument)
@@ -39,14 +34,21 @@ pub fn assess_instruments(cellar: Cellar) -> List<Assessment> {
   })
 }
 
-// Puts a mistake in the place of each instrument that one would clear.
-fn Judge.preferring_mistakes(self, take regression: Regression) -> Regression {
-  for instrument in regression.chosen().filter(error => @errors.is_instrument(error)) {
-    mistake = @clearing_mistake(regression, instrument) else continue
-    return @preferring_mistakes(@exchanged(regression, instrument, mistake.error))
-  }
+fn Judge.chosen_instruments(self, regression: Regression) -> List<Size> {
+  regression.chosen().filter(error => @errors.is_instrument(error))
+}
 
-  regression
+// Takes out each instrument that a mistake would clear, for that mistake, or that chance would.
+fn Judge.without_cleared(self, take regression: Regression) -> Regression {
+  loop {
+    instruments = @chosen_instruments(regression)
+    cleared = instruments.first_where(each => {
+      @clearing_mistake(regression, each) is not none
+        or not @prices.is_beyond_chance(@errors, regression, each)
+    }) else return regression
+
+    regression = @exchanged(regression, cleared, @clearing_mistake(regression, cleared)?.error)
+  }
 }
 
 // The mistake that fits best, of those that bring an instrument within an ordinary score. One that
@@ -60,8 +62,10 @@ fn Judge.clearing_mistake(self, regression: Regression, instrument: Size) -> Riv
   clearing.min_by(rival => rival.behind)
 }
 
-fn Judge.exchanged(self, regression: Regression, chosen: Size, rival: Size) -> Regression {
-  @errors.explain(regression.chosen().filter(error => error != chosen) + [rival])
+fn Judge.exchanged(self, regression: Regression, chosen: Size, rival: Size?) -> Regression {
+  var errors = regression.chosen().filter(error => error != chosen)
+  if rival is some(other) { errors.push(other) }
+  @errors.explain(errors)
 }
 
 // A chosen instrument, and the others that would bring it within an ordinary score.

@@ -1,7 +1,7 @@
 import random
 import ./model
 import ./records { read_records }
-import ./samples { files }
+import ./samples { files, hour_text }
 import ./trials { Mistake, Trial }
 
 fn verdicts(readings: Str, transfers: Str, losses: Str = "") -> List<Verdict> {
@@ -170,4 +170,19 @@ test "a meter that's off isn't hidden because every vat loses far more than expe
   }
 
   expect verdicts(readings, transfers, losses) == [:off(-0.99, ["M"]), :unchecked, :off(1, ["G"])]
+}
+
+// A vat is filled with 2000 liters and emptied again, 120 times. Empty, it reads 0 or 10 in turn.
+fn filled_and_emptied(metered: Int) -> List<Verdict> {
+  readings = List.filled_by(241, at => "A,{hour_text(2 * at)},{[0, 2000, 10, 2000][at % 4]},G")
+  transfers = List.filled_by(240, at => {
+    "T{at},{hour_text(2 * at + 1)},{["outside,A", "A,outside"][at % 2]},{metered},M,,,,"
+  })
+
+  verdicts(readings.join("\n"), transfers.join("\n"))
+}
+
+test "a gauge isn't off just because it can't read an empty vat low" {
+  expect filled_and_emptied(2000) == [:no_sign, :unchecked, :no_sign]
+  expect filled_and_emptied(2040) == [:off(-2.2, ["M"]), :unchecked, :off(2.25, ["G"])]
 }

@@ -3,7 +3,7 @@
 // This is the sweep operator of stepwise regression, on the patterns' overlaps with each other and
 // with the records. It keeps only the diagonal, the records' row and the chosen patterns' rows.
 
-import ./misfit { Misfit, Pattern, slope_along }
+import ./misfit { Misfit, Pattern, Shift, slope_along }
 
 // An error's amount, when all else that's chosen is allowed for.
 pub data Estimate { amount: F64, deviation: F64 }
@@ -83,6 +83,15 @@ pub fn Regression.rivals(self, chosen: Size, limit: F64) -> List<Rival> {
   }
 
   rivals
+}
+
+// How much these shifts would add to a chosen error's amount.
+pub fn Regression.effect_of(self, misfit: Misfit, shifts: [Shift], chosen: Size) -> F64 {
+  slopes = misfit.slopes_from(shifts)
+  @chosen().sum(other => {
+    covariance = if other == chosen { -@weights[chosen] } else { -@row(chosen)[other] }
+    covariance * slope_along(@patterns[other].shifts, slopes)
+  })
 }
 
 // How much a chosen error bears on another's estimate, from 0 to 1.

@@ -44,6 +44,10 @@ test "after any choices and drops, the scores and the rivals are the model's" (s
   others = set_aside[1..]
   before = model.best_fit(network, others)
   expect regression.score(first).is_near(before.score(ids[first]), 1e-3)
+  everything = List.filled_by(ids.size, at => Shift { figure: at, liters: misfit.recorded[at] })
+  expect regression.estimate(first) is some(whole)
+    and regression.effect_of(misfit, everything, first).is_near(whole.amount, 1e-3)
+
   rivals = regression.rivals(first, 3.0)
   for error, id in ids {
     if chosen.has(error) or not before.scores.has(id) { continue }

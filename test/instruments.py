@@ -20,8 +20,11 @@ def write(name, header, rows):
         csv.writer(file).writerows([header.split()] + rows)
 
 
-def simulate(seed, vat_count, offsets={}, slip_count=0, leak_count=0, week_count=13):
-    """Every vat has its own gauge and is read weekly. Each transfer is metered by one of two meters."""
+def simulate(seed, vat_count, offsets={}, slip_count=0, leak_count=0, week_count=13, is_racking=False):
+    """Every vat has its own gauge and is read weekly. Each transfer is metered by one of two meters.
+
+    In racking, half of the transfers empty a vat, and one gauge reads every vat.
+    """
     rng = random.Random(seed)
 
     def measure(liters, instrument, uncertainty):
@@ -31,13 +34,13 @@ def simulate(seed, vat_count, offsets={}, slip_count=0, leak_count=0, week_count
     leaks = {vat: rng.uniform(20, 60) for vat in rng.sample(list(levels), leak_count)}
     readings, transfers, losses = [], [], []
     for week in range(week_count + 1):
-        readings += [[vat, stamp(week), *measure(level, f"gauge {vat}", 10)] for vat, level in levels.items()]
+        readings += [[vat, stamp(week), *measure(level, "gauge V0" if is_racking else f"gauge {vat}", 10)] for vat, level in levels.items()]
         if week == week_count:
             break
         for minute in range(1, vat_count // 2 + 1):
             source = rng.choice([vat for vat in levels if levels[vat] > 4000])
             target = rng.choice([vat for vat in levels if vat != source])
-            sent = levels[source] * rng.uniform(0.2, 0.7)
+            sent = levels[source] * (1 if is_racking and minute % 2 else rng.uniform(0.2, 0.7))
             received = sent - rng.gauss(5, 1)
             levels[source] -= sent
             levels[target] += received
@@ -45,8 +48,9 @@ def simulate(seed, vat_count, offsets={}, slip_count=0, leak_count=0, week_count
             transfers.append([f"T{len(transfers)}", stamp(week, minute), source, target,
                               *measure(sent, meter, 1 + sent / 500), *measure(received, meter, 1 + received / 500), 5, 1])
         for vat in levels:
-            levels[vat] -= rng.gauss(6, 2) + leaks.get(vat, 0)
-            losses.append([vat, stamp(week), stamp(week + 1), 6, 2])
+            if levels[vat] > 50:
+                levels[vat] -= rng.gauss(6, 2) + leaks.get(vat, 0)
+                losses.append([vat, stamp(week), stamp(week + 1), 6, 2])
 
     for row, column in rng.sample([(row, 2) for row in readings] + [(row, 4) for row in transfers], slip_count):
         row[column] = round(rng.choice([row[column] * 10, row[column] + rng.uniform(200, 2000)]), 1)
@@ -78,12 +82,17 @@ for percent in [1, 0.5]:
     expect_found({"meter": percent}, 0.05)
 
 # At 1 in 100, more than 12 of 500 would happen by chance once in 500 tries.
-alarms = 0
-for seed in range(500):
-    simulate(seed, 10)
-    alarms += bool(found_off())
-print(f"{alarms} of 500 sound quarters had an instrument that was off")
-assert alarms <= 12
+for is_racking in [False, True]:
+    alarms = 0
+    for seed in range(500):
+        simulate(seed, 10, is_racking=is_racking)
+        alarms += bool(found_off())
+    print(f"{alarms} of 500 sound quarters had an instrument that was off")
+    assert alarms <= 12
+
+# With so many readings of empty vats, their never being negative would look like a percentage.
+simulate(1, 200, is_racking=True)
+expect_found({}, 0)
 
 offsets = {"meter": 0.5, "gauge V3": -2, "gauge V50": 4, "gauge V120": 1.5}
 simulate(1, 200, offsets, slip_count=17, leak_count=3)
