@@ -1,7 +1,7 @@
 # Notes
 
 ## Open questions about the spec
-None.
+- **Should `--instruments` use the rule that no volume is negative?** It doesn't. A meter whose only sign is that vats gave more than they held is `unchecked`, since that gives a least percentage and no best one. And a mistake clears an instrument even if it would take a volume below zero.
 
 ## Rules that must always hold
 1. Every published balance closes exactly, in whole liters.
@@ -48,3 +48,8 @@ None.
 - calibrations.csv may have no rows, but needs its header. It's checked right after instruments.csv.
 - For `--instruments`, a wrong loss is one balance's, or one row of losses.csv over all the balances that it falls in. A steady leak may be a gain.
 - An instrument that's beyond ±10% is `unchecked`, but it's allowed for when the others are judged.
+- For rule 12, a mistake that fits at least as well as an instrument clears it if what's left isn't enough to be off, even where that's past 2.576 deviations.
+- Where allowing for two instruments at once would take one beyond ±10%, as understated losses can, they're rivals if their fits are within 2.576² of each other.
+- All the rivals for one error name each other. One may be named without being off itself, if its own percentage is just beyond ±10, or a mistake would clear it.
+- A gauge can't read an empty vat low. So an instrument is only off if it also would be with every figure that's within three uncertainties of zero taken as zero. Its percentage goes by the figures as they are.
+- The ±10 limit applies to the percentage as it's printed. `--permit` has no effect on `--instruments`.

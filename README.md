@@ -2,15 +2,16 @@
 
 Reconciles a winery's tank gauges and flow meters by their stated accuracy. It finds the smallest weighted corrections that balance the records, publishes each vat's balance in whole liters beside the original readings, and names the measurements that are most likely to be wrong. It calculates with the GNU C library's `fma` and `erfc`, which run in a sandbox.
 
-    stet build                    # needs a C compiler. Keep tmp/main.foreign beside tmp/main
-    tmp/main example              # prints example/report.txt
-    tmp/main example --json       # the same, for other programs
-    tmp/main example --permit 2   # flags a correction of more than 2 times its uncertainty, not 3
+    stet build                      # needs a C compiler. Keep tmp/main.foreign beside tmp/main
+    tmp/main example                # prints example/report.txt
+    tmp/main example --json         # the same, for other programs
+    tmp/main example --permit 2     # flags a correction of more than 2 times its uncertainty, not 3
+    tmp/main example --instruments  # says which instruments are off throughout, in place of the report
 
-It exits with 0 if nothing is suspect or flagged, 1 if something is, 2 for bad input, and 3 if its output was lost, or 141 if that was to a closed pipe.
+It exits with 0 if nothing is suspect or flagged (with `--instruments`, off), 1 if something is, 2 for bad input, and 3 if its output was lost, or 141 if that was to a closed pipe.
 
 ## The records
-A folder has four CSV files, as [example/](example) does. Each needs all of its columns, and the last two may have no rows.
+A folder has four CSV files, as [example/](example) does. Each needs all of its columns, and the last two may have no rows. A fifth, calibrations.csv, is optional.
 
 | File | Columns | |
 |-|-|-|
@@ -18,10 +19,13 @@ A folder has four CSV files, as [example/](example) does. Each needs all of its 
 | readings.csv | `vat,time,liters,instrument` | Several gauges may read a vat at one time. Leave `liters` blank to have a level worked out, or to declare a vat that has no gauge. |
 | transfers.csv | `transfer,time,from,to,sent,sent_by,received,received_by,loss,loss_uncertainty` | `from` and `to` are vats, or `outside`. `sent_by` and `received_by` are instruments. Leave an end blank if it wasn't metered. `loss` is what the line is expected to lose, and may be blank. |
 | losses.csv | `vat,from,to,liters,uncertainty` | An expected loss, spread evenly between two times. Leave `to` blank for one that happens at once. |
+| calibrations.csv | `instrument,from,to,percent` | The instrument read that many percent high, from `from` until just before `to`. A blank time is no limit. `percent` is from -50 to 50, with at most three decimals. One instrument's rows can't overlap. |
 
 Times are written as `2026-10-01 08:00`, and may have seconds. Volumes are from 0 to 100,000,000 liters, with at most three decimal places.
 
 An instrument with only a `percent` is taken as all but exact near zero, so less than a liter can be a disagreement, as with readings of 0 and then 0.5. Give its `liters` too.
+
+A figure under a calibration is *adjusted* to recorded ÷ (1 + percent/100), to the nearest milliliter, halves up. Its uncertainty still comes from the recorded figure. The fit, suspects, corrections and flags go by the adjusted figure, which is shown beside the recorded one. The adjustment itself isn't a correction.
 
 ## The report
 - **A balance** covers a vat from one reading to the next, or one transfer: opening + in − out − loss − unexplained = closing. It's *in doubt* if it has a suspect or a flag.
@@ -38,14 +42,32 @@ In large records, a suspect is tried against the 100 or so balances nearest to i
 
 With weekly readings, 200 vats, 100 transfers a week and 20 faults, a quarter takes about 7 seconds, half a year 80 seconds, and a year 6 minutes. Each fault adds to the time, and a slight one adds most.
 
+## Instruments that are off
+`--instruments` lists each instrument with how many figures it gave and a verdict, also with `--json`. It changes no volume. Once an instrument has been tested, enter it in calibrations.csv.
+
+| Verdict | |
+|-|-|
+| `off` | One percentage error in all its figures, on top of any calibration, explains more than chance does. The percentage that fits best is given: 5050 for a true 5000 is +1.00. Sound records get one in about 1 run in 100, or fewer. |
+| `off, or else OTHER` | Another instrument, off by 10% at most, would bring it within 2.576 standard deviations. |
+| `no sign` | It isn't off, and the records put it within ±10%, at 2.576 deviations. |
+| `unchecked` | It isn't off, and they don't. That includes one that seems to be more than 10% out. |
+
+Mistakes and other instruments that are off are allowed for, and an instrument isn't off if one more mistake would bring it within 2.576 deviations. A *mistake* is one wrong measurement or loss, both ends of a transfer that one instrument measured, or one vat's leak at a steady rate from its first reading to its last.
+
+An error in liters, or one that begins partway, isn't looked for. Instruments are only compared with each other and with the expected losses, so if most are off, the sound ones may be blamed. The search for the fewest errors goes a step at a time, and can miss them where a few balances have several.
+
+With weekly readings, 200 vats that each have their own gauge, 100 transfers a week and 20 mistakes, a quarter takes about 2 seconds, half a year 9 and a year 30. A quarter in which all 200 gauges are off takes about a minute.
+
 ## What's proved, checked and tested
 **Proved,** of the figures that the reports print from (src/ledger.stet and src/reconcile.stet). The proofs begin once the records are sorted into balances, and end before printing. They say nothing about which volumes the fit chooses, who is named, which balances are in doubt, or the exit code.
-- Every reading, metered figure and balance's expected loss is kept, unchanged, beside its volume, and its correction is the difference between them.
+- Every reading, metered figure and balance's expected loss is kept, unchanged, beside its volume, as is what it was adjusted to. Its correction is the difference between the volume and that figure, adjusted if it was.
 - Such a correction is flagged exactly when it's more than both the permitted uncertainty and a liter.
 - Each balance is either published once or withheld, and it's withheld exactly when one of its quantities has no volume. Deciding which have none is only tested.
 - A balance's opening, in, out and closing are the published volumes of its own quantities, and its loss and unexplained liters add up to its published loss.
 - Liters are unexplained exactly when a balance's whole loss is further from its own expected loss than is permitted. Its ordinary loss is then the expected one, to the nearest liter. The exception is a balance in which a flagged spread loss falls, whose ordinary loss is always within a liter of the expected one. Adding up the expected loss from the records, and finding which spread losses and totals to flag, are only tested.
 - No suspect level or transfer is implied to be less than nothing, since a negative figure is raised to 0. That it was only just below zero is only tested.
+
+**Proved** of one instrument's calibrations (src/calibrations.stet): a figure that's under none of them is left alone, and one that's under a row is adjusted by that row's percent, once, to the nearest milliliter with halves up. Either way its original and its uncertainty are kept. Reading the rows, refusing only those that really overlap, and giving each figure to its own instrument's rows with its own time are only tested. Nothing about the verdicts of `--instruments` is proved.
 
 **Checked on every run:** each balance closes exactly in whole liters. It's proved that no other kind can be made, since the program would stop instead. That the rounding always gets there is only tested.
 
@@ -54,8 +76,10 @@ With weekly readings, 200 vats, 100 transfers a week and 20 faults, a quarter ta
 - Which quantities the records determine.
 - That each suspect could be the cause, that none is left out, that what each implies would fit, and that no one measurement explains all of several disagreements. A score that's right at the bar for a suspect, beside a volume of zero, may go either way.
 - That the transfers that are named as wrong at both ends are just those that could be the cause, and that what's implied for them would fit.
+- On tiny cellars with exact figures and one instrument off: that it's found unless a mistake or chance would explain it, that its percentage fits best, and that its rivals are named. A score within a tenth of its bar may go either way.
 
 **Otherwise tested:**
+- That one mistake in otherwise exact records gets no instrument called off, and that a mistake and another instrument don't bend a percentage, on drawn cellars. The built program finds known instruments in simulated quarters, and seldom any in sound ones.
 - That a part of large records names the same suspects as the whole, on drawn months of 50 vats. What a suspect implies isn't compared, and can differ.
 - That no one measurement explains two disagreements among others. That's judged by the program's own fit. It fails in about 1 in 1000 networks of random figures, where that measurement leaves a score just under the bar, so a long `stet test --for` can meet one.
 - That a steady leak or gain isn't published as ordinary loss, however often the vat is read, and however its row is divided into periods.
