@@ -56,7 +56,7 @@ Mistakes and other instruments that are off are allowed for, and an instrument i
 
 An error in liters, or one that begins partway, isn't looked for. Instruments are only compared with each other and with the expected losses, so if most are off, the sound ones may be blamed. The search for the fewest errors goes a step at a time, and can miss them where a few balances have several.
 
-With weekly readings, 200 vats that each have their own gauge, 100 transfers a week and 20 mistakes, a quarter takes about 2 seconds, half a year 9 and a year 30. A quarter in which all 200 gauges are off takes about a minute.
+With weekly readings, 200 vats that each have their own gauge, 100 transfers a week and 20 mistakes, a quarter takes about 2 seconds, half a year 9 and a year 30. A quarter in which all 200 gauges are off takes about a minute, and one with a meter in the wrong units up to half of that.
 
 ## What's proved, checked and tested
 **Proved,** of the figures that the reports print from (src/ledger.stet and src/reconcile.stet). The proofs begin once the records are sorted into balances, and end before printing. They say nothing about which volumes the fit chooses, who is named, which balances are in doubt, or the exit code.

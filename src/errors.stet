@@ -9,8 +9,8 @@ import ./regression { Regression }
 // The true volumes have settled when none moves by more than this many liters.
 const settled_liters = 1e-4
 
-// An instrument that's 10% off takes about 5 rounds, and one that's read in gallons about 30.
-const max_rounds = 50
+// An instrument that's 10% off takes about 5 rounds, one in gallons 30 and one in hectoliters 900.
+const max_rounds = 1000
 
 pub type Errors {
   pub readonly misfit: Misfit,

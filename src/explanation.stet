@@ -13,7 +13,7 @@ pub const plausible_amount = 0.10005
 const least_saving = 0.01
 
 // A fresh start around an error drops a few of those that bear on it most. Dropping more took
-// minutes where every vat leaked, and found no more.
+// minutes where every gauge was off, and found no more in small cellars.
 const max_tangled = 6
 const slight_bearing = 0.002
 
@@ -58,11 +58,15 @@ pub fn find_explanation(errors: Errors, prices: Prices) -> Regression {
   var regression = errors.explain([]), seen = Set.of([regression.chosen()])
   loop {
     // The true volumes are estimated again whenever much has been explained, and at the end.
-    half = regression.unexplained / 2.0
-    if search.descend(edit regression, half) { search.reconsider(edit regression) }
+    (cost, half) = (search.cost(regression), regression.unexplained / 2.0)
+    is_at_bottom = search.descend(edit regression, half)
+    if is_at_bottom { search.reconsider(edit regression) }
     chosen = regression.chosen()
     regression = errors.explain(chosen)
     if not seen.add(chosen) { return regression }
+
+    // Beside an absurd percentage, new volumes can undo the gain, and it would wander for hours.
+    if is_at_bottom and search.cost(regression) >= cost { return regression }
   }
 }
 

@@ -37,6 +37,8 @@ test meter_verdict {
   1.1001 => :unchecked
   0.8999 => :unchecked
   0.264  => :unchecked
+  0.01   => :unchecked
+  100.0  => :unchecked
   3.785  => :unchecked
 }
 

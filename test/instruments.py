@@ -94,6 +94,11 @@ for is_racking in [False, True]:
 simulate(1, 200, is_racking=True)
 expect_found({}, 0)
 
+# A meter in gallons, and three times as rough as it's said to be, mustn't keep the search going.
+simulate(1, 60, {"meter": -73.6, "gauge V1": 2})
+off = found_off()
+assert "gauge V1" in off and "meter" not in off, off
+
 offsets = {"meter": 0.5, "gauge V3": -2, "gauge V50": 4, "gauge V120": 1.5}
 simulate(1, 200, offsets, slip_count=17, leak_count=3)
 started = time.monotonic()
