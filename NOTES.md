@@ -1,7 +1,8 @@
 # Notes
 
 ## Open questions about the spec
-- **Should `--instruments` use the rule that no volume is negative?** It doesn't. A meter whose only sign is that vats gave more than they held is `unchecked`, since that gives a least percentage and no best one. And a mistake clears an instrument even if it would take a volume below zero.
+- **What should the stock account say of a vat that has a withheld balance?** The ticket adds up a vat's lines in `Vat balances`, which leaves those out. With one missing in the middle, that sum wouldn't close, and would count undetermined liters as 0, against rules 1 and 7. So that vat's line is withheld, and `all vats` with it. The same goes for a vat with no published balance, unless it was read at just one time and has a reconciled level.
+- **Should a stock line that stops short be marked, or withheld too?** If only a vat's first or last balances are withheld, the rest add up and close, so its line is as the ticket says. Only its `from` and `to` show that it covers less than the records do, and `all vats` counts it as it stands.
 
 ## Rules that must always hold
 1. Every published balance closes exactly, in whole liters.
@@ -17,6 +18,8 @@
 11. A transfer that one instrument got equally wrong at both ends isn't published as sound when it explains a disagreement as well as what's blamed.
 12. An instrument isn't called off when one mistake explains my records as well, nor called off alone when another instrument does.
 13. A calibration adjusts just the figures that it covers, once each, and I still see every original, unchanged.
+14. The stock account is made of the report's own published liters, and is never fitted or rounded again.
+15. Asking for the stock account changes nothing else in the report, nor the exit code.
 
 ## Other rules
 - An instrument's uncertainty is one standard deviation, and a correction may be three times that, unless `--permit` says otherwise. A liter is always permitted, since figures are published in whole liters.
@@ -53,3 +56,5 @@
 - All the rivals for one error name each other. One may be named without being off itself, if its own percentage is just beyond ±10, or a mistake would clear it.
 - A gauge can't read an empty vat low. So an instrument is only off if it also would be with every figure that's within three uncertainties of zero taken as zero. Its percentage goes by the figures as they are.
 - The ±10 limit applies to the percentage as it's printed. `--permit` has no effect on `--instruments`.
+- A withheld stock line has the times of the vat's published balances, or of all its records if it has none. It's still in doubt if one of those balances is. It isn't added to the report's list of withheld balances.
+- Unexplained liters that go missing in one balance and appear in another cancel in a stock line, which stays in doubt.

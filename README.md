@@ -56,6 +56,8 @@ Mistakes and other instruments that are off are allowed for, and an instrument i
 
 An error in liters, or one that begins partway, isn't looked for. Instruments are only compared with each other and with the expected losses, so if most are off, the sound ones may be blamed. The search for the fewest errors goes a step at a time, and can miss them where a few balances have several.
 
+`--instruments` doesn't use the rule that no volume is negative. So a meter whose only sign is that vats gave more than they held is `unchecked`, and a mistake clears an instrument even if it would take a volume below zero.
+
 With weekly readings, 200 vats that each have their own gauge, 100 transfers a week and 20 mistakes, a quarter takes about 2 seconds, half a year 9 and a year 30. A quarter in which all 200 gauges are off takes about a minute, and one with a meter in the wrong units up to half of that.
 
 ## What's proved, checked and tested
