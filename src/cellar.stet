@@ -23,6 +23,10 @@ pub data Account {
   earlier_loss: Liters = 0,  // What the vat was expected to lose in its earlier balances.
 }
 
+// Its scope covers all of its records. It has an `only_level` if it has no accounts, which is when
+// it was read at just one time and nothing happened to it.
+pub data Vat { scope: Scope, only_level: Size? }
+
 // A row of losses.csv that falls in several balances, or the total of a vat's spread rows.
 pub data Spread { name: Text, expected: Measurement, parts: List<Part> }
 
@@ -33,6 +37,7 @@ pub data Part { loss: Size, share: F64 }
 // Account n is node n + 1 of the network.
 pub type Cellar {
   pub readonly instruments: List<Text>,
+  pub readonly vats: List<Vat> = [],  // In the order in which readings.csv first names them.
   pub readonly quantities: List<Quantity> = [],
   pub readonly accounts: List<Account> = [],
   pub readonly spreads: List<Spread> = [],
@@ -134,6 +139,11 @@ fn Cellar.add_vat(edit self, vat: Str, levels: Map<Moment, List<Measurement>>, a
 
     opening = level
   }
+
+  @vats.push(Vat {
+    scope: Scope { kind: :vat, name: vat, from: bounds[0], to: bounds[bounds.size - 1] },
+    only_level: if bounds.size == 1 { opening } else { none },
+  })
 
   ends = @accounts[first_account..].filter_map(account => account.scope.to)
   @timelines[vat] = Timeline { first_account, ends }

@@ -11,7 +11,8 @@ import ./rounding { round_balanced }
 import ./suspects { Findings, Pairing, Suspect, investigate }
 
 pub data Reconciliation {
-  figures: List<Figure>,  // One for each of the cellar's quantities.
+  figures: List<Figure>,    // One for each of the cellar's quantities.
+  is_in_doubt: List<Bool>,  // For each of those, whether it has a suspect or a flag.
   overruns: List<Overrun>,
   balances: List<Published>,
   withheld: List<Scope>,  // The balances that have an undetermined quantity.
@@ -133,6 +134,7 @@ pub fn reconcile(cellar: Cellar, permit: Permit) -> Reconciliation {
 
   Reconciliation {
     figures,
+    is_in_doubt,
     overruns,
     balances,
     withheld,
