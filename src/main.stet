@@ -10,6 +10,7 @@ import ./ledger { Permit }
 import ./reconcile { reconcile }
 import ./records { Files, read_records }
 import ./report { text_instruments, text_report }
+import ./stock { stock_account }
 
 // Reconciles a cellar's tank gauges and flow meters, and names the measurements most likely to be
 // wrong. FOLDER has instruments.csv, readings.csv, transfers.csv and losses.csv, and may have
@@ -18,8 +19,9 @@ data Options {
   folder: cli.File,
   permit: Permit = 3,  // flag a correction of more than N times its uncertainty
   instruments: Bool,   // say which instruments are off throughout, and exit with 1 if any is
+  stock: Bool,         // add a stock account to the report, with one line for each vat
   json: Bool,          // print JSON in place of the report
-}
+} where not (stock and instruments), "--stock can't be used with --instruments"
 
 Options is cli.Cli { folder as "FOLDER", permit as "--permit N" }
 
@@ -53,7 +55,8 @@ fn answer(cellar: Cellar, options: Options) -> (Text, Bool) {
   }
 
   outcome = reconcile(cellar, options.permit)
-  output = if options.json { json_report(outcome) } else { text_report(outcome) }
+  stock = if options.stock { some(stock_account(cellar.vats, outcome)) } else { none }
+  output = if options.json { json_report(outcome) } else { text_report(outcome, stock) }
   (output, outcome.needs_attention())
 }
 

@@ -141,6 +141,15 @@ fn saved(name: Str) -> Text {
   report.utf8_lossy()
 }
 
+fn at_eight(take input: Files) -> Files {
+  Files {
+    ..input,
+    readings: input.readings.replace("00:00", "08:00"),
+    transfers: input.transfers.replace("00:00", "08:00"),
+    losses: input.losses.replace("00:00", "08:00"),
+  }
+}
+
 // Expects the whole report that's in reports/NAME.txt, and returns the disagreements in the JSON.
 fn expect_report(
   name: Str,
@@ -149,13 +158,7 @@ fn expect_report(
   losses: Str = "",
 ) -> List<List<(Text, Int)>> {
   input = files(readings, transfers, losses, "radar,10,\nscale,0.1,\nmeter,1,0.2\ntanker,1,0.2")
-  write_records(Files {
-    ..input,
-    readings: input.readings.replace("00:00", "08:00"),
-    transfers: input.transfers.replace("00:00", "08:00"),
-    losses: input.losses.replace("00:00", "08:00"),
-  })
-
+  write_records(at_eight(input))
   expect run_command("in") == CommandResult { exit_code: 1, stdout: saved("{name}.txt") }
 
   document = json.decode<Disagreements>(run_command("in --json").stdout)
@@ -509,5 +512,90 @@ test "with no instruments, their table has only its headings" with scenarios {
     write_records(files("A,@1,,", instruments: ""))
     expect run_command("in --instruments")
       == CommandResult { stdout: "Instruments\n  instrument  figures  percent  verdict\n" }
+  })
+}
+
+fn write_stock_records(readings: Str, transfers: Str = "", losses: Str = "") {
+  write_records(at_eight(files(readings, transfers, losses, "radar,10,\ndip,25,\nmeter,1,0.2")))
+}
+
+test "the stock account has a line for each vat, in the order of the readings" with scenarios {
+  with_example(() => {
+    readings = """
+      B,@1,1000,radar\nA,@1,9000,radar\nA,@8,4994,radar\nB,@8,4992,radar
+      A,{day_text(14)},6988,radar\nB,{day_text(14)},3489,radar
+      """
+    transfers = """
+      T1,@3,A,B,4000,meter,3995,meter,5,3
+      T2,{day_text(9)},outside,A,,,2000,meter,,
+      T3,{day_text(10)},B,outside,1500,meter,,,,
+      """
+    write_stock_records(readings, transfers, "A,@1,{day_text(14)},12,3\nB,@1,{day_text(14)},6,2")
+    expect run_command("in --stock") == CommandResult { stdout: saved("stock_of_two_vats.txt") }
+
+    both = run_command("in --stock --instruments")
+    expect both.exit_code == 2 and both.stdout.is_empty()
+    expect both.stderr.contains("--stock can't be used with --instruments")
+  })
+}
+
+test "a stock line is in doubt if one of its balances is" with scenarios {
+  with_example(() => {
+    readings = weekly_readings([9000, 8996, 8692, 8688], "radar")
+      + "\nB,@1,2000,radar\nB,@8,2000,radar\nB,{day_text(21)},2000,radar"
+    write_stock_records(readings, losses: "A,@1,{day_text(21)},12,3")
+    expect run_command("in --stock")
+      == CommandResult { exit_code: 1, stdout: saved("stock_in_doubt.txt") }
+  })
+}
+
+test "a vat that's read once still holds wine" with scenarios {
+  with_example(() => {
+    write_stock_records(
+      "A,@3,6000,radar\nA,@8,6000,radar\nC,@5,750,dip\nB,@3,0,radar",
+      "T1,@2,outside,A,,,2500,meter,,\nT2,@9,A,B,1000,meter,996,meter,4,2",
+    )
+    expect run_command("in --stock")
+      == CommandResult { stdout: saved("stock_of_vats_read_once.txt") }
+  })
+}
+
+test "a vat that's read once is in doubt if its gauges disagree" with scenarios {
+  with_example(() => {
+    write_stock_records("A,@1,5000,radar\nA,@1,5400,dip\nB,@1,1200,radar\nB,@1,1229,dip")
+    expect run_command("in --stock")
+      == CommandResult { exit_code: 1, stdout: saved("stock_level_in_doubt.txt") }
+  })
+}
+
+test "the stock account goes by the calibrations, and by what's permitted" with scenarios {
+  with_example(() => {
+    input = files(
+      weekly_readings([9000, 4000, 3966], "radar"),
+      "T1,@3,A,outside,5050,meter,,,,",
+      "A,@8,{day_text(14)},4,10",
+      "radar,2,\nmeter,1,0.2",
+    )
+    write_records(calibrated(at_eight(input), "meter,,,1"))
+    expect run_command("in --stock --permit 2")
+      == CommandResult { exit_code: 1, stdout: saved("stock_calibrated.txt") }
+  })
+}
+
+test "a stock line that's withheld has no numbers, and doesn't change the exit code"
+    with scenarios {
+  with_example(() => {
+    write_stock_records(
+      "A,@1,900,radar\nA,@2,900,radar\nA,@4,700,radar\nA,@5,700,radar\nB,@1,50,dip",
+      "T1,@3,outside,A,,,,,,\nT2,@3,A,outside,,,,,,",
+    )
+    run = run_command("in --stock")
+    expect run.exit_code == 0 and run.stdout.contains("""
+      Stock account
+        vat       from              to                opening  in  out  loss  unexplained  closing
+        A         2026-10-01 08:00  2026-10-05 08:00        ?   ?    ?     ?            ?        ?  withheld
+        B         2026-10-01 08:00  2026-10-01 08:00       50   0    0     0            0       50
+        all vats                                            ?   ?    ?     ?            ?        ?  withheld
+      """)
   })
 }

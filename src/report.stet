@@ -4,10 +4,13 @@ import unicode { Align }
 import ./instruments { Assessment }
 import ./ledger { Entry, Figure }
 import ./network { Liters, Measurement, MeasurementId }
-import ./reconcile { Published, Reconciliation }
+import ./reconcile { Reconciliation }
+import ./stock { Line, Stock }
 import ./suspects { Suspect }
 
-pub fn text_report(outcome: Reconciliation) -> Text {
+const vat_headings = "vat|from|to|>opening|>in|>out|>loss|>unexplained|>closing"
+
+pub fn text_report(outcome: Reconciliation, stock: Stock? = none) -> Text {
   sections: List<Text> = [
     summary(outcome),
     suspect_groups(outcome),
@@ -18,6 +21,7 @@ pub fn text_report(outcome: Reconciliation) -> Text {
       scope.title(),
     ])),
     vat_balances(outcome),
+    if stock is some(account) { stock_table(account) } else { "" },
     transfer_balances(outcome),
     all_volumes(outcome),
   ]
@@ -146,25 +150,43 @@ fn vat_balances(outcome: Reconciliation) -> Text {
       balance.unexplained,
       balance.closing,
     ]
-    balance_row([scope.name, scope.start_text(), scope.end_text()], liters, each)
+    balance_row([scope.name, scope.start_text(), scope.end_text()], liters, each.is_in_doubt)
   })
 
-  section("Vat balances", rows, "vat|from|to|>opening|>in|>out|>loss|>unexplained|>closing")
+  section("Vat balances", rows, vat_headings)
+}
+
+fn stock_table(stock: Stock) -> Text {
+  rows = stock.vats.map(vat => {
+    stock_row([vat.scope.name, vat.scope.start_text(), vat.scope.end_text()], vat.line)
+  })
+
+  section("Stock account", rows + [stock_row(["all vats", "", ""], stock.all_vats)], vat_headings)
+}
+
+fn stock_row(take labels: List<Text>, line: Line) -> List<Text> {
+  if line.volumes is some(volumes) {
+    return balance_row(labels, volumes.columns(), line.is_in_doubt)
+  }
+
+  labels.grow_by(6, "?")
+  labels.push(if line.is_in_doubt { "withheld, in doubt" } else { "withheld" })
+  labels
 }
 
 fn transfer_balances(outcome: Reconciliation) -> Text {
   rows = outcome.balances.filter(each => each.balance.scope.kind == :transfer).map(each => {
     balance = each.balance
     liters = [balance.inflow, balance.loss, balance.unexplained, balance.outflow]
-    balance_row([balance.scope.name, balance.scope.start_text()], liters, each)
+    balance_row([balance.scope.name, balance.scope.start_text()], liters, each.is_in_doubt)
   })
 
   section("Transfers", rows, "transfer|time|>sent|>loss|>unexplained|>received")
 }
 
-fn balance_row(take labels: List<Text>, liters: [Int], published: Published) -> List<Text> {
+fn balance_row(take labels: List<Text>, liters: [Int], is_in_doubt: Bool) -> List<Text> {
   labels.append(liters.map(volume => "{volume}"))
-  if published.is_in_doubt { labels.push("in doubt") }
+  if is_in_doubt { labels.push("in doubt") }
   labels
 }
 
