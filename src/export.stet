@@ -8,6 +8,7 @@ import ./ledger { Entry, Figure }
 import ./network { Liters, Measurement, MeasurementId }
 import ./reconcile { Published, Reconciliation, Standing }
 import ./sheet { time_text }
+import ./stock { Line, Stock }
 import ./suspects { Suspect }
 
 data Document {
@@ -17,6 +18,7 @@ data Document {
   withheld: List<ScopeJson>,
   quantities: List<QuantityJson>,
   flagged_spread_losses: List<QuantityJson>,
+  stock: StockJson?,
 }
 
 // This is a record of its own so that `adjusted` is left out, where others' fields would be null.
@@ -49,6 +51,19 @@ data MeasurementJson {
   standing: Standing,
 }
 
+data StockJson { vats: List<VatLineJson>, all_vats: LineJson }
+data VatLineJson { vat: Text, from: Text?, to: Text?, line: Flat<LineJson> }
+
+data LineJson {
+  opening: Int?,
+  inflow: Int?,
+  outflow: Int?,
+  loss: Int?,
+  unexplained: Int?,
+  closing: Int?,
+  in_doubt: Bool,
+}
+
 data InstrumentsDocument { instruments: List<InstrumentJson> }
 
 data InstrumentJson {
@@ -65,8 +80,10 @@ InstrumentJson is Json { writes_null = true }
 ScopeJson is Json { writes_null = true }
 QuantityJson is Json { writes_null = true }
 MeasurementJson is Json { writes_null = true }
+VatLineJson is Json { writes_null = true }
+LineJson is Json { writes_null = true }
 
-pub fn json_report(outcome: Reconciliation) -> Text {
+pub fn json_report(outcome: Reconciliation, stock: Stock? = none) -> Text {
   document = Document {
     disagreements: outcome.groups.map(group => group.map(each => suspect_json(outcome, each))),
     pairings: outcome.pairings.map(pairing => PairingJson {
@@ -77,6 +94,7 @@ pub fn json_report(outcome: Reconciliation) -> Text {
     withheld: outcome.withheld.map(scope => scope_json(scope)),
     quantities: List.filled_by(outcome.figures.size, at => quantity_json(outcome, at)),
     flagged_spread_losses: outcome.overruns.map(overrun => overrun_json(overrun.figure)),
+    stock: stock.map(account => stock_json(account)),
   }
 
   "{json.pretty(json.encode(document))}\n"
@@ -130,6 +148,27 @@ fn balance_json(published: Published) -> BalanceJson {
     unexplained: balance.unexplained,
     closing: balance.closing,
     in_doubt: published.is_in_doubt,
+  }
+}
+
+fn stock_json(stock: Stock) -> StockJson {
+  vats = stock.vats.map(vat => {
+    ScopeJson { name, from, to, .. } = scope_json(vat.scope)
+    VatLineJson { vat: name, from, to, line: Flat(line_json(vat.line)) }
+  })
+
+  StockJson { vats, all_vats: line_json(stock.all_vats) }
+}
+
+fn line_json(line: Line) -> LineJson {
+  LineJson {
+    opening: line.volumes?.opening,
+    inflow: line.volumes?.inflow,
+    outflow: line.volumes?.outflow,
+    loss: line.volumes?.loss,
+    unexplained: line.volumes?.unexplained,
+    closing: line.volumes?.closing,
+    in_doubt: line.is_in_doubt,
   }
 }
 

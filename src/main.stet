@@ -56,7 +56,7 @@ fn answer(cellar: Cellar, options: Options) -> (Text, Bool) {
 
   outcome = reconcile(cellar, options.permit)
   stock = if options.stock { some(stock_account(cellar.vats, outcome)) } else { none }
-  output = if options.json { json_report(outcome) } else { text_report(outcome, stock) }
+  output = if options.json { json_report(outcome, stock) } else { text_report(outcome, stock) }
   (output, outcome.needs_attention())
 }
 

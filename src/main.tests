@@ -557,6 +557,8 @@ test "a vat that's read once still holds wine" with scenarios {
     )
     expect run_command("in --stock")
       == CommandResult { stdout: saved("stock_of_vats_read_once.txt") }
+    expect run_command("in --stock --json")
+      == CommandResult { stdout: saved("stock_of_vats_read_once.json") }
   })
 }
 
@@ -597,5 +599,10 @@ test "a stock line that's withheld has no numbers, and doesn't change the exit c
         B         2026-10-01 08:00  2026-10-01 08:00       50   0    0     0            0       50
         all vats                                            ?   ?    ?     ?            ?        ?  withheld
       """)
+
+    stock = json.parse(run_command("in --stock --json").stdout).at("stock").json()
+    nulls =
+      `"opening":null,"inflow":null,"outflow":null,"loss":null,"unexplained":null,"closing":null`
+    expect stock.words().list().join("").count(nulls) == 2
   })
 }
