@@ -6,6 +6,7 @@ import ./ledger { Balance }
 import ./reconcile { reconcile }
 import ./samples { misread_records }
 import ./sheet { time_text }
+import ./stock { stock_account }
 
 // The cells of each row under a title, with any headings. Two spaces or more separate the cells.
 fn rows_under(title: Str, report: Str) -> List<List<Text>> {
@@ -112,4 +113,80 @@ test "several rivals are joined by or" {
   meter = Assessment { name: "meter", figure_count: 1200, verdict: :off(-0.5, ["dip", "hose"]) }
   expect text_instruments([meter])
     .ends_with("  meter          1200    -0.50  off, or else dip or hose\n")
+}
+
+// The reports with a stock account, and then without one.
+fn with_and_without(seed: u64, print: fn(Reconciliation, Stock?) -> Text) -> (Text, Text) {
+  cellar = Cellar.new(misread_records(seed))
+  outcome = reconcile(cellar, 3)
+  (print(outcome, stock_account(cellar.vats, outcome)), print(outcome, none))
+}
+
+// What a row has from its opening on. The rows that it sums also begin there.
+fn summed(rows: [List<Text>], is_withheld: Bool) -> List<Text> {
+  is_in_doubt = rows.any(row => row[row.size - 1].ends_with("in doubt"))
+  if is_withheld {
+    return List.filled(6, "?") + [if is_in_doubt { "withheld, in doubt" } else { "withheld" }]
+  }
+
+  sums = List.filled_by(6, column => "{rows.sum(row => whole(row[column]))}")
+  if is_in_doubt { sums + ["in doubt"] } else { sums }
+}
+
+// Adds up a vat's printed balances by hand. Each drawn vat is read from 1 to 22 October.
+fn stock_row_by_hand(vat: Str, report: Str) -> List<Text> {
+  own = table_under("Vat balances", report).filter(row => row[0] == vat)
+  if own.is_empty() {
+    return [vat, "2026-10-01 08:00", "2026-10-22 08:00"] + summed([], true)
+  }
+
+  (first, last) = (own[0], own[own.size - 1])
+  has_gap = rows_under("Balances that are withheld for that reason", report)
+    .any(row => { "{vat} from {first[1]}" < row[0] < "{vat} from {last[1]}" })
+
+  var cells = summed(own.map(row => copy row[3..]), has_gap)
+  if not has_gap {
+    cells[0] = first[3]
+    cells[5] = last[8]
+  }
+
+  [vat, first[1], last[2]] + cells
+}
+
+test "the printed stock account adds up the printed balances, and closes" (seed: u64) {
+  (report, _) = with_and_without(seed, text_report)
+  vats = ["V0", "V1", "V2"].map(vat => stock_row_by_hand(vat, report))
+  all_vats = summed(vats.map(row => copy row[3..]), vats.any(row => row.has("?")))
+  rows = table_under("Stock account", report)
+  expect rows == vats + [["all vats"] + all_vats]
+  for row in rows.filter(row => not row.has("?")) {
+    [opening, inflow, outflow, loss, unexplained, closing] =
+      row.filter_map(cell => cell.to_int()) else panic("there are six columns")
+    expect opening + inflow - outflow - loss - unexplained == closing
+  }
+}
+
+test "the stock account changes nothing else in either report" (seed: u64) {
+  (text, plain_text) = with_and_without(seed, text_report)
+  (before, some(rest)) = text.cut_text("\nStock account\n") else panic("it's there")
+  expect "{before}\n{rest.cut_text("\n\n").1 else ""}" == plain_text
+
+  (document, plain_document) = with_and_without(seed, json_report)
+  expect "{document.cut_text(",\n  \"stock\": ").0}\n}\n" == plain_document
+}
+
+test "the JSON has the stock account's printed figures" (seed: u64) {
+  rows = table_under("Stock account", with_and_without(seed, text_report).0)
+  document = json.parse(with_and_without(seed, json_report).0)
+  stock = document.at("stock")
+  for at, row in rows {
+    line = if at < 3 { stock.at("vats").item(at) } else { stock.at("all_vats") }
+    labels = ["vat", "from", "to"].filter_map(name => line.at(name).opt_text())
+    liters = ["opening", "inflow", "outflow", "loss", "unexplained", "closing"].map(name => {
+      line.at(name).json().replace("null", "?")
+    })
+
+    expect row[..labels.size] == labels and row[max(labels.size, 1)..][..6] == liters
+    expect line.at("in_doubt").bool() == row[row.size - 1].ends_with("in doubt")
+  }
 }

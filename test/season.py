@@ -72,7 +72,7 @@ write("transfers", "transfer time from to sent sent_by received received_by loss
 write("losses", "vat from to liters uncertainty", losses)
 
 started = time.monotonic()
-run = subprocess.run([os.environ["PROGRAM"], "--json", "season"], stdout=subprocess.PIPE)
+run = subprocess.run([os.environ["PROGRAM"], "--json", "--stock", "season"], stdout=subprocess.PIPE)
 print(f"{len(readings)} readings and {len(transfers)} transfers took {time.monotonic() - started:.1f} s")
 report = json.loads(run.stdout)
 quantities = {quantity["name"]: quantity for quantity in report["quantities"]}
@@ -84,6 +84,19 @@ for b in report["balances"]:
     if b["of"]["kind"] == "vat":
         assert b["opening"] == quantities[f"{b['of']['name']} at {b['of']['from']}"]["reconciled"], b
         assert b["closing"] == quantities[f"{b['of']['name']} at {b['of']['to']}"]["reconciled"], b
+
+# The stock account adds up each vat's weeks, and then the vats.
+SUMMED = ["inflow", "outflow", "loss", "unexplained"]
+lines = []
+for vat in dict.fromkeys(row[0] for row in readings):
+    weeks = [b for b in report["balances"] if b["of"]["kind"] == "vat" and b["of"]["name"] == vat]
+    lines.append({"vat": vat, "from": stamp(0), "to": stamp(week_count),
+                  "opening": weeks[0]["opening"], "closing": weeks[-1]["closing"],
+                  **{column: sum(b[column] for b in weeks) for column in SUMMED},
+                  "in_doubt": any(b["in_doubt"] for b in weeks)})
+all_vats = {column: sum(line[column] for line in lines) for column in ["opening", *SUMMED, "closing"]}
+all_vats["in_doubt"] = any(line["in_doubt"] for line in lines)
+assert report["stock"] == {"vats": lines, "all_vats": all_vats}
 
 for vat, when, liters, _ in readings:
     assert quantities[f"{vat} at {when}"]["measurements"][0]["recorded"] == liters
