@@ -23,12 +23,83 @@ pub fn Volumes.columns(self) -> List<Int> {
   [@opening, @inflow, @outflow, @loss, @unexplained, @closing]
 }
 
+// None is missing between the first and the last.
+spec fn are_unbroken(balances: [Published]) -> Bool {
+  every at in 1..balances.size {
+    balances[at].balance.scope.from == balances[at - 1].balance.scope.to
+  }
+}
+
+spec fn adds_up(volumes: Volumes, balances: [Published]) -> Bool {
+  balances.size > 0
+    and volumes.opening == balances[0].balance.opening
+    and volumes.inflow == balances.sum(each => each.balance.inflow)
+    and volumes.outflow == balances.sum(each => each.balance.outflow)
+    and volumes.loss == balances.sum(each => each.balance.loss)
+    and volumes.unexplained == balances.sum(each => each.balance.unexplained)
+    and volumes.closing == balances[balances.size - 1].balance.closing
+}
+
+spec fn is_line_of_balances(vat: VatLine, balances: [Published]) -> Bool {
+  (vat.line.volumes is not none) == (balances.size > 0 and are_unbroken(balances))
+    and (if vat.line.volumes is some(volumes) { adds_up(volumes, balances) })
+    and vat.line.is_in_doubt == balances.any(each => each.is_in_doubt)
+    and if balances.size > 0 {
+      vat.scope.from == balances[0].balance.scope.from
+        and vat.scope.to == balances[balances.size - 1].balance.scope.to
+    }
+}
+
+spec fn is_line_of_level(line: Line, level: Int?, is_in_doubt: Bool) -> Bool {
+  line.is_in_doubt == is_in_doubt and match line.volumes {
+    some(volumes) => level == volumes.opening
+      and level == volumes.closing
+      and volumes.inflow == 0
+      and volumes.outflow == 0
+      and volumes.loss == 0
+      and volumes.unexplained == 0
+    none => level is none
+  }
+}
+
+spec fn is_line_of(stock: VatLine, vat: Vat, outcome: Reconciliation) -> Bool {
+  stock.scope.name == vat.scope.name and match vat.only_level {
+    some(level) => level < outcome.figures.size
+      and level < outcome.is_in_doubt.size
+      and stock.scope == vat.scope
+      and is_line_of_level(stock.line, outcome.figures[level].volume, outcome.is_in_doubt[level])
+    none => is_line_of_balances(stock, outcome.balances.filter(each => {
+      each.balance.scope.kind == :vat and each.balance.scope.name == vat.scope.name
+    }))
+  }
+}
+
+spec fn sums_columns(total: Volumes, vats: [VatLine]) -> Bool {
+  total.opening == vats.sum(vat => vat.line.volumes?.opening else 0)
+    and total.inflow == vats.sum(vat => vat.line.volumes?.inflow else 0)
+    and total.outflow == vats.sum(vat => vat.line.volumes?.outflow else 0)
+    and total.loss == vats.sum(vat => vat.line.volumes?.loss else 0)
+    and total.unexplained == vats.sum(vat => vat.line.volumes?.unexplained else 0)
+    and total.closing == vats.sum(vat => vat.line.volumes?.closing else 0)
+}
+
 pub fn stock_account(vats: [Vat], outcome: Reconciliation) -> Stock {
+  // Each vat gets one line, in order, which is made of its own published liters.
+  claim result.vats.size == vats.size
+  claim every at, vat in vats { is_line_of(result.vats[at], vat, outcome) }
+
+  // The last line sums the others, and has no numbers exactly when one of them has none.
+  claim (result.all_vats.volumes is none) == result.vats.any(vat => vat.line.volumes is none)
+  claim if result.all_vats.volumes is some(total) { sums_columns(total, result.vats) }
+  claim result.all_vats.is_in_doubt == result.vats.any(vat => vat.line.is_in_doubt)
+
   lines = vats.map(vat => vat_line(vat, outcome))
   Stock { vats: lines, all_vats: total_line(lines) }
 }
 
 fn vat_line(vat: Vat, outcome: Reconciliation) -> VatLine {
+  claim is_line_of(result, vat, outcome)
+
   if vat.only_level is some(level) {
     volumes =
       outcome.figures[level].volume.map(liters => Volumes { opening: liters, closing: liters })
@@ -56,6 +127,9 @@ fn vat_line(vat: Vat, outcome: Reconciliation) -> VatLine {
 // Returns none if a balance between two of them is withheld. That goes by the times, since wine may
 // have come and gone in the gap even if the levels on both sides of it are the same.
 fn end_to_end(balances: [Published]) -> Volumes? {
+  claim (result is not none) == are_unbroken(balances)
+  claim if result is some(volumes) { adds_up(volumes, balances) }
+
   first = balances[0].balance
   var total = Volumes { opening: first.opening, closing: first.opening }
   for at, Published { balance, .. } in balances {
@@ -80,6 +154,9 @@ fn total_line(vats: [VatLine]) -> Line {
 
 // Returns none if any line is withheld, since the sum of the others isn't that of all the vats.
 fn side_by_side(vats: [VatLine]) -> Volumes? {
+  claim (result is none) == vats.any(vat => vat.line.volumes is none)
+  claim if result is some(volumes) { sums_columns(volumes, vats) }
+
   var total = Volumes { opening: 0, closing: 0 }
   for vat in vats {
     volumes = try vat.line.volumes
