@@ -6,6 +6,7 @@ Reconciles a winery's tank gauges and flow meters by their stated accuracy. It f
     tmp/main example                # prints example/report.txt
     tmp/main example --json         # the same, for other programs
     tmp/main example --permit 2     # flags a correction of more than 2 times its uncertainty, not 3
+    tmp/main example --stock        # adds a stock account, with one line for each vat
     tmp/main example --instruments  # says which instruments are off throughout, in place of the report
 
 It exits with 0 if nothing is suspect or flagged (with `--instruments`, off), 1 if something is, 2 for bad input, and 3 if its output was lost, or 141 if that was to a closed pipe.
@@ -42,6 +43,16 @@ In large records, a suspect is tried against the 100 or so balances nearest to i
 
 With weekly readings, 200 vats, 100 transfers a week and 20 faults, a quarter takes about 7 seconds, half a year 80 seconds, and a year 6 minutes. Each fault adds to the time, and a slight one adds most.
 
+## The stock account
+`--stock` adds a table after `Vat balances`, with the same columns, or with `--json` a last field, `stock`. It changes nothing else, and is refused together with `--instruments`.
+
+- **Each vat has one line,** in the order in which readings.csv first names them. It runs from the opening of the vat's first published balance to the closing of its last, and sums the other columns. It's in doubt if any of those balances is.
+- **A vat that was read at just one time,** with no transfer or loss, opens and closes with its reconciled level. It's in doubt if that level has a suspect or a flag.
+- **`all vats`** sums each column, and is in doubt if any line is. A transfer between vats counts in both `out` and `in`, and what's lost on the way stays in `Transfers`.
+- **A line is withheld,** with `?` for its liters (null in the JSON), if a balance between the vat's first and last published ones is withheld, if all of its balances are, or if its only level is undetermined. `all vats` is then withheld too.
+
+If just a vat's first or last balances are withheld, its line leaves them out, and so does `all vats`. So when the report lists withheld balances, check each line's `from` and `to` before you declare it.
+
 ## Instruments that are off
 `--instruments` lists each instrument with how many figures it gave and a verdict, also with `--json`. It changes no volume. Once an instrument has been tested, enter it in calibrations.csv.
 
@@ -71,7 +82,9 @@ With weekly readings, 200 vats that each have their own gauge, 100 transfers a w
 
 **Proved** of one instrument's calibrations (src/calibrations.stet): a figure that's under none of them is left alone, and one that's under a row is adjusted by that row's percent, once, to the nearest milliliter with halves up. Either way its original and its uncertainty are kept. Reading the rows, refusing only those that really overlap, and giving each figure to its own instrument's rows with its own time are only tested. Nothing about the verdicts of `--instruments` is proved.
 
-**Checked on every run:** each balance closes exactly in whole liters. It's proved that no other kind can be made, since the program would stop instead. That the rounding always gets there is only tested.
+**Proved** of the stock account, before it's printed (src/stock.stet): each vat's line has the first opening, the last closing and the exact sums of its own published balances, and is in doubt exactly when one of them is. It's withheld exactly when there are none, or their times leave a gap. A vat that was read once and left alone has its published level instead, if that's determined. `all vats` sums the lines, and is withheld or in doubt exactly when one of them is. Listing the vats in order, finding those that were read once and whether their levels are in doubt, and that a vat's balances are in order of time are only tested.
+
+**Checked on every run:** each balance and stock line closes exactly in whole liters. It's proved that no other kind can be made, since the program would stop instead. That the rounding always gets there, and that a vat's balances join up, is only tested.
 
 **Tested against a model** that shares no code with the program (src/model.tests), on small drawn records with unmetered transfers, empty vats and slips:
 - That the corrections are the smallest, that no level or transfer is negative, and that each published volume is within a liter of the best fit.
@@ -88,4 +101,5 @@ With weekly readings, 200 vats that each have their own gauge, 100 transfers a w
 - That both of two faults of the same size are suspects. The model checks that each pair that's named would do, but not that none is left out.
 - That known faults are found in simulated seasons and racking, by the built program.
 - That the printed tables and the JSON have the right balances, readings and flags, on drawn records.
+- That the printed stock account adds up the printed balances, that the JSON has the same, and that nothing else in either report changes, on drawn records. That the exit code stays the same is tested on examples.
 - Reading the files, working out uncertainties, sorting quantities into balances, and the calls to C.
