@@ -21,7 +21,7 @@ data Options {
   instruments: Bool,   // say which instruments are off throughout, and exit with 1 if any is
   stock: Bool,         // add a stock account to the report, with one line for each vat
   json: Bool,          // print JSON in place of the report
-} where not (stock and instruments), "--stock can't be used with --instruments"
+}
 
 Options is cli.Cli { folder as "FOLDER", permit as "--permit N" }
 
@@ -62,6 +62,10 @@ fn answer(cellar: Cellar, options: Options) -> (Text, Bool) {
 
 fn main() -> u8 {
   options = cli.read<Options>("cellar") catch e { return cli.report(e) }
+  if options.stock and options.instruments {
+    return cli.report(cli.invalid("cellar", "--stock can't be used with --instruments"))
+  }
+
   files = read_files(options.folder.path()) catch e { return report_error(2, "{e}") }
   records = read_records(files) catch e { return report_error(2, "{e.place}: {e.problem}") }
   (output, needs_attention) = answer(Cellar.new(records), options)
