@@ -72,19 +72,33 @@ An error in liters, or one that begins partway, isn't looked for. Instruments ar
 With weekly readings, 200 vats that each have their own gauge, 100 transfers a week and 20 mistakes, a quarter takes about 2 seconds, half a year 9 and a year 30. A quarter in which all 200 gauges are off takes about a minute, and one with a meter in the wrong units up to half of that.
 
 ## What's proved, checked and tested
-**Proved,** of the figures that the reports print from (src/ledger.stet and src/reconcile.stet). The proofs begin once the records are sorted into balances, and end before printing. They say nothing about which volumes the fit chooses, who is named, which balances are in doubt, or the exit code.
-- Every reading, metered figure and balance's expected loss is kept, unchanged, beside its volume, as is what it was adjusted to. Its correction is the difference between the volume and that figure, adjusted if it was.
-- Such a correction is flagged exactly when it's more than both the permitted uncertainty and a liter.
-- Each balance is either published once or withheld, and it's withheld exactly when one of its quantities has no volume. Deciding which have none is only tested.
-- A balance's opening, in, out and closing are the published volumes of its own quantities, and its loss and unexplained liters add up to its published loss.
-- Liters are unexplained exactly when a balance's whole loss is further from its own expected loss than is permitted. Its ordinary loss is then the expected one, to the nearest liter. The exception is a balance in which a flagged spread loss falls, whose ordinary loss is always within a liter of the expected one. Adding up the expected loss from the records, and finding which spread losses and totals to flag, are only tested.
+The proofs don't cover reading the files, sorting the records into balances, printing, or the exit code. Nor do they cover which volumes the fit chooses or leaves undetermined, who is named as a suspect, which balances and levels are in doubt, or the verdicts of `--instruments`. All of that is only tested.
+
+**Proved of the report** (src/ledger.stet and src/reconcile.stet):
+- Every reading, metered figure and balance's expected loss is kept, unchanged, beside its volume. So is what it was adjusted to.
+- Its correction is the volume less that figure, or less the adjusted one. It's flagged exactly when it's more than both the permitted uncertainty and a liter.
+- Each balance is published once, unless one of its quantities is undetermined. Then it's withheld.
+- A balance is made of its own published volumes. Its loss and unexplained liters add up to all that it lost.
+- If a balance's loss is flagged, its ordinary loss is the expected one, to the nearest liter, and the rest is unexplained. If not, nothing is unexplained. But under a flagged spread loss, the ordinary loss is always within a liter of the expected one.
 - No suspect level or transfer is implied to be less than nothing, since a negative figure is raised to 0. That it was only just below zero is only tested.
 
-**Proved** of one instrument's calibrations (src/calibrations.stet): a figure that's under none of them is left alone, and one that's under a row is adjusted by that row's percent, once, to the nearest milliliter with halves up. Either way its original and its uncertainty are kept. Reading the rows, refusing only those that really overlap, and giving each figure to its own instrument's rows with its own time are only tested. Nothing about the verdicts of `--instruments` is proved.
+Missing wine should never pass as ordinary loss, but that's proved only for one balance at a time. Which spread losses and totals get flagged is only tested. Over many balances, a vat's ordinary loss can add up to more than is permitted with no flag, through rounding or under a loss row that runs past the readings ([REVIEWS.md](REVIEWS.md), bugs 1 and 2).
 
-**Proved** of the stock account, before it's printed (src/stock.stet): each vat's line has the first opening, the last closing and the exact sums of its own published balances, and is in doubt exactly when one of them is. It's withheld exactly when there are none, or their times leave a gap. A vat that was read once and left alone has its published level instead, if that's determined. `all vats` sums the lines, and is withheld or in doubt exactly when one of them is. Listing the vats in order, finding those that were read once and whether their levels are in doubt, and that a vat's balances are in order of time are only tested.
+**Proved of calibrations** (src/calibrations.stet):
+- A figure under one of its instrument's rows is adjusted once, by that row's percent, to the nearest milliliter. Any other figure is left alone.
+- Either way, its original and its uncertainty are kept.
 
-**Checked on every run:** each balance and stock line closes exactly in whole liters. It's proved that no other kind can be made, since the program would stop instead. That the rounding always gets there, and that a vat's balances join up, is only tested.
+Looking up each figure by its own instrument and time, and refusing only rows that really overlap, are only tested.
+
+**Proved of the stock account** (src/stock.stet):
+- A vat's line has the first opening, the last closing and the exact sums of its published balances. It's in doubt exactly when one of them is.
+- That line is withheld exactly when the vat has no published balance, or there's a gap between two.
+- A vat that was read once, with no transfer or loss, has its published level instead, if that's determined.
+- `all vats` sums the lines. It's withheld or in doubt exactly when one of them is.
+
+So a line needn't cover all of a vat's records: withheld balances at either end are left out, with any suspect or flag in them. The order of the vats and of their balances, and finding the vats that were read once, are only tested.
+
+**Checked on every run:** each balance and stock line closes exactly in whole liters. It's proved that the program would stop sooner than publish one that doesn't. That it never has to stop is only tested.
 
 **Tested against a model** that shares no code with the program (src/model.tests), on small drawn records with unmetered transfers, empty vats and slips:
 - That the corrections are the smallest, that no level or transfer is negative, and that each published volume is within a liter of the best fit.
@@ -97,7 +111,7 @@ With weekly readings, 200 vats that each have their own gauge, 100 transfers a w
 - That one mistake in otherwise exact records gets no instrument called off, and that a mistake and another instrument don't bend a percentage, on drawn cellars. The built program finds known instruments in simulated quarters, and seldom any in sound ones.
 - That a part of large records names the same suspects as the whole, on drawn months of 50 vats. What a suspect implies isn't compared, and can differ.
 - That no one measurement explains two disagreements among others. That's judged by the program's own fit. It fails in about 1 in 1000 networks of random figures, where that measurement leaves a score just under the bar, so a long `stet test --for` can meet one.
-- That a steady leak or gain isn't published as ordinary loss, however often the vat is read, and however its row is divided into periods.
+- That a steady leak or gain isn't published as ordinary loss, however often the vat is read, and however its row is divided into periods. That's for a vat with no transfers, whose loss rows run from its first reading to its last.
 - That both of two faults of the same size are suspects. The model checks that each pair that's named would do, but not that none is left out.
 - That known faults are found in simulated seasons and racking, by the built program.
 - That the printed tables and the JSON have the right balances, readings and flags, on drawn records.
