@@ -1,6 +1,7 @@
 import random
 import ./instruments { assess_instruments }
 import ./model
+import ./network { Liters }
 import ./records { read_records }
 import ./samples { day_text, files, hour_text, misread_records, with_dates }
 
@@ -496,4 +497,38 @@ test "a miscopied shipment is found among more than a part of the records holds"
   shipments = (small + ["T,@2,A,outside,1900,M,1900,M,,"]).join("\n")
   outcome = reconciled("A,@1,9000,G\nA,@3,6500,G", shipments)
   expect outcome.paired() == [[("T leaving A", 1000), ("T reaching outside", 1000)]]
+}
+
+// A's readings on each day, given how far it falls on each.
+fn falling(falls: [Liters]) -> Text {
+  List
+    .filled_by(falls.size + 1, day => "A,{day_text(day)},{20_000 - falls[..day].sum()},G")
+    .join("\n")
+}
+
+// A metered shipment from A on each day.
+fn shipments(days: Size, liters: Liters) -> Text {
+  List
+    .filled_by(days, day => "T{day},{hour_text(24 * day + 2)},A,outside,{liters},M,,,,")
+    .join("\n")
+}
+
+// The vats' out, loss and unexplained, added up.
+fn Reconciliation.declared(self) -> List<Int> {
+  vats = @balances.map(each => each.balance).filter(each => each.scope.kind == :vat)
+  [vats.sum(each => each.outflow), vats.sum(each => each.loss), vats.sum(each => each.unexplained)]
+}
+
+fn bottled(shipped: Liters, falls: [Liters], losses: Str) -> Reconciliation {
+  input = files(falling(falls), shipments(falls.size, shipped), losses, "G,10,\nM,0.5,")
+  reconcile(Cellar.new(read_records(input)), 3)
+}
+
+test "bottled wine isn't rounded into loss, nor loss into bottled wine" {
+  quarter = "A,{day_text(0)},{day_text(90)}"
+  large = bottled(100.4, List.filled(90, 100.8), "{quarter},36,2")
+  expect large.declared() == [9036, 36, 0] and not large.needs_attention()
+
+  small = bottled(7.5, List.filled(90, 8), "{quarter},45,2")
+  expect small.declared() == [675, 45, 0] and not small.needs_attention()
 }
