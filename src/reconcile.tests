@@ -1,7 +1,7 @@
 import random
 import ./instruments { assess_instruments }
 import ./model
-import ./network { Liters }
+import ./network { Liters, to_float }
 import ./records { read_records }
 import ./samples { day_text, files, hour_text, misread_records, with_dates }
 
@@ -232,6 +232,21 @@ test "just what the model determines is published, within a liter of its fit" (s
     expect F64(volume).is_near(best.volumes[at], 1.001)
     expect volume >= 0 or network.quantities[at].is_loss
   }
+
+  expect_losses_to_add_up(cellar, outcome, best.volumes)
+}
+
+// Each vat's published balances lose what the best fit says, and so do all the transfers.
+fn expect_losses_to_add_up(cellar: Cellar, outcome: Reconciliation, best: [F64]) {
+  var errors = Map<Text, F64>()
+  for Published { balance, .. } in outcome.balances {
+    account =
+      cellar.accounts.first_where(each => each.scope == balance.scope) else panic("it has one")
+    name = if balance.scope.kind == :vat { balance.scope.name[..] } else { "the transfers" }
+    errors.get_or_insert(name, 0.0) += F64(balance.loss + balance.unexplained) - best[account.loss]
+  }
+
+  for _, error in errors { expect error.abs() <= 1.0 }
 }
 
 test "an unmetered transfer doesn't hide that a vat gave more than it held" {
@@ -531,4 +546,57 @@ test "bottled wine isn't rounded into loss, nor loss into bottled wine" {
 
   small = bottled(7.5, List.filled(90, 8), "{quarter},45,2")
   expect small.declared() == [675, 45, 0] and not small.needs_attention()
+}
+
+// Three vats do the same jobs and lose the same liters every day, so the same fractions recur.
+// Every figure is exact. On a few days, unmetered wine passes through a vat, whose balance is
+// withheld.
+fn daily_routine(seed: u64, days: DayCount) -> Cellar {
+  var rng = random.new(seed), readings = "", transfers = "", losses = ""
+  places = ["V0", "V1", "V2", "outside"]
+  jobs = List.filled_by(Size(rng.between(1, 3)), _ => {
+    ends = rng.sample([0, 1, 2, 3], 2)
+    (ends[0], ends[1], Liters.units(rng.between(2000, 99_000)), Liters.units(rng.below(2000)))
+  })
+
+  evaporation = List.filled_by(3, _ => Liters.units(100 * rng.below(20)))
+  var levels = List.filled_by(4, _ => Liters.units(rng.between(9_000_000, 9_001_000)))
+  for day in 0..=days {
+    for vat in 0..3 { readings.add("V{vat},{day_text(day)},{levels[vat]},G\n") }
+    if day == days { break }
+    noon = hour_text(24 * day + 12)
+    for at, (from, to, sent, lost) in jobs {
+      levels[from] -= sent
+      levels[to] += sent - lost
+      figures = "{sent},M,{sent - lost},M,{lost},1"
+      transfers.add("T{day}.{at},{noon},{places[from]},{places[to]},{figures}\n")
+    }
+
+    for vat, liters in evaporation {
+      levels[vat] -= liters
+      if rng.chance(0.9) { continue }
+      transfers.add("I{day}.{vat},{noon},outside,V{vat},,,,,0.4,1\n")
+      transfers.add("O{day}.{vat},{noon},V{vat},outside,,,,,0.6,1\n")
+    }
+  }
+
+  for vat, liters in evaporation {
+    losses.add("V{vat},{day_text(0)},{day_text(days)},{liters * days},2\n")
+  }
+
+  Cellar.new(read_records(files(readings, transfers, losses)))
+}
+
+test "rounding doesn't pile up in a vat's losses, or in the transfers'" (
+  seed: u64,
+  days: DayCount,
+) {
+  cellar = daily_routine(seed, days)
+  outcome = reconcile(cellar, 3)
+  exact = cellar.quantities.map(each => to_float(each.measurements.first()?.liters else 0))
+  expect_losses_to_add_up(cellar, outcome, exact)
+  expect not outcome.needs_attention()
+  for figure in outcome.figures {
+    for entry in figure.entries { expect entry.correction is some(liters) and liters.abs() < 1 }
+  }
 }
