@@ -20,6 +20,7 @@
 13. A calibration adjusts just the figures that it covers, once each, and I still see every original, unchanged.
 14. The stock account is made of the report's own published liters, and is never fitted or rounded again.
 15. Asking for the stock account changes nothing else in the report, nor the exit code.
+16. Rounding doesn't pile up as loss. A vat's published loss and unexplained liters, added up over its balances, are within a liter of the best fit's. So are those of all transfers together.
 
 ## Other rules
 - An instrument's uncertainty is one standard deviation, and a correction may be three times that, unless `--permit` says otherwise. A liter is always permitted, since figures are published in whole liters.
@@ -33,7 +34,7 @@
 - A level or a transfer that the rest put just below zero, within those limits, is named with 0 implied. A loss may be implied to be negative.
 - Where the rest allow a range of figures for a suspect, what's implied is the one nearest to what was recorded. It's an estimate, so it may differ from the published volume, within the uncertainties.
 - Where a disagreement is less than a liter, what's implied for a suspect can be its own figure, since that's in whole liters.
-- A published volume is the best fit, rounded down or up so that the balances close. It isn't always the nearest liter.
+- A published volume is the best fit, rounded down or up so that the balances close and rule 16 holds. It isn't always the nearest liter.
 - Where no loss is stated, none is expected, to within a milliliter. No uncertainty is less than that.
 - A spread loss is judged as a whole by the unrounded fit, leaving out what's already unexplained in single balances. Where rows overlap, a balance's correction is shared among them by variance. A flagged one needs no suspect.
 - A vat's total has every row whose `to` is after its `from`, even one that falls in a single balance. It leaves out the whole of any balance that's under a flagged row. Flagged totals are listed after the flagged rows of all vats.

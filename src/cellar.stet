@@ -88,6 +88,11 @@ pub fn Scope.end_text(self) -> Text {
   if @to is some(to) { time_text(to) } else { "the end" }
 }
 
+// Losses are added up for each vat, and for all the transfers together, whose vat is none.
+pub fn Scope.vat(self) -> Text? {
+  if @kind == :vat { @name } else { none }
+}
+
 pub fn Scope.title(self) -> Text {
   match @kind {
     :vat => "{@name} from {@start_text()} to {@end_text()}"

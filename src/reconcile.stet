@@ -103,7 +103,9 @@ pub fn reconcile(cellar: Cellar, permit: Permit) -> Reconciliation {
 
   network = cellar.network()
   findings = investigate(network)
-  whole = round_balanced(network, findings.fitted.volumes)
+  published =
+    cellar.accounts.filter(each => terms(each).all(at => findings.fitted.is_determined[at]))
+  whole = round_balanced(network, findings.fitted.volumes, losses_by_vat(published))
   volumes: List<Int?> = List.filled_by(whole.size, at => {
     if findings.fitted.is_determined[at] { whole[at] } else { none }
   })
@@ -142,6 +144,15 @@ pub fn reconcile(cellar: Cellar, permit: Permit) -> Reconciliation {
     pairings: findings.pairings,
     standings,
   }
+}
+
+fn losses_by_vat(accounts: [Account]) -> List<List<Size>> {
+  var losses = Map<Text?, List<Size>>()
+  for account in accounts {
+    losses.get_or_insert(account.scope.vat(), []).push(account.loss)
+  }
+
+  losses.values()
 }
 
 fn terms(account: Account) -> List<Size> {

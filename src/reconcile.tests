@@ -270,7 +270,7 @@ test "a slow leak isn't passed off as ordinary loss because the vat is read week
   outcome = reconciled(readings, "", "A,{day_text(0)},{day_text(91)},130,36")
   expect outcome.flagged_count() == 1 and outcome.needs_attention()
   expect outcome.balances.all(each => each.balance.loss == 10 and each.is_in_doubt)
-  expect outcome.balances.sum(each => each.balance.unexplained) == 234
+  expect outcome.balances.sum(each => each.balance.unexplained) == 235
 }
 
 type DayCount = Int where 1 <= it <= 24

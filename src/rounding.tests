@@ -26,10 +26,17 @@ test "many small losses add up" {
   expect rounded(volumes)[2..].sum() == 25
 }
 
-test "whole liters balance, and each is within a liter of the fit" (seed: u64) {
+test "whole liters balance, and each volume and sum is within a liter of the fit" (seed: u64) {
   cellar = random_network(seed)
   fitted = fit_nonnegative(cellar, Set())
-  whole = round_balanced(cellar, fitted.volumes)
+  losses = List.filled_by(Size(cellar.node_count - 1), at => Size(at))
+  nested = [losses, losses.filter(at => at % 2 == 0), losses.filter(at => at % 2 == 1)]
+  sums = nested[..each(0, 1, 3)].filter(sum => not sum.is_empty())
+  whole = round_balanced(cellar, fitted.volumes, sums)
+  for sum in sums {
+    expect sum.sum(at => F64(whole[at]) - fitted.volumes[at]).abs() < 1.0
+  }
+
   var surpluses = List.filled(cellar.node_count, 0)
   for index, quantity in cellar.quantities {
     expect fitted.volumes[index].floor() <= F64(whole[index]) <= fitted.volumes[index].ceil()
