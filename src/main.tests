@@ -606,3 +606,41 @@ test "a stock line that's withheld has no numbers, and doesn't change the exit c
     expect stock.words().list().join("").count(nulls) == 2
   })
 }
+
+// Expects the whole report that's in reports/NAME.txt.
+fn expect_run(command: Str, input: Files, exit_code: u8, name: Str) {
+  write_records(at_eight(input))
+  expect run_command(command) == CommandResult { exit_code, stdout: saved("{name}.txt") }
+}
+
+// A is weighed for four weeks, and loses the same in each.
+fn four_weeks(weekly: Int, losses: Str) -> Files {
+  readings = weekly_readings(List.filled_by(5, week => 2000 - weekly * week), "scale")
+  files(readings, "", losses, "scale,0.01,")
+}
+
+const sixteen_weeks = "A,@1,2027-01-21 00:00,160,20"
+
+test "a row that runs past the readings is judged by its share so far" with scenarios {
+  with_example(() => {
+    expect_run("in", four_weeks(17, sixteen_weeks), 0, "loss_under_long_row")
+    expect_run("in", four_weeks(22, sixteen_weeks), 1, "leak_under_long_row")
+  })
+}
+
+test "an unmetered shipment doesn't hide a leak in the other weeks" with scenarios {
+  with_example(() => {
+    levels = [(0, 2000), (1, 1978), (2, 1956), (14, 1336), (15, 1314), (16, 1292)]
+    readings = levels.map(((week, liters)) => "A,{day_text(7 * week)},{liters},scale").join("\n")
+    input = files(readings, "T1,{day_text(30)},A,outside,,,,,,", sixteen_weeks, "scale,0.01,")
+    expect_run("in", input, 1, "leak_beside_unmetered_shipment")
+  })
+}
+
+test "a row after the last reading isn't in its vat's total" with scenarios {
+  with_example(() => {
+    losses =
+      "{weekly_losses(4).replace(",10,10", ",10,5")}\nA,{day_text(28)},{day_text(112)},120,18"
+    expect_run("in", four_weeks(22, losses), 1, "leak_before_later_row")
+  })
+}
