@@ -600,3 +600,48 @@ test "rounding doesn't pile up in a vat's losses, or in the transfers'" (
     for entry in figure.entries { expect entry.correction is some(liters) and liters.abs() < 1 }
   }
 }
+
+// A vat should lose 10.5 ± 8 liters a day. Its rows may begin before its first reading and end
+// after its last, and on some days it ships wine with no meter. Over the other days, it loses so
+// many of their own standard deviations more. Returns the times at which those days begin, too.
+fn partly_checked(
+  seed: u64,
+  days: DayCount,
+  deviations: F64,
+  row_count: RowCount,
+) -> (Reconciliation, List<Text>) {
+  var rng = random.new(seed), readings = "", transfers = "", level = 9000.0
+  (first, last) = (rng.between(0, days / 3), days - rng.between(0, days / 3))
+  checked = List.filled_by(Size(last - first), at => first + at).filter(_ => rng.chance(0.6))
+  for day in first..=last {
+    readings.add("A,{day_text(day)},{level.to_fixed(3)},G\n")
+    if checked.has(day) {
+      level -= 10.5 + 8.0 * deviations / F64(checked.size).sqrt()
+    } else if day < last {
+      transfers.add("T{day},{hour_text(24 * day + 2)},A,outside,,,,,,\n")
+      level -= 200.0
+    }
+  }
+
+  rows = divided(edit rng, days, 10.5 * F64(days), 8.0 * F64(days).sqrt(), row_count)
+  input = files(readings, transfers, rows, "G,0.01,")
+  (reconcile(Cellar.new(read_records(input)), 3), checked.map(day_text))
+}
+
+test "the days that are checked are permitted just their own share of a vat's rows" (
+  seed: u64,
+  days: DayCount,
+  deviations: Deviations,
+  row_count: RowCount,
+) {
+  (outcome, starts) = partly_checked(seed, days, F64(deviations) / 2.0, row_count)
+  checked = outcome.balances.filter(each => starts.has(each.balance.scope.start_text()))
+  if checked.is_empty() or deviations.abs() < 6 { expect outcome.overruns.is_empty() }
+  if not checked.is_empty() and deviations.abs() > 6 { expect outcome.flagged_count() > 0 }
+
+  // A suspect reading puts the balances on both sides of it in doubt.
+  for each in outcome.balances.filter(each => not starts.has(each.balance.scope.start_text())) {
+    expect each.balance.unexplained == 0
+    expect not each.is_in_doubt or not outcome.groups.is_empty()
+  }
+}
