@@ -21,6 +21,7 @@
 14. The stock account is made of the report's own published liters, and is never fitted or rounded again.
 15. Asking for the stock account changes nothing else in the report, nor the exit code.
 16. Rounding doesn't pile up as loss. A vat's published loss and unexplained liters, added up over its balances, are within a liter of the best fit's. So are those of all transfers together.
+17. Unchecked balances never hide a leak in checked ones.
 
 ## Other rules
 - An instrument's uncertainty is one standard deviation, and a correction may be three times that, unless `--permit` says otherwise. A liter is always permitted, since figures are published in whole liters.
@@ -37,7 +38,8 @@
 - A published volume is the best fit, rounded down or up so that the balances close and rule 16 holds. It isn't always the nearest liter.
 - Where no loss is stated, none is expected, to within a milliliter. No uncertainty is less than that.
 - A spread loss is judged as a whole by the unrounded fit, leaving out what's already unexplained in single balances. Where rows overlap, a balance's correction is shared among them by variance. A flagged one needs no suspect.
-- A vat's total has every row whose `to` is after its `from`, even one that falls in a single balance. It leaves out the whole of any balance that's under a flagged row. Flagged totals are listed after the flagged rows of all vats.
+- A row that's cut down to one balance isn't judged as a whole, nor is a total that's cut down to one row. A loss that's a suspect isn't `unchecked`, so it stays in both, even if it's undetermined.
+- A vat's total has every remaining row whose `to` is after its `from`, even one that falls in a single balance. It leaves out the whole of any balance that's under a flagged row. Flagged totals are listed after the flagged rows of all vats.
 - A reconciled loss may be negative, which is a gain.
 - A level or a transfer that would be negative is held at zero, and the rest is fitted around it. Its own measurements can still be suspects.
 - An undetermined level or transfer can't be negative either, so records that no unmetered amounts could satisfy have a disagreement. It still gets no number, even where only zero would do.

@@ -34,6 +34,7 @@ A figure under a calibration is *adjusted* to recorded ÷ (1 + percent/100), to 
 - **A disagreement** is one that chance doesn't explain. It lists each measurement that would explain all of it with no level or transfer below zero, and what the rest of the records imply for it. The first is set aside, so that its error doesn't spread.
 - **A flag** marks a correction beyond the permitted uncertainty. A flagged loss stays at what was expected, and the rest is *unexplained*. A loss that's spread over several balances is judged as a whole too, so that a slow leak shows. If it's flagged, all of those balances keep their expected loss. The JSON lists it under `flagged_spread_losses`.
 - **A vat's total** is judged last, as one spread loss, where two or more of its rows are spread over time. What's expected is their sum, its uncertainty is the root of their summed squares, and what's already unexplained is left out. Shorter runs of rows, losses that happen at once and transfers' losses aren't totaled. So one rough spread row can hide a leak under the vat's other rows.
+- **Only what can be checked is judged.** A spread loss or a total is cut down to the balances whose loss isn't `unchecked`. Its flag has their share of the liters and of the uncertainty, runs from the first of them to the last, and counts only the rows that remain. The other balances aren't put in doubt. A balance that's only roughly checked, as by a poor gauge or meter, counts in full, so it can still hide a leak.
 - **An undetermined quantity** gets no number, and its balances are withheld. An *unchecked* measurement is one that nothing else bears on, so an error in it wouldn't show.
 
 Suspects are weighed one at a time, and then in pairs. Where two other measurements would together explain two disagreements, as when a transfer is wrong by the same amount at both ends, they're listed after them. The JSON has those under `pairings`, which counts disagreements from 0.
@@ -83,7 +84,7 @@ The proofs don't cover reading the files, sorting the records into balances, pri
 - If a balance's loss is flagged, its ordinary loss is the expected one, to the nearest liter, and the rest is unexplained. If not, nothing is unexplained. But under a flagged spread loss, the ordinary loss is always within a liter of the expected one.
 - No suspect level or transfer is implied to be less than nothing, since a negative figure is raised to 0. That it was only just below zero is only tested.
 
-Missing wine should never pass as ordinary loss, but that's proved only for one balance at a time. Which spread losses and totals get flagged is only tested. Over many balances, a vat's ordinary loss can add up to more than is permitted with no flag, under a loss row that runs past the readings ([REVIEWS.md](REVIEWS.md), bug 2).
+Missing wine should never pass as ordinary loss, but that's proved only for one balance at a time. Which spread losses and totals get flagged is only tested.
 
 **Proved of calibrations** (src/calibrations.stet):
 - A figure under one of its instrument's rows is adjusted once, by that row's percent, to the nearest milliliter. Any other figure is left alone.
@@ -113,6 +114,7 @@ So a line needn't cover all of a vat's records: withheld balances at either end 
 - That a part of large records names the same suspects as the whole, on drawn months of 50 vats. What a suspect implies isn't compared, and can differ.
 - That no one measurement explains two disagreements among others. That's judged by the program's own fit. It fails in about 1 in 1000 networks of random figures, where that measurement leaves a score just under the bar, so a long `stet test --for` can meet one.
 - That a steady leak or gain isn't published as ordinary loss, however often the vat is read, and however its row is divided into periods. That's for a vat with no transfers, whose loss rows run from its first reading to its last.
+- That a steady leak or gain is flagged when it's beyond what the checked days permit, beside unmetered shipments and under rows that run past the readings.
 - That rounding doesn't pile up, where the same jobs are done every day.
 - That both of two faults of the same size are suspects. The model checks that each pair that's named would do, but not that none is left out.
 - That known faults are found in simulated seasons and racking, by the built program.

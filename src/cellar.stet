@@ -30,6 +30,8 @@ pub data Vat { scope: Scope, only_level: Size? }
 // A row of losses.csv that falls in several balances, or the total of a vat's spread rows.
 pub data Spread { name: Text, expected: Measurement, parts: List<Part> }
 
+pub data Spreads { rows: List<Spread> = [], totals: List<Spread> = [] }
+
 // A balance's loss, and a share. In a Spread, that's the spread's share of its correction, by
 // variance.
 pub data Part { loss: Size, share: F64 }
@@ -40,16 +42,19 @@ pub type Cellar {
   pub readonly vats: List<Vat> = [],  // In the order in which readings.csv first names them.
   pub readonly quantities: List<Quantity> = [],
   pub readonly accounts: List<Account> = [],
-  pub readonly spreads: List<Spread> = [],
-  pub readonly totals: List<Spread> = [],
   // Each balance's share, by time, of a vat's leak or of an error in a spread row.
   pub readonly steady_losses: List<List<Part>> = [],
   metered_twice: List<MeteredTwice> = [],
   timelines: Map<Text, Timeline> = Map(),
 }
 
-// A vat's accounts are in a row. These are the times at which they end, where there is one.
-data Timeline { first_account: Size, ends: List<Moment> }
+// A vat's accounts are in a row.
+data Timeline {
+  first_account: Size,
+  account_count: Int,
+  ends: List<Moment>,  // The times at which they end, where there is one.
+  losses: List<Loss>,
+}
 
 // When anything happens to a vat, apart from its readings.
 data Activity { times: List<Moment> = [], losses: List<Loss> = [] }
@@ -151,9 +156,8 @@ fn Cellar.add_vat(edit self, vat: Str, levels: Map<Moment, List<Measurement>>, a
   })
 
   ends = @accounts[first_account..].filter_map(account => account.scope.to)
-  @timelines[vat] = Timeline { first_account, ends }
-  @spreads.append(find_spreads(activity.losses, @accounts[first_account..]))
-  if find_total(activity.losses, @accounts[first_account..]) is some(total) { @totals.push(total) }
+  account_count = bounds.size - 1
+  @timelines[vat] = Timeline { first_account, account_count, ends, losses: activity.losses }
 
   periods = [(times[0], times[times.size - 1])] + activity.losses.map(loss => (loss.from, loss.to))
   for (from, to) in Set.of(periods) {
@@ -170,20 +174,37 @@ fn parts_by_time(from: Moment, to: Moment, accounts: [Account]) -> List<Part> {
   })
 }
 
+// The spread losses, cut down to the accounts whose loss is checked. The others can't show a leak,
+// so their share of the uncertainty would only hide one.
+pub fn Cellar.spreads(self, is_checked: fn(Size) -> Bool) -> Spreads {
+  var spreads = Spreads {}
+  for _, timeline in @timelines {
+    own = @accounts[timeline.first_account..][..timeline.account_count]
+    accounts = own.filter(account => is_checked(account.loss))
+    losses = timeline.losses.filter(loss => accounts.any(account => falls_in(loss, account.scope)))
+    spreads.rows.append(find_spreads(losses, accounts))
+    if find_total(losses, accounts) is some(total) { spreads.totals.push(total) }
+  }
+
+  spreads
+}
+
 fn find_spreads(losses: [Loss], accounts: [Account]) -> List<Spread> {
   variances = variances_in(losses, accounts)
   losses.filter_map(loss => {
     parts = parts_of([loss], accounts, variances)
     if parts.size < 2 { return none }
-    scope = Scope { kind: :vat, name: loss.vat, from: loss.from, to: loss.to }
-    Spread { name: "loss spread over {scope.title()}", expected: loss.expected, parts }
+    Loss { vat, from, to, expected } = cut_down(loss, accounts)
+    scope = Scope { kind: :vat, name: vat, from, to }
+    Spread { name: "loss spread over {scope.title()}", expected, parts }
   })
 }
 
 // Losses that happen at once are left out, or a rough figure for the lees would hide a leak.
 fn find_total(losses: [Loss], accounts: [Account]) -> Spread? {
-  rows = losses.filter(loss => loss.to > loss.from)
-  if rows.size < 2 { return none }
+  whole_rows = losses.filter(loss => loss.to > loss.from)
+  if whole_rows.size < 2 { return none }
+  rows = whole_rows.map(row => cut_down(row, accounts))
   expected = Measurement {
     liters: rows.sum(row => row.expected.liters),
     uncertainty: combined(rows.map(row => row.expected.uncertainty)),
@@ -192,8 +213,23 @@ fn find_total(losses: [Loss], accounts: [Account]) -> Spread? {
 
   (from, to) = (rows.map(row => row.from).min(), rows.map(row => row.to).max())
   scope = Scope { kind: :vat, name: rows[0].vat, from, to }
-  parts = parts_of(rows, accounts, variances_in(losses, accounts))
+  parts = parts_of(whole_rows, accounts, variances_in(losses, accounts))
   Spread { name: "losses spread over {scope.title()}", expected, parts }
+}
+
+// As much of a loss as falls in some accounts, from its first part there to its last.
+fn cut_down(loss: Loss, accounts: [Account]) -> Loss {
+  scopes = accounts.filter(account => falls_in(loss, account.scope)).map(account => account.scope)
+  Loss {
+    vat: loss.vat,
+    from: max(scopes[0].from else loss.from, loss.from),
+    to: min(scopes[scopes.size - 1].to else loss.to, loss.to),
+    expected: Measurement {
+      liters: scopes.sum(scope => liters_in(loss, scope)),
+      uncertainty: uncertainty_of(scopes.sum(scope => variance_in(loss, scope))),
+      source: loss.expected.source,
+    },
+  }
 }
 
 // `variances` are those of all the vat's losses, in each account.
@@ -259,22 +295,27 @@ fn Cellar.add_loss(edit self, scope: Scope, expected: Measurement?) -> Size {
 
 // Adds up the parts of a vat's losses that fall in one balance.
 fn expected_loss(losses: [Loss], scope: Scope) -> Measurement? {
-  var liters: Liters = 0, variance = 0.0, sources = List<Text>()
-  for loss in losses {
-    (before, after, whole) = progress(loss, scope)
-    if after == before { continue }
-    liters += share(loss.expected.liters, after, whole) - share(loss.expected.liters, before, whole)
-    variance += variance_in(loss, scope)
-    sources.push(loss.expected.source)
-  }
-
-  if sources.is_empty() { return none }
-  uncertainty = Liters.from_float(variance.sqrt(), :half_up) else panic("it's in range")
+  own = losses.filter(loss => falls_in(loss, scope))
+  if own.is_empty() { return none }
   Measurement {
-    liters,
-    uncertainty: max(uncertainty, least_uncertainty),
-    source: sources.join(" + "),
+    liters: own.sum(loss => liters_in(loss, scope)),
+    uncertainty: uncertainty_of(own.sum(loss => variance_in(loss, scope))),
+    source: own.map(loss => loss.expected.source).join(" + "),
   }
+}
+
+fn uncertainty_of(variance: F64) -> Liters {
+  max(Liters.from_float(variance.sqrt(), :half_up) else panic("it's in range"), least_uncertainty)
+}
+
+fn falls_in(loss: Loss, scope: Scope) -> Bool {
+  (before, after, _) = progress(loss, scope)
+  after != before
+}
+
+fn liters_in(loss: Loss, scope: Scope) -> Liters {
+  (before, after, whole) = progress(loss, scope)
+  share(loss.expected.liters, after, whole) - share(loss.expected.liters, before, whole)
 }
 
 // A loss's variance is shared out as its liters are, so that its parts together have the stated

@@ -1,7 +1,7 @@
 // Judges each spread loss as a whole. What its n parts are permitted adds up to √n times what the
 // row itself is, so a slow leak could pass in every one of them. The same goes for a vat's n rows.
 
-import ./cellar { Cellar, Part, Spread }
+import ./cellar { Part, Spread, Spreads }
 import ./ledger { Figure, Permit, figure_of }
 import ./network { Quantity, outside, to_float }
 
@@ -14,13 +14,13 @@ pub fn covers(overruns: [Overrun], loss: Size) -> Bool {
 
 // The totals come last, so that what's unexplained under a flagged row isn't counted again.
 pub fn find_overruns(
-  cellar: Cellar,
+  spreads: Spreads,
   figures: [Figure],
   exact: [F64],
   permit: Permit,
 ) -> List<Overrun> {
-  rows = cellar.spreads.filter_map(row => overrun_of(row, [], figures, exact, permit))
-  rows + cellar.totals.filter_map(total => overrun_of(total, rows, figures, exact, permit))
+  rows = spreads.rows.filter_map(row => overrun_of(row, [], figures, exact, permit))
+  rows + spreads.totals.filter_map(total => overrun_of(total, rows, figures, exact, permit))
 }
 
 // This goes by the `exact` volumes, since the roundings of many parts could add up to a flag.

@@ -121,7 +121,9 @@ pub fn reconcile(cellar: Cellar, permit: Permit) -> Reconciliation {
     if standing is :suspect | :set_aside { is_in_doubt[id.quantity] = true }
   }
 
-  overruns = find_overruns(cellar, figures, findings.fitted.volumes, permit)
+  spreads =
+    cellar.spreads(loss => standings.get(MeasurementId { quantity: loss, index: 0 }) != :unchecked)
+  overruns = find_overruns(spreads, figures, findings.fitted.volumes, permit)
   var balances = List<Published>(), withheld = List<Scope>()
   for account in cellar.accounts {
     expected_loss = cellar.quantities[account.loss].measurements[0]
