@@ -644,3 +644,10 @@ test "a row after the last reading isn't in its vat's total" with scenarios {
     expect_run("in", four_weeks(22, losses), 1, "leak_before_later_row")
   })
 }
+
+test "a liter a day isn't ordinary loss where none is expected" with scenarios {
+  with_example(() => {
+    input = files(daily_readings("A", "scale", [225, 224, 223, 222]), "", "", "scale,0.1,")
+    expect_run("in --stock", input, 1, "leak_with_none_expected")
+  })
+}
