@@ -645,3 +645,39 @@ test "the days that are checked are permitted just their own share of a vat's ro
     expect not each.is_in_doubt or not outcome.groups.is_empty()
   }
 }
+
+type Deciliters = Int where -25 <= it <= 25
+
+// A barrel is weighed daily, and leaks or gains the same on each day that has no row. A few days
+// have one, and a few have an unmetered shipment.
+test "however a leak is divided, it isn't ordinary loss where none is expected" (
+  seed: u64,
+  drip: Deciliters,
+) {
+  var rng = random.new(seed), falls = List<Liters>(), transfers = "", losses = ""
+  var leaky_days = List<Text>()
+  for day in 0..rng.between(1, 10) {
+    if rng.chance(0.15) {
+      falls.push(20)
+      losses.add("A,{hour_text(24 * day + 2)},{["", day_text(day + 1)][rng.below(2)]},20,50\n")
+    } else if rng.chance(0.15) {
+      falls.push(20)
+      transfers.add("T{day},{hour_text(24 * day + 2)},A,outside,,,,,,\n")
+    } else {
+      falls.push(Liters.units(100 * drip))
+      leaky_days.push(day_text(day))
+    }
+  }
+
+  input = files(falling(falls), transfers, losses, "G,0.01,")
+  outcome = reconcile(Cellar.new(read_records(input)), 3)
+  balances = outcome.balances.map(each => each.balance)
+  leaky = balances.filter(each => leaky_days.has(each.scope.start_text()))
+
+  // One liter is permitted, and rounding may add another.
+  expect leaky.sum(each => each.loss).abs() <= 2
+  expect balances.all(each => each.unexplained == 0 or leaky_days.has(each.scope.start_text()))
+  leaked = (drip * leaky.size).abs()
+  if leaked <= 10 { expect outcome.flagged_count() == 0 }
+  if leaked >= 20 { expect outcome.flagged_count() > 0 }
+}
