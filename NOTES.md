@@ -40,6 +40,7 @@
 - A spread loss is judged as a whole by the unrounded fit, leaving out what's already unexplained in single balances. Where rows overlap, a balance's correction is shared among them by variance. A flagged one needs no suspect.
 - A row that's cut down to one balance isn't judged as a whole, nor is a total that's cut down to one row. A loss that's a suspect isn't `unchecked`, so it stays in both, even if it's undetermined.
 - A vat's total has every remaining row whose `to` is after its `from`, even one that falls in a single balance. It leaves out the whole of any balance that's under a flagged row. Flagged totals are listed after the flagged rows of all vats.
+- A vat's balances with no loss stated are judged together like a spread row, by the unrounded fit. So they're flagged from a liter and a half. Transfers with no loss stated aren't judged together.
 - A reconciled loss may be negative, which is a gain.
 - A level or a transfer that would be negative is held at zero, and the rest is fitted around it. Its own measurements can still be suspects.
 - An undetermined level or transfer can't be negative either, so records that no unmetered amounts could satisfy have a disagreement. It still gets no number, even where only zero would do.

@@ -33,7 +33,8 @@ A figure under a calibration is *adjusted* to recorded ÷ (1 + percent/100), to 
 - **A volume** is the best fit, rounded down or up. So is the sum of a vat's published loss and unexplained liters, and that of all the transfers'.
 - **A disagreement** is one that chance doesn't explain. It lists each measurement that would explain all of it with no level or transfer below zero, and what the rest of the records imply for it. The first is set aside, so that its error doesn't spread.
 - **A flag** marks a correction beyond the permitted uncertainty. A flagged loss stays at what was expected, and the rest is *unexplained*. A loss that's spread over several balances is judged as a whole too, so that a slow leak shows. If it's flagged, all of those balances keep their expected loss. The JSON lists it under `flagged_spread_losses`.
-- **A vat's total** is judged last, as one spread loss, where two or more of its rows are spread over time. What's expected is their sum, its uncertainty is the root of their summed squares, and what's already unexplained is left out. Shorter runs of rows, losses that happen at once and transfers' losses aren't totaled. So one rough spread row can hide a leak under the vat's other rows.
+- **A vat's total** is judged after its rows, as one spread loss, where two or more of its rows are spread over time. What's expected is their sum, its uncertainty is the root of their summed squares, and what's already unexplained is left out. Shorter runs of rows, losses that happen at once and transfers' losses aren't totaled. So one rough spread row can hide a leak under the vat's other rows.
+- **Where no loss is stated,** a vat's balances are judged together, as a spread loss of 0 ± 0, so they're permitted one liter in all. That flag's source is `none expected`, and it's listed after the totals.
 - **Only what can be checked is judged.** A spread loss or a total is cut down to the balances whose loss isn't `unchecked`. Its flag has their share of the liters and of the uncertainty, runs from the first of them to the last, and counts only the rows that remain. The other balances aren't put in doubt. A balance that's only roughly checked, as by a poor gauge or meter, counts in full, so it can still hide a leak.
 - **An undetermined quantity** gets no number, and its balances are withheld. An *unchecked* measurement is one that nothing else bears on, so an error in it wouldn't show.
 
@@ -114,7 +115,7 @@ So a line needn't cover all of a vat's records: withheld balances at either end 
 - That a part of large records names the same suspects as the whole, on drawn months of 50 vats. What a suspect implies isn't compared, and can differ.
 - That no one measurement explains two disagreements among others. That's judged by the program's own fit. It fails in about 1 in 1000 networks of random figures, where that measurement leaves a score just under the bar, so a long `stet test --for` can meet one.
 - That a steady leak or gain isn't published as ordinary loss, however often the vat is read, and however its row is divided into periods. That's for a vat with no transfers, whose loss rows run from its first reading to its last.
-- That a steady leak or gain is flagged when it's beyond what the checked days permit, beside unmetered shipments and under rows that run past the readings.
+- That a steady leak or gain is flagged when it's beyond what the checked days permit, beside unmetered shipments and under rows that run past the readings. So is one where no loss is stated.
 - That rounding doesn't pile up, where the same jobs are done every day.
 - That both of two faults of the same size are suspects. The model checks that each pair that's named would do, but not that none is left out.
 - That known faults are found in simulated seasons and racking, by the built program.

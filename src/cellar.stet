@@ -27,10 +27,14 @@ pub data Account {
 // it was read at just one time and nothing happened to it.
 pub data Vat { scope: Scope, only_level: Size? }
 
-// A row of losses.csv that falls in several balances, or the total of a vat's spread rows.
+// An expected loss that's judged as a whole, over several balances or rows.
 pub data Spread { name: Text, expected: Measurement, parts: List<Part> }
 
-pub data Spreads { rows: List<Spread> = [], totals: List<Spread> = [] }
+pub data Spreads {
+  rows: List<Spread> = [],      // Each row of losses.csv that falls in several balances.
+  totals: List<Spread> = [],    // Each vat's spread rows together.
+  unstated: List<Spread> = [],  // Each vat's balances that have no loss stated.
+}
 
 // A balance's loss, and a share. In a Spread, that's the spread's share of its correction, by
 // variance.
@@ -58,6 +62,8 @@ data Timeline {
 
 // When anything happens to a vat, apart from its readings.
 data Activity { times: List<Moment> = [], losses: List<Loss> = [] }
+
+const no_loss = Measurement { liters: 0, uncertainty: least_uncertainty, source: "none expected" }
 
 pub fn Cellar.new(records: Records) -> Cellar {
   var activities = Map<Text, Activity>(), cellar = Cellar { instruments: records.instruments }
@@ -184,6 +190,7 @@ pub fn Cellar.spreads(self, is_checked: fn(Size) -> Bool) -> Spreads {
     losses = timeline.losses.filter(loss => accounts.any(account => falls_in(loss, account.scope)))
     spreads.rows.append(find_spreads(losses, accounts))
     if find_total(losses, accounts) is some(total) { spreads.totals.push(total) }
+    if find_unstated(losses, accounts) is some(rest) { spreads.unstated.push(rest) }
   }
 
   spreads
@@ -215,6 +222,14 @@ fn find_total(losses: [Loss], accounts: [Account]) -> Spread? {
   scope = Scope { kind: :vat, name: rows[0].vat, from, to }
   parts = parts_of(whole_rows, accounts, variances_in(losses, accounts))
   Spread { name: "losses spread over {scope.title()}", expected, parts }
+}
+
+fn find_unstated(losses: [Loss], accounts: [Account]) -> Spread? {
+  bare = accounts.filter(account => not losses.any(loss => falls_in(loss, account.scope)))
+  if bare.size < 2 { return none }
+  scope = Scope { ..bare[0].scope, to: bare[bare.size - 1].scope.to }
+  parts = bare.map(account => Part { loss: account.loss, share: 1.0 })
+  Spread { name: "loss spread over {scope.title()}", expected: no_loss, parts }
 }
 
 // As much of a loss as falls in some accounts, from its first part there to its last.
@@ -283,11 +298,10 @@ fn Cellar.node_at(self, vat: Text?, time: Moment) -> Size {
 // Adds the loss of the next account. Where none is expected there's still a figure of 0, so that a
 // leak can be a suspect, and isn't blamed on the gauges.
 fn Cellar.add_loss(edit self, scope: Scope, expected: Measurement?) -> Size {
-  nothing = Measurement { liters: 0, uncertainty: least_uncertainty, source: "none expected" }
   @add(Quantity {
     from: @accounts.size + 1,
     to: outside,
-    measurements: [expected else nothing],
+    measurements: [expected else no_loss],
     is_loss: true,
     name: "loss in {scope.title()}",
   })

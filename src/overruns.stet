@@ -12,7 +12,7 @@ pub fn covers(overruns: [Overrun], loss: Size) -> Bool {
   overruns.any(overrun => overrun.losses.has(loss))
 }
 
-// The totals come last, so that what's unexplained under a flagged row isn't counted again.
+// The totals follow the rows, so that what's unexplained under a flagged row isn't counted again.
 pub fn find_overruns(
   spreads: Spreads,
   figures: [Figure],
@@ -20,7 +20,8 @@ pub fn find_overruns(
   permit: Permit,
 ) -> List<Overrun> {
   rows = spreads.rows.filter_map(row => overrun_of(row, [], figures, exact, permit))
-  rows + spreads.totals.filter_map(total => overrun_of(total, rows, figures, exact, permit))
+  totals = spreads.totals.filter_map(total => overrun_of(total, rows, figures, exact, permit))
+  rows + totals + spreads.unstated.filter_map(each => overrun_of(each, [], figures, exact, permit))
 }
 
 // This goes by the `exact` volumes, since the roundings of many parts could add up to a flag.

@@ -681,3 +681,17 @@ test "however a leak is divided, it isn't ordinary loss where none is expected" 
   if leaked <= 10 { expect outcome.flagged_count() == 0 }
   if leaked >= 20 { expect outcome.flagged_count() > 0 }
 }
+
+test "a barrel that loses a liter a day for a quarter has 90 unexplained" {
+  input = files(falling(List.filled(90, 1)), "", "", "G,0.1,")
+  outcome = reconcile(Cellar.new(read_records(input)), 3)
+  expect outcome.declared() == [0, 0, 90] and outcome.flagged_count() == 1
+}
+
+test "a flag where none is expected comes after the totals" {
+  readings = "A,@1,225,G\nA,@2,224,G\nA,@3,223,G\nB,@1,900,G\nB,@2,862,G\nB,@3,824,G"
+  input = files(readings, "", "B,@1,@2,10,10\nB,@2,@3,10,10", "G,0.1,")
+  expect reconcile(Cellar.new(read_records(input)), 3).overruns
+      .map(each => each.figure.entries[0].original.source)
+    == ["losses.csv, 2 rows", "none expected"]
+}
