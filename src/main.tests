@@ -651,3 +651,25 @@ test "a liter a day isn't ordinary loss where none is expected" with scenarios {
     expect_run("in --stock", input, 1, "leak_with_none_expected")
   })
 }
+
+test "wine that's racked in a withheld balance isn't in stock twice" with scenarios {
+  with_example(() => {
+    readings = "A,@1,9000,radar\nA,@8,9000,radar\nA,{day_text(14)},,\n"
+      + "B,@1,0,radar\nB,@8,0,radar\nB,{day_text(14)},8000,radar"
+    write_stock_records(
+      readings,
+      "T1,@9,A,B,8000,meter,8000,meter,,\nT2,{day_text(9)},A,outside,,,,,,",
+    )
+    expect run_command("in --stock")
+      == CommandResult { stdout: saved("stock_last_balance_withheld.txt") }
+  })
+}
+
+test "a stock line is withheld if its first balance is" with scenarios {
+  with_example(() => {
+    readings = "A,@3,9000,radar\nA,@8,9000,radar\nB,@1,500,radar\nB,@8,500,radar"
+    write_stock_records(readings, "T1,@2,outside,A,,,,,,")
+    expect run_command("in --stock")
+      == CommandResult { stdout: saved("stock_first_balance_withheld.txt") }
+  })
+}
