@@ -88,6 +88,15 @@ pub fn stock_account(vats: [Vat], outcome: Reconciliation) -> Stock {
   claim result.vats.size == vats.size
   claim every at, vat in vats { is_line_of(result.vats[at], vat, outcome) }
 
+  // A line spans all of its vat's records, and has no numbers if any of their balances is left out.
+  claim every at, vat in vats {
+    result.vats[at].scope == vat.scope and every scope in outcome.withheld {
+      if scope.kind == :vat and scope.name == vat.scope.name {
+        result.vats[at].line.volumes is none
+      }
+    }
+  }
+
   // The last line sums the others, and has no numbers exactly when one of them has none.
   claim (result.all_vats.volumes is none) == result.vats.any(vat => vat.line.volumes is none)
   claim if result.all_vats.volumes is some(total) { sums_columns(total, result.vats) }
