@@ -1,8 +1,7 @@
 # Notes
 
 ## Open questions about the spec
-- **What should the stock account say of a vat that has a withheld balance?** The ticket adds up a vat's lines in `Vat balances`, which leaves those out. With one missing in the middle, that sum wouldn't close, and would count undetermined liters as 0, against rules 1 and 7. So that vat's line is withheld, and `all vats` with it. The same goes for a vat with no published balance, unless it was read at just one time and has a reconciled level.
-- **Should a stock line that stops short be marked, or withheld too?** If only a vat's first or last balances are withheld, the rest add up and close, so its line is as the ticket says. Only its `from` and `to` show that it covers less than the records do, and `all vats` counts it as it stands.
+None.
 
 ## Rules that must always hold
 1. Every published balance closes exactly, in whole liters.
@@ -22,6 +21,7 @@
 15. Asking for the stock account changes nothing else in the report, nor the exit code.
 16. Rounding doesn't pile up as loss. A vat's published loss and unexplained liters, added up over its balances, are within a liter of the best fit's. So are those of all transfers together.
 17. Unchecked balances never hide a leak in checked ones.
+18. A stock line that has numbers covers all of its vat's balances.
 
 ## Other rules
 - An instrument's uncertainty is one standard deviation, and a correction may be three times that, unless `--permit` says otherwise. A liter is always permitted, since figures are published in whole liters.
@@ -60,5 +60,5 @@
 - All the rivals for one error name each other. One may be named without being off itself, if its own percentage is just beyond ±10, or a mistake would clear it.
 - A gauge can't read an empty vat low. So an instrument is only off if it also would be with every figure that's within three uncertainties of zero taken as zero. Its percentage goes by the figures as they are.
 - The ±10 limit applies to the percentage as it's printed. `--permit` has no effect on `--instruments`.
-- A withheld stock line has the times of the vat's published balances, or of all its records if it has none. It's still in doubt if one of those balances is. It isn't added to the report's list of withheld balances.
+- A withheld stock line is still in doubt if one of its published balances is. It isn't added to the report's list of withheld balances.
 - Unexplained liters that go missing in one balance and appear in another cancel in a stock line, which stays in doubt.

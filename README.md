@@ -49,12 +49,10 @@ With weekly readings, 200 vats, 100 transfers a week and 20 faults, a quarter ta
 ## The stock account
 `--stock` adds a table after `Vat balances`, with the same columns, or with `--json` a last field, `stock`. It changes nothing else, and is refused together with `--instruments`.
 
-- **Each vat has one line,** in the order in which readings.csv first names them. It runs from the opening of the vat's first published balance to the closing of its last, and sums the other columns. It's in doubt if any of those balances is.
+- **Each vat has one line,** in the order in which readings.csv first names them. It runs from the opening of the vat's first balance to the closing of its last, and sums the other columns. It's in doubt if any of its published balances is.
 - **A vat that was read at just one time,** with no transfer or loss, opens and closes with its reconciled level. It's in doubt if that level has a suspect or a flag.
 - **`all vats`** sums each column, and is in doubt if any line is. A transfer between vats counts in both `out` and `in`, and what's lost on the way stays in `Transfers`.
-- **A line is withheld,** with `?` for its liters (null in the JSON), if a balance between the vat's first and last published ones is withheld, if all of its balances are, or if its only level is undetermined. `all vats` is then withheld too.
-
-If just a vat's first or last balances are withheld, its line leaves them out, and so does `all vats`. So when the report lists withheld balances, check each line's `from` and `to` before you declare it.
+- **A line is withheld,** with `?` for its liters (null in the JSON), if any of the vat's balances is withheld, or if its only level is undetermined. Its `from` and `to` still cover all of them. `all vats` is then withheld too.
 
 ## Instruments that are off
 `--instruments` lists each instrument with how many figures it gave and a verdict, also with `--json`. It changes no volume. Once an instrument has been tested, enter it in calibrations.csv.
@@ -95,13 +93,13 @@ Looking up each figure by its own instrument and time, and refusing only rows th
 
 **Proved of the stock account** (src/stock.stet):
 - A vat's line has the first opening, the last closing and the exact sums of its published balances. It's in doubt exactly when one of them is.
-- That line is withheld exactly when the vat has no published balance, or there's a gap between two.
+- That line is withheld exactly when one of the vat's balances is.
 - A vat that was read once, with no transfer or loss, has its published level instead, if that's determined.
 - `all vats` sums the lines. It's withheld or in doubt exactly when one of them is.
 
-So a line needn't cover all of a vat's records: withheld balances at either end are left out, with any suspect or flag in them. The order of the vats and of their balances, and finding the vats that were read once, are only tested.
+The order of the vats and of their balances, a line's times, and finding the vats that were read once, are only tested.
 
-**Checked on every run:** each balance and stock line closes exactly in whole liters. It's proved that the program would stop sooner than publish one that doesn't. That it never has to stop is only tested.
+**Checked on every run:** each balance and stock line closes exactly in whole liters, and a line's balances follow each other with no gap. It's proved that the program would stop sooner than publish any other. That it never has to stop is only tested.
 
 **Tested against a model** that shares no code with the program (src/model.tests), on small drawn records with unmetered transfers, empty vats and slips:
 - That the corrections are the smallest, that no level or transfer is negative, and that each published volume is within a liter of the best fit. So is all that each vat lost, and all that the transfers did.

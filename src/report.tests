@@ -136,21 +136,16 @@ fn summed(rows: [List<Text>], is_withheld: Bool) -> List<Text> {
 // Adds up a vat's printed balances by hand. Each drawn vat is read from 1 to 22 October.
 fn stock_row_by_hand(vat: Str, report: Str) -> List<Text> {
   own = table_under("Vat balances", report).filter(row => row[0] == vat)
-  if own.is_empty() {
-    return [vat, "2026-10-01 08:00", "2026-10-22 08:00"] + summed([], true)
+  is_withheld = rows_under("Balances that are withheld for that reason", report)
+    .any(row => row[0].starts_with("{vat} from "))
+
+  var cells = summed(own.map(row => copy row[3..]), is_withheld)
+  if not is_withheld {
+    cells[0] = own[0][3]
+    cells[5] = own[own.size - 1][8]
   }
 
-  (first, last) = (own[0], own[own.size - 1])
-  has_gap = rows_under("Balances that are withheld for that reason", report)
-    .any(row => { "{vat} from {first[1]}" < row[0] < "{vat} from {last[1]}" })
-
-  var cells = summed(own.map(row => copy row[3..]), has_gap)
-  if not has_gap {
-    cells[0] = first[3]
-    cells[5] = last[8]
-  }
-
-  [vat, first[1], last[2]] + cells
+  [vat, "2026-10-01 08:00", "2026-10-22 08:00"] + cells
 }
 
 test "the printed stock account adds up the printed balances, and closes" (seed: u64) {

@@ -40,14 +40,10 @@ spec fn adds_up(volumes: Volumes, balances: [Published]) -> Bool {
     and volumes.closing == balances[balances.size - 1].balance.closing
 }
 
-spec fn is_line_of_balances(vat: VatLine, balances: [Published]) -> Bool {
-  (vat.line.volumes is not none) == (balances.size > 0 and are_unbroken(balances))
-    and (if vat.line.volumes is some(volumes) { adds_up(volumes, balances) })
-    and vat.line.is_in_doubt == balances.any(each => each.is_in_doubt)
-    and if balances.size > 0 {
-      vat.scope.from == balances[0].balance.scope.from
-        and vat.scope.to == balances[balances.size - 1].balance.scope.to
-    }
+spec fn is_line_of_balances(line: Line, balances: [Published], is_withheld: Bool) -> Bool {
+  (line.volumes is none) == is_withheld
+    and (if line.volumes is some(volumes) { are_unbroken(balances) and adds_up(volumes, balances) })
+    and line.is_in_doubt == balances.any(each => each.is_in_doubt)
 }
 
 spec fn is_line_of_level(line: Line, level: Int?, is_in_doubt: Bool) -> Bool {
@@ -62,15 +58,18 @@ spec fn is_line_of_level(line: Line, level: Int?, is_in_doubt: Bool) -> Bool {
   }
 }
 
-spec fn is_line_of(stock: VatLine, vat: Vat, outcome: Reconciliation) -> Bool {
-  stock.scope.name == vat.scope.name and match vat.only_level {
-    some(level) => level < outcome.figures.size
+spec fn is_line_of(line: Line, vat: Vat, outcome: Reconciliation) -> Bool {
+  is_withheld = outcome.withheld.any(scope => scope.kind == :vat and scope.name == vat.scope.name)
+  own = outcome.balances.filter(each => {
+    each.balance.scope.kind == :vat and each.balance.scope.name == vat.scope.name
+  })
+
+  if not is_withheld and vat.only_level is some(level) {
+    level < outcome.figures.size
       and level < outcome.is_in_doubt.size
-      and stock.scope == vat.scope
-      and is_line_of_level(stock.line, outcome.figures[level].volume, outcome.is_in_doubt[level])
-    none => is_line_of_balances(stock, outcome.balances.filter(each => {
-      each.balance.scope.kind == :vat and each.balance.scope.name == vat.scope.name
-    }))
+      and is_line_of_level(line, outcome.figures[level].volume, outcome.is_in_doubt[level])
+  } else {
+    is_line_of_balances(line, own, is_withheld)
   }
 }
 
@@ -86,7 +85,7 @@ spec fn sums_columns(total: Volumes, vats: [VatLine]) -> Bool {
 pub fn stock_account(vats: [Vat], outcome: Reconciliation) -> Stock {
   // Each vat gets one line, in order, which is made of its own published liters.
   claim result.vats.size == vats.size
-  claim every at, vat in vats { is_line_of(result.vats[at], vat, outcome) }
+  claim every at, vat in vats { is_line_of(result.vats[at].line, vat, outcome) }
 
   // A line spans all of its vat's records, and has no numbers if any of their balances is left out.
   claim every at, vat in vats {
@@ -102,47 +101,35 @@ pub fn stock_account(vats: [Vat], outcome: Reconciliation) -> Stock {
   claim if result.all_vats.volumes is some(total) { sums_columns(total, result.vats) }
   claim result.all_vats.is_in_doubt == result.vats.any(vat => vat.line.is_in_doubt)
 
-  lines = vats.map(vat => vat_line(vat, outcome))
+  lines = vats.map(vat => VatLine { scope: vat.scope, line: vat_line(vat, outcome) })
   Stock { vats: lines, all_vats: total_line(lines) }
 }
 
-fn vat_line(vat: Vat, outcome: Reconciliation) -> VatLine {
+fn vat_line(vat: Vat, outcome: Reconciliation) -> Line {
   claim is_line_of(result, vat, outcome)
 
-  if vat.only_level is some(level) {
-    volumes =
-      outcome.figures[level].volume.map(liters => Volumes { opening: liters, closing: liters })
-    return VatLine {
-      scope: vat.scope,
-      line: Line { volumes, is_in_doubt: outcome.is_in_doubt[level] },
-    }
-  }
+  own = outcome.balances.filter(each => is_of(each.balance.scope, vat))
+  is_in_doubt = own.any(each => each.is_in_doubt)
+  if outcome.withheld.any(scope => is_of(scope, vat)) { return Line { volumes: none, is_in_doubt } }
 
-  own = outcome.balances.filter(each => {
-    each.balance.scope.kind == :vat and each.balance.scope.name == vat.scope.name
-  })
-
-  if own.is_empty() {
-    return VatLine { scope: vat.scope, line: Line { volumes: none, is_in_doubt: false } }
-  }
-
-  (first, last) = (own[0].balance, own[own.size - 1].balance)
-  VatLine {
-    scope: Scope { ..vat.scope, from: first.scope.from, to: last.scope.to },
-    line: Line { volumes: end_to_end(own), is_in_doubt: own.any(each => each.is_in_doubt) },
-  }
+  level = vat.only_level else return Line { volumes: end_to_end(own), is_in_doubt }
+  volumes =
+    outcome.figures[level].volume.map(liters => Volumes { opening: liters, closing: liters })
+  Line { volumes, is_in_doubt: outcome.is_in_doubt[level] }
 }
 
-// Returns none if a balance between two of them is withheld. That goes by the times, since wine may
-// have come and gone in the gap even if the levels on both sides of it are the same.
-fn end_to_end(balances: [Published]) -> Volumes? {
-  claim (result is not none) == are_unbroken(balances)
-  claim if result is some(volumes) { adds_up(volumes, balances) }
+fn is_of(scope: Scope, vat: Vat) -> Bool { scope.kind == :vat and scope.name == vat.scope.name }
+
+fn end_to_end(balances: [Published]) -> Volumes {
+  claim are_unbroken(balances) and adds_up(result, balances)
 
   first = balances[0].balance
   var total = Volumes { opening: first.opening, closing: first.opening }
   for at, Published { balance, .. } in balances {
-    if at > 0 and balance.scope.from != balances[at - 1].balance.scope.to { return none }
+    if at > 0 and balance.scope.from != balances[at - 1].balance.scope.to {
+      panic("a balance begins when the last one ended")
+    }
+
     if balance.opening != total.closing { panic("a balance opens with what the last closed with") }
     total = Volumes {
       opening: total.opening,

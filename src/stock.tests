@@ -62,11 +62,17 @@ test "a withheld line is still in doubt if one of its balances is" {
     == ["A from @1 to @6: withheld in doubt", "all: withheld in doubt"]
 }
 
-test "a line stops short of balances that are withheld at either end" {
+test "a withheld balance at either end withholds the line, which still spans it" {
   expect stock_of("A,@1,1000,G\nA,@3,1000,G\nA,@5,700,G", in_and_out)
-    == ["A from @1 to @3: [1000, 0, 0, 0, 0, 1000]", "all: [1000, 0, 0, 0, 0, 1000]"]
+    == ["A from @1 to @5: withheld", "all: withheld"]
   expect stock_of("A,@5,700,G\nA,@6,700,G", in_and_out)
-    == ["A from @5 to @6: [700, 0, 0, 0, 0, 700]", "all: [700, 0, 0, 0, 0, 700]"]
+    == ["A from the start to @6: withheld", "all: withheld"]
+}
+
+test "a withheld transfer doesn't withhold a vat that has its name" {
+  transfers = in_and_out.replace("T,", "B,")
+  expect stock_of("A,@1,1000,G\nB,@1,50,G\nB,@6,50,G", transfers)[1]
+    == "B from @1 to @6: [50, 0, 0, 0, 0, 50]"
 }
 
 test "a vat with no published balance isn't taken to have stood still" {
