@@ -673,3 +673,10 @@ test "a stock line is withheld if its first balance is" with scenarios {
       == CommandResult { stdout: saved("stock_first_balance_withheld.txt") }
   })
 }
+
+test "two doubtful dips are each a disagreement" with scenarios {
+  with_example(() => {
+    readings = "A,@1,10000,radar\nA,@1,9919,dip\nA,@8,10000,radar\nA,@8,10081,dip"
+    expect_run("in", files(readings, "", "", "radar,10,\ndip,25,"), 1, "two_doubtful_dips")
+  })
+}
