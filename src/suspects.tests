@@ -1,3 +1,4 @@
+import random
 import ./model
 import ./network { Liters, Measurement, Quantity }
 import ./samples {
@@ -471,6 +472,50 @@ test "in racking, the model agrees with the findings" (seed: u64, slips: SlipCou
 
 test "in any network, the model agrees with the findings" (seed: u64) {
   expect_models_findings(random_network(seed))
+}
+
+// A vat stands still for a few days, and up to three gauges read it on each. Two or three figures
+// are wrong, by amounts that put each just past the bar for a suspect. Returns those too.
+fn doubtful(seed: u64) -> (Network, List<MeasurementId>) {
+  var rng = random.new(seed), cellar = daily(List.filled(Size(rng.between(2, 4)), 10_000), 10)
+  for edit level in cellar.quantities {
+    for _ in 0..if level.is_loss { 0 } else { rng.below(3) } {
+      uncertainty = Liters.units(rng.between(5000, 40_000))
+      level.measurements.push(Measurement { liters: 10_000, uncertainty })
+    }
+  }
+
+  slips = rng.sample(all_ids(cellar), Size(rng.between(2, 3)))
+  exact = copy cellar
+  for slip in slips {
+    var probe = copy exact
+    probe.quantities[slip.quantity].measurements[slip.index].liters += 1
+    per_liter = model.best_fit(probe, slips.filter(other => other != slip))
+    score = per_liter.scores.get(slip) else continue
+    error = alarming_score(per_liter.scores.size) * (1.001 + 0.1 * rng.float().powi(2)) / score
+    cellar.quantities[slip.quantity].measurements[slip.index].liters += Liters.from_float(
+      if rng.chance(0.5) { error } else { -error },
+      :half_up,
+    ) else panic("it's in range")
+  }
+
+  (cellar, slips)
+}
+
+// Whatever is blamed in place of several slips fits no worse than all but one of them does alone.
+fn expect_no_scapegoat(seed: u64) {
+  (cellar, slips) = doubtful(seed)
+  groups = named(cellar)
+  unnamed = slips.filter(slip => not groups.any(group => group.has(slip)))
+  for group in groups {
+    others = groups.map(each => each[0]).filter(first => first != group[0])
+    misfit = model.best_fit(cellar, others + [group[0]]).misfit
+    expect unnamed.count(slip => model.best_fit(cellar, others + [slip]).misfit < misfit - 1e-6) < 2
+  }
+}
+
+test "nothing that fits worse is blamed for two doubtful figures" (seed: u64) {
+  expect_no_scapegoat(seed)
 }
 
 type OtherSlips = Size where it <= 2
