@@ -1,7 +1,7 @@
 # Notes
 
 ## Open questions about the spec
-None.
+- **Should a measurement be named if it fits better than what's blamed, but leaves another suspect?** Rule 9 lets one measurement stand for two suspects if it fits worse than only one of them. That one doesn't explain the records by itself, so I took rule 6 not to cover it, and it isn't named.
 
 ## Rules that must always hold
 1. Every published balance closes exactly, in whole liters.
@@ -12,7 +12,7 @@ None.
 6. No measurement is blamed alone when another explains the records as well.
 7. A quantity that my records can't determine is reported, and never given a number.
 8. The report never says that a level or a transfer should have been less than nothing.
-9. When one wrong measurement is enough to explain my records, I get one disagreement at most, and it names each measurement that explains them as well.
+9. When one wrong measurement is enough to explain my records, I get one disagreement at most, and it names each measurement that explains them as well. One isn't enough to explain two suspects if it fits worse than each of them does alone.
 10. A steady leak that's flagged under a vat's only spread row is flagged too when I divide that row into periods. A rough spread row beside them stays in the vat's total, and can hide that leak.
 11. A transfer that one instrument got equally wrong at both ends isn't published as sound when it explains a disagreement as well as what's blamed.
 12. An instrument isn't called off when one mistake explains my records as well, nor called off alone when another instrument does.
@@ -31,7 +31,7 @@ None.
 - A measurement is named when setting it aside would leave no suspect, and would either bring the one that's set aside within 2.576 standard deviations (99%) or fit the records at least as well, with no level or transfer below zero, and not otherwise. One that leaves a suspect until some volume is held at zero may go unnamed.
 - A pair is named when it would leave no suspect, and bring both that are set aside within 2.576 standard deviations. That doesn't change which measurements get the corrections, even if the pair are losses. Larger sets aren't looked for, nor pairs on a level that has two gauges, nor those where both disagreements show only as volumes below zero.
 - Both ends of a transfer that one instrument measured are named by the rule for one measurement, so also where they fit the records at least as well. The difference between them still has to fit the line's loss. They're skipped if either is already named for that disagreement, alone or in a pair, or is set aside for another. They never get the correction, and one such mistake can be named for two disagreements.
-- Where one measurement explains two disagreements, they're reported as one, whatever other faults the records have. They may stay apart if it only just leaves no suspect.
+- Where one measurement explains two disagreements, they're reported as one, whatever other faults the records have. They may stay apart if it only just leaves no suspect. For rule 9, it's compared with the suspects that it would replace, and of three or more, any two can rule it out.
 - A level or a transfer that the rest put just below zero, within those limits, is named with 0 implied. A loss may be implied to be negative.
 - Where the rest allow a range of figures for a suspect, what's implied is the one nearest to what was recorded. It's an estimate, so it may differ from the published volume, within the uncertainties.
 - Where a disagreement is less than a liter, what's implied for a suspect can be its own figure, since that's in whole liters.

@@ -38,6 +38,8 @@ A figure under a calibration is *adjusted* to recorded ÷ (1 + percent/100), to 
 - **Only what can be checked is judged.** A spread loss or a total is cut down to the balances whose loss isn't `unchecked`. Its flag has their share of the liters and of the uncertainty, runs from the first of them to the last, and counts only the rows that remain. The other balances aren't put in doubt. A balance that's only roughly checked, as by a poor gauge or meter, counts in full, so it can still hide a leak.
 - **An undetermined quantity** gets no number, and its balances are withheld. An *unchecked* measurement is one that nothing else bears on, so an error in it wouldn't show.
 
+One measurement takes the place of two suspects if it explains both, but not if it fits worse than each of them does alone.
+
 Suspects are weighed one at a time, and then in pairs. Where two other measurements would together explain two disagreements, as when a transfer is wrong by the same amount at both ends, they're listed after them. The JSON has those under `pairings`, which counts disagreements from 0.
 
 Where one instrument measured both ends of a transfer, their being wrong by the same amount is one mistake. If that would explain a disagreement, both ends are named in a table after any pairs, and their balances are in doubt, but no volume changes. In the JSON it's an entry of `pairings` with one disagreement. Two different instruments that agree vouch for each other: the same error in both is two mistakes, and is only named where it explains two disagreements. A wrong time or vat is never suspected.
@@ -105,6 +107,7 @@ The order of the vats and of their balances, a line's times, and finding the vat
 - That the corrections are the smallest, that no level or transfer is negative, and that each published volume is within a liter of the best fit. So is all that each vat lost, and all that the transfers did.
 - Which quantities the records determine.
 - That each suspect could be the cause, that none is left out, that what each implies would fit, and that no one measurement explains all of several disagreements. A score that's right at the bar for a suspect, beside a volume of zero, may go either way.
+- That nothing is blamed for two barely suspect figures if it fits worse than each. That fails in about 1 in 40,000 such records, where the search first suspects some other figure that fits worse still, so a long `stet test --for` can meet one.
 - That the transfers that are named as wrong at both ends are just those that could be the cause, and that what's implied for them would fit.
 - On tiny cellars with exact figures and one instrument off: that it's found unless a mistake or chance would explain it, that its percentage fits best, and that its rivals are named. A score within a tenth of its bar may go either way.
 

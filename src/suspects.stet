@@ -117,7 +117,7 @@ fn Search.add_groups(edit self, network: Network) -> Fit {
 fn Search.merge_all(edit self, network: Network, edit fitted: Fit) {
   if @groups.size < 2 { return }
   for id in @groups[0].rivals.filter(rival => rival != @groups[0].first) {
-    fitted = @try_instead(network, Set.of([id])) else continue
+    fitted = @try_merging(network, @set_aside(), id) else continue
     @groups.truncate(1)
     @groups[0].first = id
     return
@@ -135,7 +135,7 @@ fn Search.merge(edit self, network: Network, edit fitted: Fit) -> Bool {
       if current.has(id) { continue }
       for earlier in sharing.get_or_insert(id, []) {
         both = Set.of([@groups[earlier].first, @groups[later].first])
-        fitted = @try_instead(network, with_one(current.difference(both), id)) else continue
+        fitted = @try_merging(network, both, id) else continue
         @groups[earlier].first = id
         @groups.remove(later)
         return true
@@ -146,6 +146,24 @@ fn Search.merge(edit self, network: Network, edit fitted: Fit) -> Bool {
   }
 
   false
+}
+
+// Returns the fit with `id` set aside in place of some suspects, if it's enough to explain them. It
+// isn't if two of them each fit better alone, though it may bring all the scores under the bar.
+fn Search.try_merging(
+  edit self,
+  network: Network,
+  suspects: Set<MeasurementId>,
+  id: MeasurementId,
+) -> Fit? {
+  others = @set_aside().difference(suspects)
+  merged = try @try_instead(network, with_one(others, id))
+  better_count = suspects.count(suspect => {
+    alone = fit_nonnegative(network, with_one(copy others, suspect), merged.held.keys())
+    not fits_as_well(merged, alone)
+  })
+
+  if better_count < 2 { merged } else { none }
 }
 
 // Returns the fit without these measurements, if it's sound, and they haven't been tried before.
@@ -369,8 +387,10 @@ fn rivals_of_worst(before: Fit, after: Fit) -> List<Rival> {
 
 // Whether a trial leaves `first` looking sound, or fits as well as `sound`, the fit without it.
 fn explains(trial: Fit, first: MeasurementId, sound: Fit) -> Bool {
-  score_of(trial, first) <= ordinary_score or trial.misfit <= sound.misfit + 1e-6
+  score_of(trial, first) <= ordinary_score or fits_as_well(trial, sound)
 }
+
+fn fits_as_well(one: Fit, other: Fit) -> Bool { one.misfit <= other.misfit + 1e-6 }
 
 // The cause to set aside, and then by their scores, the others that explain it.
 fn rank(trials: [Trial], chosen: Cause, sound: Fit) -> List<Cause> {

@@ -311,13 +311,27 @@ test "in any network, the suspects are those that could be the cause" (seed: u64
   expect_possible_causes(random_network(seed))
 }
 
+// Whether, by the model, a measurement fits worse than each of two suspects does alone.
+fn is_outdone(
+  cellar: Network,
+  one: MeasurementId,
+  suspects: [MeasurementId],
+  set_aside: [MeasurementId] = [],
+) -> Bool {
+  misfits = ([one] + suspects).map(each => {
+    model.best_fit(cellar, set_aside + [each], model.bounds(cellar)).misfit
+  })
+
+  misfits.count(misfit => misfit < misfits[0] - 1e-6) >= 2
+}
+
 // Tries each measurement in place of all the disagreements, and in place of each two of them.
 fn expect_no_simpler_answer(cellar: Network) {
   firsts = named(cellar).map(group => group[0])
   if firsts.size < 2 { return }
   check_counts = firsts.map(own => examined(cellar, firsts.filter(id => id != own)).checks.size)
   for each in all_ids(cellar) {
-    expect has_suspect(examined(cellar, [each]))
+    expect has_suspect(examined(cellar, [each])) or is_outdone(cellar, each, firsts)
     for one in 0..firsts.size {
       for other in 0..one {
         rest = firsts.filter(first => first != firsts[one] and first != firsts[other])
@@ -325,7 +339,9 @@ fn expect_no_simpler_answer(cellar: Network) {
 
         // A fit with more checks has a higher bar, but raising the bar doesn't explain anything.
         check_count = min(check_counts[one], check_counts[other])
-        expect has_suspect(left) or is_alarming(chances([top_score(left)])[0], check_count)
+        expect has_suspect(left)
+          or is_alarming(chances([top_score(left)])[0], check_count)
+          or is_outdone(cellar, each, [firsts[one], firsts[other]], rest)
       }
     }
   }
@@ -372,7 +388,10 @@ test "in any network, what's implied is the nearest figure that would do" (seed:
 // Has the model try every measurement in place of all the disagreements.
 fn expect_no_single_cause(cellar: Network, groups: [List<Suspect>]) {
   if groups.size < 2 { return }
-  for each in all_ids(cellar) { expect not is_sound_without(cellar, [each]) }
+  for each in all_ids(cellar) {
+    expect not is_sound_without(cellar, [each])
+      or is_outdone(cellar, each, groups.map(group => group[0].id))
+  }
 }
 
 // What's implied is an estimate, with a deviation that its score gives. Written in its suspect's
@@ -502,20 +521,22 @@ fn doubtful(seed: u64) -> (Network, List<MeasurementId>) {
   (cellar, slips)
 }
 
-// Whatever is blamed in place of several slips fits no worse than all but one of them does alone.
 fn expect_no_scapegoat(seed: u64) {
   (cellar, slips) = doubtful(seed)
   groups = named(cellar)
   unnamed = slips.filter(slip => not groups.any(group => group.has(slip)))
   for group in groups {
     others = groups.map(each => each[0]).filter(first => first != group[0])
-    misfit = model.best_fit(cellar, others + [group[0]]).misfit
-    expect unnamed.count(slip => model.best_fit(cellar, others + [slip]).misfit < misfit - 1e-6) < 2
+    expect not is_outdone(cellar, group[0], unnamed, others)
   }
 }
 
 test "nothing that fits worse is blamed for two doubtful figures" (seed: u64) {
   expect_no_scapegoat(seed)
+}
+
+test "a measurement isn't blamed just because it brings every score under the bar" {
+  expect_no_scapegoat(2901473806452033009)
 }
 
 type OtherSlips = Size where it <= 2
