@@ -695,3 +695,17 @@ test "a flag where none is expected comes after the totals" {
       .map(each => each.figure.entries[0].original.source)
     == ["losses.csv, 2 rows", "none expected"]
 }
+
+test "half a liter a day isn't rounded up on each day that's flagged" {
+  outcome = bottled(10, List.filled(20, 210), "A,{day_text(0)},{day_text(20)},10,20")
+  expect (outcome.declared()[1] - 10).abs() <= 1
+}
+
+// The vat should lose 0.6 liters a day. From day 20 it loses 2.4, which flags the second row.
+test "a leak's odd liters aren't rounded into the ordinary loss of other days" {
+  rows = "A,{day_text(0)},{day_text(20)},12,1\nA,{day_text(20)},{day_text(40)},12,5"
+  falls = List.filled(20, Liters(101.2)) + List.filled(20, Liters(103))
+  input = files(falling(falls), shipments(40, 100.6), rows, "G,0.01,\nM,0.01,")
+  outcome = reconcile(Cellar.new(read_records(input)), 3)
+  expect outcome.declared() == [4024, 24, 36]
+}
