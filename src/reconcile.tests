@@ -1,4 +1,5 @@
 import random
+import ./cellar { Kind }
 import ./instruments { assess_instruments }
 import ./model
 import ./network { Liters, to_float }
@@ -708,4 +709,67 @@ test "a leak's odd liters aren't rounded into the ordinary loss of other days" {
   input = files(falling(falls), shipments(40, 100.6), rows, "G,0.01,\nM,0.01,")
   outcome = reconcile(Cellar.new(read_records(input)), 3)
   expect outcome.declared() == [4024, 24, 36]
+}
+
+// A ships the same metered liters every day, and from some day on it leaks slowly. On some days
+// wine is stolen from the vat or the line, or more is shipped with no meter. Every figure is exact.
+// Returns what each balance really lost, too.
+fn leaky_routine(seed: u64, days: DayCount) -> (Cellar, List<Liters>) {
+  var rng = random.new(seed), transfers = "", losses = ""
+  var falls = List<Liters>(), vat_losses = List<Liters>(), line_losses = List<Liters>()
+  [shipped, in_vat, in_line, leak] = [300_000, 0, 0, 3000].map(
+    least => Liters.units(least + rng.below(1900))
+  ) else panic("there are four")
+  (first_leaky, theft_rate) = (rng.below(days), 0.4 * rng.float())
+  for day in 0..days {
+    is_unmetered = day % 2 == 1 and rng.chance(0.5)
+    stolen: Liters = if rng.chance(theft_rate) { 200 } else { 0 }
+    missing: Liters = if is_unmetered {
+      0
+    } else if day < first_leaky {
+      stolen
+    } else {
+      stolen + leak
+    }
+
+    spilled = if rng.chance(theft_rate) { in_line + leak + 50 } else { in_line }
+    noon = hour_text(24 * day + 12)
+    transfers.add("T{day},{noon},A,outside,{shipped},M,{shipped - spilled},N,{in_line},1\n")
+    line_losses.push(spilled)
+    vat_losses.push(in_vat + missing)
+    falls.push(shipped + in_vat + missing)
+    if is_unmetered {
+      transfers.add("U{day},{noon},A,outside,,,,,,\n")
+      line_losses.push(0)
+      falls[day] += 50
+    }
+  }
+
+  for (from, to) in [(0, first_leaky), (first_leaky, days)].filter(((from, to)) => from < to) {
+    uncertainty = (2.0 * F64(to - from).sqrt()).to_fixed(3)
+    losses.add("A,{day_text(from)},{day_text(to)},{in_vat * (to - from)},{uncertainty}\n")
+  }
+
+  input = files(falling(falls), transfers, losses, "G,0.001,\nM,0.001,\nN,0.001,")
+  (Cellar.new(read_records(input)), vat_losses + line_losses)
+}
+
+// The balances that keep their expected loss may be a liter off in all, and so may the rest.
+test "rounding doesn't move liters between ordinary loss and unexplained" (
+  seed: u64,
+  days: DayCount,
+) {
+  (cellar, lost) = leaky_routine(seed, days)
+  outcome = reconcile(cellar, 3)
+  var errors = Map<(Kind, Bool), Liters>()
+  for at, Account { scope, loss, .. } in cellar.accounts {
+    entry = outcome.figures[loss].entries[0]
+    is_kept = entry.is_flagged or covers(outcome.overruns, loss)
+    ordinary = if is_kept { entry.original.liters } else { lost[at] }
+    errors.get_or_insert((scope.kind, is_kept), 0) += Liters.units(
+      1000 * outcome.balances[at].balance.loss
+    ) - ordinary
+  }
+
+  for _, error in errors { expect error.abs() <= 1 }
 }
