@@ -36,6 +36,7 @@
 - Where the rest allow a range of figures for a suspect, what's implied is the one nearest to what was recorded. It's an estimate, so it may differ from the published volume, within the uncertainties.
 - Where a disagreement is less than a liter, what's implied for a suspect can be its own figure, since that's in whole liters.
 - A published volume is the best fit, rounded down or up so that the balances close and rule 16 holds. It isn't always the nearest liter.
+- A flagged balance keeps its expected loss to the nearest liter, unless that would put the sum of those that its vat keeps, or the transfers, more than a liter off. The other balances' ordinary losses add up to within a liter of the best fit's, and one more for each that rounding takes into or out of a flag.
 - Where no loss is stated, none is expected, to within a milliliter. No uncertainty is less than that.
 - A spread loss is judged as a whole by the unrounded fit, leaving out what's already unexplained in single balances. Where rows overlap, a balance's correction is shared among them by variance. A flagged one needs no suspect.
 - A row that's cut down to one balance isn't judged as a whole, nor is a total that's cut down to one row. A loss that's a suspect isn't `unchecked`, so it stays in both, even if it's undetermined.

@@ -82,10 +82,10 @@ The proofs don't cover reading the files, sorting the records into balances, pri
 - Its correction is the volume less that figure, or less the adjusted one. It's flagged exactly when it's more than both the permitted uncertainty and a liter.
 - Each balance is published once, unless one of its quantities is undetermined. Then it's withheld.
 - A balance is made of its own published volumes. Its loss and unexplained liters add up to all that it lost.
-- If a balance's loss is flagged, its ordinary loss is the expected one, to the nearest liter, and the rest is unexplained. If not, nothing is unexplained. But under a flagged spread loss, the ordinary loss is always within a liter of the expected one.
+- If a balance's loss is flagged, its ordinary loss is the expected one, rounded down or up, and the rest is unexplained. If not, nothing is unexplained. But under a flagged spread loss, the ordinary loss is always within a liter of the expected one.
 - No suspect level or transfer is implied to be less than nothing, since a negative figure is raised to 0. That it was only just below zero is only tested.
 
-Missing wine should never pass as ordinary loss, but that's proved only for one balance at a time. Which spread losses and totals get flagged is only tested.
+Missing wine should never pass as ordinary loss, but that's proved only for one balance at a time. Which spread losses and totals get flagged is only tested, and so is what rounding adds up to.
 
 **Proved of calibrations** (src/calibrations.stet):
 - A figure under one of its instrument's rows is adjusted once, by that row's percent, to the nearest milliliter. Any other figure is left alone.
@@ -117,7 +117,7 @@ The order of the vats and of their balances, a line's times, and finding the vat
 - That no one measurement explains two disagreements among others. That's judged by the program's own fit. It fails in about 1 in 1000 networks of random figures, where that measurement leaves a score just under the bar, so a long `stet test --for` can meet one.
 - That a steady leak or gain isn't published as ordinary loss, however often the vat is read, and however its row is divided into periods. That's for a vat with no transfers, whose loss rows run from its first reading to its last.
 - That a steady leak or gain is flagged when it's beyond what the checked days permit, beside unmetered shipments and under rows that run past the readings. So is one where no loss is stated.
-- That rounding doesn't pile up, where the same jobs are done every day.
+- That rounding doesn't pile up, where the same jobs are done every day, nor move liters between ordinary loss and unexplained.
 - That both of two faults of the same size are suspects. The model checks that each pair that's named would do, but not that none is left out.
 - That known faults are found in simulated seasons and racking, by the built program.
 - That the printed tables and the JSON have the right balances, readings and flags, on drawn records.

@@ -106,8 +106,8 @@ pub spec fn is_drawn_from(balance: Balance, account: Account, figures: [Figure])
 }
 
 // Liters are unexplained exactly when the whole loss is beyond what's permitted, and then the
-// ordinary loss is the expected one, to the nearest liter. But where a spread loss is flagged, the
-// ordinary loss is always the expected one, rounded down or up.
+// ordinary loss is the expected one, rounded down or up. Where a spread loss is flagged, it's that
+// whatever the whole loss is.
 pub spec fn is_judged_by(
   balance: Balance,
   expected: Measurement,
@@ -119,23 +119,32 @@ pub spec fn is_judged_by(
   } else if is_permitted(balance.loss + balance.unexplained, expected, permit) {
     balance.unexplained == 0
   } else {
-    balance.unexplained != 0 and -500 <= balance.loss * 1000 - expected.liters.units <= 500
+    balance.unexplained != 0 and -1000 < balance.loss * 1000 - expected.liters.units < 1000
   }
 }
 
-// Returns none if the records don't determine every quantity in it.
+// Returns none if the records don't determine every quantity in it. `excess` is what rounding has
+// added to the expected losses that the vat's earlier balances kept, or the earlier transfers.
 pub fn balance_of(
   account: Account,
   figures: [Figure],
   expected_loss: Measurement,
   permit: Permit,
   is_in_overrun: Bool,
+  edit excess: Liters,
 ) -> Balance? {
   claim (result is not none) == is_known(account, figures)
   claim if result is some(balance) {
     is_drawn_from(balance, account, figures)
       and is_judged_by(balance, expected_loss, permit, is_in_overrun)
       and is_permitted(balance.loss, expected_loss, permit)
+  }
+
+  // A flagged loss keeps the nearest liter to what was expected, while the excess leaves room.
+  claim if result is some(balance) and balance.unexplained != 0 and not is_in_overrun {
+    if -500 <= (old excess).units <= 500 {
+      -500 <= balance.loss * 1000 - expected_loss.liters.units <= 500
+    }
   }
 
   opening = if account.opening is some(level) { try figures[level].volume } else { 0 }
@@ -148,9 +157,10 @@ pub fn balance_of(
   loss = if is_in_overrun {
     // Rounding the vat's running total stops half a liter a day from becoming a whole one.
     earlier = account.earlier_loss
-    (earlier + expected_loss.liters).to_int(:half_up) - earlier.to_int(:half_up)
+    rounded = (earlier + expected_loss.liters).to_int(:half_up) - earlier.to_int(:half_up)
+    keep_expected(expected_loss.liters, rounded, edit excess)
   } else if judge(expected_loss, whole_loss, permit).is_flagged {
-    expected_loss.liters.to_int(:half_up)
+    keep_expected(expected_loss.liters, expected_loss.liters.to_int(:half_up), edit excess)
   } else {
     whole_loss
   }
@@ -166,6 +176,20 @@ pub fn balance_of(
     expected_loss,
     permit,
   }
+}
+
+// Rounds an expected loss the other way, if the excess would otherwise pass a liter.
+fn keep_expected(expected: Liters, rounded: Int, edit excess: Liters) -> Int {
+  require -1000 <= excess.units <= 1000 and -1000 < rounded * 1000 - expected.units < 1000
+  claim -1000 <= excess.units <= 1000 and -1000 < result * 1000 - expected.units < 1000
+  claim excess.units == (old excess).units + result * 1000 - expected.units
+  claim (result == rounded)
+    == (-1000 <= (old excess).units + rounded * 1000 - expected.units <= 1000)
+
+  if_kept = excess + Liters.units(rounded * 1000) - expected
+  change = if if_kept > 1 { -1 } else if if_kept < -1 { 1 } else { 0 }
+  excess = if_kept + Liters.units(change * 1000)
+  rounded + change
 }
 
 fn total(quantities: [Size], figures: [Figure]) -> Int? {

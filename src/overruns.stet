@@ -45,9 +45,7 @@ fn overrun_of(
 // The liters beyond what's expected that a part would pass as ordinary loss, if judged alone.
 fn absorbed(part: Part, figures: [Figure], exact: [F64]) -> F64 {
   figure = figures[part.loss]
-  if figure.volume is none { return 0.0 }
   entry = figure.entries[0]
-  expected = to_float(entry.original.liters)
-  ordinary = if entry.is_flagged { expected.round() } else { exact[part.loss] }
-  part.share * (ordinary - expected)
+  if figure.volume is none or entry.is_flagged { return 0.0 }
+  part.share * (exact[part.loss] - to_float(entry.original.liters))
 }

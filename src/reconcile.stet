@@ -1,13 +1,14 @@
 // Takes a cellar through the fit, the search for suspects and the rounding, to what's published.
 
-import ./cellar { Account, Cellar, Scope }
+import ./cellar { Account, Cellar, Scope, Spreads }
+import ./fit { Fit }
 import ./ledger {
   Balance, Entry, Figure, Permit, balance_of, figure_of, is_drawn_from, is_judged_by, is_known,
   is_permitted, leads_to,
 }
-import ./network { MeasurementId }
+import ./network { Liters, MeasurementId }
 import ./overruns { Overrun, covers, find_overruns }
-import ./rounding { round_balanced }
+import ./rounding { nearest_liter, round_balanced }
 import ./suspects { Findings, Pairing, Suspect, investigate }
 
 pub data Reconciliation {
@@ -103,9 +104,11 @@ pub fn reconcile(cellar: Cellar, permit: Permit) -> Reconciliation {
 
   network = cellar.network()
   findings = investigate(network)
-  published =
-    cellar.accounts.filter(each => terms(each).all(at => findings.fitted.is_determined[at]))
-  whole = round_balanced(network, findings.fitted.volumes, losses_by_vat(published))
+  standings = find_standings(cellar, findings)
+  spreads =
+    cellar.spreads(loss => standings.get(MeasurementId { quantity: loss, index: 0 }) != :unchecked)
+  sums = sums_to_round(cellar, spreads, findings.fitted, permit)
+  whole = round_balanced(network, findings.fitted.volumes, sums)
   volumes: List<Int?> = List.filled_by(whole.size, at => {
     if findings.fitted.is_determined[at] { whole[at] } else { none }
   })
@@ -115,20 +118,19 @@ pub fn reconcile(cellar: Cellar, permit: Permit) -> Reconciliation {
     at => figure_of(cellar.quantities[at], volumes[at], permit),
   )
 
-  standings = find_standings(cellar, findings)
   var is_in_doubt = figures.map(figure => figure.entries.any(entry => entry.is_flagged))
   for id, standing in standings {
     if standing is :suspect | :set_aside { is_in_doubt[id.quantity] = true }
   }
 
-  spreads =
-    cellar.spreads(loss => standings.get(MeasurementId { quantity: loss, index: 0 }) != :unchecked)
   overruns = find_overruns(spreads, figures, findings.fitted.volumes, permit)
-  var balances = List<Published>(), withheld = List<Scope>()
+  var balances = List<Published>(), withheld = List<Scope>(), excesses = Map<Text?, Liters>()
   for account in cellar.accounts {
     expected_loss = cellar.quantities[account.loss].measurements[0]
     is_in_overrun = covers(overruns, account.loss)
-    if balance_of(account, figures, expected_loss, permit, is_in_overrun) is some(balance) {
+    edit excess = excesses.get_or_insert(account.scope.vat(), 0)
+    closed = balance_of(account, figures, expected_loss, permit, is_in_overrun, edit excess)
+    if closed is some(balance) {
       has_doubtful_term = terms(account).any(at => is_in_doubt[at])
       balances.push(Published { balance, is_in_doubt: is_in_overrun or has_doubtful_term })
     } else {
@@ -146,6 +148,29 @@ pub fn reconcile(cellar: Cellar, permit: Permit) -> Reconciliation {
     pairings: findings.pairings,
     standings,
   }
+}
+
+// The published losses of each vat and of the transfers. Then the ordinary ones among those, or
+// rounding could move liters to them from the unexplained. Which are ordinary depends on the
+// rounding, so this goes by a draft in the nearest liters.
+fn sums_to_round(
+  cellar: Cellar,
+  spreads: Spreads,
+  fitted: Fit,
+  permit: Permit,
+) -> List<List<Size>> {
+  draft = List.filled_by(cellar.quantities.size, at => {
+    volume = if fitted.is_determined[at] { some(nearest_liter(fitted.volumes[at])) } else { none }
+    figure_of(cellar.quantities[at], volume, permit)
+  })
+
+  overruns = find_overruns(spreads, draft, fitted.volumes, permit)
+  published = cellar.accounts.filter(account => terms(account).all(at => fitted.is_determined[at]))
+  ordinary = published.filter(account => {
+    not draft[account.loss].entries[0].is_flagged and not covers(overruns, account.loss)
+  })
+
+  losses_by_vat(published) + losses_by_vat(ordinary)
 }
 
 fn losses_by_vat(accounts: [Account]) -> List<List<Size>> {

@@ -702,6 +702,11 @@ test "half a liter a day isn't rounded up on each day that's flagged" {
   expect (outcome.declared()[1] - 10).abs() <= 1
 }
 
+test "a row isn't flagged for how its flagged days are rounded" {
+  outcome = bottled(10, List.filled(20, 210), "A,{day_text(0)},{day_text(20)},8,1")
+  expect (outcome.declared()[1] - 8).abs() <= 1 and outcome.overruns.is_empty()
+}
+
 // The vat should lose 0.6 liters a day. From day 20 it loses 2.4, which flags the second row.
 test "a leak's odd liters aren't rounded into the ordinary loss of other days" {
   rows = "A,{day_text(0)},{day_text(20)},12,1\nA,{day_text(20)},{day_text(40)},12,5"

@@ -38,7 +38,7 @@ data Ends { from: Size, to: Size }
 // A change of one liter to a quantity, which takes a search from one of its ends to the other.
 data Step { quantity: Size, change: Int, from: Size, to: Size }
 
-fn nearest_liter(volume: F64) -> Int {
+pub fn nearest_liter(volume: F64) -> Int {
   volume.round().to_int() else panic("a volume is a finite number")
 }
 
