@@ -2,6 +2,7 @@
 
 ## Open questions about the spec
 - **Should a measurement be named if it fits better than what's blamed, but leaves another suspect?** Rule 9 lets one measurement stand for two suspects if it fits worse than only one of them. That one doesn't explain the records by itself, so I took rule 6 not to cover it, and it isn't named.
+- **Should a spread row leave out a loss that's set aside and undetermined?** The ticket only leaves out `unchecked` ones, so it stays in, and its share of the uncertainty can hide a slow leak. The report already has a disagreement for that vat.
 
 ## Rules that must always hold
 1. Every published balance closes exactly, in whole liters.
@@ -39,7 +40,7 @@
 - A flagged balance keeps its expected loss to the nearest liter, unless that would put the sum of those that its vat keeps, or the transfers, more than a liter off. The other balances' ordinary losses add up to within a liter of the best fit's, and one more for each that rounding takes into or out of a flag.
 - Where no loss is stated, none is expected, to within a milliliter. No uncertainty is less than that.
 - A spread loss is judged as a whole by the unrounded fit, leaving out what's already unexplained in single balances. Where rows overlap, a balance's correction is shared among them by variance. A flagged one needs no suspect.
-- A row that's cut down to one balance isn't judged as a whole, nor is a total that's cut down to one row. A loss that's a suspect isn't `unchecked`, so it stays in both, even if it's undetermined.
+- A row that's cut down to one balance isn't judged as a whole, nor is a total that's cut down to one row.
 - A vat's total has every remaining row whose `to` is after its `from`, even one that falls in a single balance. It leaves out the whole of any balance that's under a flagged row. Flagged totals are listed after the flagged rows of all vats.
 - A vat's balances with no loss stated are judged together like a spread row, by the unrounded fit. So they're flagged from a liter and a half. Transfers with no loss stated aren't judged together.
 - A reconciled loss may be negative, which is a gain.

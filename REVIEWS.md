@@ -1,5 +1,7 @@
 # Reviews
 
+Bugs 3, 6 and 7 are open. Bugs 1, 2, 4, 5 and 8 are fixed, and so is the stock line that stopped short.
+
 ## 2027-01-08, at efdecc6
 
 ### What was tried
