@@ -1,28 +1,18 @@
 # Notes
 
-## Open questions about the spec
-- **Should a measurement be named if it fits better than what's blamed, but leaves another suspect?** Rule 9 lets one measurement stand for two suspects if it fits worse than only one of them. That one doesn't explain the records by itself, so I took rule 6 not to cover it, and it isn't named.
-- **Should a spread row leave out a loss that's set aside and undetermined?** The ticket only leaves out `unchecked` ones, so it stays in, and its share of the uncertainty can hide a slow leak. The report already has a disagreement for that vat.
+No question about the spec is open.
 
 ## Rules that must always hold
 1. Every published balance closes exactly, in whole liters.
-2. My original readings are shown, unchanged, beside the reconciled volumes.
+2. My original readings are shown, unchanged, beside the reconciled volumes. A calibration adjusts just the figures that it covers, once each.
 3. A correction beyond what's permitted is always flagged.
-4. Wine that has gone missing is never passed off as ordinary loss.
-5. The corrections are the smallest that balance my records, weighted by each instrument's uncertainty, and no vat or transfer is given less than nothing.
-6. No measurement is blamed alone when another explains the records as well.
+4. Wine that has gone missing is never passed off as ordinary loss. Dividing a vat's only spread row into periods never hides a steady leak, and unchecked balances never hide a leak in checked ones.
+5. The corrections are the smallest that balance my records, weighted by each instrument's uncertainty. No level or transfer is given less than nothing, or said to have been.
+6. No measurement is blamed alone when another explains the records as well, or when a transfer does that one instrument got equally wrong at both ends. When one wrong measurement is enough to explain my records, I get one disagreement at most, and it names each measurement that explains them as well. One isn't enough to explain two suspects if it fits worse than each of them does alone.
 7. A quantity that my records can't determine is reported, and never given a number.
-8. The report never says that a level or a transfer should have been less than nothing.
-9. When one wrong measurement is enough to explain my records, I get one disagreement at most, and it names each measurement that explains them as well. One isn't enough to explain two suspects if it fits worse than each of them does alone.
-10. A steady leak that's flagged under a vat's only spread row is flagged too when I divide that row into periods. A rough spread row beside them stays in the vat's total, and can hide that leak.
-11. A transfer that one instrument got equally wrong at both ends isn't published as sound when it explains a disagreement as well as what's blamed.
-12. An instrument isn't called off when one mistake explains my records as well, nor called off alone when another instrument does.
-13. A calibration adjusts just the figures that it covers, once each, and I still see every original, unchanged.
-14. The stock account is made of the report's own published liters, and is never fitted or rounded again.
-15. Asking for the stock account changes nothing else in the report, nor the exit code.
-16. Rounding doesn't pile up as loss. A vat's published loss and unexplained liters, added up over its balances, are within a liter of the best fit's. So are those of all transfers together.
-17. Unchecked balances never hide a leak in checked ones.
-18. A stock line that has numbers covers all of its vat's balances.
+8. Rounding doesn't pile up as loss. A vat's published loss and unexplained liters, added up over its balances, are within a liter of the best fit's. So are those of all transfers together.
+9. An instrument isn't called off when one mistake explains my records as well, nor called off alone when another instrument does.
+10. The stock account is made of the report's own published liters, and is never fitted or rounded again. A line that has numbers covers all of its vat's balances.
 
 ## Other rules
 - An instrument's uncertainty is one standard deviation, and a correction may be three times that, unless `--permit` says otherwise. A liter is always permitted, since figures are published in whole liters.
@@ -32,11 +22,11 @@
 - A measurement is named when setting it aside would leave no suspect, and would either bring the one that's set aside within 2.576 standard deviations (99%) or fit the records at least as well, with no level or transfer below zero, and not otherwise. One that leaves a suspect until some volume is held at zero may go unnamed.
 - A pair is named when it would leave no suspect, and bring both that are set aside within 2.576 standard deviations. That doesn't change which measurements get the corrections, even if the pair are losses. Larger sets aren't looked for, nor pairs on a level that has two gauges, nor those where both disagreements show only as volumes below zero.
 - Both ends of a transfer that one instrument measured are named by the rule for one measurement, so also where they fit the records at least as well. The difference between them still has to fit the line's loss. They're skipped if either is already named for that disagreement, alone or in a pair, or is set aside for another. They never get the correction, and one such mistake can be named for two disagreements.
-- Where one measurement explains two disagreements, they're reported as one, whatever other faults the records have. They may stay apart if it only just leaves no suspect. For rule 9, it's compared with the suspects that it would replace, and of three or more, any two can rule it out.
+- Where one measurement explains two disagreements, they're reported as one, whatever other faults the records have. They may stay apart if it only just leaves no suspect. For rule 6, it's compared with the suspects that it would replace, and of three or more, any two can rule it out.
 - A level or a transfer that the rest put just below zero, within those limits, is named with 0 implied. A loss may be implied to be negative.
 - Where the rest allow a range of figures for a suspect, what's implied is the one nearest to what was recorded. It's an estimate, so it may differ from the published volume, within the uncertainties.
 - Where a disagreement is less than a liter, what's implied for a suspect can be its own figure, since that's in whole liters.
-- A published volume is the best fit, rounded down or up so that the balances close and rule 16 holds. It isn't always the nearest liter.
+- A published volume is the best fit, rounded down or up so that the balances close and rule 8 holds. It isn't always the nearest liter.
 - A flagged balance keeps its expected loss to the nearest liter, unless that would put the sum of those that its vat keeps, or the transfers, more than a liter off. The other balances' ordinary losses add up to within a liter of the best fit's, and one more for each that rounding takes into or out of a flag.
 - Where no loss is stated, none is expected, to within a milliliter. No uncertainty is less than that.
 - A spread loss is judged as a whole by the unrounded fit, leaving out what's already unexplained in single balances. Where rows overlap, a balance's correction is shared among them by variance. A flagged one needs no suspect.
@@ -57,7 +47,7 @@
 - calibrations.csv may have no rows, but needs its header. It's checked right after instruments.csv.
 - For `--instruments`, a wrong loss is one balance's, or one row of losses.csv over all the balances that it falls in. A steady leak may be a gain.
 - An instrument that's beyond ±10% is `unchecked`, but it's allowed for when the others are judged.
-- For rule 12, a mistake that fits at least as well as an instrument clears it if what's left isn't enough to be off, even where that's past 2.576 deviations.
+- For rule 9, a mistake that fits at least as well as an instrument clears it if what's left isn't enough to be off, even where that's past 2.576 deviations.
 - Where allowing for two instruments at once would take one beyond ±10%, as understated losses can, they're rivals if their fits are within 2.576² of each other.
 - All the rivals for one error name each other. One may be named without being off itself, if its own percentage is just beyond ±10, or a mistake would clear it.
 - A gauge can't read an empty vat low. So an instrument is only off if it also would be with every figure that's within three uncertainties of zero taken as zero. Its percentage goes by the figures as they are.

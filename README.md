@@ -35,10 +35,10 @@ A figure under a calibration is *adjusted* to recorded ÷ (1 + percent/100), to 
 - **A flag** marks a correction beyond the permitted uncertainty. A flagged loss stays at what was expected, and the rest is *unexplained*. A loss that's spread over several balances is judged as a whole too, so that a slow leak shows. If it's flagged, all of those balances keep their expected loss. The JSON lists it under `flagged_spread_losses`.
 - **A vat's total** is judged after its rows, as one spread loss, where two or more of its rows are spread over time. What's expected is their sum, its uncertainty is the root of their summed squares, and what's already unexplained is left out. Shorter runs of rows, losses that happen at once and transfers' losses aren't totaled. So one rough spread row can hide a leak under the vat's other rows.
 - **Where no loss is stated,** a vat's balances are judged together, as a spread loss of 0 ± 0, so they're permitted one liter in all. That flag's source is `none expected`, and it's listed after the totals.
-- **Only what can be checked is judged.** A spread loss or a total is cut down to the balances whose loss isn't `unchecked`. Its flag has their share of the liters and of the uncertainty, runs from the first of them to the last, and counts only the rows that remain. The other balances aren't put in doubt. A balance that's only roughly checked, as by a poor gauge or meter, counts in full, so it can still hide a leak.
+- **Only what can be checked is judged.** A spread loss or a total is cut down to the balances whose loss isn't `unchecked`. Its flag has their share of the liters and of the uncertainty, runs from the first of them to the last, and counts only the rows that remain. The other balances aren't put in doubt. A balance that's only roughly checked, as by a poor gauge or meter, counts in full, so it can still hide a leak. So can a loss that's set aside and undetermined, which stays in its row.
 - **An undetermined quantity** gets no number, and its balances are withheld. An *unchecked* measurement is one that nothing else bears on, so an error in it wouldn't show.
 
-One measurement takes the place of two suspects if it explains both, but not if it fits worse than each of them does alone.
+One measurement takes the place of two suspects if it explains both, but not if it fits worse than each of them does alone. A measurement that leaves another suspect needn't be named, even if it fits better than what's blamed.
 
 Suspects are weighed one at a time, and then in pairs. Where two other measurements would together explain two disagreements, as when a transfer is wrong by the same amount at both ends, they're listed after them. The JSON has those under `pairings`, which counts disagreements from 0.
 
@@ -49,7 +49,7 @@ In large records, a suspect is tried against the 100 or so balances nearest to i
 With weekly readings, 200 vats, 100 transfers a week and 20 faults, a quarter takes about 7 seconds, half a year 80 seconds, and a year 6 minutes. Each fault adds to the time, and a slight one adds most.
 
 ## The stock account
-`--stock` adds a table after `Vat balances`, with the same columns, or with `--json` a last field, `stock`. It changes nothing else, and is refused together with `--instruments`.
+`--stock` adds a table after `Vat balances`, with the same columns, or with `--json` a last field, `stock`. It changes nothing else, not even the exit code, and is refused together with `--instruments`.
 
 - **Each vat has one line,** in the order in which readings.csv first names them. It runs from the opening of the vat's first balance to the closing of its last, and sums the other columns. It's in doubt if any of its published balances is.
 - **A vat that was read at just one time,** with no transfer or loss, opens and closes with its reconciled level. It's in doubt if that level has a suspect or a flag.
