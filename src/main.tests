@@ -680,3 +680,72 @@ test "two doubtful dips are each a disagreement" with scenarios {
     expect_run("in", files(readings, "", "", "radar,10,\ndip,25,"), 1, "two_doubtful_dips")
   })
 }
+
+test "two readings that are off by the same amount may be a gain and a leak" with scenarios {
+  with_example(() => {
+    readings = weekly_readings([5000, 5000, 5304, 5300, 5000, 5000], "radar")
+    _ = expect_report("pair_of_faults", readings)
+  })
+}
+
+// The file has a byte-order mark, CR LF, seconds, a spare column and an empty row.
+test "a level is held at zero, in a file that a spreadsheet wrote" with scenarios {
+  with_example(() => {
+    readings = "\u{feff}vat,time,liters,instrument,note\r\n"
+      + "A,2026-10-01 08:00:30,1000,radar,\"topped, then read\"\r\n"
+      + ",,,,\r\nA,2026-10-08 08:00,0,radar,\r\n"
+    input = files("", "T1,@3,A,outside,1012,meter,,,,", "", "radar,10,\nmeter,5,")
+    expect_run("in", Files { ..input, readings }, 0, "held_at_zero")
+  })
+}
+
+test "bottling is rounded up on some days, so that its fractions aren't loss" with scenarios {
+  with_example(() => {
+    readings = """
+      A,@1,2000.00,radar\nA,@2,1899.17,radar\nA,@3,1798.40,radar
+      A,@4,1697.54,radar\nA,@5,1596.81,radar\nA,@6,1496.00,radar
+      """
+    bottled = ["100.43", "100.37", "100.46", "100.33", "100.41"]
+    transfers = List.filled_by(5, day => {
+      "T{day + 1},{hour_text(24 * day + 10)},A,outside,{bottled[day]},meter,,,,"
+    })
+
+    input = files(readings, transfers.join("\n"), "A,@1,@6,2,1", "radar,10,\nmeter,0.5,")
+    expect_run("in --stock", input, 0, "bottling")
+  })
+}
+
+test "a large leak is flagged on each day, and its row keeps what was expected" with scenarios {
+  with_example(() => {
+    readings = daily_readings("A", "scale", [2000, 1870, 1750, 1640, 1540])
+    expect_run("in --stock", files(readings, "", "A,@1,@5,2,1", "scale,0.1,"), 1, "large_leak")
+  })
+}
+
+test "spread flags list the rows, then the totals, then where none is expected" with scenarios {
+  with_example(() => {
+    readings = "A,@1,225,scale\nA,@2,223.9,scale\nA,@3,223,scale\n"
+      + daily_readings("B", "scale", [900, 862, 824])
+      + daily_readings("C", "scale", [900, 862, 824])
+    losses = "B,@1,@2,10,10\nB,@2,@3,10,10\nC,@1,@3,20,14"
+    _ = expect_report("order_of_spread_flags", readings, losses: losses)
+  })
+}
+
+test "in the JSON, a withheld stock line is null, and the total is still in doubt" with scenarios {
+  with_example(() => {
+    readings = daily_readings("A", "scale", [900, 862, 824]) + "B,@1,,"
+    write_records(at_eight(files(readings, "", "A,@1,@3,20,14", "scale,0.1,")))
+    expect run_command("in --stock --json")
+      == CommandResult { exit_code: 1, stdout: saved("stock_line_withheld.json") }
+  })
+}
+
+test "a transfer at the time of a reading is refused" with scenarios {
+  with_example(() => {
+    readings = "A,@1,1000,radar\nA,@2,900,radar"
+    write_records(files(readings, "T1,@2,A,outside,100,meter,,,,", "", "radar,10,\nmeter,5,"))
+    clash = "cellar: transfers.csv:2: A was read at @2 too, so it isn't clear which came first\n"
+    expect run_command("in") == CommandResult { exit_code: 2, stderr: with_dates(clash) }
+  })
+}
