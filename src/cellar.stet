@@ -20,7 +20,11 @@ pub data Account {
   outflows: List<Size> = [],
   loss: Size,
   closing: Size? = none,
-  earlier_loss: Liters = 0,  // What the vat was expected to lose in its earlier balances.
+}
+
+pub fn Account.terms(self) -> List<Size> {
+  levels = [@opening, @closing].filter_map(level => level)
+  levels + @inflows + @outflows + [@loss]
 }
 
 // Its scope covers all of its records. It has an `only_level` if it has no accounts, which is when
@@ -91,6 +95,10 @@ pub fn Cellar.network(self) -> Network {
   Network { node_count: @accounts.size + 1, quantities: @quantities, metered_twice: @metered_twice }
 }
 
+pub fn Cellar.expected_loss(self, account: Account) -> read Measurement {
+  @quantities[account.loss].measurements[0]
+}
+
 pub fn Scope.start_text(self) -> Text {
   if @from is some(from) { time_text(from) } else { "the start" }
 }
@@ -124,7 +132,7 @@ fn Cellar.add_vat(edit self, vat: Str, levels: Map<Moment, List<Measurement>>, a
   if activity.times.any(time => time > times[times.size - 1]) { bounds.push(none) }
 
   first_account = @accounts.size
-  var opening: Size = 0, earlier_loss: Liters = 0
+  var opening: Size = 0
   for index, bound in bounds {
     is_last = index == bounds.size - 1
     when = if bound is some(time) {
@@ -149,8 +157,7 @@ fn Cellar.add_vat(edit self, vat: Str, levels: Map<Moment, List<Measurement>>, a
     if index > 0 {
       scope = Scope { kind: :vat, name: vat, from: bounds[index - 1], to: bound }
       loss = @add_loss(scope, expected_loss(activity.losses, scope))
-      @accounts.push(Account { scope, opening, loss, closing: level, earlier_loss })
-      earlier_loss += @quantities[loss].measurements[0].liters
+      @accounts.push(Account { scope, opening, loss, closing: level })
     }
 
     opening = level

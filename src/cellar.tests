@@ -11,7 +11,7 @@ fn outline(cellar: Cellar) -> Text {
 
 fn expected_losses(cellar: Cellar) -> List<(Liters, Liters)> {
   cellar.accounts.map(account => {
-    expected = cellar.quantities[account.loss].measurements[0]
+    expected = cellar.expected_loss(account)
     (expected.liters, expected.uncertainty)
   })
 }

@@ -123,28 +123,28 @@ pub spec fn is_judged_by(
   }
 }
 
-// Returns none if the records don't determine every quantity in it. `excess` is what rounding has
-// added to the expected losses that the vat's earlier balances kept, or the earlier transfers.
+// It's some liters, rounded down or up.
+pub spec fn is_rounding_of(whole: Int, liters: Liters) -> Bool {
+  -1000 < whole * 1000 - liters.units < 1000
+}
+
+// Returns none if the records don't determine every quantity in it. `kept_loss` is the expected
+// loss in whole liters, which is all that's ordinary if the balance is flagged or in an overrun.
 pub fn balance_of(
   account: Account,
   figures: [Figure],
   expected_loss: Measurement,
+  kept_loss: Int,
   permit: Permit,
   is_in_overrun: Bool,
-  edit excess: Liters,
 ) -> Balance? {
+  proved require is_rounding_of(kept_loss, expected_loss.liters)
   claim (result is not none) == is_known(account, figures)
   claim if result is some(balance) {
     is_drawn_from(balance, account, figures)
       and is_judged_by(balance, expected_loss, permit, is_in_overrun)
       and is_permitted(balance.loss, expected_loss, permit)
-  }
-
-  // A flagged loss keeps the nearest liter to what was expected, while the excess leaves room.
-  claim if result is some(balance) and balance.unexplained != 0 and not is_in_overrun {
-    if -500 <= (old excess).units <= 500 {
-      -500 <= balance.loss * 1000 - expected_loss.liters.units <= 500
-    }
+      and (if is_in_overrun or balance.unexplained != 0 { balance.loss == kept_loss })
   }
 
   opening = if account.opening is some(level) { try figures[level].volume } else { 0 }
@@ -154,17 +154,8 @@ pub fn balance_of(
   whole_loss = try figures[account.loss].volume
   if opening + inflow - outflow - whole_loss != closing { panic("the rounded volumes balance") }
 
-  loss = if is_in_overrun {
-    // Rounding the vat's running total stops half a liter a day from becoming a whole one.
-    earlier = account.earlier_loss
-    rounded = (earlier + expected_loss.liters).to_int(:half_up) - earlier.to_int(:half_up)
-    keep_expected(expected_loss.liters, rounded, edit excess)
-  } else if judge(expected_loss, whole_loss, permit).is_flagged {
-    keep_expected(expected_loss.liters, expected_loss.liters.to_int(:half_up), edit excess)
-  } else {
-    whole_loss
-  }
-
+  is_flagged = is_in_overrun or judge(expected_loss, whole_loss, permit).is_flagged
+  loss = if is_flagged { kept_loss } else { whole_loss }
   Balance {
     scope: account.scope,
     opening,
@@ -176,20 +167,6 @@ pub fn balance_of(
     expected_loss,
     permit,
   }
-}
-
-// Rounds an expected loss the other way, if the excess would otherwise pass a liter.
-fn keep_expected(expected: Liters, rounded: Int, edit excess: Liters) -> Int {
-  require -1000 <= excess.units <= 1000 and -1000 < rounded * 1000 - expected.units < 1000
-  claim -1000 <= excess.units <= 1000 and -1000 < result * 1000 - expected.units < 1000
-  claim excess.units == (old excess).units + result * 1000 - expected.units
-  claim (result == rounded)
-    == (-1000 <= (old excess).units + rounded * 1000 - expected.units <= 1000)
-
-  if_kept = excess + Liters.units(rounded * 1000) - expected
-  change = if if_kept > 1 { -1 } else if if_kept < -1 { 1 } else { 0 }
-  excess = if_kept + Liters.units(change * 1000)
-  rounded + change
 }
 
 fn total(quantities: [Size], figures: [Figure]) -> Int? {

@@ -18,8 +18,7 @@ fn vat_with(loss: Int?, closing: Int?) -> Balance? {
   account = Account { scope, opening: 0, inflows: [1, 2], outflows: [3], loss: 4, closing: 5 }
   volumes: List<Int?> = [1000, 50, 25, 100, loss, closing]
   figures = volumes.map(volume => figure_of(Quantity { from: 0, to: 0 }, volume, 3))
-  var excess: Liters = 0
-  balance_of(account, figures, Measurement { liters: 10.4, uncertainty: 2 }, 3, false, edit excess)
+  balance_of(account, figures, Measurement { liters: 10.4, uncertainty: 2 }, 10, 3, false)
 }
 
 fn loss_and_unexplained(whole_loss: Int) -> (Int, Int)? {

@@ -4,9 +4,10 @@
 import ./cellar { Part, Spread, Spreads }
 import ./ledger { Figure, Permit, figure_of }
 import ./network { Quantity, outside, to_float }
+import ./rounding { nearest_liter }
 
 // A spread loss that's flagged, and the losses of the balances that it falls in.
-pub data Overrun { figure: Figure, losses: List<Size> }
+pub data Overrun { figure: Figure, losses: Set<Size> }
 
 pub fn covers(overruns: [Overrun], loss: Size) -> Bool {
   overruns.any(overrun => overrun.losses.has(loss))
@@ -35,11 +36,10 @@ fn overrun_of(
   Spread { name, expected, parts } = spread
   remaining = parts.filter(part => not covers(earlier, part.loss))
   total = to_float(expected.liters) + remaining.sum(part => absorbed(part, figures, exact))
-  volume = total.round().to_int() else panic("a volume is a finite number")
   row = Quantity { from: outside, to: outside, measurements: [expected], is_loss: true, name }
-  figure = figure_of(row, volume, permit)
+  figure = figure_of(row, nearest_liter(total), permit)
   if not figure.entries[0].is_flagged { return none }
-  Overrun { figure, losses: parts.map(part => part.loss) }
+  Overrun { figure, losses: Set.of(parts.map(part => part.loss)) }
 }
 
 // The liters beyond what's expected that a part would pass as ordinary loss, if judged alone.

@@ -1,14 +1,13 @@
 // Takes a cellar through the fit, the search for suspects and the rounding, to what's published.
 
-import ./cellar { Account, Cellar, Scope, Spreads }
-import ./fit { Fit }
+import ./cellar { Account, Cellar, Scope }
 import ./ledger {
-  Balance, Entry, Figure, Permit, balance_of, figure_of, is_drawn_from, is_judged_by, is_known,
-  is_permitted, leads_to,
+  Balance, Entry, Figure, Permit, balance_of, is_drawn_from, is_judged_by, is_known, is_permitted,
+  leads_to,
 }
-import ./network { Liters, MeasurementId }
-import ./overruns { Overrun, covers, find_overruns }
-import ./rounding { nearest_liter, round_balanced }
+import ./loss_rounding { Rounded, kept_losses, round_fit }
+import ./network { MeasurementId }
+import ./overruns { Overrun, covers }
 import ./suspects { Findings, Pairing, Suspect, investigate }
 
 pub data Reconciliation {
@@ -107,41 +106,13 @@ pub fn reconcile(cellar: Cellar, permit: Permit) -> Reconciliation {
   standings = find_standings(cellar, findings)
   spreads =
     cellar.spreads(loss => standings.get(MeasurementId { quantity: loss, index: 0 }) != :unchecked)
-  sums = sums_to_round(cellar, spreads, findings.fitted, permit)
-  whole = round_balanced(network, findings.fitted.volumes, sums)
-  volumes: List<Int?> = List.filled_by(whole.size, at => {
-    if findings.fitted.is_determined[at] { whole[at] } else { none }
-  })
-
-  figures = List.filled_by(
-    cellar.quantities.size,
-    at => figure_of(cellar.quantities[at], volumes[at], permit),
-  )
-
-  var is_in_doubt = figures.map(figure => figure.entries.any(entry => entry.is_flagged))
-  for id, standing in standings {
-    if standing is :suspect | :set_aside { is_in_doubt[id.quantity] = true }
-  }
-
-  overruns = find_overruns(spreads, figures, findings.fitted.volumes, permit)
-  var balances = List<Published>(), withheld = List<Scope>(), excesses = Map<Text?, Liters>()
-  for account in cellar.accounts {
-    expected_loss = cellar.quantities[account.loss].measurements[0]
-    is_in_overrun = covers(overruns, account.loss)
-    edit excess = excesses.get_or_insert(account.scope.vat(), 0)
-    closed = balance_of(account, figures, expected_loss, permit, is_in_overrun, edit excess)
-    if closed is some(balance) {
-      has_doubtful_term = terms(account).any(at => is_in_doubt[at])
-      balances.push(Published { balance, is_in_doubt: is_in_overrun or has_doubtful_term })
-    } else {
-      withheld.push(account.scope)
-    }
-  }
-
+  rounded = round_fit(cellar, network, spreads, findings.fitted, permit)
+  is_in_doubt = find_doubts(rounded.figures, standings)
+  (balances, withheld) = close_balances(cellar, rounded, is_in_doubt, permit)
   Reconciliation {
-    figures,
+    figures: rounded.figures,
     is_in_doubt,
-    overruns,
+    overruns: rounded.overruns,
     balances,
     withheld,
     groups: findings.groups,
@@ -150,41 +121,40 @@ pub fn reconcile(cellar: Cellar, permit: Permit) -> Reconciliation {
   }
 }
 
-// The published losses of each vat and of the transfers. Then the ordinary ones among those, or
-// rounding could move liters to them from the unexplained. Which are ordinary depends on the
-// rounding, so this goes by a draft in the nearest liters.
-fn sums_to_round(
+// Returns those that are published, and those that are withheld.
+fn close_balances(
   cellar: Cellar,
-  spreads: Spreads,
-  fitted: Fit,
+  rounded: Rounded,
+  is_in_doubt: [Bool],
   permit: Permit,
-) -> List<List<Size>> {
-  draft = List.filled_by(cellar.quantities.size, at => {
-    volume = if fitted.is_determined[at] { some(nearest_liter(fitted.volumes[at])) } else { none }
-    figure_of(cellar.quantities[at], volume, permit)
-  })
+) -> (List<Published>, List<Scope>) {
+  claim are_balances_of(result.0, cellar, rounded.figures, rounded.overruns, permit)
+  claim result.1 == unknown_scopes(cellar.accounts, rounded.figures)
 
-  overruns = find_overruns(spreads, draft, fitted.volumes, permit)
-  published = cellar.accounts.filter(account => terms(account).all(at => fitted.is_determined[at]))
-  ordinary = published.filter(account => {
-    not draft[account.loss].entries[0].is_flagged and not covers(overruns, account.loss)
-  })
-
-  losses_by_vat(published) + losses_by_vat(ordinary)
-}
-
-fn losses_by_vat(accounts: [Account]) -> List<List<Size>> {
-  var losses = Map<Text?, List<Size>>()
-  for account in accounts {
-    losses.get_or_insert(account.scope.vat(), []).push(account.loss)
+  kept = kept_losses(cellar, rounded)
+  var balances = List<Published>(), withheld = List<Scope>()
+  for at, account in cellar.accounts {
+    expected_loss = cellar.expected_loss(account)
+    is_in_overrun = covers(rounded.overruns, account.loss)
+    closed = balance_of(account, rounded.figures, expected_loss, kept[at], permit, is_in_overrun)
+    if closed is some(balance) {
+      has_doubtful_term = account.terms().any(term => is_in_doubt[term])
+      balances.push(Published { balance, is_in_doubt: is_in_overrun or has_doubtful_term })
+    } else {
+      withheld.push(account.scope)
+    }
   }
 
-  losses.values()
+  (balances, withheld)
 }
 
-fn terms(account: Account) -> List<Size> {
-  levels = [account.opening, account.closing].filter_map(level => level)
-  levels + account.inflows + account.outflows + [account.loss]
+fn find_doubts(figures: [Figure], standings: Map<MeasurementId, Standing>) -> List<Bool> {
+  var is_in_doubt = figures.map(figure => figure.entries.any(entry => entry.is_flagged))
+  for id, standing in standings {
+    if standing is :suspect | :set_aside { is_in_doubt[id.quantity] = true }
+  }
+
+  is_in_doubt
 }
 
 fn find_standings(cellar: Cellar, findings: Findings) -> Map<MeasurementId, Standing> {

@@ -7,6 +7,7 @@ import ./libm { Libm }
 import ./neighborhood { around, measured_beside }
 import ./network { Measurement, MeasurementId, MeteredTwice, Network, Quantity, combined, to_float }
 import ./records { least_uncertainty }
+import ./rounding { nearest_liter }
 import ./unmeasured { Forest }
 
 part pairs, both_ends
@@ -462,7 +463,7 @@ fn describe(network: Network, causes: [Cause]) -> List<Suspect> {
   var suspects = List<Suspect>()
   for at, chance in chances(causes.map(cause => cause.score)) {
     Cause { id, score, implied } = causes[at]
-    liters = implied.round().to_int() else panic("a volume is a finite number")
+    liters = nearest_liter(implied)
 
     // It has passed its trial, so it's below zero only within the uncertainties, where 0 fits best.
     possible = if network.quantities[id.quantity].is_loss { liters } else { max(liters, 0) }
