@@ -1,16 +1,11 @@
 // Turns the records into a network. There's a balance for each vat from one reading to the next,
 // and one for each transfer, whose line may lose some wine too.
 
-import ./network {
-  Liters, Measurement, MeteredTwice, Network, Quantity, combined, outside, to_float,
-}
+import ./network { Measurement, MeteredTwice, Network, Quantity, combined, outside }
 import ./records { Loss, Records, Transfer, least_uncertainty }
+import ./scope { Scope }
+import ./shares { cut_down, expected_in, falls_in, variance_in }
 import ./sheet { time_text }
-
-pub type Kind = vat | transfer
-
-// What a balance is of. A vat's `from` is none before its first reading, and `to` after its last.
-pub data Scope { kind: Kind, name: Text, from: Moment?, to: Moment? }
 
 // The quantities in one balance. A transfer's line holds nothing, so it has no levels.
 pub data Account {
@@ -40,8 +35,7 @@ pub data Spreads {
   unstated: List<Spread> = [],  // Each vat's balances that have no loss stated.
 }
 
-// A balance's loss, and a share. In a Spread, that's the spread's share of its correction, by
-// variance.
+// A balance's loss, and the spread's share of its correction, by variance.
 pub data Part { loss: Size, share: F64 }
 
 // Account n is node n + 1 of the network.
@@ -50,18 +44,18 @@ pub type Cellar {
   pub readonly vats: List<Vat> = [],  // In the order in which readings.csv first names them.
   pub readonly quantities: List<Quantity> = [],
   pub readonly accounts: List<Account> = [],
-  // Each balance's share, by time, of a vat's leak or of an error in a spread row.
-  pub readonly steady_losses: List<List<Part>> = [],
   metered_twice: List<MeteredTwice> = [],
-  timelines: Map<Text, Timeline> = Map(),
+  pub readonly timelines: Map<Text, Timeline> = Map(),
 }
 
-// A vat's accounts are in a row.
-data Timeline {
+// What's known of one vat over time. Its accounts are in a row.
+pub type Timeline {
+  pub readonly first_reading: Moment,
+  pub readonly last_reading: Moment,
+  pub readonly losses: List<Loss>,
   first_account: Size,
   account_count: Int,
-  ends: List<Moment>,  // The times at which they end, where there is one.
-  losses: List<Loss>,
+  ends: List<Moment>,  // The times at which its accounts end, where there is one.
 }
 
 // When anything happens to a vat, apart from its readings.
@@ -95,28 +89,12 @@ pub fn Cellar.network(self) -> Network {
   Network { node_count: @accounts.size + 1, quantities: @quantities, metered_twice: @metered_twice }
 }
 
+pub fn Cellar.accounts_of(self, timeline: Timeline) -> [Account] {
+  @accounts[timeline.first_account..][..timeline.account_count]
+}
+
 pub fn Cellar.expected_loss(self, account: Account) -> read Measurement {
   @quantities[account.loss].measurements[0]
-}
-
-pub fn Scope.start_text(self) -> Text {
-  if @from is some(from) { time_text(from) } else { "the start" }
-}
-
-pub fn Scope.end_text(self) -> Text {
-  if @to is some(to) { time_text(to) } else { "the end" }
-}
-
-// Losses are added up for each vat, and for all the transfers together, whose vat is none.
-pub fn Scope.vat(self) -> Text? {
-  if @kind == :vat { @name } else { none }
-}
-
-pub fn Scope.title(self) -> Text {
-  match @kind {
-    :vat => "{@name} from {@start_text()} to {@end_text()}"
-    :transfer => "transfer {@name}"
-  }
 }
 
 fn Cellar.add(edit self, take quantity: Quantity) -> Size {
@@ -156,7 +134,7 @@ fn Cellar.add_vat(edit self, vat: Str, levels: Map<Moment, List<Measurement>>, a
 
     if index > 0 {
       scope = Scope { kind: :vat, name: vat, from: bounds[index - 1], to: bound }
-      loss = @add_loss(scope, expected_loss(activity.losses, scope))
+      loss = @add_loss(scope, expected_in(activity.losses, scope))
       @accounts.push(Account { scope, opening, loss, closing: level })
     }
 
@@ -168,23 +146,14 @@ fn Cellar.add_vat(edit self, vat: Str, levels: Map<Moment, List<Measurement>>, a
     only_level: if bounds.size == 1 { opening } else { none },
   })
 
-  ends = @accounts[first_account..].filter_map(account => account.scope.to)
-  account_count = bounds.size - 1
-  @timelines[vat] = Timeline { first_account, account_count, ends, losses: activity.losses }
-
-  periods = [(times[0], times[times.size - 1])] + activity.losses.map(loss => (loss.from, loss.to))
-  for (from, to) in Set.of(periods) {
-    parts = parts_by_time(from, to, @accounts[first_account..])
-    if parts.size > 1 { @steady_losses.push(parts) }
+  @timelines[vat] = Timeline {
+    first_reading: times[0],
+    last_reading: times[times.size - 1],
+    losses: activity.losses,
+    first_account,
+    account_count: bounds.size - 1,
+    ends: @accounts[first_account..].filter_map(account => account.scope.to),
   }
-}
-
-fn parts_by_time(from: Moment, to: Moment, accounts: [Account]) -> List<Part> {
-  accounts.filter_map(account => {
-    within = min(account.scope.to else to, to) - max(account.scope.from else from, from)
-    if within <= 0s { return none }
-    Part { loss: account.loss, share: within.float_seconds() / (to - from).float_seconds() }
-  })
 }
 
 // The spread losses, cut down to the accounts whose loss is checked. The others can't show a leak,
@@ -192,8 +161,7 @@ fn parts_by_time(from: Moment, to: Moment, accounts: [Account]) -> List<Part> {
 pub fn Cellar.spreads(self, is_checked: fn(Size) -> Bool) -> Spreads {
   var spreads = Spreads {}
   for _, timeline in @timelines {
-    own = @accounts[timeline.first_account..][..timeline.account_count]
-    accounts = own.filter(account => is_checked(account.loss))
+    accounts = @accounts_of(timeline).filter(account => is_checked(account.loss))
     losses = timeline.losses.filter(loss => accounts.any(account => falls_in(loss, account.scope)))
     spreads.rows.append(find_spreads(losses, accounts))
     if find_total(losses, accounts) is some(total) { spreads.totals.push(total) }
@@ -208,7 +176,7 @@ fn find_spreads(losses: [Loss], accounts: [Account]) -> List<Spread> {
   losses.filter_map(loss => {
     parts = parts_of([loss], accounts, variances)
     if parts.size < 2 { return none }
-    Loss { vat, from, to, expected } = cut_down(loss, accounts)
+    Loss { vat, from, to, expected } = cut_down(loss, accounts.map(account => account.scope))
     scope = Scope { kind: :vat, name: vat, from, to }
     Spread { name: "loss spread over {scope.title()}", expected, parts }
   })
@@ -218,7 +186,7 @@ fn find_spreads(losses: [Loss], accounts: [Account]) -> List<Spread> {
 fn find_total(losses: [Loss], accounts: [Account]) -> Spread? {
   whole_rows = losses.filter(loss => loss.to > loss.from)
   if whole_rows.size < 2 { return none }
-  rows = whole_rows.map(row => cut_down(row, accounts))
+  rows = whole_rows.map(row => cut_down(row, accounts.map(account => account.scope)))
   expected = Measurement {
     liters: rows.sum(row => row.expected.liters),
     uncertainty: combined(rows.map(row => row.expected.uncertainty)),
@@ -237,21 +205,6 @@ fn find_unstated(losses: [Loss], accounts: [Account]) -> Spread? {
   scope = Scope { ..bare[0].scope, to: bare[bare.size - 1].scope.to }
   parts = bare.map(account => Part { loss: account.loss, share: 1.0 })
   Spread { name: "loss spread over {scope.title()}", expected: no_loss, parts }
-}
-
-// As much of a loss as falls in some accounts, from its first part there to its last.
-fn cut_down(loss: Loss, accounts: [Account]) -> Loss {
-  scopes = accounts.filter(account => falls_in(loss, account.scope)).map(account => account.scope)
-  Loss {
-    vat: loss.vat,
-    from: max(scopes[0].from else loss.from, loss.from),
-    to: min(scopes[scopes.size - 1].to else loss.to, loss.to),
-    expected: Measurement {
-      liters: scopes.sum(scope => liters_in(loss, scope)),
-      uncertainty: uncertainty_of(scopes.sum(scope => variance_in(loss, scope))),
-      source: loss.expected.source,
-    },
-  }
 }
 
 // `variances` are those of all the vat's losses, in each account.
@@ -312,52 +265,4 @@ fn Cellar.add_loss(edit self, scope: Scope, expected: Measurement?) -> Size {
     is_loss: true,
     name: "loss in {scope.title()}",
   })
-}
-
-// Adds up the parts of a vat's losses that fall in one balance.
-fn expected_loss(losses: [Loss], scope: Scope) -> Measurement? {
-  own = losses.filter(loss => falls_in(loss, scope))
-  if own.is_empty() { return none }
-  Measurement {
-    liters: own.sum(loss => liters_in(loss, scope)),
-    uncertainty: uncertainty_of(own.sum(loss => variance_in(loss, scope))),
-    source: own.map(loss => loss.expected.source).join(" + "),
-  }
-}
-
-fn uncertainty_of(variance: F64) -> Liters {
-  max(Liters.from_float(variance.sqrt(), :half_up) else panic("it's in range"), least_uncertainty)
-}
-
-fn falls_in(loss: Loss, scope: Scope) -> Bool {
-  (before, after, _) = progress(loss, scope)
-  after != before
-}
-
-fn liters_in(loss: Loss, scope: Scope) -> Liters {
-  (before, after, whole) = progress(loss, scope)
-  share(loss.expected.liters, after, whole) - share(loss.expected.liters, before, whole)
-}
-
-// A loss's variance is shared out as its liters are, so that its parts together have the stated
-// uncertainty.
-fn variance_in(loss: Loss, scope: Scope) -> F64 {
-  (before, after, whole) = progress(loss, scope)
-  to_float(loss.expected.uncertainty).powi(2) * F64(after - before) / F64(whole)
-}
-
-// A loss's seconds by the start of a balance, by its end, and in all.
-fn progress(loss: Loss, scope: Scope) -> (Int, Int, Int) {
-  before = if scope.from is some(from) { seconds_done(loss, from) } else { 0 }
-  (before, seconds_done(loss, scope.to else loss.to), seconds_done(loss, loss.to))
-}
-
-// How long a loss has gone on by some time. One that happens at once counts as taking a second.
-fn seconds_done(loss: Loss, time: Moment) -> Int {
-  if time >= loss.to { return max((loss.to - loss.from).seconds(), 1) }
-  if time <= loss.from { 0 } else { (time - loss.from).seconds() }
-}
-
-fn share(liters: Liters, part: Int, whole: Int) -> Liters {
-  liters.mul_div(part, whole, :half_up) else panic("a share is no more than the whole")
 }

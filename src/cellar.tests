@@ -1,3 +1,4 @@
+import ./network { Liters }
 import ./records { read_records }
 import ./samples { files, with_dates }
 

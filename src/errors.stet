@@ -5,6 +5,7 @@ import ./cellar { Cellar }
 import ./misfit { Misfit, Pattern, Shift }
 import ./network { MeasurementId, to_float }
 import ./regression { Regression }
+import ./shares { Overlap }
 
 // The true volumes have settled when none moves by more than this many liters.
 const settled_liters = 1e-4
@@ -37,13 +38,30 @@ pub fn Errors.new(cellar: Cellar) -> Errors {
 
   singles: List<List<Size>> = List.filled_by(misfit.recorded.size, figure => [Size(figure)])
   both_ends = network.metered_twice.map(transfer => transfer.ends().map(id => misfit.figure(id)))
-  steady = cellar.steady_losses.map(parts => misfit.pattern(parts.map(part => Shift {
-    figure: misfit.figure(MeasurementId { quantity: part.loss, index: 0 }),
-    liters: part.share,
-  })))
-
+  steady = steady_losses(cellar, misfit).map(shifts => misfit.pattern(shifts))
   mistakes = misfit.slips(singles + both_ends) + steady
   Errors { misfit, figures, empties, mistakes }
+}
+
+// A liter that's spread over several balances, as a vat's leak from its first reading to its last,
+// or as an error in one of its rows.
+fn steady_losses(cellar: Cellar, misfit: Misfit) -> List<List<Shift>> {
+  var spread = List<List<Shift>>()
+  for _, timeline in cellar.timelines {
+    leak = (timeline.first_reading, timeline.last_reading)
+    for (from, to) in Set.of([leak] + timeline.losses.map(row => (row.from, row.to))) {
+      shifts = cellar.accounts_of(timeline).filter_map(account => {
+        overlap = Overlap(from, to, account.scope)
+        if overlap.is_empty() { return none }
+        figure = misfit.figure(MeasurementId { quantity: account.loss, index: 0 })
+        Shift { figure, liters: overlap.share_of(1.0) }
+      })
+
+      if shifts.size > 1 { spread.push(shifts) }
+    }
+  }
+
+  spread
 }
 
 pub fn Errors.is_instrument(self, error: Size) -> Bool { error < @figures.size }

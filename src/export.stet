@@ -2,11 +2,11 @@
 
 import format { Flat }
 import json { Json }
-import ./cellar { Kind, Scope }
 import ./instruments { Assessment, Offset }
 import ./ledger { Entry, Figure }
 import ./network { Liters, Measurement, MeasurementId }
 import ./reconcile { Published, Reconciliation, Standing }
+import ./scope { Kind, Scope }
 import ./sheet { time_text }
 import ./stock { Line, Stock }
 import ./suspects { Suspect }

@@ -1,8 +1,9 @@
 // What's published: each quantity beside its measurements, and the balances. Only this module can
 // make these, so the claims on them hold for whatever a report prints.
 
-import ./cellar { Account, Scope }
+import ./cellar { Account }
 import ./network { Liters, Measurement, Quantity }
+import ./scope { Scope }
 
 // How many times its uncertainty a measurement may be corrected by.
 pub type Permit = Int where 1 <= it <= 100

@@ -1,6 +1,6 @@
 // Takes a cellar through the fit, the search for suspects and the rounding, to what's published.
 
-import ./cellar { Account, Cellar, Scope }
+import ./cellar { Account, Cellar }
 import ./ledger {
   Balance, Entry, Figure, Permit, balance_of, is_drawn_from, is_judged_by, is_known, is_permitted,
   leads_to,
@@ -8,6 +8,7 @@ import ./ledger {
 import ./loss_rounding { Rounded, kept_losses, round_fit }
 import ./network { MeasurementId }
 import ./overruns { Overrun, covers }
+import ./scope { Scope }
 import ./suspects { Findings, Pairing, Suspect, investigate }
 
 pub data Reconciliation {

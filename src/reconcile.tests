@@ -1,10 +1,10 @@
 import random
-import ./cellar { Kind }
 import ./instruments { assess_instruments }
 import ./model
 import ./network { Liters, to_float }
 import ./records { read_records }
 import ./samples { day_text, files, hour_text, misread_records, with_dates }
+import ./scope { Kind }
 
 fn reconciled(
   readings: Str,

@@ -1,7 +1,8 @@
 // The stock account: a line for each vat, and one for them all. It only adds up published liters.
 
-import ./cellar { Scope, Vat }
+import ./cellar { Vat }
 import ./reconcile { Published, Reconciliation }
+import ./scope { Scope }
 
 pub data Stock { vats: List<VatLine>, all_vats: Line }
 pub data VatLine { scope: Scope, line: Line }
