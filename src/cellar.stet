@@ -1,10 +1,10 @@
 // Turns the records into a network. There's a balance for each vat from one reading to the next,
 // and one for each transfer, whose line may lose some wine too.
 
-import ./network { Measurement, MeteredTwice, Network, Quantity, combined, outside }
+import ./network { Measurement, MeteredTwice, Network, Quantity, outside }
 import ./records { Loss, Records, Transfer, least_uncertainty }
 import ./scope { Scope }
-import ./shares { cut_down, expected_in, falls_in, variance_in }
+import ./shares { expected_in }
 import ./sheet { time_text }
 
 // The quantities in one balance. A transfer's line holds nothing, so it has no levels.
@@ -25,18 +25,6 @@ pub fn Account.terms(self) -> List<Size> {
 // Its scope covers all of its records. It has an `only_level` if it has no accounts, which is when
 // it was read at just one time and nothing happened to it.
 pub data Vat { scope: Scope, only_level: Size? }
-
-// An expected loss that's judged as a whole, over several balances or rows.
-pub data Spread { name: Text, expected: Measurement, parts: List<Part> }
-
-pub data Spreads {
-  rows: List<Spread> = [],      // Each row of losses.csv that falls in several balances.
-  totals: List<Spread> = [],    // Each vat's spread rows together.
-  unstated: List<Spread> = [],  // Each vat's balances that have no loss stated.
-}
-
-// A balance's loss, and the spread's share of its correction, by variance.
-pub data Part { loss: Size, share: F64 }
 
 // Account n is node n + 1 of the network.
 pub type Cellar {
@@ -61,7 +49,11 @@ pub type Timeline {
 // When anything happens to a vat, apart from its readings.
 data Activity { times: List<Moment> = [], losses: List<Loss> = [] }
 
-const no_loss = Measurement { liters: 0, uncertainty: least_uncertainty, source: "none expected" }
+pub const no_loss = Measurement {
+  liters: 0,
+  uncertainty: least_uncertainty,
+  source: "none expected",
+}
 
 pub fn Cellar.new(records: Records) -> Cellar {
   var activities = Map<Text, Activity>(), cellar = Cellar { instruments: records.instruments }
@@ -154,73 +146,6 @@ fn Cellar.add_vat(edit self, vat: Str, levels: Map<Moment, List<Measurement>>, a
     account_count: bounds.size - 1,
     ends: @accounts[first_account..].filter_map(account => account.scope.to),
   }
-}
-
-// The spread losses, cut down to the accounts whose loss is checked. The others can't show a leak,
-// so their share of the uncertainty would only hide one.
-pub fn Cellar.spreads(self, is_checked: fn(Size) -> Bool) -> Spreads {
-  var spreads = Spreads {}
-  for _, timeline in @timelines {
-    accounts = @accounts_of(timeline).filter(account => is_checked(account.loss))
-    losses = timeline.losses.filter(loss => accounts.any(account => falls_in(loss, account.scope)))
-    spreads.rows.append(find_spreads(losses, accounts))
-    if find_total(losses, accounts) is some(total) { spreads.totals.push(total) }
-    if find_unstated(losses, accounts) is some(rest) { spreads.unstated.push(rest) }
-  }
-
-  spreads
-}
-
-fn find_spreads(losses: [Loss], accounts: [Account]) -> List<Spread> {
-  variances = variances_in(losses, accounts)
-  losses.filter_map(loss => {
-    parts = parts_of([loss], accounts, variances)
-    if parts.size < 2 { return none }
-    Loss { vat, from, to, expected } = cut_down(loss, accounts.map(account => account.scope))
-    scope = Scope { kind: :vat, name: vat, from, to }
-    Spread { name: "loss spread over {scope.title()}", expected, parts }
-  })
-}
-
-// Losses that happen at once are left out, or a rough figure for the lees would hide a leak.
-fn find_total(losses: [Loss], accounts: [Account]) -> Spread? {
-  whole_rows = losses.filter(loss => loss.to > loss.from)
-  if whole_rows.size < 2 { return none }
-  rows = whole_rows.map(row => cut_down(row, accounts.map(account => account.scope)))
-  expected = Measurement {
-    liters: rows.sum(row => row.expected.liters),
-    uncertainty: combined(rows.map(row => row.expected.uncertainty)),
-    source: "losses.csv, {rows.size} rows",
-  }
-
-  (from, to) = (rows.map(row => row.from).min(), rows.map(row => row.to).max())
-  scope = Scope { kind: :vat, name: rows[0].vat, from, to }
-  parts = parts_of(whole_rows, accounts, variances_in(losses, accounts))
-  Spread { name: "losses spread over {scope.title()}", expected, parts }
-}
-
-fn find_unstated(losses: [Loss], accounts: [Account]) -> Spread? {
-  bare = accounts.filter(account => not losses.any(loss => falls_in(loss, account.scope)))
-  if bare.size < 2 { return none }
-  scope = Scope { ..bare[0].scope, to: bare[bare.size - 1].scope.to }
-  parts = bare.map(account => Part { loss: account.loss, share: 1.0 })
-  Spread { name: "loss spread over {scope.title()}", expected: no_loss, parts }
-}
-
-// `variances` are those of all the vat's losses, in each account.
-fn parts_of(rows: [Loss], accounts: [Account], variances: [F64]) -> List<Part> {
-  var parts = List<Part>()
-  for at, variance in variances_in(rows, accounts) {
-    if variance > 0.0 {
-      parts.push(Part { loss: accounts[at].loss, share: variance / variances[at] })
-    }
-  }
-
-  parts
-}
-
-fn variances_in(losses: [Loss], accounts: [Account]) -> List<F64> {
-  accounts.map(account => losses.sum(loss => variance_in(loss, account.scope)))
 }
 
 fn Cellar.add_transfer(edit self, transfer: Transfer) {

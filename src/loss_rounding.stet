@@ -10,12 +10,13 @@
 // 3. The ordinary losses of the flagged balances, of what was expected. `kept_losses` gives this.
 //    It only divides each whole loss in two, so it can't disturb the other sums.
 
-import ./cellar { Account, Cellar, Spreads }
+import ./cellar { Account, Cellar }
 import ./fit { Fit }
 import ./ledger { Figure, Permit, figure_of, is_rounding_of }
 import ./network { Liters, Network }
 import ./overruns { Overrun, covers, find_overruns }
 import ./rounding { nearest_liter, round_balanced }
+import ./spreads { Spreads }
 
 // The fit in whole liters, and what's flagged in those.
 pub data Rounded { figures: List<Figure>, overruns: List<Overrun> }

@@ -1,10 +1,10 @@
 // Judges each spread loss as a whole. What its n parts are permitted adds up to √n times what the
 // row itself is, so a slow leak could pass in every one of them. The same goes for a vat's n rows.
 
-import ./cellar { Part, Spread, Spreads }
 import ./ledger { Figure, Permit, figure_of }
 import ./network { Quantity, outside, to_float }
 import ./rounding { nearest_liter }
+import ./spreads { Part, Spread, Spreads }
 
 // A spread loss that's flagged, and the losses of the balances that it falls in.
 pub data Overrun { figure: Figure, losses: Set<Size> }
@@ -33,9 +33,10 @@ fn overrun_of(
   exact: [F64],
   permit: Permit,
 ) -> Overrun? {
-  Spread { name, expected, parts } = spread
+  Spread { expected, parts, .. } = spread
   remaining = parts.filter(part => not covers(earlier, part.loss))
   total = to_float(expected.liters) + remaining.sum(part => absorbed(part, figures, exact))
+  name = spread.name()
   row = Quantity { from: outside, to: outside, measurements: [expected], is_loss: true, name }
   figure = figure_of(row, nearest_liter(total), permit)
   if not figure.entries[0].is_flagged { return none }
@@ -47,5 +48,5 @@ fn absorbed(part: Part, figures: [Figure], exact: [F64]) -> F64 {
   figure = figures[part.loss]
   entry = figure.entries[0]
   if figure.volume is none or entry.is_flagged { return 0.0 }
-  part.share * (exact[part.loss] - to_float(entry.original.liters))
+  part.variance_share * (exact[part.loss] - to_float(entry.original.liters))
 }

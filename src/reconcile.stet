@@ -9,6 +9,7 @@ import ./loss_rounding { Rounded, kept_losses, round_fit }
 import ./network { MeasurementId }
 import ./overruns { Overrun, covers }
 import ./scope { Scope }
+import ./spreads { find_spreads }
 import ./suspects { Findings, Pairing, Suspect, investigate }
 
 pub data Reconciliation {
@@ -105,8 +106,10 @@ pub fn reconcile(cellar: Cellar, permit: Permit) -> Reconciliation {
   network = cellar.network()
   findings = investigate(network)
   standings = find_standings(cellar, findings)
-  spreads =
-    cellar.spreads(loss => standings.get(MeasurementId { quantity: loss, index: 0 }) != :unchecked)
+  spreads = find_spreads(cellar, loss => {
+    standings.get(MeasurementId { quantity: loss, index: 0 }) != :unchecked
+  })
+
   rounded = round_fit(cellar, network, spreads, findings.fitted, permit)
   is_in_doubt = find_doubts(rounded.figures, standings)
   (balances, withheld) = close_balances(cellar, rounded, is_in_doubt, permit)

@@ -213,12 +213,14 @@ fn noisy(edit rng: random.Rng, liters: F64, uncertainty: F64) -> Text {
   max(liters + uncertainty * rng.normal(), 0.0).to_fixed(1)
 }
 
+const usual_instruments = "G,10,\nH,10,\nM,5,"
+
 // Adds the headers to some rows. In them, "@3" is short for 3 October, at midnight.
 pub fn files(
   readings: Str,
   transfers: Str = "",
   losses: Str = "",
-  instruments: Str = "G,10,\nH,10,\nM,5,",
+  instruments: Str = usual_instruments,
 ) -> Files {
   transfer_columns = "transfer,time,from,to,sent,sent_by,received,received_by,loss,loss_uncertainty"
   Files {
@@ -227,6 +229,15 @@ pub fn files(
     transfers: "{transfer_columns}\n{with_dates(transfers)}",
     losses: "vat,from,to,liters,uncertainty\n{with_dates(losses)}",
   }
+}
+
+pub fn cellar_of(
+  readings: Str,
+  transfers: Str = "",
+  losses: Str = "",
+  instruments: Str = usual_instruments,
+) -> Cellar {
+  Cellar.new(read_records(files(readings, transfers, losses, instruments)))
 }
 
 pub fn calibrated(take input: Files, rows: Str) -> Files {
