@@ -4,7 +4,7 @@
 
 import ./errors { Errors }
 import ./regression { Estimate, Regression }
-import ./suspects { alarming_score }
+import ./statistics { alarming_score }
 
 // An instrument that's further out than this isn't called off. It's 10%, to two decimals.
 pub const plausible_amount = 0.10005

@@ -4,7 +4,7 @@ import ./cellar { Cellar }
 import ./errors { Errors }
 import ./explanation { Prices, find_explanation, is_plausible, plausible_amount }
 import ./regression { Estimate, Regression, Rival }
-import ./suspects { ordinary_score }
+import ./statistics { ordinary_score }
 
 // How many percent high an instrument reads.
 pub type Offset = Decimal(2) where -10 <= it <= 10

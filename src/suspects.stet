@@ -3,11 +3,11 @@
 // the good ones around it. Each is then reviewed, to name all that could be the cause in its place.
 
 import ./fit { Check, Fit, find_unmeasured, fit, fit_nonnegative, tolerance }
-import ./libm { Libm }
 import ./neighborhood { around, measured_beside }
 import ./network { Measurement, MeasurementId, MeteredTwice, Network, Quantity, combined, to_float }
 import ./records { least_uncertainty }
 import ./rounding { nearest_liter }
+import ./statistics { certain_score, chances, is_alarming, ordinary_score }
 import ./unmeasured { Forest }
 
 part pairs, both_ends
@@ -27,17 +27,8 @@ pub data Findings {
   fitted: Fit,  // The fit of what's left.
 }
 
-// How often records with nothing wrong in them may have a suspect, however many there are.
-const false_alarm_rate = 0.01
-
-// A sound measurement scores less than this 99 times in 100.
-pub const ordinary_score = 2.576
-
 // A score that may yet turn out to be ordinary, once other volumes are held at zero.
 const hopeful_score = 4.0
-
-// A score that's well past what makes a suspect, in records of any size.
-const certain_score = 8.0
 
 // How many balances around a disagreement its rivals are first tried against. Whole fits for all of
 // them would make a season several times as slow.
@@ -404,30 +395,12 @@ fn rank(trials: [Trial], chosen: Cause, sound: Fit) -> List<Cause> {
   [chosen] + others.sorted_by(cause => (lead(top, cause.score), cause.id.quantity, cause.id.index))
 }
 
-// How often a normal error is at least so many standard deviations, in either direction.
-fn chances(scores: [F64]) -> List<F64> { Libm.erfc(scores.map(score => score / F64(2.0).sqrt())) }
-
 fn score_of(fitted: Fit, id: MeasurementId) -> F64 { fitted.checks.get(id)?.score else 0.0 }
 
 fn top_score(fitted: Fit) -> F64 {
   var top = 0.0
   for _, each in fitted.checks { top = max(top, each.score) }
   top
-}
-
-fn is_alarming(chance: F64, check_count: Int) -> Bool {
-  chance * F64(check_count) < false_alarm_rate
-}
-
-// The score past which the worst of so many checks is alarming.
-pub fn alarming_score(check_count: Int) -> F64 {
-  var low = ordinary_score, high = certain_score
-  while high - low > 1e-6 {
-    middle = (low + high) / 2.0
-    if is_alarming(chances([middle])[0], check_count) { high = middle } else { low = middle }
-  }
-
-  high
 }
 
 fn has_suspect(fitted: Fit) -> Bool {

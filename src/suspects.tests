@@ -1,9 +1,11 @@
 import random
+import ./libm { Libm }
 import ./model
 import ./network { Liters, Measurement, Quantity }
 import ./samples {
   all_ids, cellar_work, id, loss, measured, miscopied, one_vat, racking, random_network,
 }
+import ./statistics { alarming_score }
 
 fn named(cellar: Network) -> List<List<MeasurementId>> {
   investigate(cellar).groups.map(group => group.map(suspect => suspect.id))
@@ -619,9 +621,4 @@ test "a part of large records names the same suspects as the whole" (seed: u64)
 test "a rival isn't named if only the balances beyond its part rule it out"
     with Libm = LocalSums {} {
   expect_same_as_whole(each(775, 791))
-}
-
-// These are from tables of the normal distribution.
-test "the bar rises with the number of checks, from an ordinary score" {
-  expect [0, 1, 100].map(count => alarming_score(count).to_fixed(3)) == ["2.576", "2.576", "3.891"]
 }
