@@ -82,7 +82,7 @@ fn Inquiry.drop_plain_failures(edit self, bypassed: Network) {
   before = fit(part, @others, Set.of(@group.held))
   hidden = @hidden(bypassed)
   @candidates.retain(each => {
-    behind = lead(score_of(before, first), score_of(before, each.bypass))
+    behind = extra_misfit(score_of(before, first), score_of(before, each.bypass))
     behind < certain_score.powi(2) or hidden.has(each.bypass.quantity)
   })
 }
@@ -94,7 +94,7 @@ fn Inquiry.keep_hopeful(edit self, bypassed: Network, after: Fit) {
   before = fit(bypassed, @others, Set.of(@group.held))
   hidden = @hidden(bypassed)
   @candidates.retain(each => {
-    behind = lead(score_of(before, first), score_of(before, each.bypass))
+    behind = extra_misfit(score_of(before, first), score_of(before, each.bypass))
     left = (behind + score_of(after, each.bypass).powi(2)).sqrt()
     behind == 0.0 or left <= hopeful_score or hidden.has(each.bypass.quantity)
   })

@@ -48,12 +48,12 @@ pub fn investigate(network: Network, part_size: Size = usual_part_size) -> Findi
     every suspect in pairing.suspects { is_possible(network, suspect) }
   }
 
-  var search = Search { part_size }
+  var search = Investigation { part_size }
   var fitted = search.add_groups(network)
   search.merge_all(network, edit fitted)
   var is_reviewed = false
   loop {
-    while search.merge(network, edit fitted) { is_reviewed = false }
+    while search.merge_two(network, edit fitted) { is_reviewed = false }
     if is_reviewed { break }
     is_reviewed = not search.review(network, edit fitted)
   }
@@ -64,7 +64,8 @@ pub fn investigate(network: Network, part_size: Size = usual_part_size) -> Findi
   Findings { groups: groups.map(group => describe(network, group.causes)), pairings, fitted }
 }
 
-type Search {
+// The groups that have been found so far. Each has one measurement set aside.
+type Investigation {
   part_size: Size,
   groups: List<Group> = [],
   tried: List<Set<MeasurementId>> = [],          // The search never goes back to these, so it ends.
@@ -78,20 +79,21 @@ data Group {
   held: List<Size> = [],        // What the review had to hold at zero, for it to show.
 }
 
-type Verdict = suspect(Fit) | sound(Fit)
+// Whether the records still have a suspect without some measurements, and the fit that says so.
+type Examination = suspect(Fit) | sound(Fit)
 
 data Cause { id: MeasurementId, score: F64, implied: F64 }
 
 // A measurement that, if it were set aside, would leave the top one of a fit with only `left`.
-data Rival { cause: Cause, left: F64 }
+data RivalCause { cause: Cause, left: F64 }
 
 // A rival that explains its disagreement, and the fit without it.
 data Trial { cause: Cause, fitted: Fit }
 
-fn Search.set_aside(self) -> Set<MeasurementId> { Set.of(@groups.map(group => group.first)) }
+fn Investigation.set_aside(self) -> Set<MeasurementId> { Set.of(@groups.map(group => group.first)) }
 
 // Goes on until what's left is sound, and returns its fit.
-fn Search.add_groups(edit self, network: Network) -> Fit {
+fn Investigation.add_groups(edit self, network: Network) -> Fit {
   loop {
     match take @examine(network, @set_aside()) {
       :suspect(before) => {
@@ -106,7 +108,7 @@ fn Search.add_groups(edit self, network: Network) -> Fit {
 // Puts one measurement in place of all the groups, if it explains the whole records. It has to be a
 // rival in the first, which was found with nothing set aside. It needn't be one in the others,
 // since which suspect is set aside can decide whether a chance error is just enough for a group.
-fn Search.merge_all(edit self, network: Network, edit fitted: Fit) {
+fn Investigation.merge_all(edit self, network: Network, edit fitted: Fit) {
   if @groups.size < 2 { return }
   for id in @groups[0].rivals.filter(rival => rival != @groups[0].first) {
     fitted = @try_merging(network, @set_aside(), id) else continue
@@ -119,7 +121,7 @@ fn Search.merge_all(edit self, network: Network, edit fitted: Fit) {
 // Setting aside the wrong one of a slip's suspects leaves some of the trouble, such as a vat that
 // gave more than it held, and that becomes a second group. So this puts a measurement that two
 // groups share in place of both, if it explains both. Returns true if it found one.
-fn Search.merge(edit self, network: Network, edit fitted: Fit) -> Bool {
+fn Investigation.merge_two(edit self, network: Network, edit fitted: Fit) -> Bool {
   current = @set_aside()
   var sharing = Map<MeasurementId, List<Size>>()
   for later in 0..@groups.size {
@@ -142,7 +144,7 @@ fn Search.merge(edit self, network: Network, edit fitted: Fit) -> Bool {
 
 // Returns the fit with `id` set aside in place of some suspects, if it's enough to explain them. It
 // isn't if two of them each fit better alone, though it may bring all the scores under the bar.
-fn Search.try_merging(
+fn Investigation.try_merging(
   edit self,
   network: Network,
   suspects: Set<MeasurementId>,
@@ -159,7 +161,7 @@ fn Search.try_merging(
 }
 
 // Returns the fit without these measurements, if it's sound, and they haven't been tried before.
-fn Search.try_instead(edit self, network: Network, set_aside: Set<MeasurementId>) -> Fit? {
+fn Investigation.try_instead(edit self, network: Network, set_aside: Set<MeasurementId>) -> Fit? {
   if @tried.has(set_aside) { return none }
   @tried.push(set_aside)
   if take @examine(network, set_aside) is :sound(fitted) { fitted } else { none }
@@ -169,7 +171,7 @@ fn Search.try_instead(edit self, network: Network, set_aside: Set<MeasurementId>
 // each again, with only the others set aside, which may clear it, or put another cause first.
 // What's left stays sound, and `fitted` stays its fit. Returns true if that changed what's set
 // aside.
-fn Search.review(edit self, network: Network, edit fitted: Fit) -> Bool {
+fn Investigation.review(edit self, network: Network, edit fitted: Fit) -> Bool {
   at_first = @set_aside()
   for _ in 0..@groups.size {
     @tried.push_unique(@set_aside())
@@ -214,7 +216,11 @@ fn with_one(take ids: Set<MeasurementId>, id: MeasurementId) -> Set<MeasurementI
   ids
 }
 
-fn Search.examine(edit self, network: Network, set_aside: Set<MeasurementId>) -> Verdict {
+fn Investigation.examine(
+  edit self,
+  network: Network,
+  set_aside: Set<MeasurementId>,
+) -> Examination {
   var fitted = @fit_holding(network, set_aside, Set())
 
   // Holding at zero comes last, since a bad figure can drag sound ones below zero. It then finds
@@ -223,7 +229,7 @@ fn Search.examine(edit self, network: Network, set_aside: Set<MeasurementId>) ->
   if has_suspect(fitted) { :suspect(fitted) } else { :sound(fitted) }
 }
 
-fn Search.fit_holding(
+fn Investigation.fit_holding(
   edit self,
   network: Network,
   set_aside: Set<MeasurementId>,
@@ -239,7 +245,7 @@ fn Search.fit_holding(
 
 // Sets each rival aside in place of `first`, and keeps those that leave no suspect when nothing may
 // be negative. `before` is the fit with `first`, and `sound` is the one without it.
-fn Search.try_rivals(
+fn Investigation.try_rivals(
   self,
   network: Network,
   causes: [Cause],
@@ -256,7 +262,7 @@ fn Search.try_rivals(
     var fitted = fit_nonnegative(part, set_aside, guess)
     if is_close_call(fitted, first) { fitted = fit_nonnegative(network, set_aside, guess) }
     if cause.id != first and has_suspect(fitted) { return none }
-    Trial { cause: updated(network, cause, fitted), fitted }
+    Trial { cause: with_implied_from_trial(network, cause, fitted), fitted }
   })
 }
 
@@ -272,7 +278,7 @@ fn trial_of(trials: [Trial], id: MeasurementId) -> read Trial {
 
 // A check supposes that just the same quantities stay at zero. Where that has made it wrong by more
 // than its own uncertainty explains, what the trial found takes its place.
-fn updated(network: Network, cause: Cause, trial: Fit) -> Cause {
+fn with_implied_from_trial(network: Network, cause: Cause, trial: Fit) -> Cause {
   recorded = to_float(network.quantities[cause.id.quantity].measurements[cause.id.index].liters)
   volume = trial.volumes[cause.id.quantity]
   drift = (volume - cause.implied).abs() * cause.score
@@ -283,13 +289,13 @@ fn updated(network: Network, cause: Cause, trial: Fit) -> Cause {
 // If `first` scores highest, a rival has to come near to clearing it. Otherwise any may replace it.
 fn worth_trying(
   network: Network,
-  rivals: [Rival],
+  rivals: [RivalCause],
   first: MeasurementId,
   before: Fit,
 ) -> List<Cause> {
   is_top = worst(network, before).id == first
   var causes = Map<MeasurementId, Cause>()
-  for Rival { cause, left } in rivals {
+  for RivalCause { cause, left } in rivals {
     if left <= hopeful_score or not is_top { _ = causes.get_or_insert(cause.id, cause) }
   }
 
@@ -299,12 +305,12 @@ fn worth_trying(
   causes.values()
 }
 
-fn ids_of(rivals: [Rival]) -> List<MeasurementId> {
+fn ids_of(rivals: [RivalCause]) -> List<MeasurementId> {
   Set.of(rivals.map(rival => rival.cause.id)).keys()
 }
 
 // The measurements that may explain a disagreement. One may be listed twice.
-fn Search.find_rivals(edit self, network: Network, before: Fit) -> List<Rival> {
+fn Investigation.find_rivals(edit self, network: Network, before: Fit) -> List<RivalCause> {
   after = @fit_without_worst(network, before)
   var rivals = rivals_of_worst(before, after)
 
@@ -322,13 +328,13 @@ fn Search.find_rivals(edit self, network: Network, before: Fit) -> List<Rival> {
 
 // Checks suppose that what's held stays held, so they miss a rival whose removal would free it.
 // This tries each measurement in `first`'s balances, or in any that unmeasured wine joins to them.
-fn Search.hidden_rivals(
+fn Investigation.hidden_rivals(
   self,
   network: Network,
   first: MeasurementId,
   before: Fit,
   sound: Fit,
-) -> List<Rival> {
+) -> List<RivalCause> {
   is_unmeasured = find_unmeasured(network, @set_aside())
   joined = measured_beside(network, [first.quantity], is_unmeasured)
   part = around(network, [first.quantity], is_unmeasured, @part_size)
@@ -350,11 +356,11 @@ fn Search.hidden_rivals(
     // This is the sum in `rivals_of_worst`, with `sound` for the fit without the worst.
     saved = top.score.powi(2) + score_of(sound, id).powi(2) - left.powi(2)
     cause = Cause { id, score: max(saved, 0.0).sqrt(), implied: trial.volumes[id.quantity] }
-    Rival { cause, left }
+    RivalCause { cause, left }
   })
 }
 
-fn Search.fit_without_worst(edit self, network: Network, before: Fit) -> Fit {
+fn Investigation.fit_without_worst(edit self, network: Network, before: Fit) -> Fit {
   set_aside = with_one(@set_aside(), worst(network, before).id)
   @fit_holding(network, set_aside, Set.of(before.held.keys()))
 }
@@ -363,13 +369,16 @@ fn Search.fit_without_worst(edit self, network: Network, before: Fit) -> Fit {
 //
 // That needs no fit for each. Setting a measurement aside lowers the sum of squares by the square
 // of its score, and setting two aside lowers it by the same amount in either order.
-fn rivals_of_worst(before: Fit, after: Fit) -> List<Rival> {
+fn rivals_of_worst(before: Fit, after: Fit) -> List<RivalCause> {
   top = top_score(before)
-  all = checked(before).map(cause => {
-    Rival { cause, left: (lead(top, cause.score) + score_of(after, cause.id).powi(2)).sqrt() }
+  all = checks_as_causes(before).map(cause => {
+    RivalCause {
+      cause,
+      left: (extra_misfit(top, cause.score) + score_of(after, cause.id).powi(2)).sqrt(),
+    }
   })
 
-  var rivals = List<Rival>()
+  var rivals = List<RivalCause>()
   for at, chance in chances(all.map(rival => rival.left)) {
     if not is_alarming(chance, before.checks.size) { rivals.push(all[at]) }
   }
@@ -392,7 +401,8 @@ fn rank(trials: [Trial], chosen: Cause, sound: Fit) -> List<Cause> {
     if is_rival { trial.cause } else { none }
   })
 
-  [chosen] + others.sorted_by(cause => (lead(top, cause.score), cause.id.quantity, cause.id.index))
+  [chosen]
+    + others.sorted_by(cause => (extra_misfit(top, cause.score), cause.id.quantity, cause.id.index))
 }
 
 fn score_of(fitted: Fit, id: MeasurementId) -> F64 { fitted.checks.get(id)?.score else 0.0 }
@@ -410,15 +420,16 @@ fn has_suspect(fitted: Fit) -> Bool {
 // Measurements that are in just the same balances score the same, but for rounding errors.
 fn is_tied(score: F64, top: F64) -> Bool { score >= top * (1.0 - 1e-12) }
 
-fn lead(top: F64, score: F64) -> F64 {
+// How much more misfit is left by setting aside one with this score, in place of the top one.
+fn extra_misfit(top: F64, score: F64) -> F64 {
   if is_tied(score, top) { 0.0 } else { top.powi(2) - score.powi(2) }
 }
 
-fn checked(fitted: Fit) -> List<Cause> {
+fn checks_as_causes(fitted: Fit) -> List<Cause> {
   fitted.checks.map((id, each) => Cause { id, score: each.score, implied: each.implied })
 }
 
-fn worst(network: Network, fitted: Fit) -> Cause { choose(network, checked(fitted)) }
+fn worst(network: Network, fitted: Fit) -> Cause { choose(network, checks_as_causes(fitted)) }
 
 // Of those that tie for the top score, this takes a loss, so that no reading is rewritten on a
 // guess, and otherwise the least accurate.
