@@ -87,16 +87,17 @@ fn Inquiry.drop_plain_failures(edit self, bypassed: Network) {
   })
 }
 
-// Keeps those that fit as well as the first, or come near to clearing it, by the sum in
-// `rivals_of_worst`. `after` is the fit without the first.
+// Keeps those that fit as well as the first, or come near to clearing it. `after` is the fit
+// without the first.
 fn Inquiry.keep_hopeful(edit self, bypassed: Network, after: Fit) {
   first = @group.first
   before = fit(bypassed, @others, Set.of(@group.held))
   hidden = @hidden(bypassed)
   @candidates.retain(each => {
-    behind = extra_misfit(score_of(before, first), score_of(before, each.bypass))
-    left = (behind + score_of(after, each.bypass).powi(2)).sqrt()
-    behind == 0.0 or left <= hopeful_score or hidden.has(each.bypass.quantity)
+    (top, rival) = (score_of(before, first), score_of(before, each.bypass))
+    is_tied(rival, top)
+      or score_left(top, rival, score_of(after, each.bypass)) <= hopeful_score
+      or hidden.has(each.bypass.quantity)
   })
 }
 
@@ -118,8 +119,8 @@ fn Inquiry.causes(self, network: Network, after: Fit, sound: Fit) -> List<Cause>
     if is_close_call(fitted, first) { fitted = @trial(network, each.transfer, guess) }
     if has_suspect(fitted) or not explains(fitted, first, sound) { return List<Cause>() }
 
-    both = @group.causes[0].score.powi(2) + score_of(after, each.bypass).powi(2)
-    score = max(both - score_of(fitted, first).powi(2), 0.0).sqrt()
+    top = @group.causes[0].score
+    score = score_from_trial(top, score_of(after, each.bypass), score_of(fitted, first))
     each.transfer.ends().map(id => Cause { id, score, implied: fitted.volumes[id.quantity] })
   })
 }

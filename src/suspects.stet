@@ -353,9 +353,8 @@ fn Investigation.hidden_rivals(
     left = score_of(trial, top.id)
     if left > hopeful_score { return none }
 
-    // This is the sum in `rivals_of_worst`, with `sound` for the fit without the worst.
-    saved = top.score.powi(2) + score_of(sound, id).powi(2) - left.powi(2)
-    cause = Cause { id, score: max(saved, 0.0).sqrt(), implied: trial.volumes[id.quantity] }
+    score = score_from_trial(top.score, score_of(sound, id), left)
+    cause = Cause { id, score, implied: trial.volumes[id.quantity] }
     RivalCause { cause, left }
   })
 }
@@ -366,16 +365,10 @@ fn Investigation.fit_without_worst(edit self, network: Network, before: Fit) -> 
 }
 
 // The measurements that, if they were set aside, would clear the worst one, which is among them.
-//
-// That needs no fit for each. Setting a measurement aside lowers the sum of squares by the square
-// of its score, and setting two aside lowers it by the same amount in either order.
 fn rivals_of_worst(before: Fit, after: Fit) -> List<RivalCause> {
   top = top_score(before)
   all = checks_as_causes(before).map(cause => {
-    RivalCause {
-      cause,
-      left: (extra_misfit(top, cause.score) + score_of(after, cause.id).powi(2)).sqrt(),
-    }
+    RivalCause { cause, left: score_left(top, cause.score, score_of(after, cause.id)) }
   })
 
   var rivals = List<RivalCause>()
@@ -384,6 +377,20 @@ fn rivals_of_worst(before: Fit, after: Fit) -> List<RivalCause> {
   }
 
   rivals
+}
+
+// The score that the top measurement would be left with, if a rival were set aside in its place.
+//
+// That needs no fit. Setting a measurement aside lowers the misfit by the square of its score, and
+// setting two aside lowers it by the same amount in either order. So if `rival_after` is the
+// rival's score without the top one, then top² + rival_after² = rival² + left².
+fn score_left(top: F64, rival: F64, rival_after: F64) -> F64 {
+  (extra_misfit(top, rival) + rival_after.powi(2)).sqrt()
+}
+
+// Solves the same equation for the rival's score, where a trial has found what's left.
+fn score_from_trial(top: F64, rival_after: F64, left: F64) -> F64 {
+  max(top.powi(2) + rival_after.powi(2) - left.powi(2), 0.0).sqrt()
 }
 
 // Whether a trial leaves `first` looking sound, or fits as well as `sound`, the fit without it.
