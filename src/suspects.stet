@@ -48,17 +48,9 @@ pub fn investigate(network: Network, part_size: Size = usual_part_size) -> Findi
     every suspect in pairing.suspects { is_possible(network, suspect) }
   }
 
-  var search = Investigation { part_size }
-  var fitted = search.add_groups(network)
-  search.merge_all(network, edit fitted)
-  var is_reviewed = false
-  loop {
-    while search.merge_two(network, edit fitted) { is_reviewed = false }
-    if is_reviewed { break }
-    is_reviewed = not search.review(network, edit fitted)
-  }
-
-  groups = search.groups.sorted_by(group => -group.causes[0].score)
+  var investigation = Investigation { part_size }
+  fitted = investigation.run(network)
+  groups = investigation.groups.sorted_by(group => -group.causes[0].score)
   pairs = find_pairings(network, groups.map(group => group.first))
   pairings = pairs + find_miscopied(network, groups, pairs, fitted, part_size)
   Findings { groups: groups.map(group => describe(network, group.causes)), pairings, fitted }
@@ -92,6 +84,26 @@ data Trial { cause: Cause, fitted: Fit }
 
 fn Investigation.set_aside(self) -> Set<MeasurementId> { Set.of(@groups.map(group => group.first)) }
 
+// Leaves every group reviewed, and returns the fit without their firsts.
+fn Investigation.run(edit self, network: Network) -> Fit {
+  var fitted = @add_groups(network)
+
+  // This needs the rivals that were found with nothing set aside, which a review would replace.
+  @merge_all(network, edit fitted)
+
+  // A review names a group's causes with the other groups set aside, so a merge after it would
+  // leave those out of date. That's why merging comes first.
+  _ = @merge_shared(network, edit fitted)
+
+  // But a review finds new rivals, which two groups may share, and it may change what's set aside.
+  // After either, the causes have to be named again.
+  loop {
+    is_changed = @review(network, edit fitted)
+    is_merged = @merge_shared(network, edit fitted)
+    if not is_changed and not is_merged { return fitted }
+  }
+}
+
 // Goes on until what's left is sound, and returns its fit.
 fn Investigation.add_groups(edit self, network: Network) -> Fit {
   loop {
@@ -116,6 +128,13 @@ fn Investigation.merge_all(edit self, network: Network, edit fitted: Fit) {
     @groups[0].first = id
     return
   }
+}
+
+// Merges two groups at a time, for as long as it can. Returns true if it merged any.
+fn Investigation.merge_shared(edit self, network: Network, edit fitted: Fit) -> Bool {
+  count = @groups.size
+  while @merge_two(network, edit fitted) {}
+  @groups.size < count
 }
 
 // Setting aside the wrong one of a slip's suspects leaves some of the trouble, such as a vat that
