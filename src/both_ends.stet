@@ -4,6 +4,9 @@
 
 part of suspects
 
+// The two ends of each transfer that would explain a disagreement, in turn.
+pub data BothEnds { disagreement: Size, suspects: List<Suspect> }
+
 // An error at both ends is the same as wine that passes neither. So each transfer gets a bypass,
 // which is measured to carry nothing, and then one fit scores the mistake in every transfer.
 data Bypassed { network: Network, candidates: List<Candidate> }
@@ -20,15 +23,15 @@ data Inquiry {
 }
 
 // `pairs` have been named already, and `sound` is the fit without the groups' firsts.
-fn find_miscopied(
+fn find_both_ends(
   network: Network,
   groups: [Group],
-  pairs: [Pairing],
+  pairs: [FaultPair],
   sound: Fit,
   part_size: Size,
-) -> List<Pairing> {
-  claim every pairing in result {
-    every suspect in pairing.suspects { is_possible(network, suspect) }
+) -> List<BothEnds> {
+  claim every ends in result {
+    every suspect in ends.suspects { is_possible(network, suspect) }
   }
 
   firsts = Set.of(groups.map(group => group.first))
@@ -46,17 +49,17 @@ fn find_miscopied(
     if not inquiry.candidates.is_empty() { inquiries.push(inquiry) }
   }
 
-  var pairings = List<Pairing>()
-  if inquiries.is_empty() { return pairings }
+  var found = List<BothEnds>()
+  if inquiries.is_empty() { return found }
   after = fit(bypassed.network, firsts)
   for edit inquiry in inquiries {
     inquiry.keep_hopeful(bypassed.network, after)
     causes = inquiry.causes(network, after, sound)
     if causes.is_empty() { continue }
-    pairings.push(Pairing { disagreements: [inquiry.at], suspects: describe(network, causes) })
+    found.push(BothEnds { disagreement: inquiry.at, suspects: describe(network, causes) })
   }
 
-  pairings
+  found
 }
 
 fn with_bypasses(network: Network) -> Bypassed {

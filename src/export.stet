@@ -86,10 +86,8 @@ LineJson is Json { writes_null = true }
 pub fn json_report(outcome: Reconciliation, stock: Stock? = none) -> Text {
   document = Document {
     disagreements: outcome.groups.map(group => group.map(each => suspect_json(outcome, each))),
-    pairings: outcome.pairings.map(pairing => PairingJson {
-      disagreements: pairing.disagreements,
-      suspects: pairing.suspects.map(each => suspect_json(outcome, each)),
-    }),
+    pairings: outcome.pairs.map(pair => pairing_json(outcome, pair.disagreements, pair.suspects))
+      + outcome.both_ends.map(ends => pairing_json(outcome, [ends.disagreement], ends.suspects)),
     balances: outcome.balances.map(each => balance_json(each)),
     withheld: outcome.withheld.map(scope => scope_json(scope)),
     quantities: List.filled_by(outcome.figures.size, at => quantity_json(outcome, at)),
@@ -111,6 +109,15 @@ fn instrument_json(assessment: Assessment) -> InstrumentJson {
     :no_sign => InstrumentJson { instrument, figures, verdict: "no_sign" }
     :unchecked => InstrumentJson { instrument, figures, verdict: "unchecked" }
   }
+}
+
+// The JSON has one list for the pairs of faults, and for the transfers that are wrong at both ends.
+fn pairing_json(
+  outcome: Reconciliation,
+  disagreements: [Size],
+  suspects: [Suspect],
+) -> PairingJson {
+  PairingJson { disagreements, suspects: suspects.map(each => suspect_json(outcome, each)) }
 }
 
 fn suspect_json(outcome: Reconciliation, suspect: Suspect) -> SuspectJson {

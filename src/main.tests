@@ -291,6 +291,18 @@ test "a shipment that one meter got wrong at both ends is a suspect" with scenar
   })
 }
 
+test "pairs of faults are listed before both ends of a transfer" with scenarios {
+  with_example(() => {
+    twins = daily_readings("B", "radar", [5000, 5000, 5304, 5300, 5000, 5000])
+    shipment = "T1,@3,A,outside,1900,meter,1900,meter,,"
+    _ = expect_report("pair_and_both_ends", "{twins}{around_shipment}", shipment)
+
+    pairings = json.parse(run_command("in --json").stdout).at("pairings")
+    expect [0, 1].map(at => json.decode<List<Int>>(pairings.item(at).at("disagreements").json()))
+      == [[1, 2], [0]]
+  })
+}
+
 test "two instruments that agree vouch for each other" with scenarios {
   with_example(() => {
     shipment = "T1,@3,A,outside,1900,meter,1900,tanker,,"

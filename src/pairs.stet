@@ -5,9 +5,8 @@
 
 part of suspects
 
-// Each suspect would explain these groups, together with another of them. That's two groups for a
-// pair of faults, and one for the two ends of a transfer.
-pub data Pairing { disagreements: List<Size>, suspects: List<Suspect> }
+// Each suspect would explain both disagreements, together with another of them.
+pub data FaultPair { disagreements: [Size; 2], suspects: List<Suspect> }
 
 // The two balances that a measurement joins, in order. Those that unmeasured wine joins count as
 // one.
@@ -19,14 +18,14 @@ data Ring { one_side: List<MeasurementId>, other_side: List<MeasurementId> }
 data Exchange { both: [MeasurementId; 2], others: Set<MeasurementId> }
 
 // `firsts` has the measurement that each group sets aside.
-fn find_pairings(network: Network, firsts: [MeasurementId]) -> List<Pairing> {
-  claim every pairing in result {
-    every suspect in pairing.suspects { is_possible(network, suspect) }
+fn find_pairs(network: Network, firsts: [MeasurementId]) -> List<FaultPair> {
+  claim every pair in result {
+    every suspect in pair.suspects { is_possible(network, suspect) }
   }
 
   is_unmeasured = find_unmeasured(network, Set.of(firsts))
   beside = firsts.map(first => measured_beside(network, [first.quantity], is_unmeasured))
-  var pairings = List<Pairing>()
+  var pairs = List<FaultPair>()
   for earlier in 0..firsts.size {
     near = measured_beside(network, beside[earlier].keys(), is_unmeasured)
     for later in earlier + 1..firsts.size {
@@ -34,14 +33,11 @@ fn find_pairings(network: Network, firsts: [MeasurementId]) -> List<Pairing> {
       both = [firsts[earlier], firsts[later]]
       causes = Exchange { both, others: Set.of(firsts).difference(Set.of(both)) }.causes(network)
       if causes.is_empty() { continue }
-      pairings.push(Pairing {
-        disagreements: [earlier, later],
-        suspects: describe(network, causes),
-      })
+      pairs.push(FaultPair { disagreements: [earlier, later], suspects: describe(network, causes) })
     }
   }
 
-  pairings
+  pairs
 }
 
 fn Exchange.causes(self, network: Network) -> List<Cause> {

@@ -10,7 +10,7 @@ import ./network { MeasurementId }
 import ./overruns { Overrun, covers }
 import ./scope { Scope }
 import ./spreads { find_spreads }
-import ./suspects { Findings, Pairing, Suspect, investigate }
+import ./suspects { BothEnds, FaultPair, Findings, Suspect, investigate }
 
 pub data Reconciliation {
   figures: List<Figure>,    // One for each of the cellar's quantities.
@@ -19,7 +19,8 @@ pub data Reconciliation {
   balances: List<Published>,
   withheld: List<Scope>,  // The balances that have an undetermined quantity.
   groups: List<List<Suspect>>,
-  pairings: List<Pairing>,
+  pairs: List<FaultPair>,
+  both_ends: List<BothEnds>,
   standings: Map<MeasurementId, Standing>,
 }
 
@@ -67,6 +68,14 @@ pub spec fn is_balance_of(
     and is_judged_by(balance, expected, permit, covers(overruns, account.loss))
 }
 
+// Only a loss may be implied to be negative.
+pub spec fn are_possible(suspects: [Suspect], cellar: Cellar) -> Bool {
+  every suspect in suspects {
+    at = suspect.id.quantity
+    at < cellar.quantities.size and (cellar.quantities[at].is_loss or suspect.implied >= 0)
+  }
+}
+
 pub fn reconcile(cellar: Cellar, permit: Permit) -> Reconciliation {
   // Every measurement is published, as it was read.
   claim result.figures.size == cellar.quantities.size
@@ -91,17 +100,9 @@ pub fn reconcile(cellar: Cellar, permit: Permit) -> Reconciliation {
   claim are_balances_of(result.balances, cellar, result.figures, result.overruns, permit)
 
   // No level or transfer is said to have been less than nothing.
-  claim every group in result.groups {
-    every suspect in group {
-      cellar.quantities[suspect.id.quantity].is_loss or suspect.implied >= 0
-    }
-  }
-
-  claim every pairing in result.pairings {
-    every suspect in pairing.suspects {
-      cellar.quantities[suspect.id.quantity].is_loss or suspect.implied >= 0
-    }
-  }
+  claim every group in result.groups { are_possible(group, cellar) }
+  claim every pair in result.pairs { are_possible(pair.suspects, cellar) }
+  claim every ends in result.both_ends { are_possible(ends.suspects, cellar) }
 
   network = cellar.network()
   findings = investigate(network)
@@ -120,7 +121,8 @@ pub fn reconcile(cellar: Cellar, permit: Permit) -> Reconciliation {
     balances,
     withheld,
     groups: findings.groups,
-    pairings: findings.pairings,
+    pairs: findings.pairs,
+    both_ends: findings.both_ends,
     standings,
   }
 }
@@ -176,7 +178,7 @@ fn find_standings(cellar: Cellar, findings: Findings) -> Map<MeasurementId, Stan
     }
   }
 
-  for suspects in findings.groups + findings.pairings.map(pairing => pairing.suspects) {
+  for suspects in findings.suspect_lists() {
     for suspect in suspects { standings[suspect.id] = :suspect }
   }
 

@@ -482,9 +482,10 @@ test "of two faults of the same size, neither is published as sound" (seed: u64)
   }
 }
 
-// Each pairing's suspects, and what's implied for them.
+// The suspects that are named beside the disagreements' own, and what's implied for them.
 fn Reconciliation.paired(self) -> List<List<(Text, Int)>> {
-  @pairings.map(each => each.suspects.map(end => (@figures[end.id.quantity].name, end.implied)))
+  lists = @pairs.map(pair => pair.suspects) + @both_ends.map(ends => ends.suspects)
+  lists.map(suspects => suspects.map(end => (@figures[end.id.quantity].name, end.implied)))
 }
 
 test "a miscopied shipment from a vat that wasn't read again is implied to be all that it held" {
@@ -494,18 +495,18 @@ test "a miscopied shipment from a vat that wasn't read again is implied to be al
 
 test "a transfer isn't named again where one of its ends is a suspect alone" {
   outcome = reconciled("A,@1,3000,G\nA,@3,2000,G", "T,@2,A,outside,1900,M,1900,M,0,1000")
-  expect outcome.named()[0].has("T leaving A") and outcome.pairings.is_empty()
+  expect outcome.named()[0].has("T leaving A") and outcome.paired().is_empty()
 }
 
 test "an end that's blank isn't measured, though its instrument is given" {
   outcome = reconciled("A,@1,3000,G\nA,@3,2000,G", "T,@2,A,outside,1900,M,,M,,")
-  expect outcome.named()[0].has("T leaving A") and outcome.pairings.is_empty()
+  expect outcome.named()[0].has("T leaving A") and outcome.paired().is_empty()
 }
 
 // The gap is 60 liters, and its deviation is the root of 10² + 10² + 5² / 2, so the score is 4.116.
 test "a mistake at both ends has the odds of the gap that it would close" {
   outcome = reconciled("A,@1,3000,G\nA,@3,2000,G", "T,@2,A,outside,1060,M,1060,M,,")
-  expect outcome.pairings[0].suspects.all(end => end.chance.is_near(3.856e-5, 1e-8))
+  expect outcome.both_ends[0].suspects.all(end => end.chance.is_near(3.856e-5, 1e-8))
 }
 
 test "a miscopied shipment is found among more than a part of the records holds" {

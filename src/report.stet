@@ -6,7 +6,7 @@ import ./ledger { Entry, Figure }
 import ./network { Liters, Measurement, MeasurementId }
 import ./reconcile { Reconciliation }
 import ./stock { Line, Stock }
-import ./suspects { Suspect }
+import ./suspects { BothEnds, FaultPair, Suspect }
 
 const vat_headings = "vat|from|to|>opening|>in|>out|>loss|>unexplained|>closing"
 
@@ -66,7 +66,8 @@ fn summary(outcome: Reconciliation) -> Text {
 fn suspect_groups(outcome: Reconciliation) -> Text {
   var sections = List<Text>()
   for index, group in outcome.groups {
-    is_paired = outcome.pairings.any(pairing => pairing.disagreements.has(index))
+    is_paired = outcome.pairs.any(pair => pair.disagreements.has(index))
+      or outcome.both_ends.any(ends => ends.disagreement == index)
     verdict = if is_paired {
       "the records can't tell this from a pair of faults that's listed below"
     } else if group.size == 1 {
@@ -78,15 +79,15 @@ fn suspect_groups(outcome: Reconciliation) -> Text {
     sections.push(suspect_table(outcome, "Disagreement {index + 1}: {verdict}", group))
   }
 
-  for pairing in outcome.pairings {
-    numbers = pairing.disagreements.map(index => "{index + 1}").join(" and ")
-    title = if pairing.disagreements.size == 1 {
-      "Disagreement {numbers}: both ends of one transfer would explain it"
-    } else {
-      "Disagreements {numbers}: two of these together would explain both"
-    }
+  for FaultPair { disagreements, suspects } in outcome.pairs {
+    numbers = disagreements.map(index => "{index + 1}").join(" and ")
+    title = "Disagreements {numbers}: two of these together would explain both"
+    sections.push(suspect_table(outcome, title, suspects))
+  }
 
-    sections.push(suspect_table(outcome, title, pairing.suspects))
+  for BothEnds { disagreement, suspects } in outcome.both_ends {
+    title = "Disagreement {disagreement + 1}: both ends of one transfer would explain it"
+    sections.push(suspect_table(outcome, title, suspects))
   }
 
   sections.join("\n")

@@ -23,8 +23,14 @@ pub data Findings {
   // Each group is one disagreement, and any one of its suspects would explain it. The first of them
   // was set aside. The worst group comes first.
   groups: List<List<Suspect>>,
-  pairings: List<Pairing>,
+  pairs: List<FaultPair>,
+  both_ends: List<BothEnds>,
   fitted: Fit,  // The fit of what's left.
+}
+
+// Every list of suspects, whatever it would explain.
+pub fn Findings.suspect_lists(self) -> List<List<Suspect>> {
+  @groups + @pairs.map(pair => pair.suspects) + @both_ends.map(ends => ends.suspects)
 }
 
 // How many balances around a disagreement its rivals are first tried against. Whole fits for all of
@@ -41,16 +47,25 @@ pub fn investigate(network: Network, part_size: Size = usual_part_size) -> Findi
     every suspect in group { is_possible(network, suspect) }
   }
 
-  claim every pairing in result.pairings {
-    every suspect in pairing.suspects { is_possible(network, suspect) }
+  claim every pair in result.pairs {
+    every suspect in pair.suspects { is_possible(network, suspect) }
+  }
+
+  claim every ends in result.both_ends {
+    every suspect in ends.suspects { is_possible(network, suspect) }
   }
 
   var investigation = Investigation { part_size }
   fitted = investigation.run(network)
   groups = investigation.groups.sorted_by(group => -group.causes[0].score)
-  pairs = find_pairings(network, groups.map(group => group.first))
-  pairings = pairs + find_miscopied(network, groups, pairs, fitted, part_size)
-  Findings { groups: groups.map(group => describe(network, group.causes)), pairings, fitted }
+  pairs = find_pairs(network, groups.map(group => group.first))
+  both_ends = find_both_ends(network, groups, pairs, fitted, part_size)
+  Findings {
+    groups: groups.map(group => describe(network, group.causes)),
+    pairs,
+    both_ends,
+    fitted,
+  }
 }
 
 // The groups that have been found so far. Each has one measurement set aside.

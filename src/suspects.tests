@@ -157,8 +157,7 @@ test "a suspect is cleared when later ones explain it" {
 }
 
 fn paired(cellar: Network) -> List<List<(MeasurementId, Int)>> {
-  investigate(cellar).pairings
-    .map(each => each.suspects.map(suspect => (suspect.id, suspect.implied)))
+  investigate(cellar).pairs.map(each => each.suspects.map(suspect => (suspect.id, suspect.implied)))
 }
 
 test "two losses are named beside two readings only if those are off by the same amount" {
@@ -415,9 +414,8 @@ fn expect_implied_to_fit(cellar: Network, groups: [List<Suspect>]) {
 }
 
 // Has the model look for a partner with which each suspect clears both disagreements.
-fn expect_models_pairings(cellar: Network, firsts: [MeasurementId], pairings: [Pairing]) {
-  for Pairing { disagreements, suspects } in pairings {
-    if disagreements.size == 1 { continue }  // That's for `expect_models_transfers`.
+fn expect_models_pairs(cellar: Network, firsts: [MeasurementId], pairs: [FaultPair]) {
+  for FaultPair { disagreements, suspects } in pairs {
     both = disagreements.map(at => firsts[at])
     others = firsts.filter(first => not both.has(first))
     for suspect in suspects {
@@ -446,17 +444,18 @@ fn expect_ends_to_fit(
 }
 
 // Has the model try each transfer that one instrument measured, in place of each group's first.
-fn expect_models_transfers(cellar: Network, groups: [List<Suspect>], pairings: [Pairing]) {
+fn expect_models_transfers(cellar: Network, findings: Findings) {
+  Findings { groups, pairs, both_ends, .. } = findings
   firsts = groups.map(group => group[0].id)
   bounds = model.bounds(cellar)
   published = model.best_fit(cellar, firsts, bounds)
-  expect pairings.map(each => each.disagreements).map(all => (-all.size, all)).is_sorted()
+  expect pairs.map(pair => (pair.disagreements[0], pair.disagreements[1])).is_sorted()
+  expect both_ends.map(each => each.disagreement).is_sorted()
   for at, first in firsts {
     others = firsts.filter(other => other != first)
-    own = pairings.filter(each => each.disagreements.has(at))
-    pairs = own.filter(each => each.disagreements.size == 2).flat_map(each => each.suspects)
-    skipped = (groups[at] + pairs).map(suspect => suspect.id)
-    listed = own.filter(each => each.disagreements.size == 1).flat_map(each => each.suspects)
+    paired = pairs.filter(each => each.disagreements.has(at)).flat_map(each => each.suspects)
+    skipped = (groups[at] + paired).map(suspect => suspect.id)
+    listed = both_ends.filter(each => each.disagreement == at).flat_map(each => each.suspects)
     var expected = List<MeasurementId>()
     for ends in model.ends_by_one_meter(cellar).filter(ends => not ends.any(x => skipped.has(x))) {
       rest = model.best_fit(cellar, others, bounds, ends)
@@ -475,9 +474,10 @@ fn expect_models_transfers(cellar: Network, groups: [List<Suspect>], pairings: [
 }
 
 fn expect_models_findings(cellar: Network) {
-  Findings { groups, pairings, .. } = investigate(cellar)
-  expect_models_transfers(cellar, groups, pairings)
-  expect_models_pairings(cellar, groups.map(group => group[0].id), pairings)
+  findings = investigate(cellar)
+  groups = findings.groups
+  expect_models_transfers(cellar, findings)
+  expect_models_pairs(cellar, groups.map(group => group[0].id), findings.pairs)
   expect_models_suspects(cellar, groups.map(group => group.map(suspect => suspect.id)))
   expect_no_single_cause(cellar, groups)
   expect_implied_to_fit(cellar, groups)
@@ -545,8 +545,7 @@ type OtherSlips = Size where it <= 2
 
 fn expect_miscopied_found(seed: u64, slips: OtherSlips) {
   cellar = miscopied(seed, slips)
-  Findings { groups, pairings, .. } = investigate(cellar)
-  expect_models_transfers(cellar, groups, pairings)
+  expect_models_transfers(cellar, investigate(cellar))
 }
 
 test "a transfer is named if one mistake at both ends explains a disagreement" (
@@ -567,7 +566,8 @@ test "a miscopied transfer is named if it fits as well, though it doesn't clear 
 // Another score is just under the bar, which would be lower if the two ends counted as one check.
 test "a miscopied transfer that ties with what's blamed is held to the same bar" {
   expect_miscopied_found(4730, 2)
-  expect investigate(miscopied(4730, 2)).pairings.size == 1
+  findings = investigate(miscopied(4730, 2))
+  expect findings.both_ends.size == 1 and findings.pairs.is_empty()
 }
 
 // In a test, a large fit would spend nearly all of its time crossing into the C library's sandbox.
@@ -609,8 +609,7 @@ fn expect_same_as_whole(seed: u64) {
 }
 
 fn all_named(findings: Findings) -> List<List<MeasurementId>> {
-  tables = findings.groups + findings.pairings.map(pairing => pairing.suspects)
-  tables.map(suspects => suspects.map(suspect => suspect.id))
+  findings.suspect_lists().map(suspects => suspects.map(suspect => suspect.id))
 }
 
 test "a part of large records names the same suspects as the whole" (seed: u64)
