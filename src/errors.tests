@@ -1,6 +1,6 @@
 import random
 import ./records { read_records }
-import ./samples { day_text, files }
+import ./samples { day_text, files, hour_text }
 
 fn errors_of(readings: Str, transfers: Str = "", losses: Str = "") -> Errors {
   Errors.new(Cellar.new(read_records(files(readings, transfers, losses))))
@@ -35,7 +35,7 @@ test "chance errors in a quiet vat don't make its gauge seem to read high" {
     "A,{day_text(day)},{((if day < 500 { 5000.0 } else { 4900.0 }) + 10.0 * rng.normal()).to_fixed(1)},G"
   })
 
-  shipment = "T,{day_text(499).replace("00:00", "12:00")},A,outside,100,M,,,,"
+  shipment = "T,{hour_text(24 * 499 + 12)},A,outside,100,M,,,,"
   expect errors_of(readings.join("\n"), shipment).explain([0]).score(0) < 1.0
   expect errors_of(readings[..500].join("\n")).explain([]).estimate(0) is none
 }

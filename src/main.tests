@@ -141,15 +141,6 @@ fn saved(name: Str) -> Text {
   report.utf8_lossy()
 }
 
-fn at_eight(take input: Files) -> Files {
-  Files {
-    ..input,
-    readings: input.readings.replace("00:00", "08:00"),
-    transfers: input.transfers.replace("00:00", "08:00"),
-    losses: input.losses.replace("00:00", "08:00"),
-  }
-}
-
 // Expects the whole report that's in reports/NAME.txt, and returns the disagreements in the JSON.
 fn expect_report(
   name: Str,
@@ -158,7 +149,7 @@ fn expect_report(
   losses: Str = "",
 ) -> List<List<(Text, Int)>> {
   input = files(readings, transfers, losses, "radar,10,\nscale,0.1,\nmeter,1,0.2\ntanker,1,0.2")
-  write_records(at_eight(input))
+  write_records(input)
   expect run_command("in") == CommandResult { exit_code: 1, stdout: saved("{name}.txt") }
 
   document = json.decode<Disagreements>(run_command("in --json").stdout)
@@ -341,9 +332,9 @@ test "an adjusted figure is shown beside its original, and only the rest is a co
     with scenarios {
   with_example(() => {
     readings = """
-      A,2026-10-01 08:00,20000,radar\nA,2026-10-02 08:00,15000,radar
-      A,2026-10-03 08:00,11000,radar\nA,2026-10-04 08:00,8000,radar
-      B,2026-10-01 08:00,1000,radar\nB,2026-10-03 08:00,10000,radar
+      A,@1,20000,radar\nA,@2,15000,radar
+      A,@3,11000,radar\nA,@4,8000,radar
+      B,@1,1000,radar\nB,@3,10000,radar
       """
     transfers = """
       T1,2026-10-01 12:00,A,B,5100,meter,,,,
@@ -364,14 +355,13 @@ test "an adjusted figure is shown beside its original, and only the rest is a co
 }
 
 fn two_gauges(calibrations: Str) -> Files {
-  readings =
-    "A,2026-10-01 08:00,4950,radar\nA,2026-10-01 08:00,5000,dip\nA,2026-10-02 08:00,5002.5,radar"
+  readings = "A,@1,4950,radar\nA,@1,5000,dip\nA,@2,5002.5,radar"
   calibrated(files(readings, instruments: "radar,1,0.2\ndip,25,"), calibrations)
 }
 
 test "in the JSON, only what's adjusted says so" with scenarios {
   with_example(() => {
-    write_records(two_gauges("radar,2026-10-02 08:00,,0.05\nradar,,2026-10-02 08:00,-1"))
+    write_records(two_gauges("radar,@2,,0.05\nradar,,@2,-1"))
     expect run_command("in --json") == CommandResult { stdout: saved("calibrated_radar.json") }
   })
 }
@@ -397,7 +387,7 @@ test "calibrations that cover no figure change nothing" with scenarios {
 
 test "calibrations that overlap are refused" with scenarios {
   with_example(() => {
-    write_records(two_gauges("radar,,2026-10-05 08:00,1\ndip,,,-0.5\nradar,2026-10-04 08:00,,2"))
+    write_records(two_gauges("radar,,@5,1\ndip,,,-0.5\nradar,@4,,2"))
     overlap = "cellar: calibrations.csv:4: this overlaps an earlier row for radar\n"
     expect run_command("in") == CommandResult { exit_code: 2, stderr: overlap }
   })
@@ -424,16 +414,14 @@ test "calibrations that are there but can't be read are refused" with scenarios 
 
 // A vat's levels at 08:00 on 1 October and the days after.
 fn daily_readings(vat: Str, gauge: Str, levels: [Int]) -> Text {
-  List
-    .filled_by(levels.size, day => "{vat},{hour_text(24 * day + 8)},{levels[day]},{gauge}\n")
-    .join("")
+  List.filled_by(levels.size, day => "{vat},{day_text(day)},{levels[day]},{gauge}\n").join("")
 }
 
 // Wine goes from A to B and back again, and the meter gives these five figures for it.
 fn shuttled(metered: [Int]) -> Text {
   List
     .filled_by(5, day => {
-      "T{day + 1},{hour_text(24 * day + 12)},{["A,B", "B,A"][day % 2]},{metered[day]},meter,,,,\n"
+      "T{day + 1},{hour_text(24 * day + 4)},{["A,B", "B,A"][day % 2]},{metered[day]},meter,,,,\n"
     })
     .join("")
 }
@@ -495,10 +483,9 @@ test "a leak and a transfer that's wrong at both ends aren't blamed on instrumen
   with_example(() => {
     readings = daily_readings("A", "radar A", [30000, 24950, 19900, 14850, 9800, 4750])
       + daily_readings("B", "radar B", [2000, 7000, 12000, 17000, 22000, 27000])
-      + "C,2026-10-01 08:00,9000,radar B\nC,2026-10-03 08:00,5000,radar B\n"
-      + "D,2026-10-01 08:00,1000,radar B\nD,2026-10-03 08:00,5000,radar B"
-    transfers =
-      shuttled([5000; 5]).replace("B,A", "A,B") + "T6,2026-10-02 08:00,C,D,4200,hose,4200,hose,0,3"
+      + "C,@1,9000,radar B\nC,@3,5000,radar B\n"
+      + "D,@1,1000,radar B\nD,@3,5000,radar B"
+    transfers = shuttled([5000; 5]).replace("B,A", "A,B") + "T6,@2,C,D,4200,hose,4200,hose,0,3"
     write_records(files(readings, transfers, "", "{radars_and_meter}\nhose,1,0.2"))
     expect run_command("in --instruments")
       == CommandResult { stdout: saved("mistakes_clear_instruments.txt") }
@@ -507,8 +494,7 @@ test "a leak and a transfer that's wrong at both ends aren't blamed on instrumen
 
 test "a hose that would be 20% off is unchecked" with scenarios {
   with_example(() => {
-    readings = shuttle_readings()
-      + "B,2026-10-07 08:00,12000,radar B\nB,2026-10-08 08:00,12000,radar B\nB,2026-10-09 08:00,9000,radar B"
+    readings = shuttle_readings() + "B,@7,12000,radar B\nB,@8,12000,radar B\nB,@9,9000,radar B"
     transfers = shuttled(one_percent_high)
       + "S1,2026-10-06 12:00,B,outside,6000,hose,,,,\nS2,2026-10-08 12:00,B,outside,3600,hose,,,,"
     write_records(
@@ -528,7 +514,7 @@ test "with no instruments, their table has only its headings" with scenarios {
 }
 
 fn write_stock_records(readings: Str, transfers: Str = "", losses: Str = "") {
-  write_records(at_eight(files(readings, transfers, losses, "radar,10,\ndip,25,\nmeter,1,0.2")))
+  write_records(files(readings, transfers, losses, "radar,10,\ndip,25,\nmeter,1,0.2"))
 }
 
 test "the stock account has a line for each vat, in the order of the readings" with scenarios {
@@ -590,7 +576,7 @@ test "the stock account goes by the calibrations, and by what's permitted" with 
       "A,@8,{day_text(14)},4,10",
       "radar,2,\nmeter,1,0.2",
     )
-    write_records(calibrated(at_eight(input), "meter,,,1"))
+    write_records(calibrated(input, "meter,,,1"))
     expect run_command("in --stock --permit 2")
       == CommandResult { exit_code: 1, stdout: saved("stock_calibrated.txt") }
   })
@@ -621,7 +607,7 @@ test "a stock line that's withheld has no numbers, and doesn't change the exit c
 
 // Expects the whole report that's in reports/NAME.txt.
 fn expect_run(command: Str, input: Files, exit_code: u8, name: Str) {
-  write_records(at_eight(input))
+  write_records(input)
   expect run_command(command) == CommandResult { exit_code, stdout: saved("{name}.txt") }
 }
 
@@ -631,7 +617,7 @@ fn four_weeks(weekly: Int, losses: Str) -> Files {
   files(readings, "", losses, "scale,0.01,")
 }
 
-const sixteen_weeks = "A,@1,2027-01-21 00:00,160,20"
+const sixteen_weeks = "A,@1,2027-01-21 08:00,160,20"
 
 test "a row that runs past the readings is judged by its share so far" with scenarios {
   with_example(() => {
@@ -719,7 +705,7 @@ test "bottling is rounded up on some days, so that its fractions aren't loss" wi
       """
     bottled = ["100.43", "100.37", "100.46", "100.33", "100.41"]
     transfers = List.filled_by(5, day => {
-      "T{day + 1},{hour_text(24 * day + 10)},A,outside,{bottled[day]},meter,,,,"
+      "T{day + 1},{hour_text(24 * day + 2)},A,outside,{bottled[day]},meter,,,,"
     })
 
     input = files(readings, transfers.join("\n"), "A,@1,@6,2,1", "radar,10,\nmeter,0.5,")
@@ -747,7 +733,7 @@ test "spread flags list the rows, then the totals, then where none is expected" 
 test "in the JSON, a withheld stock line is null, and the total is still in doubt" with scenarios {
   with_example(() => {
     readings = daily_readings("A", "scale", [900, 862, 824]) + "B,@1,,"
-    write_records(at_eight(files(readings, "", "A,@1,@3,20,14", "scale,0.1,")))
+    write_records(files(readings, "", "A,@1,@3,20,14", "scale,0.1,"))
     expect run_command("in --stock --json")
       == CommandResult { exit_code: 1, stdout: saved("stock_line_withheld.json") }
   })

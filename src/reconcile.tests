@@ -193,7 +193,7 @@ test "a slip that explains everything is preferred to a loss that leaves a sligh
     + "T2,@2,V3,V5,2921.9,M,2915.3,M,5,3\nT3,@4,V5,V2,1591.3,M,1583.7,M,5,3\n"
     + "T4,@4,V4,V1,3327.7,M,3308.2,M,5,3\nT5,@4,V2,V5,16683.2,M,,,5,3"
   records = read_records(files(readings, transfers, "", "G,10,\nM,1,0.2"))
-  expect reconcile(Cellar.new(records), 3).named() == [["V5 at 2026-10-01 00:00"]]
+  expect reconcile(Cellar.new(records), 3).named() == [[with_dates("V5 at @1")]]
 }
 
 // The fit holds both ends of the transfer at zero on its way, and neither can rise far by itself.
@@ -566,19 +566,19 @@ fn daily_routine(seed: u64, days: DayCount) -> Cellar {
   for day in 0..=days {
     for vat in 0..3 { readings.add("V{vat},{day_text(day)},{levels[vat]},G\n") }
     if day == days { break }
-    noon = hour_text(24 * day + 12)
+    time = hour_text(24 * day + 12)
     for at, (from, to, sent, lost) in jobs {
       levels[from] -= sent
       levels[to] += sent - lost
       figures = "{sent},M,{sent - lost},M,{lost},1"
-      transfers.add("T{day}.{at},{noon},{places[from]},{places[to]},{figures}\n")
+      transfers.add("T{day}.{at},{time},{places[from]},{places[to]},{figures}\n")
     }
 
     for vat, liters in evaporation {
       levels[vat] -= liters
       if rng.chance(0.9) { continue }
-      transfers.add("I{day}.{vat},{noon},outside,V{vat},,,,,0.4,1\n")
-      transfers.add("O{day}.{vat},{noon},V{vat},outside,,,,,0.6,1\n")
+      transfers.add("I{day}.{vat},{time},outside,V{vat},,,,,0.4,1\n")
+      transfers.add("O{day}.{vat},{time},V{vat},outside,,,,,0.6,1\n")
     }
   }
 
@@ -739,13 +739,13 @@ fn leaky_routine(seed: u64, days: DayCount) -> (Cellar, List<Liters>) {
     }
 
     spilled = if rng.chance(theft_rate) { in_line + leak + 50 } else { in_line }
-    noon = hour_text(24 * day + 12)
-    transfers.add("T{day},{noon},A,outside,{shipped},M,{shipped - spilled},N,{in_line},1\n")
+    time = hour_text(24 * day + 12)
+    transfers.add("T{day},{time},A,outside,{shipped},M,{shipped - spilled},N,{in_line},1\n")
     line_losses.push(spilled)
     vat_losses.push(in_vat + missing)
     falls.push(shipped + in_vat + missing)
     if is_unmetered {
-      transfers.add("U{day},{noon},A,outside,,,,,,\n")
+      transfers.add("U{day},{time},A,outside,,,,,,\n")
       line_losses.push(0)
       falls[day] += 50
     }

@@ -215,7 +215,7 @@ fn noisy(edit rng: random.Rng, liters: F64, uncertainty: F64) -> Text {
 
 const usual_instruments = "G,10,\nH,10,\nM,5,"
 
-// Adds the headers to some rows. In them, "@3" is short for 3 October, at midnight.
+// Adds the headers to some rows. In them, "@3" is short for 3 October, at 08:00.
 pub fn files(
   readings: Str,
   transfers: Str = "",
@@ -247,13 +247,14 @@ pub fn calibrated(take input: Files, rows: Str) -> Files {
 pub fn with_dates(text: Str) -> Text {
   var expanded = copy text
   for day in 1..=9 {
-    expanded = expanded.replace("@{day}", "2026-10-0{day} 00:00")
+    expanded = expanded.replace("@{day}", "2026-10-0{day} 08:00")
   }
 
   expanded
 }
 
-// Midnight, so many days after 1 October 2026.
+// 08:00, so many days after 1 October 2026.
 pub fn day_text(day: Int) -> Text { hour_text(24 * day) }
 
-pub fn hour_text(hour: Int) -> Text { time_text(Moment.from_seconds(1_790_812_800) + 1h * hour) }
+// So many hours after 08:00 on that day.
+pub fn hour_text(hour: Int) -> Text { time_text(Moment.from_seconds(1_790_841_600) + 1h * hour) }

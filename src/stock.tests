@@ -19,7 +19,7 @@ fn stock_of(
   cellar = Cellar.new(read_records(files(readings, transfers, losses)))
   stock = stock_account(cellar.vats, reconcile(cellar, permit))
   lines = stock.vats.map(vat => {
-    "{vat.scope.title().replace("2026-10-0", "@").replace(" 00:00", "")}: {vat.line.outline()}"
+    "{vat.scope.title().replace("2026-10-0", "@").replace(" 08:00", "")}: {vat.line.outline()}"
   })
 
   lines + ["all: {stock.all_vats.outline()}"]
