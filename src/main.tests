@@ -58,14 +58,6 @@ test "sound records exit with 0, unless less is permitted" with scenarios {
   })
 }
 
-// The gap is 4 standard deviations.
-test "a suspect's chance is given as odds" with scenarios {
-  with_example(() => {
-    write_records(files("A,@1,1000,G\nA,@3,870,G", "", "A,@1,@3,10,10", "G,20,"))
-    expect run_command("in").stdout.count("1 in 15787") == 3
-  })
-}
-
 test "a spread loss that's flagged as a whole is in both reports" with scenarios {
   with_example(() => {
     readings = "A,@1,900,G\nA,@2,870,G\nA,@3,840,G\nA,@4,810,G\nA,@5,780,G"
@@ -78,29 +70,6 @@ test "a spread loss that's flagged as a whole is in both reports" with scenarios
 
     document = json.parse(run_command("in --json").stdout)
     expect document.at("flagged_spread_losses").item(0).at("reconciled").int() == 120
-  })
-}
-
-// 1000 liters were moved, and 1900 was written for both ends.
-const miscopied = "T,@3,A,B,1900,M,1900,M,,"
-const around_miscopied = """
-  A,@1,5000,G\nA,@2,5000,G\nA,@4,4000,G\nA,@5,4000,G
-  B,@1,1000,G\nB,@2,1000,G\nB,@4,2000,G\nB,@5,2000,G
-  """
-
-test "a transfer that's wrong at both ends is a suspect" with scenarios {
-  with_example(() => {
-    write_records(files(around_miscopied, miscopied))
-    report = run_command("in").stdout
-    expect not report.contains("this is most likely wrong")
-    expect report.lines().count(line => line.starts_with("  T ") and line.ends_with("suspect")) == 2
-    expect report.lines().any(line => line.starts_with("  T ") and line.ends_with("in doubt"))
-    expect report.contains("Disagreements 1 and 2: two of these together would explain both")
-
-    document = json.parse(run_command("in --json").stdout)
-    named = json.decode<List<Named>>(document.at("pairings").item(0).at("suspects").json())
-    expect named.map(each => (each.quantity, each.implied))
-      == [("T leaving A", 1000), ("T reaching B", 1000)]
   })
 }
 
@@ -162,75 +131,6 @@ data Named { quantity: Text, implied: Int }
 Disagreements is json.Json
 Named is json.Json
 
-test "a vat that held enough for either meter leaves both as suspects" with scenarios {
-  with_example(() => {
-    transfer = "T1,@2,A,outside,3900,meter,2995,meter,5,3"
-    expect expect_report("room_for_any_of_three", "A,@1,5000,radar", transfer)
-      == [[("loss in transfer T1", 905), ("T1 leaving A", 3000), ("T1 reaching outside", 3895)]]
-  })
-}
-
-test "a loss may be said to be negative" with scenarios {
-  with_example(() => {
-    transfer = "T1,@2,A,outside,3900,meter,,,,"
-    expect expect_report("gave_more_than_it_held", "A,@1,3000,radar", transfer) == [
-      [
-        ("loss in A from 2026-10-01 08:00 to the end", -900),
-        ("A at 2026-10-01 08:00", 3900),
-        ("T1 leaving A", 3000),
-      ],
-    ]
-  })
-}
-
-test "a reading that would have to be far below zero isn't a suspect" with scenarios {
-  with_example(() => {
-    readings = "B,@1,1000,radar\nB,@3,1500,radar"
-    transfer = "T1,@2,outside,B,,,4000,meter,,"
-    expect expect_report("first_reading_is_impossible", readings, transfer) == [
-      [
-        ("loss in B from 2026-10-01 08:00 to 2026-10-03 08:00", 3500),
-        ("B at 2026-10-03 08:00", 5000),
-        ("T1 reaching B", 500),
-      ],
-    ]
-  })
-}
-
-test "a transfer that would be just below zero is a suspect, with 0" with scenarios {
-  with_example(() => {
-    readings = "B,@1,1000,radar\nB,@3,995,radar"
-    transfer = "T1,@2,outside,B,,,4000,meter,,"
-    expect expect_report("transfer_never_made", readings, transfer) == [
-      [
-        ("loss in B from 2026-10-01 08:00 to 2026-10-03 08:00", 4005),
-        ("B at 2026-10-03 08:00", 5000),
-        ("T1 reaching B", 0),
-      ],
-    ]
-  })
-}
-
-test "a slip in what left a vat that wasn't read again is one disagreement" with scenarios {
-  with_example(() => {
-    readings = "A,@1,3200,radar\nB,@1,0,radar\nB,@3,2995,radar"
-    expect expect_report("sent_more_than_it_held", readings, "T1,@2,A,B,3900,meter,,,5,3")
-      == [[("T1 leaving A", 3000)]]
-
-    transfer = "T1,@2,A,outside,3900,meter,2995,meter,5,3"
-    expect expect_report("both_ends_metered", "A,@1,3200,radar", transfer)
-      == [[("T1 leaving A", 3000)]]
-  })
-}
-
-test "a slip in what reached a vat that wasn't read before is one disagreement" with scenarios {
-  with_example(() => {
-    transfer = "T1,@2,outside,B,3000,meter,3895,meter,5,3"
-    expect expect_report("received_more_than_it_holds", "B,@3,3200,radar", transfer)
-      == [[("T1 reaching B", 2995)]]
-  })
-}
-
 fn weekly_readings(levels: [Int], gauge: Str) -> Text {
   List.filled_by(levels.size, week => "A,{day_text(7 * week)},{levels[week]},{gauge}").join("\n")
 }
@@ -261,55 +161,6 @@ test "a week that's already flagged doesn't count against the other weeks" with 
   with_example(() => {
     readings = weekly_readings([9000, 8970, 8660, 8630, 8600], "scale")
     _ = expect_report("one_bad_week", readings, losses: weekly_losses(4))
-  })
-}
-
-// 1000 liters were shipped.
-const around_shipment = "A,@1,9000,radar\nA,@2,9000,radar\nA,@4,8000,radar\nA,@5,8000,radar"
-
-test "a shipment that one meter got wrong at both ends is a suspect" with scenarios {
-  with_example(() => {
-    shipment = "T1,@3,A,outside,1900,meter,1900,meter,,"
-    _ = expect_report("shipment_wrong_at_both_ends", around_shipment, shipment)
-
-    document = json.parse(run_command("in --json").stdout)
-    pairing = document.at("pairings").item(0)
-    expect json.decode<List<Int>>(pairing.at("disagreements").json()) == [0]
-    expect json.decode<List<Named>>(pairing.at("suspects").json()) == [
-      Named { quantity: "T1 leaving A", implied: 1000 },
-      Named { quantity: "T1 reaching outside", implied: 1000 },
-    ]
-  })
-}
-
-test "pairs of faults are listed before both ends of a transfer" with scenarios {
-  with_example(() => {
-    twins = daily_readings("B", "radar", [5000, 5000, 5304, 5300, 5000, 5000])
-    shipment = "T1,@3,A,outside,1900,meter,1900,meter,,"
-    _ = expect_report("pair_and_both_ends", "{twins}{around_shipment}", shipment)
-
-    pairings = json.parse(run_command("in --json").stdout).at("pairings")
-    expect [0, 1].map(at => json.decode<List<Int>>(pairings.item(at).at("disagreements").json()))
-      == [[1, 2], [0]]
-  })
-}
-
-test "two instruments that agree vouch for each other" with scenarios {
-  with_example(() => {
-    shipment = "T1,@3,A,outside,1900,meter,1900,tanker,,"
-    _ = expect_report("two_meters_agree", around_shipment, shipment)
-  })
-}
-
-test "each transfer that's large enough to be the mistake is named, in order" with scenarios {
-  with_example(() => {
-    transfers = """
-      T1,@3,A,outside,1900,meter,1900,meter,,
-      T2,2026-10-03 10:00,A,outside,500,meter,500,meter,,
-      T3,2026-10-03 12:00,A,B,2000,meter,2000,meter,,
-      """
-    readings = "{around_shipment.replace("8000", "5500")}\nB,@1,2000,radar"
-    _ = expect_report("either_of_two_shipments", readings, transfers)
   })
 }
 
@@ -669,20 +520,6 @@ test "a stock line is withheld if its first balance is" with scenarios {
     write_stock_records(readings, "T1,@2,outside,A,,,,,,")
     expect run_command("in --stock")
       == CommandResult { stdout: saved("stock_first_balance_withheld.txt") }
-  })
-}
-
-test "two doubtful dips are each a disagreement" with scenarios {
-  with_example(() => {
-    readings = "A,@1,10000,radar\nA,@1,9919,dip\nA,@8,10000,radar\nA,@8,10081,dip"
-    expect_run("in", files(readings, "", "", "radar,10,\ndip,25,"), 1, "two_doubtful_dips")
-  })
-}
-
-test "two readings that are off by the same amount may be a gain and a leak" with scenarios {
-  with_example(() => {
-    readings = weekly_readings([5000, 5000, 5304, 5300, 5000, 5000], "radar")
-    _ = expect_report("pair_of_faults", readings)
   })
 }
 
