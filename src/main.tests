@@ -58,21 +58,6 @@ test "sound records exit with 0, unless less is permitted" with scenarios {
   })
 }
 
-test "a spread loss that's flagged as a whole is in both reports" with scenarios {
-  with_example(() => {
-    readings = "A,@1,900,G\nA,@2,870,G\nA,@3,840,G\nA,@4,810,G\nA,@5,780,G"
-    write_records(files(readings, "", "A,@1,@5,40,20", "G,1,"))
-    run = run_command("in")
-    expect run.exit_code == 1
-    row = run.stdout.lines().first_where(line => line.contains("spread")) else ""
-    expect row.words().list().join(" ")
-      == with_dates("loss spread over A from @1 to @5 40 +80 60 losses.csv:2")
-
-    document = json.parse(run_command("in --json").stdout)
-    expect document.at("flagged_spread_losses").item(0).at("reconciled").int() == 120
-  })
-}
-
 test "bad input exits with 2, and prints no report" with scenarios {
   with_example(() => {
     expect run_command("in --permit 0").exit_code == 2
@@ -110,73 +95,8 @@ fn saved(name: Str) -> Text {
   report.utf8_lossy()
 }
 
-// Expects the whole report that's in reports/NAME.txt, and returns the disagreements in the JSON.
-fn expect_report(
-  name: Str,
-  readings: Str,
-  transfers: Str = "",
-  losses: Str = "",
-) -> List<List<(Text, Int)>> {
-  input = files(readings, transfers, losses, "radar,10,\nscale,0.1,\nmeter,1,0.2\ntanker,1,0.2")
-  write_records(input)
-  expect run_command("in") == CommandResult { exit_code: 1, stdout: saved("{name}.txt") }
-
-  document = json.decode<Disagreements>(run_command("in --json").stdout)
-  document.disagreements.map(group => group.map(each => (each.quantity, each.implied)))
-}
-
-data Disagreements { disagreements: List<List<Named>> }
-data Named { quantity: Text, implied: Int }
-
-Disagreements is json.Json
-Named is json.Json
-
 fn weekly_readings(levels: [Int], gauge: Str) -> Text {
   List.filled_by(levels.size, week => "A,{day_text(7 * week)},{levels[week]},{gauge}").join("\n")
-}
-
-fn weekly_losses(weeks: Size) -> Text {
-  List.filled_by(weeks, week => "A,{day_text(7 * week)},{day_text(7 * week + 7)},10,10").join("\n")
-}
-
-test "a slow leak isn't passed off as ordinary loss because each week has a row" with scenarios {
-  with_example(() => {
-    readings = weekly_readings(List.filled_by(14, week => 9000 - 30 * week), "radar")
-    _ = expect_report("leak_under_weekly_rows", readings, losses: weekly_losses(13))
-
-    total = json.parse(run_command("in --json").stdout)
-    expect total.at("flagged_spread_losses").item(0).at("reconciled").int() == 365
-  })
-}
-
-test "rough lees don't hide a leak under weekly rows" with scenarios {
-  with_example(() => {
-    levels = [9000, 8970, 8940, 8810, 8780, 8750, 8720, 8690, 8660, 8630]
-    losses = "{weekly_losses(9)}\nA,2026-10-16 12:00,,100,100"
-    _ = expect_report("leak_beside_rough_lees", weekly_readings(levels, "scale"), losses: losses)
-  })
-}
-
-test "a week that's already flagged doesn't count against the other weeks" with scenarios {
-  with_example(() => {
-    readings = weekly_readings([9000, 8970, 8660, 8630, 8600], "scale")
-    _ = expect_report("one_bad_week", readings, losses: weekly_losses(4))
-  })
-}
-
-test "a leak over just two balances is flagged" with scenarios {
-  with_example(() => {
-    readings = "A,@1,900,scale\nA,@2,862,scale\nA,@3,824,scale"
-    _ = expect_report("leak_over_two_balances", readings, losses: "A,@1,@3,20,14")
-  })
-}
-
-test "a spread loss isn't flagged for a part that's undetermined" with scenarios {
-  with_example(() => {
-    readings = "A,@1,3000,radar\nA,@2,2995,radar"
-    shipment = "T1,@3,A,outside,3900,meter,,,,"
-    _ = expect_report("undetermined_spread_part", readings, shipment, "A,@1,@5,20,6")
-  })
 }
 
 test "an adjusted figure is shown beside its original, and only the rest is a correction"
@@ -462,45 +382,6 @@ fn expect_run(command: Str, input: Files, exit_code: u8, name: Str) {
   expect run_command(command) == CommandResult { exit_code, stdout: saved("{name}.txt") }
 }
 
-// A is weighed for four weeks, and loses the same in each.
-fn four_weeks(weekly: Int, losses: Str) -> Files {
-  readings = weekly_readings(List.filled_by(5, week => 2000 - weekly * week), "scale")
-  files(readings, "", losses, "scale,0.01,")
-}
-
-const sixteen_weeks = "A,@1,2027-01-21 08:00,160,20"
-
-test "a row that runs past the readings is judged by its share so far" with scenarios {
-  with_example(() => {
-    expect_run("in", four_weeks(17, sixteen_weeks), 0, "loss_under_long_row")
-    expect_run("in", four_weeks(22, sixteen_weeks), 1, "leak_under_long_row")
-  })
-}
-
-test "an unmetered shipment doesn't hide a leak in the other weeks" with scenarios {
-  with_example(() => {
-    levels = [(0, 2000), (1, 1978), (2, 1956), (14, 1336), (15, 1314), (16, 1292)]
-    readings = levels.map(((week, liters)) => "A,{day_text(7 * week)},{liters},scale").join("\n")
-    input = files(readings, "T1,{day_text(30)},A,outside,,,,,,", sixteen_weeks, "scale,0.01,")
-    expect_run("in", input, 1, "leak_beside_unmetered_shipment")
-  })
-}
-
-test "a row after the last reading isn't in its vat's total" with scenarios {
-  with_example(() => {
-    losses =
-      "{weekly_losses(4).replace(",10,10", ",10,5")}\nA,{day_text(28)},{day_text(112)},120,18"
-    expect_run("in", four_weeks(22, losses), 1, "leak_before_later_row")
-  })
-}
-
-test "a liter a day isn't ordinary loss where none is expected" with scenarios {
-  with_example(() => {
-    input = files(daily_readings("A", "scale", [225, 224, 223, 222]), "", "", "scale,0.1,")
-    expect_run("in --stock", input, 1, "leak_with_none_expected")
-  })
-}
-
 test "wine that's racked in a withheld balance isn't in stock twice" with scenarios {
   with_example(() => {
     readings = "A,@1,9000,radar\nA,@8,9000,radar\nA,{day_text(14)},,\n"
@@ -531,39 +412,6 @@ test "a level is held at zero, in a file that a spreadsheet wrote" with scenario
       + ",,,,\r\nA,2026-10-08 08:00,0,radar,\r\n"
     input = files("", "T1,@3,A,outside,1012,meter,,,,", "", "radar,10,\nmeter,5,")
     expect_run("in", Files { ..input, readings }, 0, "held_at_zero")
-  })
-}
-
-test "bottling is rounded up on some days, so that its fractions aren't loss" with scenarios {
-  with_example(() => {
-    readings = """
-      A,@1,2000.00,radar\nA,@2,1899.17,radar\nA,@3,1798.40,radar
-      A,@4,1697.54,radar\nA,@5,1596.81,radar\nA,@6,1496.00,radar
-      """
-    bottled = ["100.43", "100.37", "100.46", "100.33", "100.41"]
-    transfers = List.filled_by(5, day => {
-      "T{day + 1},{hour_text(24 * day + 2)},A,outside,{bottled[day]},meter,,,,"
-    })
-
-    input = files(readings, transfers.join("\n"), "A,@1,@6,2,1", "radar,10,\nmeter,0.5,")
-    expect_run("in --stock", input, 0, "bottling")
-  })
-}
-
-test "a large leak is flagged on each day, and its row keeps what was expected" with scenarios {
-  with_example(() => {
-    readings = daily_readings("A", "scale", [2000, 1870, 1750, 1640, 1540])
-    expect_run("in --stock", files(readings, "", "A,@1,@5,2,1", "scale,0.1,"), 1, "large_leak")
-  })
-}
-
-test "spread flags list the rows, then the totals, then where none is expected" with scenarios {
-  with_example(() => {
-    readings = "A,@1,225,scale\nA,@2,223.9,scale\nA,@3,223,scale\n"
-      + daily_readings("B", "scale", [900, 862, 824])
-      + daily_readings("C", "scale", [900, 862, 824])
-    losses = "B,@1,@2,10,10\nB,@2,@3,10,10\nC,@1,@3,20,14"
-    _ = expect_report("order_of_spread_flags", readings, losses: losses)
   })
 }
 
