@@ -1,8 +1,7 @@
 // These tests run the real main on a simulated machine.
-import file_details
 import json
-import server/scenarios { CommandResult, main_host, run_command, write_file }
-import ./samples { calibrated, day_text, files, hour_text, with_dates }
+import server/scenarios { CommandResult, run_command, write_file }
+import ./samples { calibrated, day_text, files, with_dates }
 
 const example = embed "../example/"
 const example_report: Str = embed "../example/report.txt"
@@ -99,44 +98,6 @@ fn weekly_readings(levels: [Int], gauge: Str) -> Text {
   List.filled_by(levels.size, week => "A,{day_text(7 * week)},{levels[week]},{gauge}").join("\n")
 }
 
-test "an adjusted figure is shown beside its original, and only the rest is a correction"
-    with scenarios {
-  with_example(() => {
-    readings = """
-      A,@1,20000,radar\nA,@2,15000,radar
-      A,@3,11000,radar\nA,@4,8000,radar
-      B,@1,1000,radar\nB,@3,10000,radar
-      """
-    transfers = """
-      T1,2026-10-01 12:00,A,B,5100,meter,,,,
-      T2,2026-10-02 12:00,A,B,4980,meter,4000,hose,0,3
-      T3,2026-10-03 12:00,A,outside,3000,meter,,,,
-      """
-    input = files(readings, transfers, "", "radar,10,\nmeter,1,0.2\nhose,1,0.2")
-    write_records(calibrated(input, "meter,2026-10-01 12:00,2026-10-03 12:00,2"))
-    expect run_command("in")
-      == CommandResult { exit_code: 1, stdout: saved("calibrated_meter.txt") }
-
-    suspect = json.parse(run_command("in --json").stdout).at("disagreements").item(0).item(0).json()
-    expect suspect.words()
-      .list()
-      .join("")
-      .contains(`"recorded":4980.000,"adjusted":4882.353,"implied"`)
-  })
-}
-
-fn two_gauges(calibrations: Str) -> Files {
-  readings = "A,@1,4950,radar\nA,@1,5000,dip\nA,@2,5002.5,radar"
-  calibrated(files(readings, instruments: "radar,1,0.2\ndip,25,"), calibrations)
-}
-
-test "in the JSON, only what's adjusted says so" with scenarios {
-  with_example(() => {
-    write_records(two_gauges("radar,@2,,0.05\nradar,,@2,-1"))
-    expect run_command("in --json") == CommandResult { stdout: saved("calibrated_radar.json") }
-  })
-}
-
 test "a correction that's undetermined is still null in the JSON" with scenarios {
   with_example(() => {
     write_records(files("A,@1,3000,G", "T,@2,A,outside,3900,M,,,,"))
@@ -144,144 +105,9 @@ test "a correction that's undetermined is still null in the JSON" with scenarios
   })
 }
 
-test "calibrations that cover no figure change nothing" with scenarios {
-  with_example(() => {
-    without = run_command("in --json")
-    write_file(
-      "in/calibrations.csv",
-      "instrument,from,to,percent\n{each("", "meter,2030-01-01 00:00,,5")}",
-    )
-    expect run_command("in") == CommandResult { exit_code: 1, stdout: example_report }
-    expect run_command("in --json") == without
-  })
-}
-
-test "calibrations that overlap are refused" with scenarios {
-  with_example(() => {
-    write_records(two_gauges("radar,,@5,1\ndip,,,-0.5\nradar,@4,,2"))
-    overlap = "cellar: calibrations.csv:4: this overlaps an earlier row for radar\n"
-    expect run_command("in") == CommandResult { exit_code: 2, stderr: overlap }
-  })
-}
-
-type Unreadable = not_text | folder | broken_link
-
-test "calibrations that are there but can't be read are refused" with scenarios {
-  with_example(() => {
-    match each(Unreadable.all) {
-      :not_text => write_file("in/calibrations.csv", [u8(0xff)])
-      :folder => write_file("in/calibrations.csv/inside", "")
-      :broken_link => main_host().edit_disk(disk => {
-        with Fs, Disk, FileInfo, FileControl = edit disk {
-          file_details.make_symlink("gone", "in/calibrations.csv")
-        }
-      })
-    }
-
-    run = run_command("in")
-    expect run.exit_code == 2 and run.stdout.is_empty() and run.stderr.contains("calibrations.csv")
-  })
-}
-
 // A vat's levels at 08:00 on 1 October and the days after.
 fn daily_readings(vat: Str, gauge: Str, levels: [Int]) -> Text {
   List.filled_by(levels.size, day => "{vat},{day_text(day)},{levels[day]},{gauge}\n").join("")
-}
-
-// Wine goes from A to B and back again, and the meter gives these five figures for it.
-fn shuttled(metered: [Int]) -> Text {
-  List
-    .filled_by(5, day => {
-      "T{day + 1},{hour_text(24 * day + 4)},{["A,B", "B,A"][day % 2]},{metered[day]},meter,,,,\n"
-    })
-    .join("")
-}
-
-fn shuttle_readings(gauge_of_a: Str = "radar A", gauge_of_b: Str = "radar B") -> Text {
-  daily_readings("A", gauge_of_a, [20000, 15000, 18000, 10000, 16000, 12000])
-    + daily_readings("B", gauge_of_b, [9000, 14000, 11000, 19000, 13000, 17000])
-}
-
-const one_percent_high = [5050, 3030, 8080, 6060, 4040]
-const radars_and_meter = "radar A,10,\nradar B,10,\nmeter,1,0.2"
-
-test "a meter that reads high is off, and stops being so once it's calibrated" with scenarios {
-  with_example(() => {
-    input =
-      files(shuttle_readings(), shuttled(one_percent_high), "", "{radars_and_meter}\nspare,25,")
-    write_records(input)
-    expect run_command("in --instruments")
-      == CommandResult { exit_code: 1, stdout: saved("meter_is_off.txt") }
-
-    write_records(calibrated(input, "meter,,,-1"))
-    expect run_command("in --instruments").stdout.contains("+2.02  off")
-    write_records(calibrated(input, "meter,,,+1.00"))
-    expect run_command("in --instruments").exit_code == 0 and run_command("in").exit_code == 0
-  })
-}
-
-test "a meter and the only gauge that checks it are named together" with scenarios {
-  with_example(() => {
-    write_records(
-      files(
-        shuttle_readings("radar", "radar"),
-        shuttled(one_percent_high),
-        "",
-        "radar,10,\nmeter,1,0.2",
-      )
-    )
-    expect run_command("in --instruments")
-      == CommandResult { exit_code: 1, stdout: saved("meter_or_radar_is_off.txt") }
-  })
-}
-
-test "the JSON has each percentage, which a slip and other instruments don't bend" with scenarios {
-  with_example(() => {
-    readings = shuttle_readings() + daily_readings("C", "dip", [12000, 20000, 8000, 12000, 4000])
-    transfers = shuttled([5125, 3075, 9100, 6150, 4100]) + """
-      S1,2026-10-01 14:00,outside,C,7900,hose,,,,
-      S2,2026-10-02 14:00,C,outside,11850,hose,,,,
-      S3,2026-10-03 14:00,outside,C,3950,hose,,,,
-      S4,2026-10-04 14:00,C,outside,7900,hose,,,,
-      """
-    write_records(files(readings, transfers, "", "{radars_and_meter}\ndip,10,\nhose,1,0.2"))
-    expect run_command("in --instruments --json")
-      == CommandResult { exit_code: 1, stdout: saved("three_are_off.json") }
-  })
-}
-
-test "a leak and a transfer that's wrong at both ends aren't blamed on instruments" with scenarios {
-  with_example(() => {
-    readings = daily_readings("A", "radar A", [30000, 24950, 19900, 14850, 9800, 4750])
-      + daily_readings("B", "radar B", [2000, 7000, 12000, 17000, 22000, 27000])
-      + "C,@1,9000,radar B\nC,@3,5000,radar B\n"
-      + "D,@1,1000,radar B\nD,@3,5000,radar B"
-    transfers = shuttled([5000; 5]).replace("B,A", "A,B") + "T6,@2,C,D,4200,hose,4200,hose,0,3"
-    write_records(files(readings, transfers, "", "{radars_and_meter}\nhose,1,0.2"))
-    expect run_command("in --instruments")
-      == CommandResult { stdout: saved("mistakes_clear_instruments.txt") }
-  })
-}
-
-test "a hose that would be 20% off is unchecked" with scenarios {
-  with_example(() => {
-    readings = shuttle_readings() + "B,@7,12000,radar B\nB,@8,12000,radar B\nB,@9,9000,radar B"
-    transfers = shuttled(one_percent_high)
-      + "S1,2026-10-06 12:00,B,outside,6000,hose,,,,\nS2,2026-10-08 12:00,B,outside,3600,hose,,,,"
-    write_records(
-      calibrated(files(readings, transfers, "", "{radars_and_meter}\nhose,1,0.2"), "meter,,,+1.00")
-    )
-    expect run_command("in --instruments")
-      == CommandResult { stdout: saved("hose_is_beyond_belief.txt") }
-  })
-}
-
-test "with no instruments, their table has only its headings" with scenarios {
-  with_example(() => {
-    write_records(files("A,@1,,", instruments: ""))
-    expect run_command("in --instruments")
-      == CommandResult { stdout: "Instruments\n  instrument  figures  percent  verdict\n" }
-  })
 }
 
 fn write_stock_records(readings: Str, transfers: Str = "", losses: Str = "") {

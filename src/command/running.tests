@@ -7,6 +7,20 @@ import ../records { Files }
 import ../samples { day_text, files }
 
 const reports = embed "../reports/"
+const example_instruments: Str = embed "../../example/instruments.csv"
+const example_readings: Str = embed "../../example/readings.csv"
+const example_transfers: Str = embed "../../example/transfers.csv"
+const example_losses: Str = embed "../../example/losses.csv"
+pub const example_report: Str = embed "../../example/report.txt"
+
+pub fn example_files() -> Files {
+  Files {
+    instruments: example_instruments,
+    readings: example_readings,
+    transfers: example_transfers,
+    losses: example_losses,
+  }
+}
 
 // Starts a machine that has the records in the folder `in`.
 pub fn with_records(input: Files, scene: fn()) {
