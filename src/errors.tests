@@ -1,9 +1,8 @@
 import random
-import ./records { read_records }
-import ./samples { day_text, files, hour_text }
+import ./samples { cellar_of, day_text, hour_text }
 
 fn errors_of(readings: Str, transfers: Str = "", losses: Str = "") -> Errors {
-  Errors.new(Cellar.new(read_records(files(readings, transfers, losses))))
+  Errors.new(cellar_of(readings, transfers, losses))
 }
 
 // The last mistakes' shares of their liters, in each balance.

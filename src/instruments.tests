@@ -1,12 +1,10 @@
 import random
 import ./model
-import ./records { read_records }
-import ./samples { files, hour_text }
+import ./samples { cellar_of, hour_text }
 import ./trials { Mistake, Trial }
 
 fn verdicts(readings: Str, transfers: Str, losses: Str = "") -> List<Verdict> {
-  input = files(readings, transfers, losses, "G,10,\nH,10,\nM,5,")
-  assess_instruments(Cellar.new(read_records(input))).map(each => each.verdict)
+  assess_instruments(cellar_of(readings, transfers, losses)).map(each => each.verdict)
 }
 
 // 5000 liters go from A to B, 3000 come back, and 8000 go again. M reads them at `scale`.

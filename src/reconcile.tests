@@ -2,18 +2,9 @@ import random
 import ./instruments { assess_instruments }
 import ./model
 import ./network { Liters, to_float }
-import ./records { read_records }
-import ./samples { day_text, files, hour_text, misread_records, with_dates }
+import ./outcomes { declared, reconciled, suspect_names }
+import ./samples { cellar_of, day_text, hour_text, misread_records, with_dates }
 import ./scope { Kind }
-
-fn reconciled(
-  readings: Str,
-  transfers: Str = "",
-  losses: Str = "",
-  permit: Permit = 3,
-) -> Reconciliation {
-  reconcile(Cellar.new(read_records(files(readings, transfers, losses))), permit)
-}
 
 // Opening, in, out, loss, unexplained and closing.
 fn Reconciliation.rows(self) -> List<[Int; 6]> {
@@ -21,10 +12,6 @@ fn Reconciliation.rows(self) -> List<[Int; 6]> {
     each = published.balance
     [each.opening, each.inflow, each.outflow, each.loss, each.unexplained, each.closing]
   })
-}
-
-fn Reconciliation.named(self) -> List<List<Text>> {
-  @groups.map(group => group.map(suspect => @figures[suspect.id.quantity].name))
 }
 
 const racking = "A,@1,1000,G\nA,@3,400,G\nB,@1,0,G\nB,@3,590,G"
@@ -39,14 +26,14 @@ test "meters that nearly agree are reconciled, with the loss in the line" {
 
 test "a mistyped meter is named alone, flagged and put right" {
   outcome = reconciled(racking, "T,@2,A,B,900,M,590,M,10,5")
-  expect outcome.named() == [["T leaving A"]] and outcome.flagged_count() == 1
+  expect suspect_names(outcome) == [["T leaving A"]] and outcome.flagged_count() == 1
   expect outcome.rows()[2] == [0, 600, 590, 10, 0, 0]
   expect outcome.balances.map(each => each.is_in_doubt) == [true, false, true]
 }
 
 test "wine that never reached the next vat is unexplained" {
   outcome = reconciled(racking.replace("590", "400"), "T,@2,A,B,600,M,400,M,10,5")
-  expect outcome.named() == [["loss in transfer T"]]
+  expect suspect_names(outcome) == [["loss in transfer T"]]
   expect outcome.rows()[2] == [0, 600, 400, 10, 190, 0]
 }
 
@@ -129,7 +116,7 @@ test "stolen wine is unexplained, in the vat and the days that it left" (
   stolen: Stolen,
 ) {
   (outcome, place) = with_theft(seed, stolen)
-  expect outcome.named() == [["loss in {place}"]]
+  expect suspect_names(outcome) == [["loss in {place}"]]
   for published in outcome.balances {
     balance = published.balance
     is_robbed = balance.scope.title() == place
@@ -167,7 +154,7 @@ fn nonsense(seed: u64) -> Cellar {
   }
 
   instruments = "I0,0.001,\nI1,,0.5\nI2,10,\nI3,100000000,100\nspare,3,"
-  Cellar.new(read_records(files(readings, transfers, losses, instruments)))
+  cellar_of(readings, transfers, losses, instruments)
 }
 
 test "any records that are accepted have their instruments assessed" (seed: u64) {
@@ -192,14 +179,14 @@ test "a slip that explains everything is preferred to a loss that leaves a sligh
   transfers = "T0,@2,V0,V2,7713.5,M,,,5,3\nT1,@2,V1,V2,7308.9,M,7341.3,M,5,3\n"
     + "T2,@2,V3,V5,2921.9,M,2915.3,M,5,3\nT3,@4,V5,V2,1591.3,M,1583.7,M,5,3\n"
     + "T4,@4,V4,V1,3327.7,M,3308.2,M,5,3\nT5,@4,V2,V5,16683.2,M,,,5,3"
-  records = read_records(files(readings, transfers, "", "G,10,\nM,1,0.2"))
-  expect reconcile(Cellar.new(records), 3).named() == [[with_dates("V5 at @1")]]
+  outcome = reconciled(readings, transfers, "", "G,10,\nM,1,0.2")
+  expect suspect_names(outcome) == [[with_dates("V5 at @1")]]
 }
 
 // The fit holds both ends of the transfer at zero on its way, and neither can rise far by itself.
 test "a small transfer from a vat that dips empty isn't corrected to nothing" {
-  input = files("A,@1,0,G\nA,@3,0,G", "T,@4,A,outside,20,M,,,,", "A,@1,@5,10,1", "G,25,\nM,2,")
-  outcome = reconcile(Cellar.new(read_records(input)), 3)
+  outcome =
+    reconciled("A,@1,0,G\nA,@3,0,G", "T,@4,A,outside,20,M,,,,", "A,@1,@5,10,1", "G,25,\nM,2,")
   expect outcome.rows() == [[30, 0, 0, 5, 0, 25], [25, 0, 20, 5, 0, 0], [0, 20, 20, 0, 0, 0]]
   expect not outcome.needs_attention()
 }
@@ -207,16 +194,16 @@ test "a small transfer from a vat that dips empty isn't corrected to nothing" {
 test "a reading is named beside an unmetered transfer that it makes slightly negative" {
   readings = "A,@1,5000,G\nA,@3,{each(5000, 5005)},G\nA,@5,4100,G"
   outcome = reconciled(readings, "T,@2,A,outside,,,,,,")
-  expect outcome.named() == [["loss in A from @3 to @5", "A at @3", "A at @5"].map(with_dates)]
+  expect suspect_names(outcome)
+    == [["loss in A from @3 to @5", "A at @3", "A at @5"].map(with_dates)]
   expect outcome.groups[0][1].implied == 4100
 }
 
 // The gauge is so much the better instrument that the best fit takes all 500 liters off the
 // transfer.
 test "a measurement that's held at zero can still be a suspect" {
-  input = files("A,@1,0,G", "T,@2,A,outside,500,M,,,,", "A,@1,@3,2,1", "G,1,\nM,25,")
-  outcome = reconcile(Cellar.new(read_records(input)), 3)
-  expect outcome.named()
+  outcome = reconciled("A,@1,0,G", "T,@2,A,outside,500,M,,,,", "A,@1,@3,2,1", "G,1,\nM,25,")
+  expect suspect_names(outcome)
     == [["loss in A from @1 to the end", "A at @1", "T leaving A"].map(with_dates)]
   expect outcome.groups[0].map(suspect => suspect.implied) == [-500, 502, 0]
 }
@@ -252,7 +239,7 @@ fn expect_losses_to_add_up(cellar: Cellar, outcome: Reconciliation, best: [F64])
 
 test "an unmetered transfer doesn't hide that a vat gave more than it held" {
   outcome = reconciled("A,@1,1000,G", "T,@2,A,outside,5000,M,,,,\nU,@3,A,outside,,,,,,")
-  expect outcome.named()
+  expect suspect_names(outcome)
     == [["loss in A from @1 to the end", "A at @1", "T leaving A"].map(with_dates)]
   expect outcome.groups[0].map(suspect => suspect.implied) == [-4000, 5000, 1000]
   expect outcome.balances.map(each => each.is_in_doubt) == [true]
@@ -260,7 +247,8 @@ test "an unmetered transfer doesn't hide that a vat gave more than it held" {
 
 test "two unmetered deliveries don't hide that wine has left a vat" {
   outcome = reconciled("A,@1,5000,G\nA,@4,1000,G", "T,@2,outside,A,,,,,,\nU,@3,outside,A,,,,,,")
-  expect outcome.named() == [["loss in A from @1 to @4", "A at @1", "A at @4"].map(with_dates)]
+  expect suspect_names(outcome)
+    == [["loss in A from @1 to @4", "A at @1", "A at @4"].map(with_dates)]
   expect outcome.groups[0].map(suspect => suspect.implied) == [4000, 1000, 5000]
   expect outcome.balances.is_empty()
 }
@@ -296,8 +284,7 @@ fn leaking(
 
   gauge = "G,{["0.1", "2", "10"][rng.below(3)]},"
   rows = divided(edit rng, days, F64(stated), F64(uncertainty), row_count)
-  input = files(readings.join("\n"), "", rows, gauge)
-  (reconcile(Cellar.new(read_records(input)), permit), stated, uncertainty)
+  (reconciled(readings.join("\n"), "", rows, gauge, permit), stated, uncertainty)
 }
 
 // Divides a loss and its variance among rows, in any order, which needn't end at a reading.
@@ -359,7 +346,7 @@ test "a leak of 4 deviations is flagged once, over any number of balances and ro
   var rng = random.new(1)
   readings = List.filled_by(Size(days + 1), day => "A,{day_text(day)},{9000 - 500 * day / days},G")
   rows = divided(edit rng, days, 100.0, 100.0, row_count)
-  outcome = reconcile(Cellar.new(read_records(files(readings.join("\n"), "", rows, "G,0.1,"))), 3)
+  outcome = reconciled(readings.join("\n"), "", rows, "G,0.1,")
   expect outcome.flagged_count() == 1 and outcome.overruns.size == 1
 }
 
@@ -375,8 +362,8 @@ test "a steady loss that's within its uncertainty isn't flagged as a whole" (
 
 fn overrun_volumes(levels: [Int]) -> List<Int?> {
   readings = List.filled_by(levels.size, at => "A,@{2 * at + 1},{levels[at]},G").join("\n")
-  input = files(readings, "", "A,@1,@9,40,20\nA,@4,,500,200", "G,0.1,")
-  reconcile(Cellar.new(read_records(input)), 3).overruns.map(overrun => overrun.figure.volume)
+  reconciled(readings, "", "A,@1,@9,40,20\nA,@4,,500,200", "G,0.1,").overruns
+    .map(overrun => overrun.figure.volume)
 }
 
 test "a rough figure for the lees neither hides a slow leak nor makes one" {
@@ -395,8 +382,7 @@ test "an undetermined loss adds nothing to a spread loss or a total" (
   readings = List.filled_by(7, day => "A,@{day + 1},{3000 - daily * day},G").join("\n")
   shipment = "T,@8,A,outside,{3000 + overdraft},M,,,,"
   rows = each("A,@1,@9,80,28", "A,@1,@3,20,14\nA,@3,@5,20,14\nA,@5,@7,20,14\nA,@7,@9,20,14")
-  input = files(readings, shipment, rows, "G,0.1,\nM,1,")
-  outcome = reconcile(Cellar.new(read_records(input)), 3)
+  outcome = reconciled(readings, shipment, rows, "G,0.1,\nM,1,")
   expect outcome.withheld.size == 1
   expect outcome.flagged_count() == outcome.overruns.size
   expect outcome.overruns.map(overrun => overrun.figure.volume)
@@ -409,8 +395,7 @@ fn flagged_spreads(losses: Str) -> List<(Text, Int?, Text)> {
     List.filled_by(9, day => "{vat},@{day + 1},{1000 - 30 * day},G")
   })
 
-  input = files(readings.join("\n"), "", losses, "G,0.1,")
-  reconcile(Cellar.new(read_records(input)), 3).overruns.map(overrun => {
+  reconciled(readings.join("\n"), "", losses, "G,0.1,").overruns.map(overrun => {
     (overrun.figure.name, overrun.figure.volume, overrun.figure.entries[0].original.source)
   })
 }
@@ -468,8 +453,10 @@ fn with_twin_faults(seed: u64) -> (Cellar, List<Text>) {
     transfers.add("T{day},@{day},V{from},V{to},{sent},M,{received},M,,\n")
   }
 
-  input = files(readings, transfers, "", "G,10,\nM,{[1, 5, 20][rng.below(3)]},")
-  (Cellar.new(read_records(input)), errors.keys().map(name => with_dates(name)))
+  (
+    cellar_of(readings, transfers, "", "G,10,\nM,{[1, 5, 20][rng.below(3)]},"),
+    errors.keys().map(name => with_dates(name)),
+  )
 }
 
 fn loss_name(vat: Int, day: Int) -> Text { "loss in V{vat} from @{day - 1} to @{day + 1}" }
@@ -495,12 +482,12 @@ test "a miscopied shipment from a vat that wasn't read again is implied to be al
 
 test "a transfer isn't named again where one of its ends is a suspect alone" {
   outcome = reconciled("A,@1,3000,G\nA,@3,2000,G", "T,@2,A,outside,1900,M,1900,M,0,1000")
-  expect outcome.named()[0].has("T leaving A") and outcome.paired().is_empty()
+  expect suspect_names(outcome)[0].has("T leaving A") and outcome.paired().is_empty()
 }
 
 test "an end that's blank isn't measured, though its instrument is given" {
   outcome = reconciled("A,@1,3000,G\nA,@3,2000,G", "T,@2,A,outside,1900,M,,M,,")
-  expect outcome.named()[0].has("T leaving A") and outcome.paired().is_empty()
+  expect suspect_names(outcome)[0].has("T leaving A") and outcome.paired().is_empty()
 }
 
 // The gap is 60 liters, and its deviation is the root of 10² + 10² + 5² / 2, so the score is 4.116.
@@ -530,24 +517,18 @@ fn shipments(days: Size, liters: Liters) -> Text {
     .join("\n")
 }
 
-// The vats' out, loss and unexplained, added up.
-fn Reconciliation.declared(self) -> List<Int> {
-  vats = @balances.map(each => each.balance).filter(each => each.scope.kind == :vat)
-  [vats.sum(each => each.outflow), vats.sum(each => each.loss), vats.sum(each => each.unexplained)]
-}
-
-fn bottled(shipped: Liters, falls: [Liters], losses: Str) -> Reconciliation {
-  input = files(falling(falls), shipments(falls.size, shipped), losses, "G,10,\nM,0.5,")
-  reconcile(Cellar.new(read_records(input)), 3)
+// A ships the same metered liters on each day of a quarter, and falls by the same amount.
+fn bottled(shipped: Liters, fall: Liters, expected_loss: Int) -> Reconciliation {
+  row = "A,{day_text(0)},{day_text(90)},{expected_loss},2"
+  reconciled(falling(List.filled(90, fall)), shipments(90, shipped), row, "G,10,\nM,0.5,")
 }
 
 test "bottled wine isn't rounded into loss, nor loss into bottled wine" {
-  quarter = "A,{day_text(0)},{day_text(90)}"
-  large = bottled(100.4, List.filled(90, 100.8), "{quarter},36,2")
-  expect large.declared() == [9036, 36, 0] and not large.needs_attention()
+  large = bottled(100.4, 100.8, 36)
+  expect declared(large) == [9036, 36, 0] and not large.needs_attention()
 
-  small = bottled(7.5, List.filled(90, 8), "{quarter},45,2")
-  expect small.declared() == [675, 45, 0] and not small.needs_attention()
+  small = bottled(7.5, 8, 45)
+  expect declared(small) == [675, 45, 0] and not small.needs_attention()
 }
 
 // Three vats do the same jobs and lose the same liters every day, so the same fractions recur.
@@ -586,7 +567,7 @@ fn daily_routine(seed: u64, days: DayCount) -> Cellar {
     losses.add("V{vat},{day_text(0)},{day_text(days)},{liters * days},2\n")
   }
 
-  Cellar.new(read_records(files(readings, transfers, losses)))
+  cellar_of(readings, transfers, losses)
 }
 
 test "rounding doesn't pile up in a vat's losses, or in the transfers'" (
@@ -626,8 +607,7 @@ fn partly_checked(
   }
 
   rows = divided(edit rng, days, 10.5 * F64(days), 8.0 * F64(days).sqrt(), row_count)
-  input = files(readings, transfers, rows, "G,0.01,")
-  (reconcile(Cellar.new(read_records(input)), 3), checked.map(day_text))
+  (reconciled(readings, transfers, rows, "G,0.01,"), checked.map(day_text))
 }
 
 test "the days that are checked are permitted just their own share of a vat's rows" (
@@ -671,8 +651,7 @@ test "however a leak is divided, it isn't ordinary loss where none is expected" 
     }
   }
 
-  input = files(falling(falls), transfers, losses, "G,0.01,")
-  outcome = reconcile(Cellar.new(read_records(input)), 3)
+  outcome = reconciled(falling(falls), transfers, losses, "G,0.01,")
   balances = outcome.balances.map(each => each.balance)
   leaky = balances.filter(each => leaky_days.has(each.scope.start_text()))
 
@@ -685,36 +664,39 @@ test "however a leak is divided, it isn't ordinary loss where none is expected" 
 }
 
 test "a barrel that loses a liter a day for a quarter has 90 unexplained" {
-  input = files(falling(List.filled(90, 1)), "", "", "G,0.1,")
-  outcome = reconcile(Cellar.new(read_records(input)), 3)
-  expect outcome.declared() == [0, 0, 90] and outcome.flagged_count() == 1
+  outcome = reconciled(falling(List.filled(90, 1)), "", "", "G,0.1,")
+  expect declared(outcome) == [0, 0, 90] and outcome.flagged_count() == 1
 }
 
 test "a flag where none is expected comes after the totals" {
   readings = "A,@1,225,G\nA,@2,224,G\nA,@3,223,G\nB,@1,900,G\nB,@2,862,G\nB,@3,824,G"
-  input = files(readings, "", "B,@1,@2,10,10\nB,@2,@3,10,10", "G,0.1,")
-  expect reconcile(Cellar.new(read_records(input)), 3).overruns
+  expect reconciled(readings, "", "B,@1,@2,10,10\nB,@2,@3,10,10", "G,0.1,").overruns
       .map(each => each.figure.entries[0].original.source)
     == ["losses.csv, 2 rows", "none expected"]
 }
 
+// On each of 20 days, A ships 10 liters and loses 200, so every day is flagged.
+fn leaking_heavily(expected_loss: Int, uncertainty: Int) -> Reconciliation {
+  row = "A,{day_text(0)},{day_text(20)},{expected_loss},{uncertainty}"
+  reconciled(falling(List.filled(20, 210)), shipments(20, 10), row, "G,10,\nM,0.5,")
+}
+
 test "half a liter a day isn't rounded up on each day that's flagged" {
-  outcome = bottled(10, List.filled(20, 210), "A,{day_text(0)},{day_text(20)},10,20")
-  expect (outcome.declared()[1] - 10).abs() <= 1
+  outcome = leaking_heavily(10, 20)
+  expect (declared(outcome)[1] - 10).abs() <= 1
 }
 
 test "a row isn't flagged for how its flagged days are rounded" {
-  outcome = bottled(10, List.filled(20, 210), "A,{day_text(0)},{day_text(20)},8,1")
-  expect (outcome.declared()[1] - 8).abs() <= 1 and outcome.overruns.is_empty()
+  outcome = leaking_heavily(8, 1)
+  expect (declared(outcome)[1] - 8).abs() <= 1 and outcome.overruns.is_empty()
 }
 
 // The vat should lose 0.6 liters a day. From day 20 it loses 2.4, which flags the second row.
 test "a leak's odd liters aren't rounded into the ordinary loss of other days" {
   rows = "A,{day_text(0)},{day_text(20)},12,1\nA,{day_text(20)},{day_text(40)},12,5"
   falls = List.filled(20, Liters(101.2)) + List.filled(20, Liters(103))
-  input = files(falling(falls), shipments(40, 100.6), rows, "G,0.01,\nM,0.01,")
-  outcome = reconcile(Cellar.new(read_records(input)), 3)
-  expect outcome.declared() == [4024, 24, 36]
+  outcome = reconciled(falling(falls), shipments(40, 100.6), rows, "G,0.01,\nM,0.01,")
+  expect declared(outcome) == [4024, 24, 36]
 }
 
 // A ships the same metered liters every day, and from some day on it leaks slowly. On some days
@@ -756,8 +738,10 @@ fn leaky_routine(seed: u64, days: DayCount) -> (Cellar, List<Liters>) {
     losses.add("A,{day_text(from)},{day_text(to)},{in_vat * (to - from)},{uncertainty}\n")
   }
 
-  input = files(falling(falls), transfers, losses, "G,0.001,\nM,0.001,\nN,0.001,")
-  (Cellar.new(read_records(input)), vat_losses + line_losses)
+  (
+    cellar_of(falling(falls), transfers, losses, "G,0.001,\nM,0.001,\nN,0.001,"),
+    vat_losses + line_losses,
+  )
 }
 
 // The balances that keep their expected loss may be a liter off in all, and so may the rest.

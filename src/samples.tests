@@ -213,7 +213,7 @@ fn noisy(edit rng: random.Rng, liters: F64, uncertainty: F64) -> Text {
   max(liters + uncertainty * rng.normal(), 0.0).to_fixed(1)
 }
 
-const usual_instruments = "G,10,\nH,10,\nM,5,"
+pub const usual_instruments = "G,10,\nH,10,\nM,5,"
 
 // Adds the headers to some rows. In them, "@3" is short for 3 October, at 08:00.
 pub fn files(

@@ -1,8 +1,6 @@
-import ./cellar { Cellar }
 import ./ledger { Permit }
 import ./reconcile { reconcile }
-import ./records { read_records }
-import ./samples { files }
+import ./samples { cellar_of }
 
 fn Line.outline(self) -> Text {
   liters = if @volumes is some(volumes) { "{volumes.columns()}" } else { "withheld" }
@@ -16,7 +14,7 @@ fn stock_of(
   losses: Str = "",
   permit: Permit = 3,
 ) -> List<Text> {
-  cellar = Cellar.new(read_records(files(readings, transfers, losses)))
+  cellar = cellar_of(readings, transfers, losses)
   stock = stock_account(cellar.vats, reconcile(cellar, permit))
   lines = stock.vats.map(vat => {
     "{vat.scope.title().replace("2026-10-0", "@").replace(" 08:00", "")}: {vat.line.outline()}"

@@ -2,8 +2,7 @@
 
 import random
 import ./cellar { Cellar }
-import ./records { read_records }
-import ./samples { day_text, files, hour_text }
+import ./samples { cellar_of, day_text, hour_text }
 
 pub data Trial {
   vat_count: Size = 4,
@@ -67,7 +66,7 @@ pub fn Trial.cellar(self, seed: u64) -> Cellar {
   }
 
   gauges = List.filled_by(@vat_count, vat => "G{vat},10,\n").join("")
-  Cellar.new(read_records(files(readings, transfers, losses, "{gauges}M0,5,\nM1,5,")))
+  cellar_of(readings, transfers, losses, "{gauges}M0,5,\nM1,5,")
 }
 
 data Slip { kind: Mistake, vat: Int, day: Int, liters: F64 }
