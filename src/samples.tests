@@ -258,3 +258,12 @@ pub fn day_text(day: Int) -> Text { hour_text(24 * day) }
 
 // So many hours after 08:00 on that day.
 pub fn hour_text(hour: Int) -> Text { time_text(Moment.from_seconds(1_790_841_600) + 1h * hour) }
+
+// A's readings on each day, given how far it falls on each.
+pub fn falling(falls: [Liters]) -> Text {
+  List
+    .filled_by(falls.size + 1, day => "A,{day_text(day)},{20_000 - falls[..day].sum()},G")
+    .join("\n")
+}
+
+pub type DayCount = Int where 1 <= it <= 24
