@@ -1,6 +1,6 @@
 import random
 import ./model
-import ./samples { cellar_of, hour_text }
+import ./samples { cellar_of, hour_text, nonsense }
 import ./trials { Mistake, Trial }
 
 fn verdicts(readings: Str, transfers: Str, losses: Str = "") -> List<Verdict> {
@@ -80,6 +80,10 @@ test "one wrong row of losses clears an instrument, though it falls in several b
 test "records with no balances leave every instrument unchecked" {
   expect verdicts(each("A,@1,,", "A,@1,1000,G", "A,@1,1000,G\nA,@1,1050,H"), "")
     == [:unchecked, :unchecked, :unchecked]
+}
+
+test "any records that are accepted have their instruments assessed" (seed: u64) {
+  expect assess_instruments(nonsense(seed)).size == 5
 }
 
 // So few vats and days that mistakes and instruments can often pass for each other.

@@ -213,6 +213,33 @@ fn noisy(edit rng: random.Rng, liters: F64, uncertainty: F64) -> Text {
   max(liters + uncertainty * rng.normal(), 0.0).to_fixed(1)
 }
 
+// Records that are nonsense, with the least and the greatest figures that the files may have.
+pub fn nonsense(seed: u64) -> Cellar {
+  var rng = random.new(seed), readings = "", transfers = "", losses = ""
+  amounts = ["0", "0.001", "0.5", "7.25", "1000", "1000", "1003", "99999999.499", "100000000"]
+  places = ["V0", "V1", "V2", "outside"]
+  measure = List.filled_by(60, _ => {
+    if rng.chance(0.25) { "," } else { "{amounts[rng.below(9)]},I{rng.below(4)}" }
+  })
+
+  for vat in 0..3 {
+    for day in 3..=7 by 2 { readings.add("V{vat},@{day},{measure[vat * 10 + day]}\n") }
+    if rng.chance(0.5) { readings.add("V{vat},@5,{amounts[rng.below(9)]},spare\n") }
+    if rng.chance(0.5) {
+      losses.add("V{vat},@2,@6,{amounts[rng.below(9)]},{amounts[rng.below(9)]}\n")
+    }
+  }
+
+  for n in 0..rng.below(10) {
+    from = rng.below(4)
+    ends = "{places[from]},{places[(from + rng.between(1, 3)) % 4]}"
+    transfers.add("T{n},@{2 * rng.between(1, 4)},{ends},{measure[30 + n]},{measure[40 + n]},,\n")
+  }
+
+  instruments = "I0,0.001,\nI1,,0.5\nI2,10,\nI3,100000000,100\nspare,3,"
+  cellar_of(readings, transfers, losses, instruments)
+}
+
 pub const usual_instruments = "G,10,\nH,10,\nM,5,"
 
 // Adds the headers to some rows. In them, "@3" is short for 3 October, at 08:00.
