@@ -1,23 +1,9 @@
 #!/usr/bin/env python3
 """Runs the built program, $PROGRAM, with --instruments, on simulated seasons whose faults are known."""
-import csv
-import datetime
-import json
-import os
 import random
-import subprocess
 import time
 
-
-def stamp(week, minutes=0):
-    moment = datetime.datetime(2026, 9, 1) + datetime.timedelta(weeks=week, minutes=minutes)
-    return moment.strftime("%Y-%m-%d %H:%M")
-
-
-def write(name, header, rows):
-    os.makedirs("instruments", exist_ok=True)
-    with open(f"instruments/{name}.csv", "w", newline="") as file:
-        csv.writer(file).writerows([header.split()] + rows)
+from harness import run_program, stamp, write_records
 
 
 def simulate(seed, vat_count, offsets={}, slip_count=0, leak_count=0, week_count=13, is_racking=False):
@@ -55,17 +41,14 @@ def simulate(seed, vat_count, offsets={}, slip_count=0, leak_count=0, week_count
     for row, column in rng.sample([(row, 2) for row in readings] + [(row, 4) for row in transfers], slip_count):
         row[column] = round(rng.choice([row[column] * 10, row[column] + rng.uniform(200, 2000)]), 1)
 
-    write("instruments", "instrument liters percent",
-          [[f"gauge {vat}", 10, ""] for vat in levels] + [["meter", 1, 0.2], ["hose", 1, 0.2]])
-    write("readings", "vat time liters instrument", readings)
-    write("transfers", "transfer time from to sent sent_by received received_by loss loss_uncertainty", transfers)
-    write("losses", "vat from to liters uncertainty", losses)
+    gauges = [[f"gauge {vat}", 10, ""] for vat in levels]
+    write_records(gauges + [["meter", 1, 0.2], ["hose", 1, 0.2]], readings, transfers, losses)
 
 
 def found_off():
-    run = subprocess.run([os.environ["PROGRAM"], "--instruments", "--json", "instruments"], stdout=subprocess.PIPE)
-    off = {each["instrument"]: each for each in json.loads(run.stdout)["instruments"] if each["verdict"] == "off"}
-    assert run.returncode == (1 if off else 0)
+    run = run_program("--instruments")
+    off = {each["instrument"]: each for each in run.report["instruments"] if each["verdict"] == "off"}
+    assert run.exit_code == (1 if off else 0)
     return off
 
 

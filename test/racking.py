@@ -4,18 +4,10 @@
 It tries 1000 fortnights with one slip each, and then a quarter with 200 vats and 20 slips, first
 in full and then with most of its other figures left blank.
 """
-import csv
-import datetime
-import json
-import os
 import random
-import subprocess
 import time
 
-
-def stamp(week, minutes=0):
-    moment = datetime.datetime(2026, 9, 1) + datetime.timedelta(weeks=week, minutes=minutes)
-    return moment.strftime("%Y-%m-%d %H:%M")
+from harness import run_program, stamp, write_records
 
 
 def simulate(rng, vat_count, week_count):
@@ -56,18 +48,8 @@ def add_slips(rng, readings, transfers, count):
 
 def disagreements(readings, transfers):
     """Returns the names in each one."""
-    os.makedirs("racking", exist_ok=True)
-    for name, header, rows in [
-        ("instruments", "instrument liters percent", [["gauge", 10, ""], ["meter", 1, 0.2]]),
-        ("readings", "vat time liters instrument", readings),
-        ("transfers", "transfer time from to sent sent_by received received_by loss loss_uncertainty", transfers),
-        ("losses", "vat from to liters uncertainty", []),
-    ]:
-        with open(f"racking/{name}.csv", "w", newline="") as file:
-            csv.writer(file).writerows([header.split()] + rows)
-
-    run = subprocess.run([os.environ["PROGRAM"], "--json", "racking"], stdout=subprocess.PIPE)
-    groups = json.loads(run.stdout)["disagreements"]
+    write_records([["gauge", 10, ""], ["meter", 1, 0.2]], readings, transfers, [])
+    groups = run_program().report["disagreements"]
     for group in groups:
         assert all(each["implied"] >= 0 or each["quantity"].startswith("loss") for each in group), group
     return [{each["quantity"] for each in group} for group in groups]

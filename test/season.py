@@ -3,23 +3,15 @@
 
 Usage: season.py [VATS WEEKS FAULTS [SEED]]
 """
-import csv
-import datetime
-import json
-import os
 import random
-import subprocess
 import sys
 import time
+
+from harness import run_program, stamp, write_records
 
 vat_count, week_count, fault_count, seed = [int(a) for a in sys.argv[1:]] + [200, 13, 20, 1][len(sys.argv) - 1:]
 rng = random.Random(seed)
 GAUGE, METER = 10, 3
-
-
-def stamp(week, minutes=0):
-    moment = datetime.datetime(2026, 9, 1) + datetime.timedelta(weeks=week, minutes=minutes)
-    return moment.strftime("%Y-%m-%d %H:%M")
 
 
 def measure(liters, uncertainty):
@@ -51,11 +43,6 @@ def simulate():
                 losses.append([vat, stamp(week), stamp(week + 1), 6, 2])
 
 
-def write(name, header, rows):
-    with open(f"season/{name}.csv", "w", newline="") as file:
-        csv.writer(file).writerows([header.split()] + rows)
-
-
 readings, transfers, losses, truth = simulate()
 faults = set()
 for row in rng.sample(readings, fault_count // 2):
@@ -65,16 +52,10 @@ for row in rng.sample(transfers, fault_count // 2):
     row[4] = round(row[4] + rng.uniform(200, 2000), 1)
     faults.add(f"{row[0]} leaving {row[2]}")
 
-os.makedirs("season", exist_ok=True)
-write("instruments", "instrument liters percent", [["gauge", GAUGE, ""], ["meter", METER, ""]])
-write("readings", "vat time liters instrument", readings)
-write("transfers", "transfer time from to sent sent_by received received_by loss loss_uncertainty", transfers)
-write("losses", "vat from to liters uncertainty", losses)
-
+write_records([["gauge", GAUGE, ""], ["meter", METER, ""]], readings, transfers, losses)
 started = time.monotonic()
-run = subprocess.run([os.environ["PROGRAM"], "--json", "--stock", "season"], stdout=subprocess.PIPE)
+exit_code, report = run_program("--stock")
 print(f"{len(readings)} readings and {len(transfers)} transfers took {time.monotonic() - started:.1f} s")
-report = json.loads(run.stdout)
 quantities = {quantity["name"]: quantity for quantity in report["quantities"]}
 
 assert len(report["balances"]) == vat_count * week_count + len(transfers)
@@ -105,7 +86,7 @@ for vat, when, liters, _ in readings:
 groups = [{suspect["quantity"] for suspect in group} for group in report["disagreements"]]
 assert faults <= set().union(*groups), faults.difference(*groups)
 assert all(group & faults for group in groups), [group for group in groups if not group & faults]
-assert run.returncode == 1
+assert exit_code == 1
 
 # Away from the suspects, the reconciled levels are nearer to the truth than the gauges were.
 sound = [(quantities[name], level) for name, level in truth.items() if not any(name in g for g in groups)]
