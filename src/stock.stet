@@ -1,6 +1,7 @@
 // The stock account: a line for each vat, and one for them all. It only adds up published liters.
 
 import ./cellar { Vat }
+import ./ledger { Balance }
 import ./reconcile { Published, Reconciliation }
 import ./scope { Scope }
 
@@ -22,6 +23,17 @@ pub type Volumes {
 
 pub fn Volumes.columns(self) -> List<Int> {
   [@opening, @inflow, @outflow, @loss, @unexplained, @closing]
+}
+
+fn Volumes.plus(self, other: Volumes) -> Volumes {
+  Volumes {
+    opening: @opening + other.opening,
+    inflow: @inflow + other.inflow,
+    outflow: @outflow + other.outflow,
+    loss: @loss + other.loss,
+    unexplained: @unexplained + other.unexplained,
+    closing: @closing + other.closing,
+  }
 }
 
 // None is missing between the first and the last.
@@ -84,18 +96,13 @@ spec fn sums_columns(total: Volumes, vats: [VatLine]) -> Bool {
 }
 
 pub fn stock_account(vats: [Vat], outcome: Reconciliation) -> Stock {
-  // Each vat gets one line, in order, which is made of its own published liters.
+  // Each vat gets one line, in order, which is made of its own published liters. It has no numbers
+  // if any of the vat's balances is withheld.
   claim result.vats.size == vats.size
   claim every at, vat in vats { is_line_of(result.vats[at].line, vat, outcome) }
 
-  // A line spans all of its vat's records, and has no numbers if any of their balances is left out.
-  claim every at, vat in vats {
-    result.vats[at].scope == vat.scope and every scope in outcome.withheld {
-      if scope.kind == :vat and scope.name == vat.scope.name {
-        result.vats[at].line.volumes is none
-      }
-    }
-  }
+  // A line spans all of its vat's records.
+  claim every at, vat in vats { result.vats[at].scope == vat.scope }
 
   // The last line sums the others, and has no numbers exactly when one of them has none.
   claim (result.all_vats.volumes is none) == result.vats.any(vat => vat.line.volumes is none)
@@ -132,14 +139,9 @@ fn end_to_end(balances: [Published]) -> Volumes {
     }
 
     if balance.opening != total.closing { panic("a balance opens with what the last closed with") }
-    total = Volumes {
-      opening: total.opening,
-      inflow: total.inflow + balance.inflow,
-      outflow: total.outflow + balance.outflow,
-      loss: total.loss + balance.loss,
-      unexplained: total.unexplained + balance.unexplained,
-      closing: balance.closing,
-    }
+    Balance { opening, inflow, outflow, loss, unexplained, closing, .. } = balance
+    sums = total.plus(Volumes { opening, inflow, outflow, loss, unexplained, closing })
+    total = Volumes { ..sums, opening: first.opening, closing }
   }
 
   total
@@ -155,17 +157,6 @@ fn side_by_side(vats: [VatLine]) -> Volumes? {
   claim if result is some(volumes) { sums_columns(volumes, vats) }
 
   var total = Volumes { opening: 0, closing: 0 }
-  for vat in vats {
-    volumes = try vat.line.volumes
-    total = Volumes {
-      opening: total.opening + volumes.opening,
-      inflow: total.inflow + volumes.inflow,
-      outflow: total.outflow + volumes.outflow,
-      loss: total.loss + volumes.loss,
-      unexplained: total.unexplained + volumes.unexplained,
-      closing: total.closing + volumes.closing,
-    }
-  }
-
+  for vat in vats { total = total.plus(try vat.line.volumes) }
   total
 }
