@@ -99,9 +99,9 @@ Looking up each figure by its own instrument and time, and refusing only rows th
 - A vat that was read once, with no transfer or loss, has its published level instead, if that's determined.
 - `all vats` sums the lines. It's withheld or in doubt exactly when one of them is.
 
-The order of the vats and of their balances, a line's times, and finding the vats that were read once, are only tested.
+The order of the vats and of their balances, a withheld line's times, and finding the vats that were read once, are only tested.
 
-**Checked on every run:** each balance and stock line closes exactly in whole liters, and a line's balances follow each other with no gap. It's proved that the program would stop sooner than publish any other. That it never has to stop is only tested.
+**Checked on every run:** each balance and stock line closes exactly in whole liters, and a line with numbers runs from its first balance's `from` to its last one's `to`, with no gap between them. It's proved that the program would stop sooner than publish any other. That it never has to stop is only tested.
 
 **Tested against a model** that shares no code with the program (src/model.tests), on small drawn records with unmetered transfers, empty vats and slips:
 - That the corrections are the smallest, that no level or transfer is negative, and that each published volume is within a liter of the best fit. So is all that each vat lost, and all that the transfers did.

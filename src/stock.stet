@@ -43,6 +43,13 @@ spec fn are_unbroken(balances: [Published]) -> Bool {
   }
 }
 
+// It runs from the first one's `from` to the last one's `to`.
+spec fn spans(scope: Scope, balances: [Published]) -> Bool {
+  balances.size > 0
+    and scope.from == balances[0].balance.scope.from
+    and scope.to == balances[balances.size - 1].balance.scope.to
+}
+
 spec fn adds_up(volumes: Volumes, balances: [Published]) -> Bool {
   balances.size > 0
     and volumes.opening == balances[0].balance.opening
@@ -53,10 +60,17 @@ spec fn adds_up(volumes: Volumes, balances: [Published]) -> Bool {
     and volumes.closing == balances[balances.size - 1].balance.closing
 }
 
-spec fn is_line_of_balances(line: Line, balances: [Published], is_withheld: Bool) -> Bool {
+spec fn is_line_of_balances(
+  line: Line,
+  scope: Scope,
+  balances: [Published],
+  is_withheld: Bool,
+) -> Bool {
   (line.volumes is none) == is_withheld
-    and (if line.volumes is some(volumes) { are_unbroken(balances) and adds_up(volumes, balances) })
     and line.is_in_doubt == balances.any(each => each.is_in_doubt)
+    and if line.volumes is some(volumes) {
+      spans(scope, balances) and are_unbroken(balances) and adds_up(volumes, balances)
+    }
 }
 
 spec fn is_line_of_level(line: Line, level: Int?, is_in_doubt: Bool) -> Bool {
@@ -82,7 +96,7 @@ spec fn is_line_of(line: Line, vat: Vat, outcome: Reconciliation) -> Bool {
       and level < outcome.is_in_doubt.size
       and is_line_of_level(line, outcome.figures[level].volume, outcome.is_in_doubt[level])
   } else {
-    is_line_of_balances(line, own, is_withheld)
+    is_line_of_balances(line, vat.scope, own, is_withheld)
   }
 }
 
@@ -120,7 +134,7 @@ fn vat_line(vat: Vat, outcome: Reconciliation) -> Line {
   is_in_doubt = own.any(each => each.is_in_doubt)
   if outcome.withheld.any(scope => is_of(scope, vat)) { return Line { volumes: none, is_in_doubt } }
 
-  level = vat.only_level else return Line { volumes: end_to_end(own), is_in_doubt }
+  level = vat.only_level else return Line { volumes: end_to_end(vat.scope, own), is_in_doubt }
   volumes =
     outcome.figures[level].volume.map(liters => Volumes { opening: liters, closing: liters })
   Line { volumes, is_in_doubt: outcome.is_in_doubt[level] }
@@ -128,10 +142,14 @@ fn vat_line(vat: Vat, outcome: Reconciliation) -> Line {
 
 fn is_of(scope: Scope, vat: Vat) -> Bool { scope.kind == :vat and scope.name == vat.scope.name }
 
-fn end_to_end(balances: [Published]) -> Volumes {
-  claim are_unbroken(balances) and adds_up(result, balances)
+fn end_to_end(scope: Scope, balances: [Published]) -> Volumes {
+  claim spans(scope, balances) and are_unbroken(balances) and adds_up(result, balances)
 
-  first = balances[0].balance
+  (first, last) = (balances[0].balance, balances[balances.size - 1].balance)
+  if first.scope.from != scope.from or last.scope.to != scope.to {
+    panic("a vat's balances cover all of its records")
+  }
+
   var total = Volumes { opening: first.opening, closing: first.opening }
   for at, Published { balance, .. } in balances {
     if at > 0 and balance.scope.from != balances[at - 1].balance.scope.to {
