@@ -117,13 +117,13 @@ A figure under a calibration is *adjusted* to recorded ÷ (1 + percent/100), to 
 
 ## The report
 - **A balance** covers a vat from one reading to the next, or one transfer. It's *in doubt* if it has a suspect or a flag.
-- **A volume** is the best fit, rounded down or up. So is the sum of a vat's published loss and unexplained liters, and that of all the transfers'.
+- **A volume** is the best fit, rounded down or up so that the balances close, and isn't always the nearest liter. The same goes for the sum of a vat's published loss and unexplained liters, and for that of all the transfers'.
 - **A disagreement** lists each measurement that would explain all of it with no level or transfer below zero, and what the rest of the records imply for it. These are its *suspects*. The first is set aside, so that its error doesn't spread.
 - **A flag** marks a correction beyond the permitted uncertainty. A flagged loss stays at what was expected, and the rest is *unexplained*. A loss that's spread over several balances is judged as a whole too, so that a slow leak shows. If it's flagged, all of those balances keep their expected loss. The JSON lists it under `flagged_spread_losses`.
 - **A vat's total** is judged after its rows, as one spread loss, where two or more of its rows are spread over time. What's expected is their sum, its uncertainty is the root of their summed squares, and what's already unexplained is left out.
 - **Where no loss is stated,** a vat's balances are judged together, as a spread loss of 0 ± 0, so they're permitted one liter in all. That flag's source is `none expected`, and it's listed after the totals.
 - **Only what can be checked is judged.** A spread loss or a total is cut down to the balances whose loss isn't `unchecked`. Its flag has their share of the liters and of the uncertainty, runs from the first of them to the last, and counts only the rows that remain. The other balances aren't put in doubt.
-- **An undetermined quantity** gets no number, and its balances are withheld. An *unchecked* measurement is one that nothing else bears on, so an error in it wouldn't show.
+- **An undetermined quantity** gets no number, and its balances are withheld. The report lists both. An *unchecked* measurement is one that nothing else bears on, so an error in it wouldn't show.
 
 One measurement takes the place of two suspects if it explains both, but not if it fits worse than each of them does alone.
 

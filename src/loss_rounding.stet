@@ -3,7 +3,7 @@
 //
 // A balance's whole loss is published as ordinary loss and unexplained liters. So for each vat, and
 // for all the transfers together, three sums are each kept within a liter:
-// 1. The whole losses, of the best fit's. That's the rule in NOTES.md, and `round_fit` gives it by
+// 1. The whole losses, of the best fit's. That's rule 8 in NOTES.md, and `round_fit` gives it by
 //    rounding their sum as one more quantity.
 // 2. The whole losses that are all ordinary, of the best fit's, in the same way. Without this, the
 //    first sum could be met by moving liters between them and the unexplained ones.
